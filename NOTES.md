@@ -1,0 +1,13 @@
+# Notes
+
+## Open questions
+- **Does guessing a sound-alike win?** No reply tells "knight" from "night", so they count as one answer, and guessing either finds both. A class that wants the very spelling has to try the rest of the group, and the stated number doesn't count those guesses.
+- **What is the reply when the words differ in length?** Sounds are compared by position, from the start. A guessed sound past the secret's end matches in nothing. Students aren't told the secret's length, but they are told when a guess is right.
+- **May a word be guessed after it's ruled out?** Yes. Any of the teacher's words may be guessed at any turn, and no other word may.
+
+## Rules that must always hold
+1. A reply says truly, for each sound of my guess, whether its voicing, place and manner match the secret's.
+2. If I follow the tree, I reach the secret within the stated number of guesses.
+3. Words that no reply can tell apart are listed together before the tree, and no others are.
+4. The branches under a guess divide its remaining candidates exactly, with none lost or repeated.
+5. When I'm told that no strategy can do with fewer guesses, none can.

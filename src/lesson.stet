@@ -1,0 +1,96 @@
+// Reads the teacher's file, which lists the sounds with their features, and then the words.
+import unicode
+import ./game { Feature, Sound }
+
+pub data Word { spelling: Text, sounds: List<Sound> }
+
+pub type Problem =
+  | not_utf8
+  | control_character
+  | no_heading
+  | wrong_feature_count(symbol: Text)
+  | repeated_sound(symbol: Text)
+  | unknown_sound(symbol: Text)
+  | no_sounds(spelling: Text)
+  | repeated_word(spelling: Text)
+
+pub data BadLine { number: Int, problem: Problem }
+
+pub fn Problem.message(self) -> Text {
+  match self {
+    :not_utf8 => "the line isn't UTF-8"
+    :control_character => "the line has a control character"
+    :no_heading => "expected the heading [sounds]"
+    :wrong_feature_count(symbol) =>
+      "the sound \"{symbol}\" needs a voicing, a place and a manner, of one word each"
+    :repeated_sound(symbol) => "the sound \"{symbol}\" is already listed"
+    :unknown_sound(symbol) => "\"{symbol}\" isn't one of the sounds listed above"
+    :no_sounds(spelling) => "the word \"{spelling}\" has no sounds"
+    :repeated_word(spelling) =>
+      "the word \"{spelling}\" is already listed; give each pronunciation its own name"
+  }
+}
+
+type Section = sounds | words
+
+type Parser {
+  section: Section? = none,
+  features: Map<Text, Feature> = Map(),
+  sounds: Map<Text, Sound> = Map(),
+  spellings: Set<Text> = Set(),
+  words: List<Word> = [],
+}
+
+pub fn parse(file: [u8]) -> List<Word> {
+  var parser = Parser {}, number = 0
+  for line in (file.strip_prefix("\u{feff}") else file).split('\n') {
+    number += 1
+    parser.read_line(line) catch problem { fail BadLine { number, problem } }
+  }
+
+  parser.words
+}
+
+// Splits a line at its spaces, and drops any comment. An accented letter can be encoded in two ways
+// that look the same, so the fields are normalized.
+fn fields_of(line: [u8]) -> List<Text> {
+  text = line.utf8() else fail Problem.not_utf8
+  fields = unicode.words(text.cut('#').0).map(field => unicode.nfc(field))
+  if fields.any(field => field.char_list().any(c => c.is_unsafe_to_print())) {
+    fail Problem.control_character
+  }
+
+  fields
+}
+
+fn Parser.read_line(edit self, line: [u8]) {
+  fields = fields_of(line)
+  match fields {
+    [] => {}
+    ["[sounds]"] => @section = :sounds
+    ["[words]"] => @section = :words
+    [name, ..] => match @section else fail Problem.no_heading {
+      :sounds => @add_sound(name, fields[1..])
+      :words => @add_word(name, fields[1..])
+    }
+  }
+}
+
+fn Parser.add_sound(edit self, symbol: Str, features: [Text]) {
+  [voicing, place, manner] = features else fail Problem.wrong_feature_count(symbol)
+  if @sounds.has(symbol) { fail Problem.repeated_sound(symbol) }
+  sound = Sound { voicing: @feature(voicing), place: @feature(place), manner: @feature(manner) }
+  @sounds[symbol] = sound
+}
+
+fn Parser.feature(edit self, name: Str) -> Feature {
+  unused = Feature(@features.size)
+  @features.get_or_insert(unicode.name_key(name), unused)
+}
+
+fn Parser.add_word(edit self, spelling: Str, symbols: [Text]) {
+  if symbols.is_empty() { fail Problem.no_sounds(spelling) }
+  if not @spellings.add(spelling) { fail Problem.repeated_word(spelling) }
+  sounds = symbols.map(symbol => @sounds.get(symbol) else fail Problem.unknown_sound(symbol))
+  @words.push(Word { spelling, sounds })
+}

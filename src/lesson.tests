@@ -1,0 +1,53 @@
+const header = "[sounds]\np voiceless bilabial stop\nb voiced bilabial stop\n[words]\n"
+
+const p = Sound { voicing: 0, place: 1, manner: 2 }
+const b = Sound { voicing: 3, place: 1, manner: 2 }
+
+test "words come in order, with their sounds' features" {
+  expect parse("{header}one p b\ntwo b")
+    == [Word { spelling: "one", sounds: [p, b] }, Word { spelling: "two", sounds: [b] }]
+}
+
+test "comments, a byte-order mark, CR LF and any kind of space are accepted" {
+  untidy = "\u{feff}# Week 1\r\n\r\n{header.replace("\n", "\r\n")}  one\u{a0}p\tb # easy\r\n"
+  expect parse(untidy) == parse("{header}one p b")
+}
+
+test "case matters in a symbol, but not in a feature" {
+  expect parse("{header}[sounds]\nP Voiced BILABIAL stop\n[words]\none p P")[0].sounds == [p, b]
+}
+
+test "the two encodings of an accent are the same" {
+  expect parse("[sounds]\n\u{e3} a b c\n[words]\nan a\u{303}")[0].sounds == [p]
+}
+
+test "each mistake is reported with its line" {
+  expect parse("\np a b c") fails BadLine { number: 2, problem: :no_heading }
+  expect parse([0xff]) fails BadLine { number: 1, problem: :not_utf8 }
+  expect parse("[sounds]\n" + each("p a b", "p a b c d")) fails BadLine {
+    number: 2,
+    problem: :wrong_feature_count("p"),
+  }
+
+  expect parse("[sounds]\np a b c\np a b c") fails BadLine {
+    number: 3,
+    problem: :repeated_sound("p"),
+  }
+
+  expect parse("{header}one pb") fails BadLine { number: 5, problem: :unknown_sound("pb") }
+  expect parse("{header}one") fails BadLine { number: 5, problem: :no_sounds("one") }
+  expect parse("{header}one p\none b") fails BadLine { number: 6, problem: :repeated_word("one") }
+  expect parse("{header}\u{1b}[2J p") fails BadLine { number: 5, problem: :control_character }
+}
+
+test "a damaged file is read, or refused at one of its lines" (position: u8, new_byte: u8?) {
+  var file = copy "{header}één p b # note\ntwo b\n".bytes
+  at = Int(position) % file.size
+  if new_byte is some(byte) { file[at] = byte } else { file.truncate(at) }
+  words = parse(file) catch bad {
+    expect 1 <= bad.number <= file.count(byte => byte == '\n') + 1
+    return
+  }
+
+  expect words.all(word => word.spelling.size > 0 and word.sounds.size > 0)
+}

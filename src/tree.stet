@@ -1,0 +1,76 @@
+// The decision tree that gets printed. A search only proposes its guesses. The branches come from
+// the rules of the game and not from the packed table, so the claims here hold for any plan.
+import bitset { BitSet }
+import ./answers { Answer }
+import ./game { Reply }
+
+// The guess to make for each set of candidates, by the set's key.
+pub type Plan = Map<List<u64>, Size>
+
+// `depth` is the most guesses that any candidate takes, counting this one.
+pub data Tree { candidates: List<Size>, guess: Size, depth: Int, branches: List<Branch> }
+
+pub data Branch { reply: Reply, tree: Tree }
+
+pub fn Tree.new(answers: [Answer], plan: Plan) -> Tree {
+  claim is_exact(result, answers)
+  claim result.candidates.size == answers.size
+  claim every secret in 0..answers.size { result.candidates[secret] == secret }
+
+  grow(answers, plan, List.filled_by(answers.size, secret => Size(secret)))
+}
+
+fn grow(answers: [Answer], plan: Plan, candidates: [Size]) -> Tree {
+  claim is_exact(result, answers) and result.candidates == candidates
+
+  guess = plan.get(BitSet.of(candidates).key()) else panic("the plan covers every branch")
+  parts =
+    candidates.filter(secret => secret != guess).group_by(secret => reply(answers, guess, secret))
+  var branches = List<Branch>(), depth = 1
+  for part in parts.entry_list() {
+    tree = grow(answers, plan, part.value)
+    depth = max(depth, tree.depth + 1)
+    branches.push(Branch { reply: part.key, tree })
+  }
+
+  Tree { candidates, guess, depth, branches }
+}
+
+// Follows the tree as a student would, and returns the guesses that were made.
+pub fn Tree.play(self, answers: [Answer], secret: Size) -> List<Size> {
+  proved require is_exact(self, answers) and @candidates.has(secret)
+  claim result.last() == secret and result.size <= @depth
+
+  if @guess == secret { return [@guess] }
+  heard = reply(answers, @guess, secret)
+  prove @branches.any(branch => branch.reply == heard)  // So a student is never left stuck.
+  branch = @branches.first_where(branch => branch.reply == heard) else panic("the tree is exact")
+  [@guess] + branch.tree.play(answers, secret)
+}
+
+fn reply(answers: [Answer], guess: Size, secret: Size) -> Reply {
+  game.reply(answers[guess].sounds, answers[secret].sounds)
+}
+
+pub spec fn is_exact(tree: Tree, answers: [Answer]) -> Bool {
+  divides_exactly(tree, answers) and tree.depth >= 1 and every branch in tree.branches {
+    branch.tree.depth < tree.depth and is_exact(branch.tree, answers)
+  }
+}
+
+// Each candidate but the guess has a branch for its reply, no reply has two branches, and a branch
+// has just the candidates that give its reply.
+pub spec fn divides_exactly(tree: Tree, answers: [Answer]) -> Bool {
+  remaining = tree.candidates.filter(secret => secret != tree.guess)
+  (every secret in remaining {
+    any branch in tree.branches { branch.reply == reply(answers, tree.guess, secret) }
+  })
+    and (every j in 0..tree.branches.size {
+      every i in 0..j { tree.branches[i].reply != tree.branches[j].reply }
+    })
+    and every branch in tree.branches {
+      branch.tree.candidates.size > 0
+        and branch.tree.candidates
+          == remaining.filter(secret => reply(answers, tree.guess, secret) == branch.reply)
+    }
+}

@@ -1,0 +1,24 @@
+import ./samples { answers_of }
+
+fn plan_of(guesses: [(List<Size>, Size)]) -> Plan {
+  Map.of(guesses, ((candidates, guess)) => (copy BitSet.of(candidates).key(), guess))
+}
+
+// Sounds 2 and 4 differ from sound 0 only in place, and sound 1 only in voicing.
+fn four_answers() -> List<Answer> { answers_of([[0], [1], [2], [4]]) }
+
+test "candidates that give the same reply share a branch" {
+  tree = Tree.new(four_answers(), plan_of([([0, 1, 2, 3], 0), ([1], 1), ([2, 3], 3), ([2], 2)]))
+  expect tree.branches.map(branch => branch.reply) == [[0b011], [0b101]]
+  expect tree.branches.map(branch => branch.tree.candidates) == [[1], [2, 3]]
+  expect tree.depth == 3
+  expect tree.play(four_answers(), 0) == [0]
+  expect tree.play(four_answers(), 2) == [0, 3, 2]
+}
+
+test "a guess that has been ruled out keeps every candidate" {
+  answers = answers_of([[0], [2], [4], [3]])
+  plan = plan_of([([0, 1, 2, 3], 0), ([1, 2], 3), ([1], 1), ([2], 2), ([3], 3)])
+  secret = each(1, 2)
+  expect Tree.new(answers, plan).play(answers, secret) == [0, 3, secret]
+}

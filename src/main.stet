@@ -6,7 +6,10 @@ import io
 import system
 import ./answers { group }
 import ./lesson
+import ./replies { Table, max_answers }
 import ./report
+import ./search
+import ./tree { Tree }
 
 // Builds a guessing strategy for a word game whose clues compare speech sounds.
 data Options {
@@ -31,7 +34,18 @@ fn run(options: Options) {
   }
 
   answers = group(words)
-  print(report.sound_alikes(answers))
+  if answers.size > max_answers {
+    fail Failure.bad_lesson("more than {max_answers.with_commas()} of the words sound different")
+  }
+
+  print(report.sound_alikes(answers) + "\n")
+  tree = Tree.new(answers, search.run(Table.new(answers)))
+  sections = [
+    report.summary(tree, answers),
+    report.outline(tree, answers),
+    report.hardest_secrets(tree, answers),
+  ]
+  print(sections.join("\n"))
 }
 
 fn print(text: Str) {

@@ -50,3 +50,32 @@ test "a lesson that can't be used gets a message and no strategy" with scenarios
     expect run_command("missing") == refusal(2, "\"missing\": no such file or folder")
   })
 }
+
+test "a whole report" with scenarios {
+  with_tool(() => {
+    words =
+      "pat p æ t\nbat b æ t\ntat t æ t\ncat k æ t\npats p æ t s\nbeat b i t\nbit b ɪ t\nat æ t"
+    expected = """
+      No reply can tell these words apart, so each line counts as one secret:
+        beat / bit
+
+      Every secret is found within 3 guesses. The average over 7 secrets is 2.00.
+
+      A reply has three marks for each sound of the guess: V, P and M if its voicing,
+      place and manner match the secret's sound in that position, and a dot if not.
+
+      Start with pat  (7 left)
+      ├─ VPM VPM VPM → pats
+      ├─ V.M VPM VPM → tat  (2 left)
+      │  └─ V.M VPM VPM → cat
+      ├─ .PM VPM VPM → bat
+      ├─ .PM VP. VPM → beat / bit
+      └─ ... ... ... → at
+
+      The hardest secrets take 3 guesses:
+        cat: pat → tat → cat
+
+      """
+    expect run_command("", input: sounds + words) == CommandResult { stdout: expected }
+  })
+}

@@ -1,4 +1,4 @@
-// coach [FILE]
+// coach [--effort N] [FILE]
 //
 // Reads a lesson's sounds and words, and prints a strategy for guessing the secret word.
 import cli
@@ -11,9 +11,12 @@ import ./report
 import ./search
 import ./tree { Tree }
 
+const lookups_per_effort = 1_000_000_000
+
 // Builds a guessing strategy for a word game whose clues compare speech sounds.
 data Options {
   file: cli.FileOrDash?,  // the sounds and words, or else standard input
+  effort: u32 = 10,       // how hard to look for a shallower tree; 0 keeps the first
 }
 
 Options is cli.Cli { file as "FILE" }
@@ -39,9 +42,10 @@ fn run(options: Options) {
   }
 
   print(report.sound_alikes(answers) + "\n")
-  tree = Tree.new(answers, search.run(Table.new(answers)))
+  outcome = search.run(Table.new(answers), Int(options.effort) * lookups_per_effort)
+  tree = Tree.new(answers, outcome.plan)
   sections = [
-    report.summary(tree, answers),
+    report.summary(tree, answers) + report.verdict(tree.depth, outcome.lower_bound),
     report.outline(tree, answers),
     report.hardest_secrets(tree, answers),
   ]

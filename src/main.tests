@@ -60,6 +60,7 @@ test "a whole report" with scenarios {
         beat / bit
 
       Every secret is found within 3 guesses. The average over 7 secrets is 2.00.
+      No strategy has a better worst case.
 
       A reply has three marks for each sound of the guess: V, P and M if its voicing,
       place and manner match the secret's sound in that position, and a dot if not.
@@ -77,5 +78,16 @@ test "a whole report" with scenarios {
 
       """
     expect run_command("", input: sounds + words) == CommandResult { stdout: expected }
+  })
+}
+
+test "a search that's cut short doesn't claim to be the best" with scenarios {
+  with_tool(() => {
+    // "beat" gets three different replies, but no word sorts the four rhymes.
+    input = "{sounds}[sounds]\nʔ voiceless glottal stop\n[words]\n"
+      + "pat p æ t\ntat t æ t\ncat k æ t\nat ʔ æ t\nbeat b i t\neat i t"
+    expect run_command("--effort 0", input: input).stdout.lines()[3]
+      == "The search stopped before ruling out a worst case as low as 3. Try a higher --effort."
+    expect run_command("", input: input).stdout.lines()[3] == "No strategy has a better worst case."
   })
 }

@@ -26,6 +26,13 @@ pub fn summary(tree: Tree, answers: [Answer]) -> Text {
     + "The average over {secrets.size.with_noun("secret", "secrets")} is {average.to_fixed(2)}.\n"
 }
 
+pub fn verdict(depth: Int, lower_bound: Int) -> Text {
+  require lower_bound <= depth
+
+  if lower_bound == depth { return "No strategy has a better worst case.\n" }
+  "The search stopped before ruling out a worst case as low as {lower_bound}. Try a higher --effort.\n"
+}
+
 pub fn outline(tree: Tree, answers: [Answer]) -> Text {
   var text = "{legend}\nStart with "
   add_tree(edit text, tree, answers, "")

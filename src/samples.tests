@@ -9,7 +9,7 @@ pub fn answers_of(words: [List<u8>]) -> List<Answer> {
 }
 
 fn sound(number: u8) -> Sound {
-  Sound { voicing: number % 2, place: number / 2 % 3, manner: number / 6 }
+  Sound { voicing: number % 2, place: number / 2 % 7, manner: number / 14 }
 }
 
 // Returns at most `count` answers, since words may come out alike.

@@ -1,0 +1,63 @@
+import ./answers { Answer }
+import ./game { Sound }
+import ./samples { random_answers }
+import ./tree { Tree }
+
+const ample_effort = 1 << 40
+
+// The model plays from the spec's words, with no table or bounds, and tries every guess.
+fn clue(guess: [Sound], secret: [Sound]) -> List<(Bool, Bool, Bool)> {
+  List.filled_by(guess.size, at => {
+    (a, some(b)) = (guess[at], secret.get(at)) else return (false, false, false)
+    (a.voicing == b.voicing, a.place == b.place, a.manner == b.manner)
+  })
+}
+
+fn can_win(words: [List<Sound>], secrets: [List<Sound>], guesses: Int) -> Bool {
+  if secrets.size <= guesses { return true }
+  guesses > 1 and words.any(guess => {
+    secrets
+      .filter(secret => secret != guess)
+      .group_by(secret => clue(guess, secret))
+      .all((_, part) => can_win(words, part, guesses - 1))
+  })
+}
+
+fn fewest_guesses(answers: [Answer]) -> Int {
+  words = answers.map(answer => answer.sounds)
+  var guesses = 1
+  while not can_win(words, words, guesses) { guesses += 1 }
+  guesses
+}
+
+// Returns the search's lower bound, and the depth of its tree.
+fn bounds(answers: [Answer], effort: Int) -> (Int, Int) {
+  outcome = run(Table.new(answers), effort)
+  (outcome.lower_bound, Tree.new(answers, outcome.plan).depth)
+}
+
+test "the search finds the model's depth, even where the greedy plan doesn't" {
+  set_time_limit(120s)
+  var improved = 0, refuted = 0
+  for seed in 0..300 {
+    answers = random_answers(u64(seed), 1 + seed % 29, 1 + seed % 2, u8(20 + seed % 61))
+    fewest = fewest_guesses(answers)
+    expect bounds(answers, ample_effort) == (fewest, fewest)
+
+    (counted, greedy) = bounds(answers, 0)
+    improved += Int(fewest < greedy)
+    refuted += Int(counted < fewest)
+  }
+
+  // These show that the cases were hard enough to need the search.
+  expect improved >= 5 and refuted >= 50
+}
+
+test "wherever the effort runs out, the plan is whole and the bound is true" (
+  seed: u64,
+  effort: u16,
+) {
+  answers = random_answers(seed, 20, 2, 18)
+  (lower_bound, depth) = bounds(answers, effort % 4096)
+  expect lower_bound <= fewest_guesses(answers) <= depth <= bounds(answers, 0).1
+}

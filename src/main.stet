@@ -11,7 +11,7 @@ import ./report
 import ./search
 import ./tree { Tree }
 
-const lookups_per_effort = 1_000_000_000
+const steps_per_effort = 1_000_000_000  // That takes a second or two.
 
 // Builds a guessing strategy for a word game whose clues compare speech sounds.
 data Options {
@@ -42,7 +42,7 @@ fn run(options: Options) {
   }
 
   print(report.sound_alikes(answers) + "\n")
-  outcome = search.run(Table.new(answers), Int(options.effort) * lookups_per_effort)
+  outcome = search.run(Table.new(answers), Int(options.effort) * steps_per_effort)
   tree = Tree.new(answers, outcome.plan)
   sections = [
     report.summary(tree, answers) + report.verdict(tree.depth, outcome.lower_bound),

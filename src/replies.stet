@@ -40,6 +40,10 @@ pub inline fn Table.reply(self, guess: Size, secret: Size) -> Packed {
   @tiles[guess / lane_count][secret][guess % lane_count]
 }
 
+pub fn Table.tells_any_apart(self, guess: Size, secrets: [Size]) -> Bool {
+  secrets.any(secret => @reply(guess, secret) != @reply(guess, secrets[0]))
+}
+
 // Returns a set for each reply that the guess gets when it's wrong.
 pub fn Table.split(self, guess: Size, candidates: BitSet) -> List<BitSet> {
   var parts = Map<Packed, BitSet>()

@@ -2,6 +2,11 @@
 //
 // It starts from a greedy plan, and asks for one that's a guess shallower until that's shown to be
 // impossible, or its effort runs out.
+//
+// Any word may be guessed at any turn, so a set of candidates needs at least as many guesses as any
+// subset of it does. A *knot* for some limit is a set that can't be solved within it, such as a few
+// rhymes whose first sounds differ only in place. One small knot rules out every set that holds it,
+// and every guess that leaves it whole, which is most of the pruning.
 import bitset { BitSet }
 import ./ratings { Rating, find_separator, rate }
 import ./replies { Table }
@@ -13,80 +18,145 @@ pub data Outcome { plan: Plan, lower_bound: Int }
 // The best way that's known to find one of a set of candidates.
 data Choice { guess: Size, depth: Int }
 
-type OutOfEffort {}
+// Knots are small, so each is a list of its members, in order.
+type Knot = List<Size>
 
-// Both maps are keyed by a set of candidates.
+type Verdict = solved(depth: Int) | stuck(Knot)
+
+type OutOfSteps {}
+
 type Search {
   table: read Table,
-  effort_left: Int,
-  choices: Map<List<u64>, Choice> = Map(),
-  lower_bounds: Map<List<u64>, Int> = Map(),
+  steps_left: Int,
+  lower_bound: Int = 1,
+  choices: Map<List<u64>, Choice> = Map(),  // The key is a set of candidates.
+  knots: Map<Int, List<Knot>> = Map(),      // The key is a limit.
 }
 
-// `effort` limits how many replies are looked up after the greedy plan is made. It isn't a time, so
-// every machine finds the same plan.
-pub fn run(table: Table, effort: Int) -> Outcome {
+// `max_steps` limits the work after the greedy plan is made. A step is about as much work as
+// looking up one reply. It isn't a time, so every machine finds the same plan.
+pub fn run(table: Table, max_steps: Int) -> Outcome {
   require table.size > 0
 
   everything = BitSet.new().complement(table.size)
-  var search = Search { table, effort_left: effort }
+  var search = Search { table, steps_left: max_steps }
   var depth = search.choose_greedily(everything)
-  var lower_bound = counting_bound(table.size, rate(table, everything.list()))
-  while lower_bound < depth {
-    found = search.solve(everything, depth - 1) catch OutOfEffort(_) { break }
-    if found is some(shallower) { depth = shallower } else { lower_bound = depth }
+  while search.lower_bound < depth {
+    verdict = search.solve(everything, depth - 1) catch OutOfSteps(_) { break }
+    match verdict {
+      :solved(shallower) => depth = shallower
+      :stuck(_) => search.raise_bound(depth)
+    }
   }
 
   var plan: Plan = Map()
   for key, choice in search.choices { plan[key] = choice.guess }
-  Outcome { plan, lower_bound }
+  Outcome { plan, lower_bound: search.lower_bound }
 }
+
+// Notes that some of the candidates need this many guesses.
+fn Search.raise_bound(edit self, guesses: Int) { @lower_bound = max(@lower_bound, guesses) }
 
 // Makes the most promising guess at every turn, and returns the depth.
 fn Search.choose_greedily(edit self, candidates: BitSet) -> Int {
-  members = candidates.list()
-  guess = find_separator(@table, members) else ranked(rate(@table, members), candidates)[0]
+  guess = @most_promising(candidates)
   var depth = 1
   for part in @table.split(guess, candidates) { depth = max(depth, 1 + @choose_greedily(part)) }
   @choices[candidates.key()] = Choice { guess, depth }
   depth
 }
 
-// Returns the depth of a plan that's within the limit, or none if there's no such plan.
-fn Search.solve(edit self, candidates: BitSet, limit: Int) -> Int? {
-  if @choices.get(candidates.key()) is some(known) and known.depth <= limit { return known.depth }
-  if @lower_bounds.get(candidates.key()) is some(bound) and bound > limit { return none }
+fn Search.most_promising(edit self, candidates: BitSet) -> Size {
   members = candidates.list()
-  if limit < min(members.size, 2) { return none }
-
-  @spend(members.size)
-  if find_separator(@table, members) is not none { return @choose_greedily(candidates) }
-  if limit == 2 { return none }
-
+  @raise_bound(min(members.size, 2))
+  if find_separator(@table, members) is some(guess) { return guess }
   ratings = rate(@table, members)
-  if counting_bound(members.size, ratings) <= limit {
-    for guess in ranked(ratings, candidates) {
-      if @try_guess(guess, candidates, limit) is some(depth) { return depth }
+  @raise_bound(counting_bound(members.size, ratings))
+  ranked(ratings, candidates)[0]
+}
+
+// Looks for a plan that finds each of the candidates within `limit` guesses.
+fn Search.solve(edit self, candidates: BitSet, limit: Int) -> Verdict {
+  require limit >= 2
+
+  if @choices.get(candidates.key()) is some(known) and known.depth <= limit {
+    return :solved(known.depth)
+  }
+
+  if @known_knot(candidates, limit) is some(knot) { return :stuck(knot) }
+  members = candidates.list()
+  if @is_separable(members) { return :solved(@choose_greedily(candidates)) }
+  if limit > 2 { return @try_guesses(candidates, limit) }
+
+  // A few members are usually enough for a knot, and halving gets near that quickly.
+  var count = members.size
+  while not @is_separable(members[..count / 2]) { count /= 2 }
+  :stuck(members[..count])
+}
+
+// Two guesses are enough just when the first can tell all the candidates apart.
+fn Search.is_separable(edit self, members: [Size]) -> Bool {
+  @spend(@table.size)
+  find_separator(@table, members) is not none
+}
+
+fn Search.try_guesses(edit self, candidates: BitSet, limit: Int) -> Verdict {
+  members = candidates.list()
+  @spend(members.size * @table.size)
+  ratings = rate(@table, members)
+  if counting_bound(members.size, ratings) > limit { return :stuck(members) }
+
+  // If every guess leaves some knot whole, those knots together make one for this limit.
+  var guesses = ranked(ratings, candidates), tangle = BitSet.new()
+  while guesses.first() is some(guess) {
+    verdict = @try_guess(guess, candidates, limit)
+    :stuck(knot) = verdict else return verdict
+    for member in knot { tangle.add(member) }
+    guesses.retain(other => @table.tells_any_apart(other, knot))
+  }
+
+  :stuck(tangle.list())
+}
+
+// If the guess won't do, the knot is one for `limit - 1` that it leaves whole.
+fn Search.try_guess(edit self, guess: Size, candidates: BitSet, limit: Int) -> Verdict {
+  @spend(@table.size)
+  var parts = @table.split(guess, candidates), depth = 1
+  parts.sort_by_int(part => -part.count())  // The largest is the likeliest to be too hard.
+  for part in parts {
+    match @solve(part, limit - 1) {
+      :solved(below) => depth = max(depth, 1 + below)
+      :stuck(knot) => return :stuck(@learn(knot, limit - 1))
     }
   }
 
-  @lower_bounds[candidates.key()] = limit + 1
-  none
-}
-
-// The largest part is the likeliest to be too hard, so it goes first.
-fn Search.try_guess(edit self, guess: Size, candidates: BitSet, limit: Int) -> Int? {
-  var parts = @table.split(guess, candidates), depth = 1
-  parts.sort_by_int(part => -part.count())
-  for part in parts { depth = max(depth, 1 + (try @solve(part, limit - 1))) }
   @choices[candidates.key()] = Choice { guess, depth }
-  depth
+  :solved(depth)
 }
 
-// Pays for trying every guess on this many candidates.
-fn Search.spend(edit self, candidate_count: Size) {
-  @effort_left -= candidate_count * @table.size
-  if @effort_left < 0 { fail OutOfEffort {} }
+// Drops each member that the knot can do without, so that it turns up in more sets, and keeps it.
+fn Search.learn(edit self, found: Knot, limit: Int) -> Knot {
+  if @knots.get(limit) is some(known) and known.has(found) { return found }
+  @raise_bound(limit + 1)
+  var knot = found
+  for member in found {
+    if not knot.has(member) { continue }
+    others = BitSet.of(knot.filter(other => other != member))
+    if @solve(others, limit) is :stuck(smaller) { knot = smaller }
+  }
+
+  @knots.get_or_insert(limit, []).push(knot)
+  knot
+}
+
+fn Search.known_knot(edit self, candidates: BitSet, limit: Int) -> Knot? {
+  @spend((try @knots.get(limit)).size)
+  (try @knots.get(limit)).first_where(knot => knot.all(member => candidates.has(member)))
+}
+
+fn Search.spend(edit self, steps: Int) {
+  if steps > @steps_left { fail OutOfSteps {} }
+  @steps_left -= steps
 }
 
 // A guess finds one secret, and leads to at most `widest` branches. So d guesses can find at most

@@ -1,9 +1,9 @@
 import ./answers { Answer }
 import ./game { Sound }
-import ./samples { random_answers }
+import ./samples { answers_of, random_answers }
 import ./tree { Tree }
 
-const ample_effort = 1 << 40
+const ample_steps = 1 << 40
 
 // The model plays from the spec's words, with no table or bounds, and tries every guess.
 fn clue(guess: [Sound], secret: [Sound]) -> List<(Bool, Bool, Bool)> {
@@ -31,8 +31,8 @@ fn fewest_guesses(answers: [Answer]) -> Int {
 }
 
 // Returns the search's lower bound, and the depth of its tree.
-fn bounds(answers: [Answer], effort: Int) -> (Int, Int) {
-  outcome = run(Table.new(answers), effort)
+fn bounds(answers: [Answer], max_steps: Int) -> (Int, Int) {
+  outcome = run(Table.new(answers), max_steps)
   (outcome.lower_bound, Tree.new(answers, outcome.plan).depth)
 }
 
@@ -42,7 +42,7 @@ test "the search finds the model's depth, even where the greedy plan doesn't" {
   for seed in 0..300 {
     answers = random_answers(u64(seed), 1 + seed % 29, 1 + seed % 2, u8(20 + seed % 61))
     fewest = fewest_guesses(answers)
-    expect bounds(answers, ample_effort) == (fewest, fewest)
+    expect bounds(answers, ample_steps) == (fewest, fewest)
 
     (counted, greedy) = bounds(answers, 0)
     improved += Int(fewest < greedy)
@@ -55,9 +55,29 @@ test "the search finds the model's depth, even where the greedy plan doesn't" {
 
 test "wherever the effort runs out, the plan is whole and the bound is true" (
   seed: u64,
-  effort: u16,
+  steps: u16,
 ) {
   answers = random_answers(seed, 20, 2, 18)
-  (lower_bound, depth) = bounds(answers, effort % 4096)
+  (lower_bound, depth) = bounds(answers, steps % 4096)
   expect lower_bound <= fewest_guesses(answers) <= depth <= bounds(answers, 0).1
+}
+
+test "the model can't solve a knot, but can without any one member" (seed: u64) {
+  answers = random_answers(seed, 16, 1, 70)
+  words = answers.map(answer => answer.sounds)
+  table = Table.new(answers)
+  var search = Search { table, steps_left: ample_steps }
+  _ = search.solve(BitSet.new().complement(table.size), 4)
+  for limit, knots in search.knots {
+    for knot in knots {
+      secrets = knot.map(member => words[member])
+      expect not can_win(words, secrets, limit)
+      expect secrets.all(spared => can_win(words, secrets.filter(other => other != spared), limit))
+    }
+  }
+}
+
+test "words that all differ in the same way have to be tried one by one" {
+  answers = answers_of(List.filled_by(6, at => [u8(16 * at)]))
+  expect bounds(answers, 0) == (6, 6)
 }

@@ -41,7 +41,8 @@ pub inline fn Table.reply(self, guess: Size, secret: Size) -> Packed {
 }
 
 pub fn Table.tells_any_apart(self, guess: Size, secrets: [Size]) -> Bool {
-  secrets.any(secret => @reply(guess, secret) != @reply(guess, secrets[0]))
+  first = @reply(guess, secrets.first() else return false)
+  secrets[1..].any(secret => @reply(guess, secret) != first)
 }
 
 // Returns a set for each reply that the guess gets when it's wrong.

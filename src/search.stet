@@ -8,6 +8,7 @@
 // rhymes whose first sounds differ only in place. One small knot rules out every set that holds it,
 // and every guess that leaves it whole, which is most of the pruning.
 import bitset { BitSet }
+import ./knots { Knot, Knots }
 import ./ratings { Rating, find_separator, rate }
 import ./replies { Table }
 import ./tree { Plan }
@@ -18,19 +19,19 @@ pub data Outcome { plan: Plan, lower_bound: Int }
 // The best way that's known to find one of a set of candidates.
 data Choice { guess: Size, depth: Int }
 
-// Knots are small, so each is a list of its members, in order.
-type Knot = List<Size>
-
 type Verdict = solved(depth: Int) | stuck(Knot)
 
 type OutOfSteps {}
+
+// Roughly what it costs to build a set of candidates and look it up, however small the table is.
+const steps_per_set = 500
 
 type Search {
   table: read Table,
   steps_left: Int,
   lower_bound: Int = 1,
   choices: Map<List<u64>, Choice> = Map(),  // The key is a set of candidates.
-  knots: Map<Int, List<Knot>> = Map(),      // The key is a limit.
+  knots: Map<Int, Knots> = Map(),           // The key is a limit.
 }
 
 // `max_steps` limits the work after the greedy plan is made. A step is about as much work as
@@ -136,7 +137,7 @@ fn Search.try_guess(edit self, guess: Size, candidates: BitSet, limit: Int) -> V
 
 // Drops each member that the knot can do without, so that it turns up in more sets, and keeps it.
 fn Search.learn(edit self, found: Knot, limit: Int) -> Knot {
-  if @knots.get(limit) is some(known) and known.has(found) { return found }
+  if @known_knot(BitSet.of(found), limit) is some(known) { return known }
   @raise_bound(limit + 1)
   var knot = found
   for member in found {
@@ -145,13 +146,15 @@ fn Search.learn(edit self, found: Knot, limit: Int) -> Knot {
     if @solve(others, limit) is :stuck(smaller) { knot = smaller }
   }
 
-  @knots.get_or_insert(limit, []).push(knot)
+  @knots.get_or_insert(limit, Knots.new()).add(knot)
   knot
 }
 
 fn Search.known_knot(edit self, candidates: BitSet, limit: Int) -> Knot? {
-  @spend((try @knots.get(limit)).size)
-  (try @knots.get(limit)).first_where(knot => knot.all(member => candidates.has(member)))
+  var steps = steps_per_set
+  knot = @knots.get_or_insert(limit, Knots.new()).find_inside(candidates, edit steps)
+  @spend(steps)
+  knot
 }
 
 fn Search.spend(edit self, steps: Int) {

@@ -67,13 +67,11 @@ test "the model can't solve a knot, but can without any one member" (seed: u64) 
   words = answers.map(answer => answer.sounds)
   table = Table.new(answers)
   var search = Search { table, steps_left: ample_steps }
-  _ = search.solve(BitSet.new().complement(table.size), 4)
-  for limit, knots in search.knots {
-    for knot in knots {
-      secrets = knot.map(member => words[member])
-      expect not can_win(words, secrets, limit)
-      expect secrets.all(spared => can_win(words, secrets.filter(other => other != spared), limit))
-    }
+  for limit in [4, 3, 2] {
+    :stuck(found) = search.solve(BitSet.new().complement(table.size), limit) else continue
+    secrets = search.learn(found, limit).map(member => words[member])
+    expect not can_win(words, secrets, limit)
+    expect secrets.all(spared => can_win(words, secrets.filter(other => other != spared), limit))
   }
 }
 

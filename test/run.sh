@@ -10,3 +10,17 @@ code=0
 "$PROGRAM" missing 2> err || code=$?
 [ "$code" = 2 ]
 grep -q 'no such file or folder' err
+
+# One word more than the table can number. Each is its own number, spelled in 17 binary sounds.
+awk 'BEGIN {
+  print "[sounds]\n0 voiceless velar stop\n1 voiced back open\n[words]"
+  for (word = 0; word <= 65536; word++) {
+    printf "w%d", word
+    for (bit = 0; bit < 17; bit++) printf " %d", int(word / 2 ^ bit) % 2
+    print ""
+  }
+}' > huge
+code=0
+"$PROGRAM" huge 2> err || code=$?
+[ "$code" = 1 ]
+grep -q 'more than 65,536 of the words sound different' err

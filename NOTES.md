@@ -11,3 +11,12 @@
 3. Words that no reply can tell apart are listed together before the tree, and no others are.
 4. The branches under a guess divide its remaining candidates exactly, with none lost or repeated.
 5. When I'm told that no strategy can do with fewer guesses, none can.
+
+## Other rules
+- The search minimizes the worst case of the whole tree. The average is only reported, and a branch with guesses to spare may not be as shallow as it could be.
+- The hardest secrets are all those that take the most guesses in the printed tree, in the lesson's order.
+- The same lesson and effort give the same output on every machine.
+- Case matters in symbols and words, but not in the features' values.
+- A sound has to be listed before a word uses it. Either heading may appear more than once.
+- A repeated symbol or spelling is refused, so two pronunciations need two names, such as `read` and `read(past)`.
+- Only the first mistake in a lesson is reported, with its line. A lesson with no words is refused.

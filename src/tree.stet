@@ -48,7 +48,16 @@ pub fn Tree.play(self, answers: [Answer], secret: Size) -> List<Size> {
   [@guess] + branch.tree.play(answers, secret)
 }
 
+// The code and the claims here both rely on this, so it has claims of its own.
 fn reply(answers: [Answer], guess: Size, secret: Size) -> Reply {
+  claim result.size == answers[guess].sounds.size
+  claim every at, marks in result {
+    match answers[secret].sounds.get(at) {
+      some(hidden) => game.marks_are_true(marks, answers[guess].sounds[at], hidden)
+      none => marks == 0
+    }
+  }
+
   game.reply(answers[guess].sounds, answers[secret].sounds)
 }
 

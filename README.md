@@ -69,9 +69,9 @@ These were measured on four cores, with made-up lists over English sounds. Each 
 
 | Words | Time | Memory |
 |-|-:|-:|
-| 5,000 of three sounds | 0.2 s | 60 MB |
+| 5,000 of three sounds | 0.3 s | 60 MB |
 | 10,000 of mixed lengths | 1 s | 230 MB |
-| 20,000 of mixed lengths | 4 s | 950 MB |
+| 20,000 of mixed lengths | 5 s | 950 MB |
 
 A list that's crowded with very short words can use up all of the effort. The table has room for 65,536 words that sound different, which take about a minute and 9 GB.
 

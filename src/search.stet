@@ -14,7 +14,7 @@ import ./replies { Table }
 import ./tree { Plan }
 
 // No plan at all finds every secret in fewer guesses than `lower_bound`.
-pub data Outcome { plan: Plan, lower_bound: Int }
+pub data Outcome { plan: Plan, lower_bound: Int, steps_left: Int }
 
 // The best way that's known to find one of a set of candidates.
 data Choice { guess: Size, depth: Int }
@@ -52,7 +52,7 @@ pub fn run(table: Table, max_steps: Int) -> Outcome {
 
   var plan: Plan = Map()
   for key, choice in search.choices { plan[key] = choice.guess }
-  Outcome { plan, lower_bound: search.lower_bound }
+  Outcome { plan, lower_bound: search.lower_bound, steps_left: search.steps_left }
 }
 
 // Notes that some of the candidates need this many guesses.

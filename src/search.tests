@@ -1,5 +1,6 @@
 import ./answers { Answer }
 import ./game { Sound }
+import ./plain
 import ./samples { answers_of, random_answers }
 import ./tree { Tree }
 
@@ -78,4 +79,34 @@ test "the model can't solve a knot, but can without any one member" (seed: u64) 
 test "words that all differ in the same way have to be tried one by one" {
   answers = answers_of(List.filled_by(6, at => [u8(16 * at)]))
   expect bounds(answers, 0) == (6, 6)
+}
+
+fn add_guesses(edit guesses: Map<List<Size>, Size>, tree: Tree) {
+  guesses[tree.candidates] = tree.guess
+  for branch in tree.branches { add_guesses(edit guesses, branch.tree) }
+}
+
+fn expect_plain_outcome(answers: [Answer], max_steps: Int) {
+  outcome = run(Table.new(answers), max_steps)
+  var guesses = Map<List<Size>, Size>()
+  add_guesses(edit guesses, Tree.new(answers, outcome.plan))
+  expect plain.run(answers, max_steps)
+    == plain.Outcome { guesses, lower_bound: outcome.lower_bound, steps_left: outcome.steps_left }
+}
+
+test "the tree, the bound and the steps are the plain search's" (
+  seed: u64,
+  shape: [u8; 3],
+  steps: u16?,
+) {
+  answers = random_answers(seed, 1 + shape[0] % 40, 1 + shape[1] % 7, max(shape[2], 1))
+  expect_plain_outcome(answers, steps.map(few => Int(few)) else 1_000_000)
+}
+
+test "so they are for crowded lists, which take a long search" {
+  set_time_limit(120s)
+  for seed in 0..12 {
+    answers = random_answers(u64(seed), 30 + 10 * seed, 1 + seed % 3, u8(40 + 3 * seed))
+    expect_plain_outcome(answers, 300_000)
+  }
 }

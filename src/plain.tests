@@ -1,0 +1,224 @@
+// The search as it was before it was tuned, on plain lists and the game's own replies. The fast one
+// has to make the same choices and count the same steps, so that it prints the same tree.
+import ./answers { Answer }
+import ./game
+
+pub data Rating { confused_pairs: Int, branch_count: Int }
+
+// Equal replies to one guess have equal numbers, and a right guess gets 0.
+pub type Replies { numbers: List<List<Int>> }
+
+pub fn Replies.new(answers: [Answer]) -> Replies {
+  numbers = List.filled_by(answers.size, guess => {
+    var seen = Map<game.Reply, Int>()
+    List.filled_by(answers.size, secret => {
+      if secret == guess { return 0 }
+      unused = seen.size + 1
+      seen.get_or_insert(game.reply(answers[guess].sounds, answers[secret].sounds), unused)
+    })
+  })
+
+  Replies { numbers }
+}
+
+// The candidates that give each wrong reply, with the largest part first.
+pub fn Replies.split(self, guess: Size, candidates: [Size]) -> List<List<Size>> {
+  candidates
+    .filter(secret => secret != guess)
+    .group_by(secret => @numbers[guess][secret])
+    .values()
+    .sorted_by(part => -part.size)
+}
+
+pub fn Replies.rate(self, guess: Size, candidates: [Size]) -> Rating {
+  parts = @split(guess, candidates)
+  confused_pairs = parts.sum(part => part.size * (part.size - 1) / 2)
+  Rating { confused_pairs, branch_count: parts.size }
+}
+
+pub fn Replies.tells_any_apart(self, guess: Size, secrets: [Size]) -> Bool {
+  secrets.any(secret => @numbers[guess][secret] != @numbers[guess][secrets[0]])
+}
+
+pub fn Replies.guesses(self) -> List<Size> { List.filled_by(@numbers.size, guess => Size(guess)) }
+
+// The guesses that tell any of the candidates apart, with the most promising first.
+pub fn Replies.ranked(self, candidates: [Size]) -> List<Size> {
+  pairs = @guesses().map(guess => @rate(guess, candidates).confused_pairs)
+  @guesses()
+    .filter(guess => @tells_any_apart(guess, candidates))
+    .sorted_by(guess => 2 * pairs[guess] - Int(candidates.has(guess)))
+}
+
+pub fn Replies.separator(self, candidates: [Size]) -> Size? {
+  (candidates + @guesses()).first_where(guess => {
+    Set.of(candidates.map(secret => @numbers[guess][secret])).size == candidates.size
+  })
+}
+
+pub fn Replies.counting_bound(self, candidates: [Size]) -> Int {
+  widest = @guesses().map(guess => @rate(guess, candidates).branch_count).max() else 0
+  var guesses = 1, findable = 1
+  while findable < candidates.size {
+    findable = 1 + widest * findable
+    guesses += 1
+  }
+
+  guesses
+}
+
+pub type Trie { ends_knot: Bool = false, edges: List<Edge> = [] }
+
+type Edge { member: Size, rest: Trie }
+
+pub fn Trie.new() -> Trie { Trie {} }
+
+pub fn Trie.add(edit self, knot: [Size]) {
+  member = knot.first() else {
+    @ends_knot = true
+    return
+  }
+
+  at = @edges.find_where(edge => edge.member == member) else @edges.size
+  if at == @edges.size { @edges.push(Edge { member, rest: Trie {} }) }
+  @edges[at].rest.add(knot[1..])
+}
+
+pub fn Trie.find_inside(self, candidates: [Size], edit steps: Int) -> List<Size>? {
+  if @ends_knot { return List<Size>() }
+  steps += @edges.size
+  for edge in @edges {
+    if candidates.has(edge.member) and edge.rest.find_inside(candidates, edit steps) is some(rest) {
+      return [edge.member] + rest
+    }
+  }
+
+  none
+}
+
+// `guesses` has the tree's guess for each of its sets of candidates.
+pub data Outcome { guesses: Map<List<Size>, Size>, lower_bound: Int, steps_left: Int }
+
+data Choice { guess: Size, depth: Int }
+
+type Verdict = solved(depth: Int) | stuck(List<Size>)
+
+type OutOfSteps {}
+
+type Search {
+  replies: Replies,
+  size: Size,
+  steps_left: Int,
+  lower_bound: Int = 1,
+  choices: Map<List<Size>, Choice> = Map(),
+  knots: Map<Int, Trie> = Map(),
+}
+
+pub fn run(answers: [Answer], max_steps: Int) -> Outcome {
+  var search = Search { replies: Replies.new(answers), size: answers.size, steps_left: max_steps }
+  everything = search.replies.guesses()
+  var depth = search.choose_greedily(everything)
+  while search.lower_bound < depth {
+    verdict = search.solve(everything, depth - 1) catch OutOfSteps(_) { break }
+    match verdict {
+      :solved(shallower) => depth = shallower
+      :stuck(_) => search.raise_bound(depth)
+    }
+  }
+
+  var guesses = Map<List<Size>, Size>(), pending: List<List<Size>> = [everything]
+  while pending.pop() is some(candidates) {
+    choice = search.choices.get(candidates) else panic("the plan covers every branch")
+    guesses[candidates] = choice.guess
+    pending.append(search.replies.split(choice.guess, candidates))
+  }
+
+  Outcome { guesses, lower_bound: search.lower_bound, steps_left: search.steps_left }
+}
+
+fn Search.raise_bound(edit self, guesses: Int) { @lower_bound = max(@lower_bound, guesses) }
+
+fn Search.choose_greedily(edit self, candidates: [Size]) -> Int {
+  @raise_bound(min(candidates.size, 2))
+  guess = @replies.separator(candidates) else @most_promising(candidates)
+  var depth = 1
+  for part in @replies.split(guess, candidates) { depth = max(depth, 1 + @choose_greedily(part)) }
+  @choices[candidates] = Choice { guess, depth }
+  depth
+}
+
+fn Search.most_promising(edit self, candidates: [Size]) -> Size {
+  @raise_bound(@replies.counting_bound(candidates))
+  @replies.ranked(candidates)[0]
+}
+
+fn Search.solve(edit self, candidates: [Size], limit: Int) -> Verdict {
+  if @choices.get(candidates) is some(known) and known.depth <= limit {
+    return :solved(known.depth)
+  }
+
+  if @known_knot(candidates, limit) is some(knot) { return :stuck(knot) }
+  if @is_separable(candidates) { return :solved(@choose_greedily(candidates)) }
+  if limit > 2 { return @try_guesses(candidates, limit) }
+  var count = candidates.size
+  while not @is_separable(candidates[..count / 2]) { count /= 2 }
+  :stuck(candidates[..count])
+}
+
+fn Search.is_separable(edit self, candidates: [Size]) -> Bool {
+  @spend(@size)
+  @replies.separator(candidates) is not none
+}
+
+fn Search.try_guesses(edit self, candidates: [Size], limit: Int) -> Verdict {
+  @spend(candidates.size * @size)
+  if @replies.counting_bound(candidates) > limit { return :stuck(candidates) }
+  var guesses = @replies.ranked(candidates), tangle = Set<Size>()
+  while guesses.first() is some(guess) {
+    verdict = @try_guess(guess, candidates, limit)
+    :stuck(knot) = verdict else return verdict
+    tangle.extend(knot)
+    guesses.retain(other => @replies.tells_any_apart(other, knot))
+  }
+
+  :stuck(tangle.keys().sorted())
+}
+
+fn Search.try_guess(edit self, guess: Size, candidates: [Size], limit: Int) -> Verdict {
+  @spend(@size)
+  var depth = 1
+  for part in @replies.split(guess, candidates) {
+    match @solve(part, limit - 1) {
+      :solved(below) => depth = max(depth, 1 + below)
+      :stuck(knot) => return :stuck(@learn(knot, limit - 1))
+    }
+  }
+
+  @choices[candidates] = Choice { guess, depth }
+  :solved(depth)
+}
+
+fn Search.learn(edit self, found: List<Size>, limit: Int) -> List<Size> {
+  if @known_knot(found, limit) is some(known) { return known }
+  @raise_bound(limit + 1)
+  var knot = found
+  for member in found {
+    if not knot.has(member) { continue }
+    if @solve(knot.filter(other => other != member), limit) is :stuck(smaller) { knot = smaller }
+  }
+
+  @knots.get_or_insert(limit, Trie.new()).add(knot)
+  knot
+}
+
+fn Search.known_knot(edit self, candidates: [Size], limit: Int) -> List<Size>? {
+  var steps = 500
+  knot = @knots.get_or_insert(limit, Trie.new()).find_inside(candidates, edit steps)
+  @spend(steps)
+  knot
+}
+
+fn Search.spend(edit self, steps: Int) {
+  if steps > @steps_left { fail OutOfSteps {} }
+  @steps_left -= steps
+}

@@ -1,5 +1,6 @@
 // Measures how well every guess divides a list of candidates. The search spends its time here, so
 // each loop handles a whole tile of guesses at once.
+import ./lexicon { Member }
 import ./replies { Lanes, Table, lane_count, right }
 
 // A part is the candidates that give one reply. A guess that's a candidate is a part by itself.
@@ -16,7 +17,7 @@ const max_pairwise = 128
 const min_parallel_lookups = 1 << 16
 
 // Returns a rating for each guess.
-pub fn rate(table: Table, candidates: [Size]) -> List<Rating> {
+pub fn rate(table: Table, candidates: [Member]) -> List<Rating> {
   var ratings = List.filled(table.tiles.size * lane_count, Rating {
     confused_pairs: 0,
     largest_part: 0,
@@ -41,7 +42,7 @@ pub fn rate(table: Table, candidates: [Size]) -> List<Rating> {
 
 // No sum here can wrap, since `max_pairwise` candidates make under 2^16 pairs. Guards on them would
 // take more instructions than the sums do.
-simd fn rate_by_pairs(tile: [Lanes], candidates: [Size], edit ratings: [Rating]) {
+simd fn rate_by_pairs(tile: [Lanes], candidates: [Member], edit ratings: [Rating]) {
   require candidates.size <= max_pairwise, ratings.size == lane_count
 
   var pairs = [u16(0); lane_count], largest = [u16(0); lane_count], branches = [u16(0); lane_count]
@@ -71,7 +72,7 @@ simd fn rate_by_pairs(tile: [Lanes], candidates: [Size], edit ratings: [Rating])
   }
 }
 
-fn rate_by_counts(tile: [Lanes], candidates: [Size], edit ratings: [Rating]) {
+fn rate_by_counts(tile: [Lanes], candidates: [Member], edit ratings: [Rating]) {
   var counts = List.filled(tile.size, u32(0))
   for k in 0..lane_count {
     var pairs: u32 = 0, largest: u32 = 0, parts: u32 = 0
@@ -95,13 +96,13 @@ fn rate_by_counts(tile: [Lanes], candidates: [Size], edit ratings: [Rating]) {
 
 // Returns a guess that gets a different reply from every candidate, if there is one. It prefers a
 // candidate, which might be right at once.
-pub simd fn find_separator(table: Table, candidates: [Size]) -> Size? {
+pub simd fn find_separator(table: Table, candidates: [Member]) -> Size? {
   for index, tile in table.tiles {
     lanes = separating_lanes(tile, candidates)
     if lanes == 0 { continue }
     for guess in candidates {
       own_lanes = separating_lanes(table.tiles[guess / lane_count], candidates)
-      if (own_lanes >> (guess % lane_count)) & 1 == 1 { return guess }
+      if (own_lanes >> (guess % lane_count)) & 1 == 1 { return Size(guess) }
     }
 
     return index * lane_count + lanes.trailing_zeros()
@@ -112,7 +113,7 @@ pub simd fn find_separator(table: Table, candidates: [Size]) -> Size? {
 
 // Returns a bit for each lane in which the candidates all differ. Usually the first few of them
 // are enough to rule out every lane.
-inline fn separating_lanes(tile: [Lanes], candidates: [Size]) -> u32 {
+inline fn separating_lanes(tile: [Lanes], candidates: [Member]) -> u32 {
   var apart = [u16(0xffff); lane_count], lanes = u32.max_value()
   for i, secret in candidates {
     replies = tile[secret]

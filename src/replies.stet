@@ -2,18 +2,15 @@
 //
 // A search only asks whether two secrets give one guess the same reply. So each guess numbers the
 // replies that it can get, and the table holds those numbers.
-import bitset { BitSet }
 import parallel
 import ./answers { Answer }
+import ./lexicon { Member, max_answers }
 import ./game { Feature, Sound, bits_per_sound }
 
 pub type Packed = u16
 
 // The reply to a guess that's the secret. The others are numbered from 1, with no gaps.
 pub const right: Packed = 0
-
-// A guess can get a different reply from every answer, and each needs a number.
-pub const max_answers = 1 << 16
 
 // One secret's replies to 32 guesses in a row. They fill a cache line, and are compared as vectors.
 pub const lane_count = 32
@@ -40,20 +37,9 @@ pub inline fn Table.reply(self, guess: Size, secret: Size) -> Packed {
   @tiles[guess / lane_count][secret][guess % lane_count]
 }
 
-pub fn Table.tells_any_apart(self, guess: Size, secrets: [Size]) -> Bool {
+pub fn Table.tells_any_apart(self, guess: Size, secrets: [Member]) -> Bool {
   first = @reply(guess, secrets.first() else return false)
   secrets[1..].any(secret => @reply(guess, secret) != first)
-}
-
-// Returns a set for each reply that the guess gets when it's wrong.
-pub fn Table.split(self, guess: Size, candidates: BitSet) -> List<BitSet> {
-  var parts = Map<Packed, BitSet>()
-  for secret in candidates.iter() {
-    reply = @reply(guess, secret)
-    if reply != right { parts.get_or_insert(reply, BitSet.new()).add(secret) }
-  }
-
-  parts.values()
 }
 
 // Every secret's sound at one position, with a list for each feature so that loops vectorize.

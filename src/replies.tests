@@ -36,14 +36,3 @@ test "a longer secret that starts with the guess isn't right" {
   table = Table.new(answers_of([[1, 2], [1, 2, 3]]))
   expect table.reply(0, 0) == right and table.reply(0, 1) != right
 }
-
-test "a split is the other candidates, grouped by reply" (seed: u64, members: [u64; 2], pick: u8) {
-  answers = random_answers(seed, 100, 3, 18)
-  guess = Int(pick) % answers.size
-  candidates = BitSet.of_words([members[0], members[1]]).list().filter(at => at < answers.size)
-  expected = candidates
-    .filter(secret => secret != guess)
-    .group_by(secret => game.reply(answers[guess].sounds, answers[secret].sounds))
-  parts = Table.new(answers).split(guess, BitSet.of(candidates))
-  expect parts.map(part => part.list()) == expected.values()
-}

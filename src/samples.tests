@@ -3,6 +3,7 @@ import random
 import ./answers { Answer, group }
 import ./game { Sound }
 import ./lesson { Word }
+import ./lexicon { Member }
 
 pub fn answers_of(words: [List<u8>]) -> List<Answer> {
   group(List.filled_by(words.size, i => Word { spelling: "w{i}", sounds: words[i].map(sound) }))
@@ -18,4 +19,11 @@ pub fn random_answers(seed: u64, count: Size, longest: Int, sound_count: u8) -> 
   answers_of(List.filled_by(count, _ => {
     List.filled_by(1 + rng.below(longest), _ => u8(rng.below(sound_count)))
   }))
+}
+
+// Returns `count` of the first `size` answers, or all of them if there are fewer.
+pub fn random_members(seed: u64, size: Size, count: Size) -> List<Member> {
+  var rng = random.new(seed), members = List.filled_by(size, at => Member(at))
+  rng.shuffle(edit members)
+  members.first_items(count).sorted()
 }

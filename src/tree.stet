@@ -1,11 +1,11 @@
 // The decision tree that gets printed. A search only proposes its guesses. The branches come from
 // the rules of the game and not from the packed table, so the claims here hold for any plan.
-import bitset { BitSet }
 import ./answers { Answer }
 import ./game { Reply }
+import ./lexicon { Member }
 
-// The guess to make for each set of candidates, by the set's key.
-pub type Plan = Map<List<u64>, Size>
+// The guess to make for each set of candidates, by its members.
+pub type Plan = Map<List<Member>, Size>
 
 // `depth` is the most guesses that any candidate takes, counting this one.
 pub data Tree { candidates: List<Size>, guess: Size, depth: Int, branches: List<Branch> }
@@ -23,7 +23,8 @@ pub fn Tree.new(answers: [Answer], plan: Plan) -> Tree {
 fn grow(answers: [Answer], plan: Plan, candidates: [Size]) -> Tree {
   claim is_exact(result, answers) and result.candidates == candidates
 
-  guess = plan.get(BitSet.of(candidates).key()) else panic("the plan covers every branch")
+  guess =
+    plan.get(candidates.map(secret => Member(secret))) else panic("the plan covers every branch")
   parts =
     candidates.filter(secret => secret != guess).group_by(secret => reply(answers, guess, secret))
   var branches = List<Branch>(), depth = 1

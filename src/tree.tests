@@ -1,8 +1,6 @@
 import ./samples { answers_of }
 
-fn plan_of(guesses: [(List<Size>, Size)]) -> Plan {
-  Map.of(guesses, ((candidates, guess)) => (copy BitSet.of(candidates).key(), guess))
-}
+fn plan_of(guesses: [(List<Member>, Size)]) -> Plan { Map.of_pairs(guesses) }
 
 // Sounds 2 and 4 differ from sound 0 only in place, and sound 1 only in voicing.
 fn four_answers() -> List<Answer> { answers_of([[0], [1], [2], [4]]) }

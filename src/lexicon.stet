@@ -21,7 +21,7 @@ pub type Block = [Value; block_size]
 
 pub const block_size = 16
 pub const sounds_per_block = 5
-const own_lane = 15
+pub const own_lane = 15
 
 pub type Lexicon {
   pub readonly lengths: List<Size>,
@@ -107,6 +107,34 @@ pub inline fn Lexicon.tail(self, member: Member) -> [Block] {
   @tails[@tail_starts[member]..@tail_starts[Int(member) + 1]]
 }
 
+pub inline fn Lexicon.block(self, member: Member, index: Size) -> Block {
+  if index == 0 {
+    @heads[member]
+  } else {
+    @tail(member).get(index - 1) else [unmatched; block_size]
+  }
+}
+
+pub inline fn Lexicon.value(self, member: Member, column: Size) -> Value {
+  if column < block_size { return @heads[member][column] }
+  block = @tail(member).get(column / block_size - 1) else return unmatched
+  block[column % block_size]
+}
+
+pub inline fn Lexicon.longest(self, members: [Member]) -> Size {
+  var longest: Size = 0
+  for member in members { longest = max(longest, @lengths[member]) }
+  longest
+}
+
+// Returns a bit for each column of this block in which the members aren't all alike.
+pub inline fn Lexicon.varying_lanes(self, members: [Member], index: Size) -> u16 {
+  first = @block(members[0], index)
+  var alike = u16.max_value()
+  for member in members[1..] { alike &= equal_lanes(first, @block(member, index)) }
+  ~(alike | (1 << own_lane))
+}
+
 // Returns a bit for each lane in which a guess can match, or in which it's right.
 pub inline fn live_lanes(guess: Block) -> u16 {
   masks.bitmask_x16(k => guess[k] != unmatched) | (1 << own_lane)
@@ -127,9 +155,7 @@ pub simd fn Lexicon.pack_replies(self, guess: Member, secrets: [Member], edit re
 
 // Adds the marks of three more blocks at a time, and renumbers the replies so that they still fit.
 simd fn Lexicon.add_tails(self, guess: Member, secrets: [Member], edit replies: [u16]) {
-  var longest: Size = 0
-  for secret in secrets { longest = max(longest, @lengths[secret]) }
-  guessed = @tail(guess).first_items(block_count(longest) - 1)
+  guessed = @tail(guess).first_items(block_count(@longest(secrets)) - 1)
   for start in 0..guessed.size by 3 {
     var wide = replies.map(reply => u64(reply))
     for index in start..min(start + 3, guessed.size) {

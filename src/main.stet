@@ -7,6 +7,7 @@ import system
 import ./answers { group }
 import ./lesson
 import ./lexicon { max_answers }
+import ./replies { Table }
 import ./report
 import ./search
 import ./tree { Tree }
@@ -42,7 +43,7 @@ fn run(options: Options) {
   }
 
   print(report.sound_alikes(answers) + "\n")
-  outcome = search.run(answers, Int(options.effort) * steps_per_effort)
+  outcome = search.run(Table.new(answers), Int(options.effort) * steps_per_effort)
   tree = Tree.new(answers, outcome.plan)
   sections = [
     report.summary(tree, answers) + report.verdict(tree.depth, outcome.lower_bound),

@@ -1,122 +1,156 @@
-// The reply to every guess for every secret, packed into 16 bits however long the words are.
+// The table of every guess's reply to every secret, with one bit for each mark.
 //
-// A search only asks whether two secrets give one guess the same reply. So each guess numbers the
-// replies that it can get, and the table holds those numbers.
+// A *row* has one of a secret's marks for all of the guesses, a bit in each guess's *lane*. So a
+// secret's rows spell its packed replies side by side, and a vector handles 512 guesses at once.
+// Secrets that have the same value in a column share that row, which keeps the table small.
 import parallel
 import ./answers { Answer }
-import ./lexicon { Member, max_answers }
-import ./game { Feature, Sound, bits_per_sound }
+import ./game { Sound, bits_per_sound }
+import ./lexicon { Block, Lexicon, Member, block_count, block_size, first_column, unmatched }
 
-pub type Packed = u16
+// The bits of 512 lanes. A *tile* is one such run of lanes.
+pub const tile_lanes = 512
+pub type Bits = [u64; 8]
 
-// The reply to a guess that's the secret. The others are numbered from 1, with no gaps.
-pub const right: Packed = 0
+pub const no_bits: Bits = [u64(0); 8]
 
-// One secret's replies to 32 guesses in a row. They fill a cache line, and are compared as vectors.
-pub const lane_count = 32
-pub type Lanes = [Packed; lane_count]
+// A short secret's replies only depend on how each guess starts. So there are narrower sheets for
+// secrets of up to this many sounds, in which guesses that start alike share a lane.
+const short_reaches: [Size] = [2, 3, 4]
 
-// A tile has the Lanes of every secret, for one run of guesses. The last tile's spare lanes hold
-// the same number for every secret, so they tell nothing apart.
-pub type Table { pub readonly size: Size, pub readonly tiles: List<List<Lanes>> }
+// The last sheet reaches the end of every word.
+pub type Table { pub readonly lexicon: Lexicon, sheets: List<Sheet> }
+
+pub type Sheet {
+  pub readonly reach: Size,            // The longest secret that it's for.
+  pub readonly guesses: List<Member>,  // The first guess in each lane, in ascending order.
+  pub readonly lanes: List<u16>,       // Each guess's lane.
+  first_rows: List<Size>,              // A column's rows start here, with one for each value.
+  row_count: Size,
+  bits: List<Bits>,  // Every row's first tile, and then every row's second, and so on.
+}
 
 // No two of the answers may have equal sounds.
 pub fn Table.new(answers: [Answer]) -> Table {
-  require answers.size <= max_answers
-
-  longest = answers.map(answer => answer.sounds.size).max() else 0
-  columns = List.filled_by(longest, position => Column.new(answers, position))
-  tiles = parallel.filled_by(answers.size.ceil_div(lane_count), index => {
-    build_tile(answers, columns, index * lane_count)
-  })
-
-  Table { size: answers.size, tiles }
+  lexicon = Lexicon.new(answers)
+  longest = lexicon.lengths.max() else 0
+  reaches = short_reaches.filter(reach => reach < longest) + [longest]
+  sheets = parallel.map(reaches, reach => Sheet.new(answers, lexicon, reach, reach == longest))
+  Table { lexicon, sheets }
 }
 
-pub inline fn Table.reply(self, guess: Size, secret: Size) -> Packed {
-  @tiles[guess / lane_count][secret][guess % lane_count]
+pub inline fn Table.size(self) -> Size { @lexicon.size() }
+
+// Returns the narrowest sheet for secrets of this length.
+pub fn Table.sheet(self, length: Size) -> read Sheet {
+  @sheets.first_where(sheet => sheet.reach >= length) else panic("no word is that long")
 }
 
-pub fn Table.tells_any_apart(self, guess: Size, secrets: [Member]) -> Bool {
-  first = @reply(guess, secrets.first() else return false)
-  secrets[1..].any(secret => @reply(guess, secret) != first)
-}
-
-// Every secret's sound at one position, with a list for each feature so that loops vectorize.
-// `mask` keeps the marks of a secret that has a sound there, and clears those of a shorter one.
-type Column {
-  voicing: List<Feature> = [],
-  place: List<Feature> = [],
-  manner: List<Feature> = [],
-  mask: List<u8> = [],
-}
-
-fn Column.new(answers: [Answer], position: Size) -> Column {
-  var column = Column {}
-  for answer in answers {
-    sound = answer.sounds.get(position) else Sound { voicing: 0, place: 0, manner: 0 }
-    column.voicing.push(sound.voicing)
-    column.place.push(sound.place)
-    column.manner.push(sound.manner)
-    column.mask.push(if position < answer.sounds.size { 0xff } else { 0 })
+fn Sheet.new(answers: [Answer], lexicon: Lexicon, reach: Size, is_whole: Bool) -> Sheet {
+  (guesses, lanes) = if is_whole {
+    (lexicon.everything(), lexicon.everything())
+  } else {
+    share_lanes(answers, reach)
   }
 
-  column
-}
-
-// Shifts the marks that a guessed sound gets from each secret into that secret's code.
-simd fn Column.append_marks(self, guessed: Sound, edit codes: [u32]) {
-  require @voicing.size == codes.size, @place.size == codes.size
-  require @manner.size == codes.size, @mask.size == codes.size
-
-  for i in 0..codes.size {
-    secret = Sound { voicing: @voicing[i], place: @place[i], manner: @manner[i] }
-    codes[i] = (codes[i] << bits_per_sound) | u32(game.compare(guessed, secret) & @mask[i])
+  var first_rows = List<Size>(), row_count: Size = 0
+  for count in lexicon.value_counts.first_items(first_column(reach)) {
+    first_rows.push(row_count)
+    row_count += count
   }
+
+  var bits = List.filled(guesses.size.ceil_div(tile_lanes) * row_count, no_bits)
+  for lane, guess in guesses {
+    edit tile = bits[lane / tile_lanes * row_count..][..row_count]
+    for position in 0..min(lexicon.lengths[guess], reach) {
+      for column in first_column(position)..first_column(position) + bits_per_sound {
+        value = lexicon.value(guess, column)
+        tile[first_rows[column] + value][lane / 64 % 8] |= u64(Int(value != unmatched))
+          << (lane % 64)
+      }
+    }
+  }
+
+  Sheet { reach, guesses, lanes, first_rows, row_count, bits }
 }
 
-fn build_tile(answers: [Answer], columns: [Column], first_guess: Size) -> List<Lanes> {
-  var tile = List.filled(answers.size, [right; lane_count])
-  var codes = List.filled(answers.size, u32(0)), numbering = Numbering {}
-  for lane, guess in answers[first_guess..].first_items(lane_count) {
-    codes.fill(0)
-    var code_limit = 1
-    for position, sound in guess.sounds {
-      // Renumbering partway through a long word keeps its codes small enough to index a list.
-      if code_limit > max_answers { code_limit = numbering.renumber(edit codes, code_limit) }
-      columns[position].append_marks(sound, edit codes)
-      code_limit <<= bits_per_sound
+// Returns the first guess in each lane, and each guess's lane.
+fn share_lanes(answers: [Answer], reach: Size) -> (List<Member>, List<u16>) {
+  var by_start = Map<List<Sound>, u16>(), guesses = List<Member>(), lanes = List<u16>()
+  for guess, answer in answers {
+    lane = by_start.get_or_insert(answer.sounds.first_items(reach), u16(guesses.size))
+    if lane == guesses.size { guesses.push(Member(guess)) }
+    lanes.push(lane)
+  }
+
+  (guesses, lanes)
+}
+
+pub inline fn Sheet.tile_count(self) -> Size { @guesses.size.ceil_div(tile_lanes) }
+
+// Returns that tile of every row.
+pub inline fn Sheet.tile(self, index: Size) -> [Bits] { @bits[index * @row_count..][..@row_count] }
+
+// Returns the secrets' rows, a column at a time. It leaves out the columns in which they're all
+// alike, since those marks can't tell them apart.
+pub simd fn Sheet.rows(self, lexicon: Lexicon, secrets: [Member]) -> List<Size> {
+  require secrets.size > 0
+
+  var rows = List<Size>()
+  for index in 0..block_count(lexicon.longest(secrets)) {
+    var columns = lexicon.varying_lanes(secrets, index), at = rows.size
+    rows.grow_by(columns.count_ones() * secrets.size, 0)
+    while columns != 0 {
+      lane = columns.trailing_zeros()
+      columns &= columns - 1
+      first_row = @first_rows[index * block_size + lane]
+      for secret in secrets {
+        rows[at] = first_row + lexicon.value(secret, index * block_size + lane)
+        at += 1
+      }
+    }
+  }
+
+  rows
+}
+
+pub inline fn has_lane(lanes: [Bits], lane: Size) -> Bool {
+  (lanes[lane / tile_lanes][lane / 64 % 8] >> (lane % 64)) & 1 == 1
+}
+
+// Returns the part of this tile in which a guess is right, if the secret is in that lane.
+pub inline fn only_lane(lane: Size, tile: Size) -> Bits {
+  var bits = no_bits
+  for w in 0..8 {
+    bits[w] = if u64(lane / 64) == u64(8 * tile + w) { u64(1) << (lane % 64) } else { 0 }
+  }
+
+  bits
+}
+
+// Clears the lanes of the guesses that get the same reply from all of these secrets.
+pub simd fn Sheet.keep_telling_apart(
+  self,
+  lexicon: Lexicon,
+  secrets: [Member],
+  edit lanes: [Bits],
+) {
+  require secrets.size >= 2
+
+  // A mark that any of them gets in a column where they aren't alike is one that another doesn't.
+  rows = @rows(lexicon, secrets)
+  for index, edit kept in lanes {
+    tile = @tile(index)
+    var telling = no_bits
+    for row in rows {
+      for w in 0..8 { telling[w] |= tile[row][w] }
     }
 
-    // The guess itself is left out of the numbering, so its lane keeps `right`.
-    own = first_guess + lane
-    _ = codes.remove(own)
-    _ = numbering.renumber(edit codes, code_limit)
-    for at, code in codes { tile[at + Int(at >= own)][lane] = Packed(code + 1) }
-    codes.push(0)
-  }
-
-  tile
-}
-
-// Scratch space. `numbers` is indexed by code, and is all `unseen` between calls.
-type Numbering { numbers: List<u32> = [], seen: List<u32> = [] }
-
-const unseen = u32.max_value()
-
-// Replaces the codes by 0, 1, 2 and so on, keeping equal ones equal. Returns how many differ.
-fn Numbering.renumber(edit self, edit codes: [u32], code_limit: Int) -> Int {
-  @numbers.grow_to(code_limit, unseen)
-  @seen.clear()
-  for edit code in codes {
-    if @numbers[code] == unseen {
-      @numbers[code] = u32(@seen.size)
-      @seen.push(code)
+    for secret in secrets {
+      right = only_lane(@lanes[secret], index)
+      for w in 0..8 { telling[w] |= right[w] }
     }
 
-    code = @numbers[code]
+    for w in 0..8 { kept[w] &= telling[w] }
   }
-
-  for code in @seen { @numbers[code] = unseen }
-  @seen.size
 }

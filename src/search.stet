@@ -7,10 +7,9 @@
 // subset of it does. A *knot* for some limit is a set that can't be solved within it, such as a few
 // rhymes whose first sounds differ only in place. One small knot rules out every set that holds it,
 // and every guess that leaves it whole, which is most of the pruning.
-import ./answers { Answer }
 import ./knots { Knot, Knots }
-import ./lexicon { Lexicon, Member }
-import ./ratings { Rating, find_separator, rate }
+import ./lexicon { Member }
+import ./rankings { Ranking, most_promising, raised_bound }
 import ./replies { Table }
 import ./splits { Split }
 import ./tree { Plan }
@@ -29,21 +28,20 @@ type OutOfSteps {}
 const steps_per_set = 500
 
 type Search {
-  lexicon: Lexicon,
-  table: Table,
+  table: read Table,
   steps_left: Int,
   lower_bound: Int = 1,
   choices: Map<List<Member>, Choice> = Map(),  // The key is a set of candidates.
   knots: Map<Int, Knots> = Map(),              // The key is a limit.
 }
 
-// `max_steps` limits the work after the greedy plan is made. A step is about as much work as
-// looking up one reply. It isn't a time, so every machine finds the same plan.
-pub fn run(answers: [Answer], max_steps: Int) -> Outcome {
-  require answers.size > 0
+// `max_steps` limits the work after the greedy plan is made. A step is a fixed measure of work, as
+// if each reply were looked up by itself. It isn't a time, so every machine finds the same plan.
+pub fn run(table: Table, max_steps: Int) -> Outcome {
+  require table.size() > 0
 
-  var search = Search.new(answers, max_steps)
-  everything = search.lexicon.everything()
+  everything = table.lexicon.everything()
+  var search = Search { table, steps_left: max_steps }
   var depth = search.choose_greedily(everything)
   while search.lower_bound < depth {
     verdict = search.solve(everything, depth - 1) catch OutOfSteps(_) { break }
@@ -58,32 +56,25 @@ pub fn run(answers: [Answer], max_steps: Int) -> Outcome {
   Outcome { plan, lower_bound: search.lower_bound, steps_left: search.steps_left }
 }
 
-fn Search.new(answers: [Answer], max_steps: Int) -> Search {
-  Search { lexicon: Lexicon.new(answers), table: Table.new(answers), steps_left: max_steps }
-}
-
 // Notes that some of the candidates need this many guesses.
 fn Search.raise_bound(edit self, guesses: Int) { @lower_bound = max(@lower_bound, guesses) }
 
 // Makes the most promising guess at every turn, and returns the depth.
 fn Search.choose_greedily(edit self, candidates: [Member]) -> Int {
-  guess = @most_promising(candidates)
+  pick = most_promising(@table, candidates)
+  split = Split.new(@table.lexicon, pick.guess, candidates)
+  @raise_bound(min(candidates.size, 2))
+  if pick.confused_pairs > 0 {
+    @raise_bound(raised_bound(@table, candidates, split.parts.size, max(@lower_bound, 3)))
+  }
+
   var depth = 1
-  split = Split.new(@lexicon, guess, candidates)
   for part in split.parts {
     depth = max(depth, 1 + @choose_greedily(split.members(part, candidates)))
   }
 
-  @choices[candidates] = Choice { guess, depth }
+  @choices[candidates] = Choice { guess: pick.guess, depth }
   depth
-}
-
-fn Search.most_promising(edit self, candidates: [Member]) -> Member {
-  @raise_bound(min(candidates.size, 2))
-  if find_separator(@table, candidates) is some(guess) { return Member(guess) }
-  ratings = rate(@table, candidates)
-  @raise_bound(counting_bound(candidates.size, ratings))
-  ranked(ratings, candidates)[0]
 }
 
 // Looks for a plan that finds each of the candidates within `limit` guesses.
@@ -106,22 +97,26 @@ fn Search.solve(edit self, candidates: [Member], limit: Int) -> Verdict {
 
 // Two guesses are enough just when the first can tell all the candidates apart.
 fn Search.is_separable(edit self, candidates: [Member]) -> Bool {
-  @spend(@table.size)
-  find_separator(@table, candidates) is not none
+  @spend(@table.size())
+  most_promising(@table, candidates).confused_pairs == 0
 }
 
 fn Search.try_guesses(edit self, candidates: [Member], limit: Int) -> Verdict {
-  @spend(candidates.size * @table.size)
-  ratings = rate(@table, candidates)
-  if counting_bound(candidates.size, ratings) > limit { return :stuck(candidates) }
+  @spend(candidates.size * @table.size())
+  var ranking = Ranking.new(@table, candidates)
 
   // If every guess leaves some knot whole, those knots together make one for this limit.
-  var guesses = ranked(ratings, candidates), tangle = Knot()
-  while guesses.first() is some(guess) {
-    verdict = @try_guess(guess, candidates, limit)
+  var tangle = Knot()
+  while ranking.best() is some(pick) {
+    split = Split.new(@table.lexicon, pick.guess, candidates)
+    if tangle.is_empty() and raised_bound(@table, candidates, split.parts.size, limit) > limit {
+      return :stuck(candidates)
+    }
+
+    verdict = @try_guess(pick.guess, split, candidates, limit)
     :stuck(knot) = verdict else return verdict
     tangle.extend(knot)
-    guesses.retain(other => @table.tells_any_apart(other, knot))
+    ranking.require_dividing(knot)
   }
 
   tangle.sort()
@@ -130,9 +125,14 @@ fn Search.try_guesses(edit self, candidates: [Member], limit: Int) -> Verdict {
 }
 
 // If the guess won't do, the knot is one for `limit - 1` that it leaves whole.
-fn Search.try_guess(edit self, guess: Member, candidates: [Member], limit: Int) -> Verdict {
-  @spend(@table.size)
-  split = Split.new(@lexicon, guess, candidates)
+fn Search.try_guess(
+  edit self,
+  guess: Member,
+  split: Split,
+  candidates: [Member],
+  limit: Int,
+) -> Verdict {
+  @spend(@table.size())
   var depth = 1
   for part in split.parts {  // The largest is the likeliest to be too hard.
     match @solve(split.members(part, candidates), limit - 1) {
@@ -156,14 +156,15 @@ fn Search.learn(edit self, found: Knot, limit: Int) -> Knot {
     if @solve(others, limit) is :stuck(smaller) { knot = smaller }
   }
 
-  @knots.get_or_insert_by(limit, () => Knots.new(@table.size)).add(knot)
+  @knots.get_or_insert_by(limit, () => Knots.new(@table.size())).add(knot)
   knot
 }
 
 fn Search.known_knot(edit self, candidates: [Member], limit: Int) -> Knot? {
   var steps = steps_per_set
-  knot =
-    @knots.get_or_insert_by(limit, () => Knots.new(@table.size)).find_inside(candidates, edit steps)
+  knot = @knots
+    .get_or_insert_by(limit, () => Knots.new(@table.size()))
+    .find_inside(candidates, edit steps)
   @spend(steps)
   knot
 }
@@ -171,30 +172,4 @@ fn Search.known_knot(edit self, candidates: [Member], limit: Int) -> Knot? {
 fn Search.spend(edit self, steps: Int) {
   if steps > @steps_left { fail OutOfSteps {} }
   @steps_left -= steps
-}
-
-// A guess finds one secret, and leads to at most `widest` branches. So d guesses can find at most
-// 1 + widest + … + widest^(d - 1) secrets. This returns the least d for which that's enough.
-fn counting_bound(candidate_count: Size, ratings: [Rating]) -> Int {
-  widest: Int = ratings.map(rating => rating.branch_count).max() else panic("there's a guess")
-  var guesses = 1, findable = 1
-  while findable < candidate_count {
-    findable = 1 + widest * findable
-    guesses += 1
-  }
-
-  guesses
-}
-
-// Returns the guesses that tell any of the candidates apart, with the most promising first.
-fn ranked(ratings: [Rating], candidates: [Member]) -> List<Member> {
-  count = candidates.size
-  var guesses = List.filled_by(ratings.size, guess => Member(guess))
-  guesses.retain(guess => ratings[guess].largest_part < count)
-
-  // A candidate wins a tie, since it might be right.
-  var is_candidate = List.filled(ratings.size, false)
-  for member in candidates { is_candidate[member] = true }
-  guesses.sort_by_int(guess => 2 * Int(ratings[guess].confused_pairs) - Int(is_candidate[guess]))
-  guesses
 }

@@ -33,7 +33,7 @@ fn fewest_guesses(answers: [Answer]) -> Int {
 
 // Returns the search's lower bound, and the depth of its tree.
 fn bounds(answers: [Answer], max_steps: Int) -> (Int, Int) {
-  outcome = run(answers, max_steps)
+  outcome = run(Table.new(answers), max_steps)
   (outcome.lower_bound, Tree.new(answers, outcome.plan).depth)
 }
 
@@ -66,9 +66,10 @@ test "wherever the effort runs out, the plan is whole and the bound is true" (
 test "the model can't solve a knot, but can without any one member" (seed: u64) {
   answers = random_answers(seed, 16, 1, 70)
   words = answers.map(answer => answer.sounds)
-  var search = Search.new(answers, ample_steps)
+  table = Table.new(answers)
+  var search = Search { table, steps_left: ample_steps }
   for limit in [4, 3, 2] {
-    :stuck(found) = search.solve(search.lexicon.everything(), limit) else continue
+    :stuck(found) = search.solve(table.lexicon.everything(), limit) else continue
     secrets = search.learn(found, limit).map(member => words[member])
     expect not can_win(words, secrets, limit)
     expect secrets.all(spared => can_win(words, secrets.filter(other => other != spared), limit))
@@ -86,7 +87,7 @@ fn add_guesses(edit guesses: Map<List<Size>, Size>, tree: Tree) {
 }
 
 fn expect_plain_outcome(answers: [Answer], max_steps: Int) {
-  outcome = run(answers, max_steps)
+  outcome = run(Table.new(answers), max_steps)
   var guesses = Map<List<Size>, Size>()
   add_guesses(edit guesses, Tree.new(answers, outcome.plan))
   expect plain.run(answers, max_steps)

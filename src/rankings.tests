@@ -1,0 +1,47 @@
+import random
+import ./answers { Answer }
+import ./plain
+import ./samples { answers_of, random_answers, random_members }
+
+// Takes the best guess and then withdraws some, as a search does, until none is left.
+fn expect_plain_ranking(answers: [Answer], candidates: [Member], seed: u64) {
+  if candidates.size < 2 { return }
+  (table, replies) = (Table.new(answers), plain.Replies.new(answers))
+  secrets = candidates.map(member => Size(member))
+  expect raised_bound(table, candidates, 1, 1) == replies.counting_bound(secrets)
+
+  var ranking = Ranking.new(table, candidates), expected = replies.ranked(secrets)
+  var rng = random.new(seed)
+  while expected.first() is some(guess) {
+    confused_pairs = replies.rate(guess, secrets).confused_pairs
+    expect ranking.best() == Pick { guess: Member(guess), confused_pairs }
+
+    parts = replies.split(guess, secrets).filter(part => part.size >= 2)
+    knot = rng.choice(parts) else secrets.filter(_ => rng.below(2) == 0)
+    if knot.size < 2 { return }
+    ranking.require_dividing(knot.map(secret => Member(secret)))
+    expected.retain(other => replies.tells_any_apart(other, knot))
+    if parts.is_empty() { return }
+  }
+
+  expect ranking.best() is none
+}
+
+test "guesses are offered in the plain order" (seed: u64, shape: [u8; 4]) {
+  answers = random_answers(seed, 45, 1 + shape[0] % 12, max(shape[1], 1))
+  short = random_members(seed, answers.size, shape[2] % 45)
+    .filter(member => answers[member].sounds.size <= 1 + shape[3] % 12)
+  expect_plain_ranking(answers, short, seed)
+}
+
+test "so they are for many candidates, across several tiles and jobs" {
+  set_time_limit(120s)
+  answers = random_answers(1, 640, 7, 30)
+  expect answers.size > 512
+  expect_plain_ranking(answers, random_members(2, answers.size, each(9, answers.size)), 3)
+}
+
+test "a candidate that others start with is told apart from them" {
+  answers = answers_of([[1, 1, 2], [1], [1, 1], [1, 1, 1], [1, 1, 1, 1, 1, 1, 1]])
+  expect_plain_ranking(answers, random_members(u64(each(0..10)), 5, each(2..=5)), 1)
+}

@@ -4,36 +4,72 @@
 import parallel
 import ./crowds { Crowd }
 import ./lexicon { Member }
+import ./ratings { Ratings }
 import ./replies { Bits, Sheet, Table }
 import ./splits { Split }
 
 pub data Pick { guess: Member, confused_pairs: Int }
 
+// Comparing every pair is quicker than counting replies, for up to this many candidates, and this
+// many sounds in all.
+const max_compared = 256
+const max_compared_sounds = 2560
+
+// Up to this many candidates are first tried by themselves, if the table has many lanes for them.
+const max_tried = 64
+
 pub type Ranking {
   table: read Table,
   sheet: read Sheet,
-  lanes: List<Bits>,  // The guesses that are still on offer.
-  crowd: Crowd,
+  method: Method,
+  lanes: List<Bits> = [],  // The guesses that are still on offer.
 }
+
+// No guess beats the first candidate that tells them all apart.
+type Method = separator(Member) | compared(Ratings) | counted(Box<Crowd>)
 
 pub fn Ranking.new(table: Table, candidates: [Member]) -> Ranking {
-  require candidates.size >= 2
+  require candidates.size > 0
 
-  sheet = table.sheet(table.lexicon.longest(candidates))
-  var lanes = List.filled(sheet.tile_count(), [u64.max_value(); 8])
-  sheet.keep_telling_apart(table.lexicon, candidates, edit lanes)
-  Ranking { table, sheet, lanes, crowd: Crowd.new(table, sheet, candidates) }
+  longest = table.lexicon.longest(candidates)
+  sheet = table.sheet(longest)
+  if own_separator(table, sheet, candidates) is some(guess) {
+    return Ranking { table, sheet, method: :separator(guess) }
+  }
+
+  method: Method = if candidates.size <= max_compared
+      and candidates.size * longest <= max_compared_sounds {
+    :compared(Ratings.new(table.lexicon, sheet, candidates))
+  } else {
+    :counted(Box.of(Crowd.new(table, sheet, candidates)))
+  }
+
+  lanes = List.filled(sheet.tile_count(), [u64.max_value(); 8])
+  Ranking { table, sheet, method, lanes }
 }
 
-pub fn Ranking.best(edit self) -> Pick? {
-  (guess, confused_pairs) = try @crowd.best(@table.lexicon, @sheet, @lanes)
+fn own_separator(table: Table, sheet: Sheet, candidates: [Member]) -> Member? {
+  if candidates.size <= 2 { return candidates[0] }
+  if sheet.tile_count() <= 2 or candidates.size > max_tried { return none }
+  candidates.first_where(guess => {
+    Split.new(table.lexicon, guess, candidates).parts.size == candidates.size - 1
+  })
+}
+
+// There's always a guess to offer until some have been withdrawn.
+pub fn Ranking.best(edit self, candidates: [Member]) -> Pick? {
+  (guess, confused_pairs) = try match edit @method {
+    :separator(guess) => some((guess, 0))
+    :compared(ratings) => ratings.best(@sheet, candidates, @lanes)
+    :counted(crowd) => crowd.best(@table.lexicon, @sheet, @lanes)
+  }
+
   Pick { guess, confused_pairs }
 }
 
 pub fn most_promising(table: Table, candidates: [Member]) -> Pick {
-  if candidates.size <= 2 { return Pick { guess: candidates[0], confused_pairs: 0 } }
   var ranking = Ranking.new(table, candidates)
-  ranking.best() else panic("a candidate tells itself from the others")
+  ranking.best(candidates) else panic("no guess has been withdrawn")
 }
 
 // Withdraws every guess that gets the same reply from all of these candidates.

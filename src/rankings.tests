@@ -14,7 +14,7 @@ fn expect_plain_ranking(answers: [Answer], candidates: [Member], seed: u64) {
   var rng = random.new(seed)
   while expected.first() is some(guess) {
     confused_pairs = replies.rate(guess, secrets).confused_pairs
-    expect ranking.best() == Pick { guess: Member(guess), confused_pairs }
+    expect ranking.best(candidates) == Pick { guess: Member(guess), confused_pairs }
 
     parts = replies.split(guess, secrets).filter(part => part.size >= 2)
     knot = rng.choice(parts) else secrets.filter(_ => rng.below(2) == 0)
@@ -24,7 +24,7 @@ fn expect_plain_ranking(answers: [Answer], candidates: [Member], seed: u64) {
     if parts.is_empty() { return }
   }
 
-  expect ranking.best() is none
+  expect ranking.best(candidates) is none
 }
 
 test "guesses are offered in the plain order" (seed: u64, shape: [u8; 4]) {
@@ -38,7 +38,11 @@ test "so they are for many candidates, across several tiles and jobs" {
   set_time_limit(120s)
   answers = random_answers(1, 640, 7, 30)
   expect answers.size > 512
-  expect_plain_ranking(answers, random_members(2, answers.size, each(9, answers.size)), 3)
+  expect_plain_ranking(
+    answers,
+    random_members(2, answers.size, each(9, max_compared, max_compared + 1, answers.size)),
+    3,
+  )
 }
 
 test "a candidate that others start with is told apart from them" {

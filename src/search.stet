@@ -86,13 +86,27 @@ fn Search.solve(edit self, candidates: [Member], limit: Int) -> Verdict {
   }
 
   if @known_knot(candidates, limit) is some(knot) { return :stuck(knot) }
-  if @is_separable(candidates) { return :solved(@choose_greedily(candidates)) }
-  if limit > 2 { return @try_guesses(candidates, limit) }
+  @spend(@table.size())
+  var ranking = Ranking.new(@table, candidates)
+  first = ranking.best(candidates) else panic("no guess has been withdrawn")
+  if first.confused_pairs == 0 { return :solved(@choose_separator(first.guess, candidates)) }
+  if limit > 2 { return @try_guesses(ranking, first.guess, candidates, limit) }
 
   // A few members are usually enough for a knot, and halving gets near that quickly.
   var count = candidates.size
   while not @is_separable(candidates[..count / 2]) { count /= 2 }
-  :stuck(candidates[..count])
+  :stuck(copy candidates[..count])
+}
+
+// The guess leaves each of the others by itself. Returns the depth.
+fn Search.choose_separator(edit self, guess: Member, candidates: [Member]) -> Int {
+  for other in candidates {
+    if other != guess { @choices[[other]] = Choice { guess: other, depth: 1 } }
+  }
+
+  depth = min(candidates.size, 2)
+  @choices[candidates] = Choice { guess, depth }
+  depth
 }
 
 // Two guesses are enough just when the first can tell all the candidates apart.
@@ -101,22 +115,27 @@ fn Search.is_separable(edit self, candidates: [Member]) -> Bool {
   most_promising(@table, candidates).confused_pairs == 0
 }
 
-fn Search.try_guesses(edit self, candidates: [Member], limit: Int) -> Verdict {
+// Tries the ranking's guesses in turn. `first` is its best.
+fn Search.try_guesses(
+  edit self,
+  take ranking: Ranking,
+  first: Member,
+  candidates: [Member],
+  limit: Int,
+) -> Verdict {
   @spend(candidates.size * @table.size())
-  var ranking = Ranking.new(@table, candidates)
+  var guess = first, split = Split.new(@table.lexicon, guess, candidates)
+  if raised_bound(@table, candidates, split.parts.size, limit) > limit { return :stuck(candidates) }
 
   // If every guess leaves some knot whole, those knots together make one for this limit.
   var tangle = Knot()
-  while ranking.best() is some(pick) {
-    split = Split.new(@table.lexicon, pick.guess, candidates)
-    if tangle.is_empty() and raised_bound(@table, candidates, split.parts.size, limit) > limit {
-      return :stuck(candidates)
-    }
-
-    verdict = @try_guess(pick.guess, split, candidates, limit)
+  loop {
+    verdict = @try_guess(guess, split, candidates, limit)
     :stuck(knot) = verdict else return verdict
     tangle.extend(knot)
     ranking.require_dividing(knot)
+    guess = ranking.best(candidates)?.guess else break
+    split = Split.new(@table.lexicon, guess, candidates)
   }
 
   tangle.sort()

@@ -7,18 +7,16 @@
 // subset of it does. A *knot* for some limit is a set that can't be solved within it, such as a few
 // rhymes whose first sounds differ only in place. One small knot rules out every set that holds it,
 // and every guess that leaves it whole, which is most of the pruning.
+import ./greedy
 import ./knots { Knot, Knots }
 import ./lexicon { Member }
+import ./plans { Choice, Plan }
 import ./rankings { Ranking, most_promising, raised_bound }
 import ./replies { Table }
 import ./splits { Split }
-import ./tree { Plan }
 
 // No plan at all finds every secret in fewer guesses than `lower_bound`.
 pub data Outcome { plan: Plan, lower_bound: Int, steps_left: Int }
-
-// The best way that's known to find one of a set of candidates.
-data Choice { guess: Member, depth: Int }
 
 type Verdict = solved(depth: Int) | stuck(Knot)
 
@@ -30,9 +28,9 @@ const steps_per_set = 500
 type Search {
   table: read Table,
   steps_left: Int,
-  lower_bound: Int = 1,
-  choices: Map<List<Member>, Choice> = Map(),  // The key is a set of candidates.
-  knots: Map<Int, Knots> = Map(),              // The key is a limit.
+  lower_bound: Int,
+  plan: Plan,
+  knots: Map<Int, Knots> = Map(),  // The key is a limit.
 }
 
 // `max_steps` limits the work after the greedy plan is made. A step is a fixed measure of work, as
@@ -41,8 +39,15 @@ pub fn run(table: Table, max_steps: Int) -> Outcome {
   require table.size() > 0
 
   everything = table.lexicon.everything()
-  var search = Search { table, steps_left: max_steps }
-  var depth = search.choose_greedily(everything)
+  first = greedy.plan(table)
+  var depth: Int = first.depth
+  var search = Search {
+    table,
+    steps_left: max_steps,
+    lower_bound: first.lower_bound,
+    plan: first.plan,
+  }
+
   while search.lower_bound < depth {
     verdict = search.solve(everything, depth - 1) catch OutOfSteps(_) { break }
     match verdict {
@@ -51,39 +56,17 @@ pub fn run(table: Table, max_steps: Int) -> Outcome {
     }
   }
 
-  var plan: Plan = Map()
-  for key, choice in search.choices { plan[key] = choice.guess }
-  Outcome { plan, lower_bound: search.lower_bound, steps_left: search.steps_left }
+  Outcome { plan: search.plan, lower_bound: search.lower_bound, steps_left: search.steps_left }
 }
 
 // Notes that some of the candidates need this many guesses.
 fn Search.raise_bound(edit self, guesses: Int) { @lower_bound = max(@lower_bound, guesses) }
 
-// Makes the most promising guess at every turn, and returns the depth.
-fn Search.choose_greedily(edit self, candidates: [Member]) -> Int {
-  pick = most_promising(@table, candidates)
-  split = Split.new(@table.lexicon, pick.guess, candidates)
-  @raise_bound(min(candidates.size, 2))
-  if pick.confused_pairs > 0 {
-    @raise_bound(raised_bound(@table, candidates, split.parts.size, max(@lower_bound, 3)))
-  }
-
-  var depth = 1
-  for part in split.parts {
-    depth = max(depth, 1 + @choose_greedily(split.members(part, candidates)))
-  }
-
-  @choices[candidates] = Choice { guess: pick.guess, depth }
-  depth
-}
-
 // Looks for a plan that finds each of the candidates within `limit` guesses.
 fn Search.solve(edit self, candidates: [Member], limit: Int) -> Verdict {
   require limit >= 2
 
-  if @choices.get(candidates) is some(known) and known.depth <= limit {
-    return :solved(known.depth)
-  }
+  if @plan.get(candidates) is some(known) and known.depth <= limit { return :solved(known.depth) }
 
   if @known_knot(candidates, limit) is some(knot) { return :stuck(knot) }
   @spend(@table.size())
@@ -101,11 +84,11 @@ fn Search.solve(edit self, candidates: [Member], limit: Int) -> Verdict {
 // The guess leaves each of the others by itself. Returns the depth.
 fn Search.choose_separator(edit self, guess: Member, candidates: [Member]) -> Int {
   for other in candidates {
-    if other != guess { @choices[[other]] = Choice { guess: other, depth: 1 } }
+    if other != guess { @plan.put_single(other) }
   }
 
   depth = min(candidates.size, 2)
-  @choices[candidates] = Choice { guess, depth }
+  @plan.put(candidates, Choice { guess, depth })
   depth
 }
 
@@ -160,7 +143,7 @@ fn Search.try_guess(
     }
   }
 
-  @choices[candidates] = Choice { guess, depth }
+  @plan.put(candidates, Choice { guess, depth })
   :solved(depth)
 }
 

@@ -67,7 +67,13 @@ test "the model can't solve a knot, but can without any one member" (seed: u64) 
   answers = random_answers(seed, 16, 1, 70)
   words = answers.map(answer => answer.sounds)
   table = Table.new(answers)
-  var search = Search { table, steps_left: ample_steps }
+  var search = Search {
+    table,
+    steps_left: ample_steps,
+    lower_bound: 1,
+    plan: Plan.new(table.size()),
+  }
+
   for limit in [4, 3, 2] {
     :stuck(found) = search.solve(table.lexicon.everything(), limit) else continue
     secrets = search.learn(found, limit).map(member => words[member])

@@ -3,9 +3,7 @@
 import ./answers { Answer }
 import ./game { Reply }
 import ./lexicon { Member }
-
-// The guess to make for each set of candidates, by its members.
-pub type Plan = Map<List<Member>, Size>
+import ./plans { Plan }
 
 // `depth` is the most guesses that any candidate takes, counting this one.
 pub data Tree { candidates: List<Size>, guess: Size, depth: Int, branches: List<Branch> }
@@ -23,8 +21,7 @@ pub fn Tree.new(answers: [Answer], plan: Plan) -> Tree {
 fn grow(answers: [Answer], plan: Plan, candidates: [Size]) -> Tree {
   claim is_exact(result, answers) and result.candidates == candidates
 
-  guess =
-    plan.get(candidates.map(secret => Member(secret))) else panic("the plan covers every branch")
+  guess = planned_guess(plan, candidates)
   parts =
     candidates.filter(secret => secret != guess).group_by(secret => reply(answers, guess, secret))
   var branches = List<Branch>(), depth = 1
@@ -35,6 +32,13 @@ fn grow(answers: [Answer], plan: Plan, candidates: [Size]) -> Tree {
   }
 
   Tree { candidates, guess, depth, branches }
+}
+
+fn planned_guess(plan: Plan, candidates: [Size]) -> Size {
+  if candidates.size == 1 { return candidates[0] }
+  choice =
+    plan.get(candidates.map(secret => Member(secret))) else panic("the plan covers every branch")
+  choice.guess
 }
 
 // Follows the tree as a student would, and returns the guesses that were made.

@@ -1,6 +1,14 @@
+import ./plans { Choice }
 import ./samples { answers_of }
 
-fn plan_of(guesses: [(List<Member>, Size)]) -> Plan { Map.of_pairs(guesses) }
+fn plan_of(guesses: [(List<Member>, Member)]) -> Plan {
+  var plan = Plan.new(4)
+  for (candidates, guess) in guesses {
+    plan.put(candidates, Choice { guess, depth: candidates.size })
+  }
+
+  plan
+}
 
 // Sounds 2 and 4 differ from sound 0 only in place, and sound 1 only in voicing.
 fn four_answers() -> List<Answer> { answers_of([[0], [1], [2], [4]]) }

@@ -22,4 +22,9 @@ pub fn group(words: [Word]) -> List<Answer> {
   words.group_by(word => word.sounds).map((sounds, alike) => Answer { sounds, words: alike })
 }
 
-pub fn Answer.name(self) -> Text { @words.map(word => word.spelling).join(" / ") }
+pub fn Answer.add_name(self, edit text: Text) {
+  for at, word in @words {
+    if at > 0 { text.add(" / ") }
+    text.add(word.spelling)
+  }
+}

@@ -42,19 +42,23 @@ fn run(options: Options) {
     fail Failure.bad_lesson("more than {max_answers.with_commas()} of the words sound different")
   }
 
-  print(report.sound_alikes(answers) + "\n")
+  print([report.sound_alikes(answers), "\n"])
   outcome = search.run(Table.new(answers), Int(options.effort) * steps_per_effort)
   tree = Tree.new(answers, outcome.plan)
-  sections = [
-    report.summary(tree, answers) + report.verdict(tree.depth, outcome.lower_bound),
+  print([
+    report.summary(tree),
+    report.verdict(tree.depth, outcome.lower_bound),
+    "\n",
     report.outline(tree, answers),
+    "\n",
     report.hardest_secrets(tree, answers),
-  ]
-  print(sections.join("\n"))
+  ])
 }
 
-fn print(text: Str) {
-  io.with_stdout(add => add(text)) catch e {
+fn print(pieces: [Text]) {
+  io.with_stdout(add => {
+    for piece in pieces { add(piece) }
+  }) catch e {
     fail Failure.write_failed("the output is incomplete: {e}")
   }
 }

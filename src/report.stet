@@ -1,7 +1,7 @@
 // Writes what the teacher reads.
 import ./answers { Answer }
-import ./game { Marks, manner_mark, place_mark, voicing_mark }
-import ./tree { Tree, is_exact }
+import ./game { Marks, bits_per_sound, manner_mark, place_mark, voicing_mark }
+import ./tree { Branch, Tree }
 
 const legend = """
   A reply has three marks for each sound of the guess: V, P and M if its voicing,
@@ -10,20 +10,31 @@ const legend = """
   """
 
 pub fn sound_alikes(answers: [Answer]) -> Text {
-  groups = answers.filter(answer => answer.words.size > 1)
-  if groups.is_empty() { return "Every word can be told apart from the others.\n" }
+  if answers.all(answer => answer.words.size == 1) {
+    return "Every word can be told apart from the others.\n"
+  }
+
   var text = "No reply can tell these words apart, so each line counts as one secret:\n"
-  for group in groups { text.add("  {group.name()}\n") }
+  for answer in answers {
+    if answer.words.size == 1 { continue }
+    text.add("  ")
+    answer.add_name(edit text)
+    text.push('\n')
+  }
+
   text
 }
 
-pub fn summary(tree: Tree, answers: [Answer]) -> Text {
-  proved require is_exact(tree, answers)
-
+pub fn summary(tree: Tree) -> Text {
   secrets = tree.candidates
-  average = F64(secrets.sum(secret => tree.play(answers, secret).size)) / F64(secrets.size)
+  average = F64(total_guesses(tree)) / F64(secrets.size)
   "Every secret is found within {tree.depth.with_noun("guess", "guesses")}. "
     + "The average over {secrets.size.with_noun("secret", "secrets")} is {average.to_fixed(2)}.\n"
+}
+
+// Each guess is made once for each of its candidates.
+fn total_guesses(tree: Tree) -> Int {
+  tree.candidates.size + tree.branches.sum(branch => total_guesses(branch.tree))
 }
 
 pub fn verdict(depth: Int, lower_bound: Int) -> Text {
@@ -34,28 +45,55 @@ pub fn verdict(depth: Int, lower_bound: Int) -> Text {
 }
 
 pub fn outline(tree: Tree, answers: [Answer]) -> Text {
-  var text = "{legend}\nStart with "
-  add_tree(edit text, tree, answers, "")
+  var text = "{legend}\nStart with ", margin = ""
+  add_tree(edit text, tree, answers, edit margin)
   text
 }
 
 // Finishes the current line with the tree's guess, and draws its branches below, after `margin`.
-fn add_tree(edit text: Text, tree: Tree, answers: [Answer], margin: Str) {
-  text.add(answers[tree.guess].name())
+fn add_tree(edit text: Text, tree: Tree, answers: [Answer], edit margin: Text) {
+  answers[tree.guess].add_name(edit text)
   if tree.candidates.size > 1 {
     caveat = if tree.candidates.has(tree.guess) { "" } else { ", just for the clue" }
     text.add("  ({tree.candidates.size} left{caveat})")
   }
 
   text.push('\n')
-  order = List.filled_by(tree.branches.size, at => at).sorted_by(at => tree.branches[at].reply[..])
-  for rank, at in reverse order {
+  if tree.branches.is_empty() { return }
+  margin_size = margin.size
+  for rank, at in reverse by_reply(tree.branches) {
     branch = tree.branches[at]
-    (fork, below) = if rank == 0 { ("└─ ", "   ") } else { ("├─ ", "│  ") }
-    text.add("{margin}{fork}{branch.reply.map(marks_text).join(" ")} → ")
-    add_tree(edit text, branch.tree, answers, margin + below)
+    text.add(margin)
+    text.add(if rank == 0 { "└─ " } else { "├─ " })
+    for marks in branch.reply { text.add(marks_texts[marks]) }
+    text.add("→ ")
+    margin.add(if rank == 0 { "   " } else { "│  " })
+    add_tree(edit text, branch.tree, answers, edit margin)
+    margin.truncate(margin_size)
   }
 }
+
+// The marks of this many sounds fit in an Int, which is much quicker to sort by.
+const max_packed_sounds = 21
+
+// Returns the branches' positions, in the order of their replies, which are all of one length.
+fn by_reply(branches: [Branch]) -> List<Int> {
+  var order = List.filled_by(branches.size, at => at)
+  for start in reverse 0..branches[0].reply.size.ceil_div(max_packed_sounds) {
+    order.sort_by_int(at => {
+      var packed = 0
+      for marks in branches[at].reply[start * max_packed_sounds..].first_items(max_packed_sounds) {
+        packed = (packed << bits_per_sound) | Int(marks)
+      }
+
+      packed
+    })
+  }
+
+  order
+}
+
+const marks_texts = List.filled_by(1 << bits_per_sound, marks => "{marks_text(Marks(marks))} ")
 
 fn marks_text(marks: Marks) -> Text {
   var text = ""
@@ -66,16 +104,34 @@ fn marks_text(marks: Marks) -> Text {
 }
 
 pub fn hardest_secrets(tree: Tree, answers: [Answer]) -> Text {
-  proved require is_exact(tree, answers)
+  var games = List<List<Size>>(), earlier = List<Size>()
+  add_longest_games(edit games, tree, edit earlier)
+  games.sort_by_int(guesses => guesses[tree.depth - 1])
 
   var text = "The hardest secrets take {tree.depth.with_noun("guess", "guesses")}:\n"
-  for secret in tree.candidates {
-    guesses = tree.play(answers, secret)
-    if guesses.size < tree.depth { continue }
-    text.add(
-      "  {answers[secret].name()}: {guesses.map(guess => answers[guess].name()).join(" → ")}\n"
-    )
+  for guesses in games {
+    text.add("  ")
+    answers[guesses[tree.depth - 1]].add_name(edit text)
+    for turn, guess in guesses {
+      text.add(if turn == 0 { ": " } else { " → " })
+      answers[guess].add_name(edit text)
+    }
+
+    text.push('\n')
   }
 
   text
+}
+
+// Adds the guesses of each game that lasts the tree's whole depth. The last of them is its secret.
+fn add_longest_games(edit games: List<List<Size>>, tree: Tree, edit earlier: List<Size>) {
+  earlier.push(tree.guess)
+  if tree.branches.is_empty() { games.push(earlier) }
+  for branch in tree.branches {
+    if branch.tree.depth == tree.depth - 1 {
+      add_longest_games(edit games, branch.tree, edit earlier)
+    }
+  }
+
+  earlier.truncate(earlier.size - 1)
 }

@@ -2,7 +2,7 @@
 import parallel
 import ./lexicon { Member }
 import ./plans { Choice, Plan }
-import ./rankings { most_promising, raised_bound }
+import ./rankings { Pick, most_promising, raised_bound }
 import ./replies { Table }
 import ./splits { Split }
 
@@ -12,9 +12,9 @@ pub data Greedy { plan: Plan, depth: Size, lower_bound: Int }
 // The choices for one branch of the first guess, apart from those for single candidates.
 type Branch { lower_bound: Int, choices: List<(List<Member>, Choice)> = [] }
 
-pub fn plan(table: Table) -> Greedy {
+// `pick` is the most promising first guess.
+pub fn plan(table: Table, pick: Pick) -> Greedy {
   everything = table.lexicon.everything()
-  pick = most_promising(table, everything)
   split = Split.new(table.lexicon, pick.guess, everything)
 
   // Each guess is a candidate here, so one that confuses a pair has too few branches for two turns.

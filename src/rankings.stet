@@ -80,13 +80,16 @@ pub fn Ranking.require_dividing(edit self, knot: [Member]) {
 // Returns the larger of `known` and a bound on the guesses that the candidates need. `branch_count`
 // is that of any one guess, which is nearly always enough to show that `known` is the larger.
 pub fn raised_bound(table: Table, candidates: [Member], branch_count: Size, known: Int) -> Int {
-  if counting_bound(candidates.size, branch_count) <= known { return known }
-  widest = parallel.reduce(
-    table.lexicon.everything(),
-    0,
-    (most, guess) => max(most, Split.new(table.lexicon, guess, candidates).parts.size),
-    (a, b) => max(a, b),
-  )
+  var widest: Int = branch_count, tried: Size = 0
+  while tried < table.size() and counting_bound(candidates.size, widest) > known {
+    batch = min(max(tried, 4), table.size() - tried)
+    widths = parallel.filled_by(
+      batch,
+      at => Split.new(table.lexicon, Member(tried + at), candidates).parts.size,
+    )
+    for width in widths { widest = max(widest, width) }
+    tried += batch
+  }
 
   max(known, counting_bound(candidates.size, widest))
 }

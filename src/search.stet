@@ -27,10 +27,11 @@ const steps_per_set = 500
 
 type Search {
   table: read Table,
+  opening: Ranking,  // The ranking for all of the answers, which is by far the dearest to make.
   steps_left: Int,
   lower_bound: Int,
   plan: Plan,
-  knots: Map<Int, Knots> = Map(),  // The key is a limit.
+  knots: Knots = Knots.new(),
 }
 
 // `max_steps` limits the work after the greedy plan is made. A step is a fixed measure of work, as
@@ -39,10 +40,12 @@ pub fn run(table: Table, max_steps: Int) -> Outcome {
   require table.size() > 0
 
   everything = table.lexicon.everything()
-  first = greedy.plan(table)
+  var opening = Ranking.new(table, everything)
+  first = greedy.plan(table, opening.best(everything) else panic("no guess has been withdrawn"))
   var depth: Int = first.depth
   var search = Search {
     table,
+    opening,
     steps_left: max_steps,
     lower_bound: first.lower_bound,
     plan: first.plan,
@@ -70,7 +73,12 @@ fn Search.solve(edit self, candidates: [Member], limit: Int) -> Verdict {
 
   if @known_knot(candidates, limit) is some(knot) { return :stuck(knot) }
   @spend(@table.size())
-  var ranking = Ranking.new(@table, candidates)
+  var ranking = if candidates.size == @table.size() {
+    @opening
+  } else {
+    Ranking.new(@table, candidates)
+  }
+
   first = ranking.best(candidates) else panic("no guess has been withdrawn")
   if first.confused_pairs == 0 { return :solved(@choose_separator(first.guess, candidates)) }
   if limit > 2 { return @try_guesses(ranking, first.guess, candidates, limit) }
@@ -158,15 +166,13 @@ fn Search.learn(edit self, found: Knot, limit: Int) -> Knot {
     if @solve(others, limit) is :stuck(smaller) { knot = smaller }
   }
 
-  @knots.get_or_insert_by(limit, () => Knots.new(@table.size())).add(knot)
+  @knots.add(limit, knot)
   knot
 }
 
 fn Search.known_knot(edit self, candidates: [Member], limit: Int) -> Knot? {
   var steps = steps_per_set
-  knot = @knots
-    .get_or_insert_by(limit, () => Knots.new(@table.size()))
-    .find_inside(candidates, edit steps)
+  knot = @knots.find_inside(limit, candidates, edit steps)
   @spend(steps)
   knot
 }

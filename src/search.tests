@@ -69,6 +69,7 @@ test "the model can't solve a knot, but can without any one member" (seed: u64) 
   table = Table.new(answers)
   var search = Search {
     table,
+    opening: Ranking.new(table, table.lexicon.everything()),
     steps_left: ample_steps,
     lower_bound: 1,
     plan: Plan.new(table.size()),

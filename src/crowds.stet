@@ -5,20 +5,19 @@
 // it's the short words that crowd together. Only a guess whose bound is the lowest is counted
 // further.
 import ./game { bits_per_sound }
-import ./lexicon { Lexicon, Member, block_size, own_lane, sounds_per_block, unmatched }
+import ./lexicon {
+  Block, Lexicon, Member, Value, block_size, own_lane, sounds_per_block, unmatched,
+}
 import ./replies { Bits, Sheet, Table, has_lane }
 
 // Guesses that start alike share their first count, which is of the candidates up to this long.
 const shared_length = 3
 
-// This many guesses are counted further at a time, so that every core has work.
-const batch_size = 64
+// A job does at least this many lookups, to be worth waking a core for.
+const lookups_per_job = 1 << 15
 
-// A job does at least this many lookups, to be worth clearing its counts and waking a core for.
-const lookups_per_job = 1 << 16
-
-// A guess, and the pairs that it confuses among the candidates that have been counted so far. The
-// fields are packed so that a lower number is a more promising guess, and a candidate wins a tie.
+// A guess, and the pairs that it's known to confuse after some stage. The fields are packed so that
+// a lower number is a more promising guess, and a candidate wins a tie.
 type Bound = Int where it >= 0
 
 inline fn bound(pairs: u32, is_candidate: Bool, guess: Member, stage: Size) -> Bound {
@@ -26,19 +25,28 @@ inline fn bound(pairs: u32, is_candidate: Bool, guess: Member, stage: Size) -> B
 }
 
 inline fn pairs_of(bound: Bound) -> u32 { u32(bound >> 19) }
+inline fn is_candidate(bound: Bound) -> Bool { (bound >> 18) & 1 == 0 }
 inline fn guess_of(bound: Bound) -> Member { Member((bound >> 2) & 0xffff) }
 inline fn stage_of(bound: Bound) -> Size { bound & 3 }
-inline fn is_candidate(bound: Bound) -> Bool { (bound >> 18) & 1 == 0 }
 
-const right: u16 = 1 << own_lane
+// A stage counts this run of the secrets. Unless the run starts at 0, its pairs add to the last
+// stage's. The last stage counts them all.
+data Stage { start: Size, end: Size }
 
 type Lanes = [u16; 32]
 
 pub type Crowd {
+  candidates: List<Member>,
   secrets: List<Member>,             // The candidates, with the shortest first.
   heads: List<[Lanes; block_size]>,  // Their first blocks, with a vector for each column.
-  stage_ends: List<Size>,            // How many of them each stage counts.
-  queue: Heap<Bound> = Heap(),
+  stages: List<Stage>,
+  bulk_stage: Size,  // The last stage whose replies fit in one block, which makes it cheap.
+
+  // Most guesses never come near the front, so they wait in no order. None of those is below
+  // `horizon`.
+  near: Heap<Bound> = Heap(),
+  far: List<Bound> = [],
+  horizon: Bound = 0,
 }
 
 pub fn Crowd.new(table: Table, sheet: Sheet, candidates: [Member]) -> Crowd {
@@ -50,123 +58,178 @@ pub fn Crowd.new(table: Table, sheet: Sheet, candidates: [Member]) -> Crowd {
     for column, value in lexicon.heads[secret] { heads[at / 32][column][at % 32] = value }
   }
 
-  up_to = List.filled_by(2, stage => {
-    length = if stage == 0 { shared_length } else { sounds_per_block }
-    Size(secrets.partition_point(secret => lexicon.lengths[secret] <= length))
-  })
-
-  var stage_ends = up_to + [Size(secrets.size)]
-  stage_ends.dedup()
-  var crowd = Crowd { secrets, heads, stage_ends }
+  shared = count_up_to(lexicon, secrets, shared_length)
+  next = count_up_to(lexicon, secrets, shared_length + 1)
+  bulk = count_up_to(lexicon, secrets, sounds_per_block)
+  var stages: List<Stage> = [Stage { start: 0, end: shared }]
+  if shared > 0 and next > shared { stages.push(Stage { start: shared, end: next }) }
+  if bulk > shared { stages.push(Stage { start: 0, end: bulk }) }
+  bulk_stage = Size(stages.size - 1)
+  if secrets.size > bulk { stages.push(Stage { start: 0, end: secrets.size }) }
+  var crowd = Crowd { candidates, secrets, heads, stages, bulk_stage }
 
   starts = table.sheet(min(sheet.reach, shared_length))
-  pairs = crowd.count_each(lexicon, starts.guesses.map(guess => bound(0, false, guess, 0)))
-  var bounds = sheet.guesses.map(guess => bound(pairs[starts.lanes[guess]], false, guess, 0))
+  var pairs = List.filled(starts.guesses.size, u32(0))
+  pairs.parallel_chunks(lookups_per_job.ceil_div(shared + 1), (first, edit job) => {
+    var counter = Counter {}
+    for at, edit found in job {
+      found = crowd.count(lexicon, starts.guesses[first + at], 0, edit counter)
+    }
+  })
+
+  crowd.far = sheet.guesses.map(guess => bound(pairs[starts.lanes[guess]], false, guess, 0))
   for guess in candidates {
-    bounds[sheet.lanes[guess]] = bound(pairs[starts.lanes[guess]], true, guess, 0)
+    crowd.far[sheet.lanes[guess]] = bound(pairs[starts.lanes[guess]], true, guess, 0)
   }
 
-  crowd.queue = Heap.of(bounds, (a, b) => a < b)
   crowd
+}
+
+fn count_up_to(lexicon: Lexicon, secrets: [Member], length: Size) -> Size {
+  secrets.partition_point(secret => lexicon.lengths[secret] <= length)
 }
 
 // Returns the most promising guess in these lanes, and how many pairs it confuses. A later call may
 // only have fewer lanes.
 pub fn Crowd.best(edit self, lexicon: Lexicon, sheet: Sheet, lanes: [Bits]) -> (Member, Int)? {
+  last_stage = @stages.size - 1
+  var batch_size = 4
   loop {
     var batch = List<Bound>()
-    while batch.size < batch_size and @queue.peek() is some(lowest) {
+    while batch.size < batch_size and @near.peek() is some(lowest) and lowest < @horizon {
       if has_lane(lanes, sheet.lanes[guess_of(lowest)]) {
-        if stage_of(lowest) == @stage_ends.size - 1 { break }
-        batch.push(lowest + 1)
+        if stage_of(lowest) == last_stage {
+          if batch.is_empty() { return (guess_of(lowest), Int(pairs_of(lowest))) }
+          break
+        }
+
+        batch.push(lowest)
       }
 
-      @queue.pop((a, b) => a < b)
+      @near.pop((a, b) => a < b)
     }
 
-    if batch.is_empty() {
-      return @queue.peek().map(lowest => (guess_of(lowest), Int(pairs_of(lowest))))
-    }
-
-    for at, pairs in @count_each(lexicon, batch) {
-      had = batch[at]
-      @queue.push(bound(pairs, is_candidate(had), guess_of(had), stage_of(had)), (a, b) => a < b)
+    if not batch.is_empty() {
+      @tighten(lexicon, edit batch, last_stage)
+      for exact in batch { @near.push(exact, (a, b) => a < b) }
+      batch_size *= 2
+    } else if @far.is_empty() and @near.is_empty() {
+      return none
+    } else {
+      @far.retain(bound => has_lane(lanes, sheet.lanes[guess_of(bound)]))
+      @raise_horizon(lexicon)
     }
   }
 }
 
-// Returns the pairs that each guess confuses at its stage.
-fn Crowd.count_each(self, lexicon: Lexicon, bounds: [Bound]) -> List<u32> {
-  most = @stage_ends[bounds.map(stage_of).max() else 0]
-  var pairs = List.filled(bounds.size, u32(0))
-  pairs.parallel_chunks(lookups_per_job.ceil_div(max(most, 1)), (first, edit job) => {
-    var replies = List.filled(most.round_up(32), u16(0)), counts = List.filled(1 << 16, u16(0))
-    for at, edit found in job {
-      end = @stage_ends[stage_of(bounds[first + at])]
-      if end == 0 { continue }
-      largest = @pack_replies(lexicon, guess_of(bounds[first + at]), end, edit replies)
-      found = confused_pairs(replies[..end], largest, edit counts)
+// Moves the horizon a little past the lowest bound, and brings near the guesses that stay below it
+// through the cheap stages.
+fn Crowd.raise_horizon(edit self, lexicon: Lexicon) {
+  lowest = @far.min() else {
+    @horizon = Int.max_value()
+    return
+  }
+
+  horizon = lowest + lowest / 8 + 1
+  @horizon = horizon
+  var batch = @far.filter(bound => bound < horizon)
+  @far.retain(bound => bound >= horizon)
+  @tighten(lexicon, edit batch, @bulk_stage)
+  for bound in batch {
+    if bound < horizon { @near.push(bound, (a, b) => a < b) } else { @far.push(bound) }
+  }
+}
+
+// Takes each bound through the stages up to this one, or until it reaches the horizon.
+fn Crowd.tighten(self, lexicon: Lexicon, edit bounds: [Bound], final_stage: Size) {
+  job_size = max(lookups_per_job.ceil_div(8 * @stages[final_stage].end + 1), bounds.size / 32)
+  bounds.parallel_chunks(job_size, (_, edit job) => {
+    var counter = Counter {}
+    for edit known in job {
+      while stage_of(known) < final_stage and known < @horizon {
+        stage = stage_of(known) + 1
+        earlier = if @stages[stage].start > 0 { pairs_of(known) } else { 0 }
+        pairs = earlier + @count(lexicon, guess_of(known), stage, edit counter)
+        known = bound(pairs, is_candidate(known), guess_of(known), stage)
+      }
     }
   })
-
-  pairs
 }
 
-// Packs the replies of the first `end` secrets, and returns the largest that a wrong one can be.
-simd fn Crowd.pack_replies(
-  self,
-  lexicon: Lexicon,
-  guess: Member,
-  end: Size,
-  edit replies: [u16],
-) -> Size {
-  require end > 0
-
+// Returns the pairs that the guess confuses among one stage's secrets.
+fn Crowd.count(self, lexicon: Lexicon, guess: Member, stage: Size, edit counter: Counter) -> u32 {
+  Stage { start, end } = @stages[stage]
+  if end == 0 { return 0 }
+  counter.replies.grow_to(end.round_up(32), 0)
   length = min(lexicon.lengths[guess], lexicon.lengths[@secrets[end - 1]])
   if length > sounds_per_block {
-    lexicon.pack_replies(guess, @secrets[..end], edit replies[..end])
-    return (1 << 16) - 1
+    lexicon.pack_replies(guess, @candidates, edit counter.replies[..end])
+    return counter.confused_pairs(0, end, end)
   }
 
-  guessed = lexicon.heads[guess]
-  var marks = [[u16(0); 32]; block_size], values = [[u16(0); 32]; block_size]
-  for column in 0..block_size {
-    marks[column] = [if guessed[column] == unmatched { 0 } else { u16(1) << column }; 32]
-    values[column] = [guessed[column]; 32]
+  marks = length * bits_per_sound
+  pack_replies(
+    lexicon.heads[guess],
+    marks,
+    @heads[start / 32..end.ceil_div(32)],
+    edit counter.replies[start / 32 * 32..],
+  )
+  counter.confused_pairs(start, end, (1 << marks) + 1)
+}
+
+// Packs the first `marks` marks of 32 replies at a time. A right guess gets the next bit alone.
+simd fn pack_replies(guess: Block, marks: Size, heads: [[Lanes; block_size]], edit replies: [u16]) {
+  require marks < block_size
+
+  // No value is this large, so it stands in for those that can't match.
+  var values = [[Value.max_value(); 32]; block_size]
+  for column in 0..marks {
+    if guess[column] != unmatched { values[column] = [guess[column]; 32] }
   }
 
-  for index, columns in @heads[..end.ceil_div(32)] {
+  right = u16(1) << marks
+  for index, columns in heads {
     var packed = [u16(0); 32]
-    for column in 0..length * bits_per_sound {
-      for k in 0..32 {
-        packed[k] |= if columns[column][k] == values[column][k] { marks[column][k] } else { 0 }
+    for position in 0..sounds_per_block {
+      if position * bits_per_sound >= marks { break }
+      for bit in 0..bits_per_sound {
+        column = position * bits_per_sound + bit
+        for k in 0..32 {
+          packed[k] = if columns[column][k] == values[column][k] {
+            packed[k] | (u16(1) << column)
+          } else {
+            packed[k]
+          }
+        }
       }
     }
 
     for k in 0..32 {
-      packed[k] = if columns[own_lane][k] == guess { right } else { packed[k] }
+      packed[k] = if columns[own_lane][k] == guess[own_lane] { right } else { packed[k] }
     }
 
     replies[32 * index..][..32].copy_from(packed)
   }
-
-  (1 << (length * bits_per_sound)) - 1
 }
 
-// `counts` is scratch space, which is all zeros between calls. No sum here can wrap, since a right
-// guess leaves under 2^16 secrets to share a reply, and they make under 2^31 pairs.
-fn confused_pairs(replies: [u16], largest: Size, edit counts: [u16]) -> u32 {
-  require counts.size == 1 << 16
+// A job's scratch space. `counts` is indexed by reply, and is all zeros between calls.
+type Counter { replies: List<u16> = [], counts: List<u32> = [] }
 
+// The replies from `start` to `end` have to be below `limit`.
+fn Counter.confused_pairs(edit self, start: Size, end: Size, limit: Size) -> u32 {
+  @counts.grow_to(limit, 0)
+  replies = @replies[start..end]
+  edit counts = @counts[..limit]
+
+  // No sum here can wrap, since 2^16 secrets make under 2^31 pairs.
   var pairs: u32 = 0
   for reply in replies {
-    pairs +%= u32(counts[reply])
+    pairs +%= counts[reply]
     counts[reply] +%= 1
   }
 
-  if largest < 16 * replies.size {
-    counts[..largest + 1].fill(0)
-    counts[right] = 0
+  if limit < 8 * replies.size {
+    counts.fill(0)
   } else {
     for reply in replies { counts[reply] = 0 }
   }

@@ -27,7 +27,7 @@ pub type Lexicon {
   pub readonly lengths: List<Size>,
   pub readonly value_counts: List<Size>,  // How many values each column has, with `unmatched`.
   pub readonly heads: List<Block>,        // Each answer's first block.
-  tails: List<Block>,                     // Their later blocks.
+  tails: List<Block>,                     // An empty block, and then their later blocks.
   tail_starts: List<Size>,
 }
 
@@ -36,7 +36,7 @@ pub fn Lexicon.new(answers: [Answer]) -> Lexicon {
   require answers.size <= max_answers
 
   lengths: List<Size> = answers.map(answer => answer.sounds.size)
-  var tail_starts: List<Size> = [0]
+  var tail_starts: List<Size> = [1]
   for at, length in lengths { tail_starts.push(tail_starts[at] + block_count(length) - 1) }
   var lexicon = Lexicon {
     value_counts: List.filled(block_count(lengths.max() else 0) * block_size, Size(1)),
@@ -143,7 +143,8 @@ pub inline fn live_lanes(guess: Block) -> u16 {
 pub inline fn equal_lanes(a: Block, b: Block) -> u16 { masks.bitmask_x16(k => a[k] == b[k]) }
 
 // Packs each secret's reply into 16 bits. Two of them are equal just when the game's replies are
-// and the guess is wrong for both. Up to five sounds, the bits are the marks themselves.
+// and the guess is wrong for both. If the guess or every secret has at most five sounds, the
+// bits are the marks themselves. Otherwise they number the replies, from 0 to below `secrets.size`.
 pub simd fn Lexicon.pack_replies(self, guess: Member, secrets: [Member], edit replies: [u16]) {
   require replies.size == secrets.size
 
@@ -162,13 +163,10 @@ simd fn Lexicon.add_tails(self, guess: Member, secrets: [Member], edit replies: 
       block = guessed[index]
       live = masks.bitmask_x16(k => block[k] != unmatched)
       for at, secret in secrets {
-        marks = if @tail(secret).get(index) is some(hidden) {
-          equal_lanes(block, hidden)
-        } else {
-          0
-        }
-
-        wide[at] = (wide[at] << block_size) | u64(marks & live)
+        // This doesn't branch on the secret's length, which would be hard to predict.
+        place = @tail_starts[secret] + index
+        hidden = @tails[place * Int(place < @tail_starts[Int(secret) + 1])]
+        wide[at] = (wide[at] << block_size) | u64(equal_lanes(block, hidden) & live)
       }
     }
 

@@ -71,10 +71,10 @@ inline fn count_told_apart(
   edit digits: [Bits],
 ) {
   var ones = no_bits, twos = no_bits, fours = no_bits
-  for at in 1..count {
-    own = replies[at / group_size * marks..][..marks]
-    for group in 0..at.ceil_div(group_size) {
-      others = replies[group * marks..][..marks]
+  for group in 0..count.ceil_div(group_size) {
+    others = replies[group * marks..][..marks]
+    for at in group * group_size + 1..count {
+      own = replies[at / group_size * marks..][..marks]
       var apart = [no_bits; group_size]
       for mark in 0..marks {
         bits = own[mark][at % group_size]

@@ -19,8 +19,7 @@ const max_compared_sounds = 2560
 const max_tried = 64
 
 pub type Ranking {
-  table: read Table,
-  sheet: read Sheet,
+  reach: Size,  // This picks the sheet.
   method: Method,
   lanes: List<Bits> = [],  // The guesses that are still on offer.
 }
@@ -34,7 +33,7 @@ pub fn Ranking.new(table: Table, candidates: [Member]) -> Ranking {
   longest = table.lexicon.longest(candidates)
   sheet = table.sheet(longest)
   if own_separator(table, sheet, candidates) is some(guess) {
-    return Ranking { table, sheet, method: :separator(guess) }
+    return Ranking { reach: sheet.reach, method: :separator(guess) }
   }
 
   method: Method = if candidates.size <= max_compared
@@ -44,9 +43,19 @@ pub fn Ranking.new(table: Table, candidates: [Member]) -> Ranking {
     :counted(Box.of(Crowd.new(table, sheet, candidates)))
   }
 
-  lanes = List.filled(sheet.tile_count(), [u64.max_value(); 8])
-  Ranking { table, sheet, method, lanes }
+  Ranking { reach: sheet.reach, method, lanes: every_lane(sheet) }
 }
+
+// Returns a fresh ranking for a subset of its candidates.
+pub fn Ranking.narrowed(self, table: Table, candidates: [Member], subset: [Member]) -> Ranking {
+  if subset.size <= 2 { return Ranking.new(table, subset) }
+  :compared(ratings) = @method else return Ranking.new(table, subset)
+  sheet = table.sheet(@reach)
+  method: Method = :compared(ratings.narrowed(table.lexicon, sheet, candidates, subset))
+  Ranking { reach: @reach, method, lanes: every_lane(sheet) }
+}
+
+fn every_lane(sheet: Sheet) -> List<Bits> { List.filled(sheet.tile_count(), [u64.max_value(); 8]) }
 
 fn own_separator(table: Table, sheet: Sheet, candidates: [Member]) -> Member? {
   if candidates.size <= 2 { return candidates[0] }
@@ -57,11 +66,12 @@ fn own_separator(table: Table, sheet: Sheet, candidates: [Member]) -> Member? {
 }
 
 // There's always a guess to offer until some have been withdrawn.
-pub fn Ranking.best(edit self, candidates: [Member]) -> Pick? {
+pub fn Ranking.best(edit self, table: Table, candidates: [Member]) -> Pick? {
+  sheet = table.sheet(@reach)
   (guess, confused_pairs) = try match edit @method {
     :separator(guess) => some((guess, 0))
-    :compared(ratings) => ratings.best(@sheet, candidates, @lanes)
-    :counted(crowd) => crowd.best(@table.lexicon, @sheet, @lanes)
+    :compared(ratings) => ratings.best(sheet, candidates, @lanes)
+    :counted(crowd) => crowd.best(table.lexicon, sheet, @lanes)
   }
 
   Pick { guess, confused_pairs }
@@ -69,12 +79,12 @@ pub fn Ranking.best(edit self, candidates: [Member]) -> Pick? {
 
 pub fn most_promising(table: Table, candidates: [Member]) -> Pick {
   var ranking = Ranking.new(table, candidates)
-  ranking.best(candidates) else panic("no guess has been withdrawn")
+  ranking.best(table, candidates) else panic("no guess has been withdrawn")
 }
 
 // Withdraws every guess that gets the same reply from all of these candidates.
-pub fn Ranking.require_dividing(edit self, knot: [Member]) {
-  @sheet.keep_telling_apart(@table.lexicon, knot, edit @lanes)
+pub fn Ranking.require_dividing(edit self, table: Table, knot: [Member]) {
+  table.sheet(@reach).keep_telling_apart(table.lexicon, knot, edit @lanes)
 }
 
 // Returns the larger of `known` and a bound on the guesses that the candidates need. `branch_count`

@@ -3,28 +3,50 @@ import ./answers { Answer }
 import ./plain
 import ./samples { answers_of, random_answers, random_members }
 
-// Takes the best guess and then withdraws some, as a search does, until none is left.
 fn expect_plain_ranking(answers: [Answer], candidates: [Member], seed: u64) {
   if candidates.size < 2 { return }
   (table, replies) = (Table.new(answers), plain.Replies.new(answers))
   secrets = candidates.map(member => Size(member))
   expect raised_bound(table, candidates, 1, 1) == replies.counting_bound(secrets)
 
-  var ranking = Ranking.new(table, candidates), expected = replies.ranked(secrets)
-  var rng = random.new(seed)
+  expect_plain_order(Ranking.new(table, candidates), table, replies, candidates, seed)
+
+  subset = random_members(seed, candidates.size, max(candidates.size - 1 - Int(seed % 3), 0))
+    .map(at => candidates[at])
+  if subset.size >= 2 {
+    expect_plain_order(
+      Ranking.new(table, candidates).narrowed(table, candidates, subset),
+      table,
+      replies,
+      subset,
+      seed,
+    )
+  }
+}
+
+// Takes the best guess and then withdraws some, as a search does, until none is left.
+fn expect_plain_order(
+  take ranking: Ranking,
+  table: Table,
+  replies: plain.Replies,
+  candidates: [Member],
+  seed: u64,
+) {
+  secrets = candidates.map(member => Size(member))
+  var expected = replies.ranked(secrets), rng = random.new(seed)
   while expected.first() is some(guess) {
     confused_pairs = replies.rate(guess, secrets).confused_pairs
-    expect ranking.best(candidates) == Pick { guess: Member(guess), confused_pairs }
+    expect ranking.best(table, candidates) == Pick { guess: Member(guess), confused_pairs }
 
     parts = replies.split(guess, secrets).filter(part => part.size >= 2)
     knot = rng.choice(parts) else secrets.filter(_ => rng.below(2) == 0)
     if knot.size < 2 { return }
-    ranking.require_dividing(knot.map(secret => Member(secret)))
+    ranking.require_dividing(table, knot.map(secret => Member(secret)))
     expected.retain(other => replies.tells_any_apart(other, knot))
     if parts.is_empty() { return }
   }
 
-  expect ranking.best(candidates) is none
+  expect ranking.best(table, candidates) is none
 }
 
 test "guesses are offered in the plain order" (seed: u64, shape: [u8; 4]) {

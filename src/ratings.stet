@@ -3,10 +3,7 @@
 // Comparing two candidates' rows gives a bit for each guess that tells them apart. Those bits are
 // added up in binary, with a row for each digit, so one instruction works on a whole tile.
 import ./lexicon { Lexicon, Member }
-import ./replies { Bits, Sheet, has_lane, no_bits, only_lane, tile_lanes }
-
-// One candidate is compared with this many others at a time, which keeps the results in registers.
-const group_size = 8
+import ./replies { Bits, Sheet, group_size, has_lane, no_bits, only_lane, tile_lanes }
 
 // Below this many comparisons of rows, waking the other cores costs more than it saves.
 const min_parallel_comparisons = 1 << 14
@@ -42,20 +39,31 @@ simd fn rate_tiles(
   edit digits: [Bits],
 ) {
   // Each group of candidates has an entry for each mark, and a last one for the guess being right.
-  marks = rows.size / candidates.size + 1
-  var replies = List.filled(candidates.size.ceil_div(group_size) * marks, [no_bits; group_size])
+  stride = candidates.size.round_up(group_size)
+  marks = rows.size / stride + 1
+  var replies = List<[Bits; group_size]>()
+  replies.reserve(stride / group_size * marks)
   for index in 0..digits.size / digit_count {
     tile = sheet.tile(first_tile + index)
     var own = no_bits
-    for at, secret in candidates {
-      edit group = replies[at / group_size * marks..][..marks]
+    replies.clear()
+    for first in 0..stride by group_size {
+      var entry = [no_bits; group_size]
       for mark in 0..marks - 1 {
-        group[mark][at % group_size] = tile[rows[mark * candidates.size + at]]
+        group = rows[mark * stride + first..][..group_size]
+        for j in 0..group_size { entry[j] = tile[group[j]] }
+        replies.push(entry)
       }
 
-      right = only_lane(sheet.lanes[secret], first_tile + index)
-      group[marks - 1][at % group_size] = right
-      for w in 0..8 { own[w] |= right[w] }
+      for j in 0..group_size {
+        entry[j] = only_lane(
+          sheet.lanes[candidates[min(first + j, candidates.size - 1)]],
+          first_tile + index,
+        )
+        for w in 0..8 { own[w] |= entry[j][w] }
+      }
+
+      replies.push(entry)
     }
 
     edit scores = digits[index * digit_count..][..digit_count]
@@ -83,22 +91,8 @@ inline fn count_told_apart(
         }
       }
 
-      // Only earlier candidates count, so that each pair does once.
-      if group == at / group_size {
-        for j in 0..group_size {
-          keep = is_earlier[at % group_size][j]
-          for w in 0..8 { apart[j][w] &= keep }
-        }
-      }
-
-      low = add_four(edit ones, edit twos, apart[0], apart[1], apart[2], apart[3])
-      high = add_four(edit ones, edit twos, apart[4], apart[5], apart[6], apart[7])
-      var carry = add_two(edit fours, low, high)
-      for edit digit in digits[3..] {
-        had = digit
-        for w in 0..8 { digit[w] = had[w] ^ carry[w] }
-        for w in 0..8 { carry[w] &= had[w] }
-      }
+      if group == at / group_size { keep_first(at % group_size, edit apart) }
+      add_one(edit digits[3..], add_eight(edit ones, edit twos, edit fours, apart))
     }
   }
 
@@ -107,9 +101,91 @@ inline fn count_told_apart(
   digits[2] = fours
 }
 
-const is_earlier: List<List<u64>> = List.filled_by(group_size, at => {
-  List.filled_by(group_size, other => if other < at { u64.max_value() } else { 0 })
-})
+// Returns the ratings for a subset of the candidates. If it only lacks a few, taking their pairs
+// away is much quicker than counting the rest.
+pub simd fn Ratings.narrowed(
+  self,
+  lexicon: Lexicon,
+  sheet: Sheet,
+  candidates: [Member],
+  subset: [Member],
+) -> Ratings {
+  // With the dropped candidates last, their pairs are those with any earlier one.
+  var order = List.filled(candidates.size, Member(0)), kept: Size = 0
+  for at, member in candidates {
+    is_kept = subset.get(kept) == member
+    order[if is_kept { kept } else { subset.size + at - kept }] = member
+    kept += Int(is_kept)
+  }
+
+  rows = sheet.rows(lexicon, order)
+  stride = order.size.round_up(group_size)
+  var digits = copy @digits
+  for index in 0..sheet.tile_count() {
+    tile = sheet.tile(index)
+    edit scores = digits[index * @digit_count..][..@digit_count]
+
+    // Adding to a number's complement subtracts from the number.
+    for edit digit in scores[1..] { flip(edit digit) }
+    var ones = scores[1], twos = scores[2], fours = scores[3]
+    for at in subset.size..order.size {
+      right = only_lane(sheet.lanes[order[at]], index)
+      for w in 0..8 { scores[0][w] ^= right[w] }
+      for first in 0..at by group_size {
+        var apart = [no_bits; group_size]
+        for j in 0..group_size {
+          apart[j] = only_lane(sheet.lanes[order[min(first + j, at)]], index)
+          for w in 0..8 { apart[j][w] |= right[w] }
+        }
+
+        var column: Size = 0
+        while column < rows.size {
+          bits = tile[rows[column + at]]
+          group = rows[column + first..][..group_size]
+          for j in 0..group_size {
+            other = tile[group[j]]
+            for w in 0..8 { apart[j][w] |= bits[w] ^ other[w] }
+          }
+
+          column += stride
+        }
+
+        keep_first(min(at - first, group_size), edit apart)
+        add_one(edit scores[4..], add_eight(edit ones, edit twos, edit fours, apart))
+      }
+    }
+
+    scores[1] = ones
+    scores[2] = twos
+    scores[3] = fours
+    for edit digit in scores[1..] { flip(edit digit) }
+  }
+
+  Ratings { digit_count: @digit_count, digits }
+}
+
+inline fn flip(edit bits: Bits) {
+  for w in 0..8 { bits[w] = ~bits[w] }
+}
+
+// A candidate is only compared with earlier ones, so that each pair counts once.
+inline fn keep_first(count: Size, edit apart: [Bits; group_size]) {
+  kept = ones_then_zeros[group_size - count..][..group_size]
+  for j in 0..group_size {
+    for w in 0..8 { apart[j][w] &= kept[j] }
+  }
+}
+
+const ones_then_zeros = List.filled(group_size, u64.max_value()) + List.filled(group_size, u64(0))
+
+inline fn add_one(edit digits: [Bits], bits: Bits) {
+  var carry = bits
+  for edit digit in digits {
+    had = digit
+    for w in 0..8 { digit[w] = had[w] ^ carry[w] }
+    for w in 0..8 { carry[w] &= had[w] }
+  }
+}
 
 // Adds two bits to a digit in each lane, and returns the carries.
 inline fn add_two(edit digit: Bits, a: Bits, b: Bits) -> Bits {
@@ -125,6 +201,12 @@ inline fn add_four(edit ones: Bits, edit twos: Bits, a: Bits, b: Bits, c: Bits, 
   add_two(edit twos, first, second)
 }
 
+inline fn add_eight(edit ones: Bits, edit twos: Bits, edit fours: Bits, bits: [Bits; 8]) -> Bits {
+  first = add_four(edit ones, edit twos, bits[0], bits[1], bits[2], bits[3])
+  second = add_four(edit ones, edit twos, bits[4], bits[5], bits[6], bits[7])
+  add_two(edit fours, first, second)
+}
+
 // Returns the most promising guess in these lanes, and how many pairs it confuses.
 pub simd fn Ratings.best(
   self,
@@ -137,19 +219,30 @@ pub simd fn Ratings.best(
     // From the highest digit down, keep the lanes that have a 1, if any does.
     var leaders = offered, score = 0
     for digit in reverse @digits[index * @digit_count..][..@digit_count] {
-      var any_one: u64 = 0
-      for w in 0..8 { any_one |= leaders[w] & digit[w] }
-      spared = if any_one == 0 { u64.max_value() } else { 0 }
+      var ones = no_bits
+      for w in 0..8 { ones[w] = leaders[w] & digit[w] }
+      has_one = Int(nonzero_words(ones) != 0)
+      spared = u64(has_one) -% 1
       for w in 0..8 { leaders[w] &= digit[w] | spared }
-      score = 2 * score + Int(any_one != 0)
+      score = 2 *% score +% has_one
     }
 
-    if score == 0 or score < top_score { continue }
+    // Of two guesses that aren't candidates, the one in the earlier tile comes first.
+    if score <= top_score - top_score % 2 { continue }
     guess = first_leader(sheet, candidates, leaders, index, score % 2 == 1)
     if score > top_score or guess < top_guess { (top_score, top_guess) = (score, guess) }
   }
 
   if top_score == 0 { none } else { (top_guess, pair_count(candidates) - top_score / 2) }
+}
+
+inline fn nonzero_words(bits: Bits) -> u32 {
+  var words: u32 = 0
+  for w in 0..8 {
+    words |= if bits[w] != 0 { u32(1) << w } else { 0 }
+  }
+
+  words
 }
 
 // A candidate may come later in the lesson than the first guess in its lane.
@@ -167,11 +260,6 @@ inline fn first_leader(
     }) else panic("only a candidate's score is odd")
   }
 
-  var words: u32 = 0
-  for w in 0..8 {
-    words |= if leaders[w] != 0 { u32(1) << w } else { 0 }
-  }
-
-  word = words.trailing_zeros()
+  word = nonzero_words(leaders).trailing_zeros()
   sheet.guesses[tile * tile_lanes + 64 * word + leaders[word].trailing_zeros()]
 }

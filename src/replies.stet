@@ -6,13 +6,18 @@
 import parallel
 import ./answers { Answer }
 import ./game { Sound, bits_per_sound }
-import ./lexicon { Block, Lexicon, Member, block_count, block_size, first_column, unmatched }
+import ./lexicon {
+  Block, Lexicon, Member, block_count, block_size, first_column, sounds_per_block, unmatched,
+}
 
 // The bits of 512 lanes. A *tile* is one such run of lanes.
 pub const tile_lanes = 512
 pub type Bits = [u64; 8]
 
 pub const no_bits: Bits = [u64(0); 8]
+
+// Loops take the rows of this many secrets at a time, which is as many as stay in registers.
+pub const group_size = 8
 
 // A short secret's replies only depend on how each guess starts. So there are narrower sheets for
 // secrets of up to this many sounds, in which guesses that start alike share a lane.
@@ -42,7 +47,7 @@ pub fn Table.new(answers: [Answer]) -> Table {
 pub inline fn Table.size(self) -> Size { @lexicon.size() }
 
 // Returns the narrowest sheet for secrets of this length.
-pub fn Table.sheet(self, length: Size) -> read Sheet {
+pub inline fn Table.sheet(self, length: Size) -> read Sheet {
   @sheets.first_where(sheet => sheet.reach >= length) else panic("no word is that long")
 }
 
@@ -91,27 +96,35 @@ pub inline fn Sheet.tile_count(self) -> Size { @guesses.size.ceil_div(tile_lanes
 // Returns that tile of every row.
 pub inline fn Sheet.tile(self, index: Size) -> [Bits] { @bits[index * @row_count..][..@row_count] }
 
-// Returns the secrets' rows, a column at a time. It leaves out the columns in which they're all
-// alike, since those marks can't tell them apart.
+// Returns the secrets' rows, a column at a time, each padded to whole groups with an empty row. It
+// leaves out the columns in which they're all alike, since those marks can't tell them apart.
 pub simd fn Sheet.rows(self, lexicon: Lexicon, secrets: [Member]) -> List<Size> {
   require secrets.size > 0
 
+  stride = secrets.size.round_up(group_size)
   var rows = List<Size>()
-  for index in 0..block_count(lexicon.longest(secrets)) {
-    var columns = lexicon.varying_lanes(secrets, index), at = rows.size
-    rows.grow_by(columns.count_ones() * secrets.size, 0)
+  for index in 0..@blocks_for(lexicon, secrets) {
+    var columns = lexicon.varying_lanes(secrets, index), start = rows.size
+    rows.grow_by(columns.count_ones() * stride, 0)
     while columns != 0 {
-      lane = columns.trailing_zeros()
+      column = index * block_size + columns.trailing_zeros()
       columns &= columns - 1
-      first_row = @first_rows[index * block_size + lane]
-      for secret in secrets {
-        rows[at] = first_row + lexicon.value(secret, index * block_size + lane)
-        at += 1
+      first_row = @first_rows[column]
+      edit column_rows = rows[start..][..secrets.size]
+      start += stride
+      if column < block_size {
+        for at, secret in secrets { column_rows[at] = first_row + lexicon.heads[secret][column] }
+      } else {
+        for at, secret in secrets { column_rows[at] = first_row + lexicon.value(secret, column) }
       }
     }
   }
 
   rows
+}
+
+inline fn Sheet.blocks_for(self, lexicon: Lexicon, secrets: [Member]) -> Size {
+  if @reach <= sounds_per_block { 1 } else { block_count(lexicon.longest(secrets)) }
 }
 
 pub inline fn has_lane(lanes: [Bits], lane: Size) -> Bool {
@@ -138,19 +151,42 @@ pub simd fn Sheet.keep_telling_apart(
   require secrets.size >= 2
 
   // A mark that any of them gets in a column where they aren't alike is one that another doesn't.
-  rows = @rows(lexicon, secrets)
+  blocks = @blocks_for(lexicon, secrets)
+  head_columns = lexicon.varying_lanes(secrets, 0)
   for index, edit kept in lanes {
     tile = @tile(index)
     var telling = no_bits
-    for row in rows {
-      for w in 0..8 { telling[w] |= tile[row][w] }
-    }
-
     for secret in secrets {
       right = only_lane(@lanes[secret], index)
       for w in 0..8 { telling[w] |= right[w] }
+      add_marks(tile, @first_rows, lexicon.heads[secret], head_columns, edit telling)
+    }
+
+    for block in 1..blocks {
+      columns = lexicon.varying_lanes(secrets, block)
+      first_rows = @first_rows[block * block_size..]
+      for secret in secrets {
+        add_marks(tile, first_rows, lexicon.block(secret, block), columns, edit telling)
+      }
     }
 
     for w in 0..8 { kept[w] &= telling[w] }
+  }
+}
+
+// Adds the lanes of the guesses that get any of these columns' marks from the secret.
+inline fn add_marks(
+  tile: [Bits],
+  first_rows: [Size],
+  secret: Block,
+  columns: u16,
+  edit lanes: Bits,
+) {
+  var left = columns
+  while left != 0 {
+    column = left.trailing_zeros()
+    left &= left - 1
+    row = tile[first_rows[column] + secret[column]]
+    for w in 0..8 { lanes[w] |= row[w] }
   }
 }

@@ -41,7 +41,8 @@ pub fn run(table: Table, max_steps: Int) -> Outcome {
 
   everything = table.lexicon.everything()
   var opening = Ranking.new(table, everything)
-  first = greedy.plan(table, opening.best(everything) else panic("no guess has been withdrawn"))
+  first =
+    greedy.plan(table, opening.best(table, everything) else panic("no guess has been withdrawn"))
   var depth: Int = first.depth
   var search = Search {
     table,
@@ -67,19 +68,27 @@ fn Search.raise_bound(edit self, guesses: Int) { @lower_bound = max(@lower_bound
 
 // Looks for a plan that finds each of the candidates within `limit` guesses.
 fn Search.solve(edit self, candidates: [Member], limit: Int) -> Verdict {
-  require limit >= 2
-
-  if @plan.get(candidates) is some(known) and known.depth <= limit { return :solved(known.depth) }
-
-  if @known_knot(candidates, limit) is some(knot) { return :stuck(knot) }
-  @spend(@table.size())
-  var ranking = if candidates.size == @table.size() {
+  if @recall(candidates, limit) is some(verdict) { return verdict }
+  ranking = if candidates.size == @table.size() {
     @opening
   } else {
     Ranking.new(@table, candidates)
   }
 
-  first = ranking.best(candidates) else panic("no guess has been withdrawn")
+  @work_out(ranking, candidates, limit)
+}
+
+// Returns the verdict if the plan or a known knot already gives it.
+inline fn Search.recall(edit self, candidates: [Member], limit: Int) -> Verdict? {
+  if @plan.get(candidates) is some(known) and known.depth <= limit { return :solved(known.depth) }
+  :stuck(try @known_knot(candidates, limit))
+}
+
+fn Search.work_out(edit self, take ranking: Ranking, candidates: [Member], limit: Int) -> Verdict {
+  require limit >= 2
+
+  @spend(@table.size())
+  first = ranking.best(@table, candidates) else panic("no guess has been withdrawn")
   if first.confused_pairs == 0 { return :solved(@choose_separator(first.guess, candidates)) }
   if limit > 2 { return @try_guesses(ranking, first.guess, candidates, limit) }
 
@@ -124,8 +133,8 @@ fn Search.try_guesses(
     verdict = @try_guess(guess, split, candidates, limit)
     :stuck(knot) = verdict else return verdict
     tangle.extend(knot)
-    ranking.require_dividing(knot)
-    guess = ranking.best(candidates)?.guess else break
+    ranking.require_dividing(@table, knot)
+    guess = ranking.best(@table, candidates)?.guess else break
     split = Split.new(@table.lexicon, guess, candidates)
   }
 
@@ -159,11 +168,16 @@ fn Search.try_guess(
 fn Search.learn(edit self, found: Knot, limit: Int) -> Knot {
   if @known_knot(found, limit) is some(known) { return known }
   @raise_bound(limit + 1)
-  var knot = found
+  var knot = found, ranking = Ranking.new(@table, found)
   for member in found {
-    if not knot.has(member) { continue }
-    others = knot.filter(other => other != member)
-    if @solve(others, limit) is :stuck(smaller) { knot = smaller }
+    var others = copy knot
+    _ = others.remove(knot.find(member) else continue)
+    verdict =
+      @recall(others, limit) else @work_out(ranking.narrowed(@table, knot, others), others, limit)
+    if verdict is :stuck(smaller) {
+      ranking = ranking.narrowed(@table, knot, smaller)
+      knot = smaller
+    }
   }
 
   @knots.add(limit, knot)

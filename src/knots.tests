@@ -20,13 +20,17 @@ test "a knot is found just when a plain list has one" (added: List<u8>, candidat
 
 test "the knot and the steps are the plain trie's, even where nodes have many edges" {
   var knots = Knots.new(), trie = plain.Trie.new()
-  size = each(25, 150)
+  size = each(25, 150, 600)
   for seed in 0..400 {
     knot = random_members(u64(seed), size, 2 + seed % 3)
     knots.add(2, knot)
     trie.add(knot.map(member => Size(member)))
 
-    candidates = random_members(u64(1000 + seed), size, seed % 20)
+    candidates = random_members(
+      u64(1000 + seed),
+      size,
+      if seed % 50 == 0 { max_compared + 1 } else { seed % 20 },
+    )
     var steps = 0, plain_steps = 0
     found = knots.find_inside(2, candidates, edit steps)
     expected = trie.find_inside(candidates.map(member => Size(member)), edit plain_steps)

@@ -10,16 +10,16 @@ pub type Plan {
   has_single: List<Bool>,  // A single candidate is its own guess, so it needs no entry.
   entries: List<u16> = [],
   entry_count: Size = 0,
-  slots: List<Slot> = List.filled(16, free),
+  tags: List<u8> = List.filled(16, free),  // Most lookups miss, and only have to read these.
+  positions: List<Size> = List.filled(16, Size(0)),
 }
 
 const header_size = 3
 
-// One more than an entry's position, and below that the top of its hash.
-type Slot = u64
+// A slot that's taken is tagged with the top of its entry's hash.
+const free: u8 = 0
 
-const free: Slot = 0
-const tag_bits = 24
+inline fn tag_of(code: u64) -> u8 { max(u8(code >> 56), 1) }
 
 pub fn Plan.new(answer_count: Size) -> Plan {
   Plan { has_single: List.filled(answer_count, false) }
@@ -30,44 +30,40 @@ pub inline fn Plan.get(self, candidates: [Member]) -> Choice? {
     return if @has_single[candidates[0]] { Choice { guess: candidates[0], depth: 1 } } else { none }
   }
 
-  slot = @slots[@find(candidates, hash(candidates))]
-  if slot == free { return none }
-  Choice { guess: @entries[position(slot)], depth: Size(@entries[position(slot) + 1]) + 1 }
+  slot = @find(candidates, hash(candidates))
+  if @tags[slot] == free { return none }
+  at = @positions[slot]
+  Choice { guess: @entries[at], depth: Size(@entries[at + 1]) + 1 }
 }
 
 pub inline fn Plan.put_single(edit self, candidate: Member) { @has_single[candidate] = true }
 
 pub fn Plan.put(edit self, candidates: [Member], choice: Choice) {
   if candidates.size == 1 { return @put_single(candidates[0]) }
-  if 2 * @entry_count >= @slots.size { @grow() }
+  if 2 * @entry_count >= @tags.size { @grow() }
   code = hash(candidates)
-  index = @find(candidates, code)
-  if @slots[index] == free {
-    @slots[index] = slot_for(@entries.size, code)
+  slot = @find(candidates, code)
+  if @tags[slot] == free {
+    (@tags[slot], @positions[slot]) = (tag_of(code), @entries.size)
     @entry_count += 1
     @entries.extend([0, 0, u16(candidates.size - 1)])
     @entries.extend(candidates)
   }
 
-  at = position(@slots[index])
+  at = @positions[slot]
   @entries[at] = choice.guess
   @entries[at + 1] = u16(choice.depth - 1)
 }
 
-// Returns the index of the candidates' slot, or of the free one that they'd take.
+// Returns the candidates' slot, or the free one that they'd take.
 inline fn Plan.find(self, candidates: [Member], code: u64) -> Size {
-  var index = Size((code >> 8) & u64(@slots.size - 1))
-  while @slots[index] != free {
-    slot = @slots[index]
-    if slot % (1 << tag_bits) == code >> (64 - tag_bits)
-        and @candidates_at(position(slot)) == candidates {
-      break
-    }
-
-    index = (index + 1) & (@slots.size - 1)
+  var slot = Size((code >> 8) & u64(@tags.size - 1))
+  while @tags[slot] != free {
+    if @tags[slot] == tag_of(code) and @candidates_at(@positions[slot]) == candidates { break }
+    slot = (slot + 1) & (@tags.size - 1)
   }
 
-  index
+  slot
 }
 
 inline fn Plan.candidates_at(self, at: Size) -> [Member] {
@@ -75,21 +71,16 @@ inline fn Plan.candidates_at(self, at: Size) -> [Member] {
 }
 
 fn Plan.grow(edit self) {
-  @slots = List.filled(2 * @slots.size, free)
+  @tags = List.filled(2 * @tags.size, free)
+  @positions = List.filled(@tags.size, Size(0))
   var at: Size = 0
   while at < @entries.size {
-    size = @candidates_at(at).size
     code = hash(@candidates_at(at))
-    @slots[@find(@candidates_at(at), code)] = slot_for(at, code)
-    at += header_size + size
+    slot = @find(@candidates_at(at), code)
+    (@tags[slot], @positions[slot]) = (tag_of(code), at)
+    at += header_size + @candidates_at(at).size
   }
 }
-
-inline fn slot_for(at: Size, code: u64) -> Slot {
-  (u64(at + 1) << tag_bits) | (code >> (64 - tag_bits))
-}
-
-inline fn position(slot: Slot) -> Size { Size((slot >> tag_bits) - 1) }
 
 inline fn hash(candidates: [Member]) -> u64 {
   var code: u64 = 1

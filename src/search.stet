@@ -135,7 +135,7 @@ fn Search.try_guesses(
     tangle.extend(knot)
     ranking.require_dividing(@table, knot)
     guess = ranking.best(@table, candidates)?.guess else break
-    split = Split.new(@table.lexicon, guess, candidates)
+    split.redo(@table.lexicon, guess, candidates)
   }
 
   tangle.sort()
@@ -152,8 +152,9 @@ fn Search.try_guess(
   limit: Int,
 ) -> Verdict {
   @spend(@table.size())
-  var depth = 1
+  var depth = 2
   for part in split.parts {  // The largest is the likeliest to be too hard.
+    if part.size == 1 and @plan.get(candidates[part.first..][..1]) is not none { continue }
     match @solve(split.members(part, candidates), limit - 1) {
       :solved(below) => depth = max(depth, 1 + below)
       :stuck(knot) => return :stuck(@learn(knot, limit - 1))

@@ -5,8 +5,8 @@
 import masks
 import ./lexicon { Lexicon, Member, number_by_first }
 
-// The bitsets take a pass for each part, so more candidates than this are counted in a table.
-const max_compared = 512
+// The bits of one word. More candidates than this are counted in a table.
+const max_compared = 64
 
 // The candidates that give one wrong reply. `first` is a position in the list of candidates.
 pub data Part { size: u16, first: u16 }
@@ -15,15 +15,20 @@ pub data Part { size: u16, first: u16 }
 pub type Split { pub readonly parts: List<Part> = [], replies: List<u16> = [] }
 
 pub fn Split.new(lexicon: Lexicon, guess: Member, candidates: [Member]) -> Split {
-  var split = Split { replies: List.filled(candidates.size.round_up(64), u16(0)) }
-  lexicon.pack_replies(guess, candidates, edit split.replies[..candidates.size])
-  if candidates.size <= max_compared {
-    split.compare_parts(guess, candidates)
-  } else {
-    split.count_parts(guess, candidates)
-  }
-
+  var split = Split {}
+  split.redo(lexicon, guess, candidates)
   split
+}
+
+// Splits by another guess, in the same memory.
+pub inline fn Split.redo(edit self, lexicon: Lexicon, guess: Member, candidates: [Member]) {
+  @replies.grow_to(candidates.size.round_up(64), 0)
+  lexicon.pack_replies(guess, candidates, edit @replies[..candidates.size])
+  if candidates.size <= max_compared {
+    @compare_parts(guess, candidates)
+  } else {
+    @count_parts(guess, candidates)
+  }
 }
 
 // Returns 64 bits of the set of candidates that give this reply.
@@ -32,37 +37,45 @@ inline fn giving(replies: [u16], reply: u16, word: Size) -> u64 {
   masks.bitmask_x64(k => lanes[k] == reply)
 }
 
+// This sorts by counting the parts that come before each one, which leaves no branch to predict.
 simd fn Split.compare_parts(edit self, guess: Member, candidates: [Member]) {
-  require candidates.size <= max_compared
+  require 0 < candidates.size <= max_compared <= @replies.size
 
-  words = candidates.size.ceil_div(64)
-  var unplaced = [u64.max_value(); max_compared / 64]
-  if candidates.size % 64 != 0 { unplaced[words - 1] = (u64(1) << (candidates.size % 64)) - 1 }
-  @parts.reserve(candidates.size)
-  for start in 0..words {
-    while unplaced[start] != 0 {
-      first = 64 * start + unplaced[start].trailing_zeros()
-      var size = 0
-      for word in start..words {
-        bits = giving(@replies, @replies[first], word) & unplaced[word]
-        unplaced[word] ^= bits
-        size += bits.count_ones()
-      }
+  // A candidate's key is 64 times its part's size, and then higher the earlier the part starts.
+  var replies = [u16(0); max_compared], keys = [u16(0); max_compared]
+  var sizes = [u16(0); max_compared], starts = [u16(0); max_compared]
+  for k in 0..max_compared { replies[k] = @replies[k] }
+  var right: u16 = max_compared
+  for at in reverse 0..candidates.size {
+    reply = @replies[at]
+    right = if candidates[at] == guess { u16(at) } else { right }
+    for k in 0..max_compared {
+      sizes[k] = if replies[k] == reply { sizes[k] +% 64 } else { sizes[k] }
+    }
 
-      if candidates[first] != guess { @insert(Part { size: u16(size), first: u16(first) }) }
+    for k in 0..max_compared {
+      starts[k] = if replies[k] == reply { u16(at) } else { starts[k] }
     }
   }
-}
 
-inline fn Split.insert(edit self, part: Part) {
-  var at = @parts.size
-  @parts.push(part)
-  while at > 0 and @parts[at - 1].size < part.size {
-    @parts[at] = @parts[at - 1]
-    at -= 1
+  // Only a part's first candidate keeps its key.
+  for k in 0..max_compared {
+    is_first = (starts[k] == u16(k)) & (u16(k) != right)
+    keys[k] = if is_first { sizes[k] | u16(63 - k) } else { 0 }
   }
 
-  @parts[at] = part
+  @parts.grow_to(candidates.size, Part { size: 0, first: 0 })
+  var firsts = masks.bitmask_x64(k => keys[k] != 0)
+  @parts.truncate(firsts.count_ones())
+  while firsts != 0 {
+    first = masks.first_set_bit(firsts)
+    firsts = masks.clear_first_set_bit(firsts)
+    key = keys[first]
+    @parts[masks.bitmask_x64(k => keys[k] > key).count_ones()] = Part {
+      size: key / 64,
+      first: u16(first),
+    }
+  }
 }
 
 fn Split.count_parts(edit self, guess: Member, candidates: [Member]) {
@@ -70,6 +83,7 @@ fn Split.count_parts(edit self, guess: Member, candidates: [Member]) {
   _ = number_by_first(replies.map(reply => u64(reply)), edit replies)
   var sizes = List.filled(candidates.size, u16(0))
   for at, first in replies { sizes[first] += u16(Int(candidates[at] != guess)) }
+  @parts.clear()
   for first, size in sizes {
     if size > 1 { @parts.push(Part { size, first: u16(first) }) }
   }

@@ -20,14 +20,14 @@ fn expect_plain_splits(answers: [Answer]) {
 
 test "a split is the other candidates, grouped by reply" (seed: u64, shape: [u8; 3], pick: u8) {
   answers = random_answers(seed, 100, 1 + shape[0] % 25, max(shape[1], 1))
-  candidates = random_members(seed, answers.size, shape[2] % 100)
+  candidates = random_members(seed, answers.size, 1 + shape[2] % 100)
   expect_plain_split(answers, Lexicon.new(answers), Member(Int(pick) % answers.size), candidates)
 }
 
 test "so it is at the edge of a bitset's word, and on both sides of the switch to counting" {
   answers = random_answers(1, 1200, 7, 6)
   lexicon = Lexicon.new(answers)
-  for count in [63, 64, 65, 128, max_compared, max_compared + 1, answers.size] {
+  for count in [63, max_compared, max_compared + 1, 128, 512, 513, answers.size] {
     for guess in 0..10 {
       expect_plain_split(answers, lexicon, Member(70 * guess), lexicon.everything()[..count])
     }

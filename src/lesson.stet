@@ -39,17 +39,69 @@ type Parser {
   sounds: Map<Text, Sound> = Map(),
   spellings: Set<Text> = Set(),
   words: List<Word> = [],
+  recent: List<Recent> = List.filled(1 << recent_bits, Recent {}),
+  scratch: List<Sound> = [],
 }
+
+// A symbol that has been looked up, with its bytes packed into a number.
+data Recent { symbol: u64 = 0, sound: Sound = Sound { voicing: 0, place: 0, manner: 0 } }
+
+const recent_bits = 9
 
 pub fn parse(file: [u8]) -> List<Word> {
   var parser = Parser {}, number = 0
   for line in (file.strip_prefix("\u{feff}") else file).split('\n') {
     number += 1
+    if parser.section == :words and parser.read_plain_word(line) { continue }
     parser.read_line(line) catch problem { fail BadLine { number, problem } }
   }
 
   parser.words
 }
+
+// Nearly every line is a new word in Latin letters, and symbols exactly as they were listed. That
+// needs no normalizing. This reads such a line, and returns false for any other.
+fn Parser.read_plain_word(edit self, line: [u8]) -> Bool {
+  var at: Size = line.find_where(byte => not is_plain[byte]) else return false
+  if at == 0 or not is_blank(line[at]) { return false }
+  spelling = line[..at].utf8() else return false
+
+  @scratch.clear()
+  while at < line.size {
+    if is_blank(line[at]) {
+      at += 1
+      continue
+    }
+
+    // A leading 1 keeps the symbol's length. A long one loses it, and isn't remembered.
+    start = at
+    var packed: u64 = 1
+    while at < line.size and not is_blank(line[at]) {
+      packed = (packed <<% 8) | u64(line[at])
+      at += 1
+    }
+
+    edit recent = @recent[Size((packed *% 0x9e37_79b9_7f4a_7c15) >> (64 - recent_bits))]
+    if recent.symbol != packed or at - start >= 8 {
+      sound = @sounds.get(line[start..at].utf8() else return false) else return false
+      recent = Recent { symbol: if at - start < 8 { packed } else { 0 }, sound }
+    }
+
+    @scratch.push(recent.sound)
+  }
+
+  if @scratch.is_empty() or not @spellings.add(spelling) { return false }
+  @words.push(Word { spelling, sounds: copy @scratch })
+  true
+}
+
+inline fn is_blank(byte: u8) -> Bool { byte is ' ' | '\t' | '\r' }
+
+// The bytes of visible ASCII apart from #, and of the characters from U+00C0 to U+02FF. None of
+// those is a space or a control character, or changes when it's normalized.
+const is_plain = List.filled_by(256, byte => {
+  (0x21 <= byte <= 0x7e and byte != '#') or 0x80 <= byte <= 0xbf or 0xc3 <= byte <= 0xcb
+})
 
 // Splits a line at its spaces, and drops any comment. An accented letter can be encoded in two ways
 // that look the same, so the fields are normalized.

@@ -51,3 +51,78 @@ test "a damaged file is read, or refused at one of its lines" (position: u8, new
 
   expect words.all(word => word.spelling.size > 0 and word.sounds.size > 0)
 }
+
+// Reads every line the slow way.
+fn plain_parse(file: [u8]) -> List<Word> {
+  var parser = Parser {}
+  for at, line in (file.strip_prefix("\u{feff}") else file).split('\n').list() {
+    parser.read_line(line) catch problem { fail BadLine { number: at + 1, problem } }
+  }
+
+  parser.words
+}
+
+fn expect_plain_parse(file: [u8]) {
+  expected = plain_parse(file) catch bad {
+    _ = parse(file) catch found {
+      expect found == bad
+      return
+    }
+
+    panic("the mistake wasn't reported")
+  }
+
+  expect parse(file) == expected
+}
+
+const pieces = [
+  " p",
+  " b",
+  " p",
+  " b",
+  " ",
+  "\t",
+  "\r",
+  "\nw",
+  "\nx",
+  "\n",
+  "y",
+  "#",
+  "\u{e3}",
+  "a\u{303}",
+  " \u{e3}",
+  " a\u{303}",
+  "\u{a0}",
+  "\u{0}",
+  " eight-by",
+  " 2eight-by",
+  " ight-by",
+  "\n[words]",
+  "\n[sounds]",
+]
+
+test "the quick way to read a word agrees with the slow one" (picks: List<u8>) {
+  var file = "[sounds]\n\u{e3} a b c\neight-by d e f\n2eight-by g h i\n{header}v p"
+  for pick in picks { file.add(pieces[Int(pick) % pieces.size]) }
+  expect_plain_parse(file)
+}
+
+test "so it does for any two bytes in a spelling" {
+  set_time_limit(120s)
+  for first in 0..256 {
+    seconds = if first is 0xc2..=0xcf { List.filled_by(66, at => 0x7f + at) } else { [0x61, 0x80] }
+    for second in seconds {
+      expect_plain_parse(concat([header, "a", [u8(first), u8(second)], " p"]))
+    }
+  }
+}
+
+test "so it does for more symbols than are remembered" {
+  var file = "[sounds]\n", words = "[words]\n"
+  for at in 0..700 {
+    file.add("s{at} v{at} p m\n")
+    words.add("w{at} s{at} s{at / 2} s0\n")
+  }
+
+  expect_plain_parse(file + words)
+}

@@ -81,7 +81,7 @@ fn Sheet.new(answers: [Answer], lexicon: Lexicon, reach: Size, is_whole: Bool) -
 
 // Returns the first guess in each lane, and each guess's lane.
 fn share_lanes(answers: [Answer], reach: Size) -> (List<Member>, List<u16>) {
-  var by_start = Map<List<Sound>, u16>(), guesses = List<Member>(), lanes = List<u16>()
+  var by_start = Map<[Sound], u16>(), guesses = List<Member>(), lanes = List<u16>()
   for guess, answer in answers {
     lane = by_start.get_or_insert(answer.sounds.first_items(reach), u16(guesses.size))
     if lane == guesses.size { guesses.push(Member(guess)) }

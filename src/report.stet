@@ -10,13 +10,13 @@ const legend = """
   """
 
 pub fn sound_alikes(answers: [Answer]) -> Text {
-  if answers.all(answer => answer.words.size == 1) {
+  if answers.all(answer => answer.alikes.is_empty()) {
     return "Every word can be told apart from the others.\n"
   }
 
   var text = "No reply can tell these words apart, so each line counts as one secret:\n"
   for answer in answers {
-    if answer.words.size == 1 { continue }
+    if answer.alikes.is_empty() { continue }
     text.add("  ")
     answer.add_name(edit text)
     text.push('\n')

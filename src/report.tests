@@ -8,7 +8,7 @@ fn random_tree(seed: u64, longest: u8) -> (List<Answer>, Tree) {
   (answers, tree)
 }
 
-fn name(answer: Answer) -> Text { answer.words.map(word => word.spelling).join(" / ") }
+fn name(answer: Answer) -> Text { ([answer.spelling] + answer.alikes).join(" / ") }
 
 test "the total and the hardest secrets are those of playing every game" (seed: u64, longest: u8) {
   (answers, tree) = random_tree(seed, longest)

@@ -143,53 +143,68 @@ pub inline fn live_lanes(guess: Block) -> u16 {
 pub inline fn equal_lanes(a: Block, b: Block) -> u16 { masks.bitmask_x16(k => a[k] == b[k]) }
 
 // Packs each secret's reply into 16 bits. Two of them are equal just when the game's replies are
-// and the guess is wrong for both. If the guess or every secret has at most five sounds, the
-// bits are the marks themselves. Otherwise they number the replies, from 0 to below `secrets.size`.
-pub simd fn Lexicon.pack_replies(self, guess: Member, secrets: [Member], edit replies: [u16]) {
+// and the guess is wrong for both. If the guess or every secret has at most five sounds, the bits
+// are the marks themselves. Otherwise each is the position of the first secret that gives that
+// reply, and this returns true.
+pub simd fn Lexicon.pack_replies(
+  self,
+  guess: Member,
+  secrets: [Member],
+  edit replies: [u16],
+) -> ignorable Bool {
   require replies.size == secrets.size
 
   head = @heads[guess]
   live = live_lanes(head)
   for at, secret in secrets { replies[at] = equal_lanes(head, @heads[secret]) & live }
-  if @lengths[guess] > sounds_per_block { @add_tails(guess, secrets, edit replies) }
+  if @lengths[guess] <= sounds_per_block
+      or secrets.all(secret => @lengths[secret] <= sounds_per_block) {
+    return false
+  }
+
+  @add_tails(guess, secrets, edit replies)
+  true
 }
 
-// Adds the marks of three more blocks at a time, and renumbers the replies so that they still fit.
+// Adds the marks of two more blocks at a time, and renumbers the replies so that they still fit.
 simd fn Lexicon.add_tails(self, guess: Member, secrets: [Member], edit replies: [u16]) {
-  guessed = @tail(guess).first_items(block_count(@longest(secrets)) - 1)
-  for start in 0..guessed.size by 3 {
-    var wide = replies.map(reply => u64(reply))
-    for index in start..min(start + 3, guessed.size) {
-      block = guessed[index]
-      live = masks.bitmask_x16(k => block[k] != unmatched)
-      for at, secret in secrets {
-        // This doesn't branch on the secret's length, which would be hard to predict.
-        place = @tail_starts[secret] + index
-        hidden = @tails[place * Int(place < @tail_starts[Int(secret) + 1])]
-        wide[at] = (wide[at] << block_size) | u64(equal_lanes(block, hidden) & live)
-      }
+  require replies.size == secrets.size
+
+  var wide = List.filled(secrets.size, u64(0))
+  for index in 1..block_count(@lengths[guess]) by 2 {
+    (first, second) = (@block(guess, index), @block(guess, index + 1))
+    live = u64(live_lanes(first)) | (u64(live_lanes(second)) << block_size)
+    var most_blocks: Int = 0
+    for at, secret in secrets {
+      // These don't branch on the secret's length, which would be hard to predict.
+      (start, end) = (@tail_starts[secret] + index - 1, @tail_starts[Int(secret) + 1])
+      marks = u64(equal_lanes(first, @tails[start * Int(start < end)]))
+        | (u64(equal_lanes(second, @tails[(start + 1) * Int(start + 1 < end)])) << block_size)
+      wide[at] = (u64(replies[at]) << 32) | (marks & live)
+      most_blocks = max(most_blocks, end - start)
     }
 
-    if number_by_first(wide, edit replies) == secrets.size { return }
+    if number_by_first(wide, edit replies) == secrets.size or most_blocks <= 2 { return }
   }
 }
 
 // Numbers each key by the position where it first appears, and returns how many keys differ.
 pub fn number_by_first(keys: [u64], edit numbers: [u16]) -> Size {
-  require numbers.size == keys.size, keys.size <= max_answers
+  require numbers.size == keys.size, 0 < keys.size <= max_answers
 
-  // A slot of this hash table holds one more than a position, or 0 if it's free.
-  slot_bits = u64(keys.size).bit_width() + 1
-  var slots = List.filled(1 << slot_bits, u32(0)), count: Size = 0
+  // A slot of this hash table holds a position. The first key's is 0, which also stands for a free
+  // slot, so that key is never stored.
+  slot_bits = u64(keys.size).bit_width() + 2
+  var slots = List.filled(1 << slot_bits, u16(0)), count: Size = 1
   for at, key in keys {
     var slot = Int((key *% 0x9e37_79b9_7f4a_7c15) >> (64 - slot_bits))
-    while slots[slot] != 0 and keys[slots[slot] - 1] != key { slot = (slot + 1) & (slots.size - 1) }
-    if slots[slot] == 0 {
-      slots[slot] = u32(at + 1)
-      count += 1
-    }
+    while (slots[slot] != 0) & (keys[slots[slot]] != key) { slot = (slot + 1) & (slots.size - 1) }
 
-    numbers[at] = u16(slots[slot] - 1)
+    // Whether a key is new is hard to predict, so this doesn't branch on it.
+    is_new = (slots[slot] == 0) & (key != keys[0])
+    slots[slot] |= u16(at * Int(is_new))
+    numbers[at] = slots[slot]
+    count += Int(is_new)
   }
 
   count

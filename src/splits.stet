@@ -23,10 +23,15 @@ pub fn Split.new(lexicon: Lexicon, guess: Member, candidates: [Member]) -> Split
 // Splits by another guess, in the same memory.
 pub inline fn Split.redo(edit self, lexicon: Lexicon, guess: Member, candidates: [Member]) {
   @replies.grow_to(candidates.size.round_up(64), 0)
-  lexicon.pack_replies(guess, candidates, edit @replies[..candidates.size])
+  is_numbered = lexicon.pack_replies(guess, candidates, edit @replies[..candidates.size])
   if candidates.size <= max_compared {
     @compare_parts(guess, candidates)
   } else {
+    edit replies = @replies[..candidates.size]
+    if not is_numbered {
+      _ = number_by_first(replies.map(reply => u64(reply)), edit replies)
+    }
+
     @count_parts(guess, candidates)
   }
 }
@@ -78,20 +83,22 @@ simd fn Split.compare_parts(edit self, guess: Member, candidates: [Member]) {
   }
 }
 
+// Each reply has to be numbered by its first candidate. This is a counting sort.
 fn Split.count_parts(edit self, guess: Member, candidates: [Member]) {
-  edit replies = @replies[..candidates.size]
-  _ = number_by_first(replies.map(reply => u64(reply)), edit replies)
   var sizes = List.filled(candidates.size, u16(0))
-  for at, first in replies { sizes[first] += u16(Int(candidates[at] != guess)) }
-  @parts.clear()
+  for at, secret in candidates { sizes[@replies[at]] += u16(Int(secret != guess)) }
+  var places = List.filled(Int(sizes.max() else 0) + 1, u32(0)), place: u32 = 0
+  for size in sizes { places[size] += 1 }
+  part_count = sizes.size - places[0]
+  for size in reverse 0..places.size { place += replace(edit places[size], place) }
+
+  @parts.grow_to(sizes.size, Part { size: 0, first: 0 })
   for first, size in sizes {
-    if size > 1 { @parts.push(Part { size, first: u16(first) }) }
+    @parts[places[size]] = Part { size, first: u16(first) }
+    places[size] += 1
   }
 
-  @parts.sort_by_int(part => -Int(part.size))
-  for first, size in sizes {
-    if size == 1 { @parts.push(Part { size, first: u16(first) }) }
-  }
+  @parts.truncate(part_count)
 }
 
 pub simd fn Split.members(self, part: Part, candidates: [Member]) -> List<Member> {

@@ -11,7 +11,7 @@ import ./lexicon {
 import ./replies { Bits, Sheet, Table, has_lane }
 
 // Guesses that start alike share their first count, which is of the candidates up to this long.
-const shared_length = 3
+pub const shared_length = 3
 
 // A job does at least this many lookups, to be worth waking a core for.
 const lookups_per_job = 1 << 15

@@ -2,7 +2,7 @@
 // leaves the fewest pairs of candidates in the same part, then a candidate, since it might be
 // right, and then the first in the lesson.
 import parallel
-import ./crowds { Crowd }
+import ./crowds { Crowd, shared_length }
 import ./lexicon { Member }
 import ./ratings { Ratings }
 import ./replies { Bits, Sheet, Table }
@@ -14,6 +14,10 @@ pub data Pick { guess: Member, confused_pairs: Int }
 // many sounds in all.
 const max_compared = 256
 const max_compared_sounds = 2560
+
+// Counting starts from a narrow sheet, so it wins sooner where the candidates need a much wider
+// one.
+const max_compared_widely = 96
 
 // Up to this many candidates are first tried by themselves, if the table has many lanes for them.
 const max_tried = 64
@@ -36,14 +40,20 @@ pub fn Ranking.new(table: Table, candidates: [Member]) -> Ranking {
     return Ranking { reach: sheet.reach, method: :separator(guess) }
   }
 
-  method: Method = if candidates.size <= max_compared
-      and candidates.size * longest <= max_compared_sounds {
+  method: Method = if is_quicker_to_compare(table, sheet, candidates.size, longest) {
     :compared(Ratings.new(table.lexicon, sheet, candidates))
   } else {
     :counted(Box.of(Crowd.new(table, sheet, candidates)))
   }
 
   Ranking { reach: sheet.reach, method, lanes: every_lane(sheet) }
+}
+
+fn is_quicker_to_compare(table: Table, sheet: Sheet, count: Size, longest: Size) -> Bool {
+  if count * longest > max_compared_sounds { return false }
+  if count <= max_compared_widely { return true }
+  count <= max_compared
+    and sheet.tile_count() <= 2 * table.sheet(min(longest, shared_length)).tile_count()
 }
 
 // Returns a fresh ranking for a subset of its candidates.

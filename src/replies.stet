@@ -21,7 +21,7 @@ pub const group_size = 8
 
 // A short secret's replies only depend on how each guess starts. So there are narrower sheets for
 // secrets of up to this many sounds, in which guesses that start alike share a lane.
-const short_reaches: [Size] = [2, 3, 4]
+const short_reaches: [Size] = [2, 3]
 
 // The last sheet reaches the end of every word.
 pub type Table { pub readonly lexicon: Lexicon, sheets: List<Sheet> }

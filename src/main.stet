@@ -45,14 +45,9 @@ fn run(options: Options) {
   print([report.sound_alikes(answers), "\n"])
   outcome = search.run(Table.new(answers), Int(options.effort) * steps_per_effort)
   tree = Tree.new(answers, outcome.plan)
-  print([
-    report.summary(tree),
-    report.verdict(tree.depth, outcome.lower_bound),
-    "\n",
-    report.outline(tree, answers),
-    "\n",
-    report.hardest_secrets(tree, answers),
-  ])
+  print([report.summary(tree), report.verdict(tree.depth, outcome.lower_bound), "\n"])
+  print(report.outline(tree, answers))
+  print(["\n", report.hardest_secrets(tree, answers)])
 }
 
 fn print(pieces: [Text]) {

@@ -1,6 +1,8 @@
 // Writes what the teacher reads.
+import parallel
 import ./answers { Answer }
 import ./game { Marks, bits_per_sound, manner_mark, place_mark, voicing_mark }
+import ./lexicon { Member }
 import ./tree { Branch, Tree }
 
 const legend = """
@@ -44,14 +46,35 @@ pub fn verdict(depth: Int, lower_bound: Int) -> Text {
   "The search stopped before ruling out a worst case as low as {lower_bound}. Try a higher --effort.\n"
 }
 
-pub fn outline(tree: Tree, answers: [Answer]) -> Text {
-  var text = "{legend}\nStart with ", margin = ""
-  add_tree(edit text, tree, answers, edit margin)
-  text
+// A job draws this many of the first guess's branches.
+const branches_per_job = 256
+
+// Returns the text in pieces.
+pub fn outline(tree: Tree, answers: [Answer]) -> List<Text> {
+  var top = "{legend}\nStart with "
+  add_guess(edit top, tree, answers)
+  order = by_reply(tree.branches)
+  var pieces = parallel.filled_by(order.size.ceil_div(branches_per_job), job => {
+    var text = "", margin = ""
+    for rank in job * branches_per_job..min((job + 1) * branches_per_job, order.size) {
+      add_branch(
+        edit text,
+        tree.branches[order[rank]],
+        rank == order.size - 1,
+        answers,
+        edit margin,
+      )
+    }
+
+    text
+  })
+
+  pieces.insert(0, top)
+  pieces
 }
 
-// Finishes the current line with the tree's guess, and draws its branches below, after `margin`.
-fn add_tree(edit text: Text, tree: Tree, answers: [Answer], edit margin: Text) {
+// Finishes the current line.
+fn add_guess(edit text: Text, tree: Tree, answers: [Answer]) {
   answers[tree.guess].add_name(edit text)
   if tree.candidates.size > 1 {
     caveat = if tree.candidates.has(tree.guess) { "" } else { ", just for the clue" }
@@ -59,34 +82,47 @@ fn add_tree(edit text: Text, tree: Tree, answers: [Answer], edit margin: Text) {
   }
 
   text.push('\n')
-  if tree.branches.is_empty() { return }
+}
+
+// Draws the branch and all that's below it, with each line starting after `margin`.
+fn add_branch(
+  edit text: Text,
+  branch: Branch,
+  is_last: Bool,
+  answers: [Answer],
+  edit margin: Text,
+) {
+  text.add(margin)
+  text.add(if is_last { "└─ " } else { "├─ " })
+  for marks in branch.reply { text.add(marks_texts[marks]) }
+  text.add("→ ")
+  add_guess(edit text, branch.tree, answers)
+
+  below = branch.tree.branches
+  if below.is_empty() { return }
   margin_size = margin.size
-  for rank, at in reverse by_reply(tree.branches) {
-    branch = tree.branches[at]
-    text.add(margin)
-    text.add(if rank == 0 { "└─ " } else { "├─ " })
-    for marks in branch.reply { text.add(marks_texts[marks]) }
-    text.add("→ ")
-    margin.add(if rank == 0 { "   " } else { "│  " })
-    add_tree(edit text, branch.tree, answers, edit margin)
-    margin.truncate(margin_size)
+  margin.add(if is_last { "   " } else { "│  " })
+  for rank, at in by_reply(below) {
+    add_branch(edit text, below[at], rank == below.size - 1, answers, edit margin)
   }
+
+  margin.truncate(margin_size)
 }
 
 // The marks of this many sounds fit in an Int, which is much quicker to sort by.
 const max_packed_sounds = 21
 
-// Returns the branches' positions, in the order of their replies, which are all of one length.
+// Returns the branches' positions, with the highest reply first. The replies are all of one length.
 fn by_reply(branches: [Branch]) -> List<Int> {
   var order = List.filled_by(branches.size, at => at)
-  for start in reverse 0..branches[0].reply.size.ceil_div(max_packed_sounds) {
+  for start in reverse 0..(branches.first()?.reply.size else 0).ceil_div(max_packed_sounds) {
     order.sort_by_int(at => {
       var packed = 0
       for marks in branches[at].reply[start * max_packed_sounds..].first_items(max_packed_sounds) {
         packed = (packed << bits_per_sound) | Int(marks)
       }
 
-      packed
+      -packed
     })
   }
 
@@ -104,7 +140,7 @@ fn marks_text(marks: Marks) -> Text {
 }
 
 pub fn hardest_secrets(tree: Tree, answers: [Answer]) -> Text {
-  var games = List<List<Size>>(), earlier = List<Size>()
+  var games = List<List<Member>>(), earlier = List<Member>()
   add_longest_games(edit games, tree, edit earlier)
   games.sort_by_int(guesses => guesses[tree.depth - 1])
 
@@ -124,7 +160,7 @@ pub fn hardest_secrets(tree: Tree, answers: [Answer]) -> Text {
 }
 
 // Adds the guesses of each game that lasts the tree's whole depth. The last of them is its secret.
-fn add_longest_games(edit games: List<List<Size>>, tree: Tree, edit earlier: List<Size>) {
+fn add_longest_games(edit games: List<List<Member>>, tree: Tree, edit earlier: List<Member>) {
   earlier.push(tree.guess)
   if tree.branches.is_empty() { games.push(earlier) }
   for branch in tree.branches {

@@ -23,7 +23,6 @@ test "the total and the hardest secrets are those of playing every game" (seed: 
 
 test "branches are in the order of their replies, however long" (seed: u64, longest: u8) {
   (_, tree) = random_tree(seed, longest)
-  if tree.branches.is_empty() { return }
   replies = tree.branches.map(branch => branch.reply)
-  expect by_reply(tree.branches).map(at => replies[at]) == replies.sorted()
+  expect by_reply(tree.branches).map(at => replies[at]) == replies.sorted().reversed()
 }

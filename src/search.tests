@@ -89,7 +89,7 @@ test "words that all differ in the same way have to be tried one by one" {
 }
 
 fn add_guesses(edit guesses: Map<List<Size>, Size>, tree: Tree) {
-  guesses[tree.candidates] = tree.guess
+  guesses[tree.candidates.map(secret => Size(secret))] = tree.guess
   for branch in tree.branches { add_guesses(edit guesses, branch.tree) }
 }
 

@@ -1,48 +1,47 @@
 // The decision tree that gets printed. A search only proposes its guesses. The branches come from
 // the rules of the game and not from the packed table, so the claims here hold for any plan.
+import parallel
 import ./answers { Answer }
 import ./game { Reply }
-import ./lexicon { Member }
+import ./lexicon { Member, max_answers }
 import ./plans { Plan }
 
 // `depth` is the most guesses that any candidate takes, counting this one.
-pub data Tree { candidates: List<Size>, guess: Size, depth: Int, branches: List<Branch> }
+pub data Tree { candidates: List<Member>, guess: Member, depth: Int, branches: List<Branch> }
 
 pub data Branch { reply: Reply, tree: Tree }
 
 pub fn Tree.new(answers: [Answer], plan: Plan) -> Tree {
+  require answers.size <= max_answers
   claim is_exact(result, answers)
   claim result.candidates.size == answers.size
   claim every secret in 0..answers.size { result.candidates[secret] == secret }
 
-  grow(answers, plan, List.filled_by(answers.size, secret => Size(secret)))
+  grow(answers, plan, List.filled_by(answers.size, secret => Member(secret)))
 }
 
-fn grow(answers: [Answer], plan: Plan, candidates: [Size]) -> Tree {
+fn grow(answers: [Answer], plan: Plan, candidates: [Member]) -> Tree {
   claim is_exact(result, answers) and result.candidates == candidates
 
-  guess = planned_guess(plan, candidates)
-  parts =
-    candidates.filter(secret => secret != guess).group_by(secret => reply(answers, guess, secret))
-  var branches = List<Branch>(), depth = 1
-  for part in parts.entry_list() {
-    tree = grow(answers, plan, part.value)
-    depth = max(depth, tree.depth + 1)
-    branches.push(Branch { reply: part.key, tree })
+  if candidates.size == 1 {
+    return Tree { candidates, guess: candidates[0], depth: 1, branches: [] }
   }
 
+  guess = plan.get(candidates)?.guess else panic("the plan covers every branch")
+  parts =
+    candidates.filter(secret => secret != guess).group_by(secret => reply(answers, guess, secret))
+  branches = parallel.filled_by(parts.size, at => Branch {
+    reply: parts.key_at(at),
+    tree: grow(answers, plan, parts.value_at(at)),
+  })
+
+  var depth = 1
+  for branch in branches { depth = max(depth, branch.tree.depth + 1) }
   Tree { candidates, guess, depth, branches }
 }
 
-fn planned_guess(plan: Plan, candidates: [Size]) -> Size {
-  if candidates.size == 1 { return candidates[0] }
-  choice =
-    plan.get(candidates.map(secret => Member(secret))) else panic("the plan covers every branch")
-  choice.guess
-}
-
 // Follows the tree as a student would, and returns the guesses that were made.
-pub fn Tree.play(self, answers: [Answer], secret: Size) -> List<Size> {
+pub fn Tree.play(self, answers: [Answer], secret: Member) -> List<Member> {
   proved require is_exact(self, answers) and @candidates.has(secret)
   claim result.last() == secret and result.size <= @depth
 
@@ -54,7 +53,7 @@ pub fn Tree.play(self, answers: [Answer], secret: Size) -> List<Size> {
 }
 
 // The code and the claims here both rely on this, so it has claims of its own.
-fn reply(answers: [Answer], guess: Size, secret: Size) -> Reply {
+fn reply(answers: [Answer], guess: Member, secret: Member) -> Reply {
   claim result.size == answers[guess].sounds.size
   claim every at, marks in result {
     match answers[secret].sounds.get(at) {

@@ -25,6 +25,6 @@ test "candidates that give the same reply share a branch" {
 test "a guess that has been ruled out keeps every candidate" {
   answers = answers_of([[0], [2], [4], [3]])
   plan = plan_of([([0, 1, 2, 3], 0), ([1, 2], 3), ([1], 1), ([2], 2), ([3], 3)])
-  secret = each(1, 2)
+  secret: Member = each(1, 2)
   expect Tree.new(answers, plan).play(answers, secret) == [0, 3, secret]
 }

@@ -112,7 +112,7 @@ pub fn Crowd.best(edit self, lexicon: Lexicon, sheet: Sheet, lanes: [Bits]) -> (
     if not batch.is_empty() {
       @tighten(lexicon, edit batch, last_stage)
       for exact in batch { @near.push(exact, (a, b) => a < b) }
-      batch_size *= 2
+      batch_size = max(batch_size, 2 * batch.size)
     } else if @far.is_empty() and @near.is_empty() {
       return none
     } else {
@@ -130,7 +130,7 @@ fn Crowd.raise_horizon(edit self, lexicon: Lexicon) {
     return
   }
 
-  horizon = lowest + lowest / 8 + 1
+  horizon = bound(pairs_of(lowest) + pairs_of(lowest) / 8 + 1, true, 0, 0)
   @horizon = horizon
   var batch = @far.filter(bound => bound < horizon)
   @far.retain(bound => bound >= horizon)

@@ -71,3 +71,10 @@ test "a candidate that others start with is told apart from them" {
   answers = answers_of([[1, 1, 2], [1], [1, 1], [1, 1, 1], [1, 1, 1, 1, 1, 1, 1]])
   expect_plain_ranking(answers, random_members(u64(each(0..10)), 5, each(2..=5)), 1)
 }
+
+test "so they are when every word is long, and the cheap stages say nothing" {
+  set_time_limit(120s)
+  var rng = random.new(1)
+  answers = answers_of(List.filled_by(330, _ => List.filled_by(8, _ => u8(2 * rng.below(3)))))
+  expect_plain_ranking(answers, random_members(1, answers.size, answers.size), 1)
+}

@@ -37,8 +37,8 @@ type Lanes = [u16; 32]
 
 pub type Crowd {
   candidates: List<Member>,
-  secrets: List<Member>,             // The candidates, with the shortest first.
-  heads: List<[Lanes; block_size]>,  // Their first blocks, with a vector for each column.
+  secrets: List<Member>,                     // The candidates, with the shortest first.
+  heads: Frozen<List<[Lanes; block_size]>>,  // Their first blocks, with a vector for each column.
   stages: List<Stage>,
   bulk_stage: Size,  // The last stage whose replies fit in one block, which makes it cheap.
 
@@ -66,7 +66,7 @@ pub fn Crowd.new(table: Table, sheet: Sheet, candidates: [Member]) -> Crowd {
   if bulk > shared { stages.push(Stage { start: 0, end: bulk }) }
   bulk_stage = Size(stages.size - 1)
   if secrets.size > bulk { stages.push(Stage { start: 0, end: secrets.size }) }
-  var crowd = Crowd { candidates, secrets, heads, stages, bulk_stage }
+  var crowd = Crowd { candidates, secrets, heads: Frozen.of(heads), stages, bulk_stage }
 
   starts = table.sheet(min(sheet.reach, shared_length))
   var pairs = List.filled(starts.guesses.size, u32(0))

@@ -4,7 +4,7 @@
 import cli
 import io
 import system
-import ./answers { group }
+import ./answers { Answer, group }
 import ./lesson
 import ./lexicon { max_answers }
 import ./replies { Table }
@@ -24,10 +24,8 @@ Options is cli.Cli { file as "FILE" }
 
 type Failure = bad_lesson(Text) | read_failed(Text) | write_failed(Text)
 
-fn run(options: Options) {
-  file = io.reader_or_stdin(options.file?.path()).read_all() catch e {
-    fail Failure.read_failed("{e}")
-  }
+fn read_answers(path: Path?) -> List<Answer> {
+  file = io.reader_or_stdin(path).read_all() catch e { fail Failure.read_failed("{e}") }
 
   words = lesson.parse(file) catch line {
     fail Failure.bad_lesson("line {line.number}: {line.problem.message()}")
@@ -42,6 +40,11 @@ fn run(options: Options) {
     fail Failure.bad_lesson("more than {max_answers.with_commas()} of the words sound different")
   }
 
+  answers
+}
+
+fn run(options: Options) {
+  answers = read_answers(options.file?.path())
   print([report.sound_alikes(answers), "\n"])
   outcome = search.run(Table.new(answers), Int(options.effort) * steps_per_effort)
   tree = Tree.new(answers, outcome.plan)

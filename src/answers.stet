@@ -8,45 +8,79 @@ pub data Answer { sounds: List<Sound>, spelling: Text, alikes: List<Text> = [] }
 
 // The answers are in the order of their first words.
 pub fn group(take words: List<Word>) -> List<Answer> {
-  tested claim every word in old words {
+  claim every word in old words {
     any answer in result { answer.sounds == word.sounds }
   }
 
-  tested claim every answer in result {
+  claim every answer in result {
     [answer.spelling] + answer.alikes
       == (old words).filter(word => word.sounds == answer.sounds).map(word => word.spelling)
   }
 
-  tested claim every j in 0..result.size {
+  claim every j in 0..result.size {
     every i in 0..j { result[i].sounds != result[j].sounds }
   }
 
-  numbers = number_by_sounds(words)
-  var answers = List<Answer>(), at: Size = 0
+  firsts = find_firsts(words)
+  spec all = words
+  var answers = List<Answer>(), places = List<Int>()
   answers.reserve(words.size)
-  for word in take words {
-    if numbers[at] < answers.size {
-      answers[numbers[at]].alikes.push(word.spelling)
+  for at, word in take words {
+    invariant places.size == at and answers.size <= at
+    invariant every i in 0..at {
+      0 <= places[i] < answers.size and answers[places[i]].sounds == all[i].sounds
+    }
+
+    invariant every answer in answers {
+      any i in 0..at { all[i].sounds == answer.sounds }
+    }
+
+    invariant every answer in answers {
+      [answer.spelling] + answer.alikes
+        == all[..at].filter(other => other.sounds == answer.sounds).map(other => other.spelling)
+    }
+
+    invariant every j in 0..answers.size {
+      every i in 0..j { answers[i].sounds != answers[j].sounds }
+    }
+
+    place = if firsts[at] < at { places[firsts[at]] } else { answers.size }
+    places.push(place)
+    if place < answers.size {
+      answers[place].alikes.push(word.spelling)
     } else {
       answers.push(Answer { sounds: word.sounds, spelling: word.spelling })
     }
-
-    at += 1
   }
 
   answers
 }
 
-// Numbers the different lists of sounds from 0, as they first appear.
-fn number_by_sounds(words: [Word]) -> List<Int> {
-  var seen = Map<[Sound], Int>(), numbers = List<Int>()
+// Returns the position of the first word that has each one's sounds.
+fn find_firsts(words: [Word]) -> List<Int> {
+  claim result.size == words.size
+  claim every at in 0..words.size { is_first_like(words, result[at], at) }
+
+  var seen = Map<[Sound], Int>(), firsts = List<Int>()
   seen.reserve(words.size)
-  for word in words {
-    unused = seen.size
-    numbers.push(seen.get_or_insert(word.sounds[..], unused))
+  for at, word in words {
+    invariant firsts.size == at
+    invariant every i in 0..at {
+      is_first_like(words, firsts[i], i) and seen.get(words[i].sounds[..]) == firsts[i]
+    }
+
+    invariant every sounds, first in seen { 0 <= first < at and words[first].sounds == sounds }
+
+    firsts.push(seen.get_or_insert(word.sounds[..], at))
   }
 
-  numbers
+  firsts
+}
+
+spec fn is_first_like(words: [Word], first: Int, at: Int) -> Bool {
+  0 <= first <= at < words.size
+    and words[first].sounds == words[at].sounds
+    and every i in 0..first { words[i].sounds != words[at].sounds }
 }
 
 pub fn Answer.add_name(self, edit text: Text) {

@@ -27,17 +27,48 @@ fn grow(answers: [Answer], plan: Plan, candidates: [Member]) -> Tree {
     return Tree { candidates, guess: candidates[0], depth: 1, branches: [] }
   }
 
-  guess = plan.get(candidates)?.guess else panic("the plan covers every branch")
-  parts =
-    candidates.filter(secret => secret != guess).group_by(secret => reply(answers, guess, secret))
-  branches = parallel.filled_by(parts.size, at => Branch {
-    reply: parts.key_at(at),
-    tree: grow(answers, plan, parts.value_at(at)),
-  })
+  guess = planned_guess(plan, candidates)
+  remaining = candidates.filter(secret => secret != guess)
+  parts = remaining.group_by(secret => reply(answers, guess, secret)).into_list()
+  prove every part in parts {
+    part.1.size > 0
+      and part.1 == remaining.filter(secret => reply(answers, guess, secret) == part.0)
+  }
+
+  prove every secret in remaining {
+    any part in parts { part.0 == reply(answers, guess, secret) }
+  }
+
+  prove every j in 0..parts.size {
+    every i in 0..j { parts[i].0 != parts[j].0 }
+  }
+
+  branches =
+    parallel.map(parts, ((heard, part)) => Branch { reply: heard, tree: grow(answers, plan, part) })
+  prove every at in 0..parts.size {
+    branches[at].reply == parts[at].0
+      and branches[at].tree.candidates == parts[at].1
+      and is_exact(branches[at].tree, answers)
+  }
 
   var depth = 1
-  for branch in branches { depth = max(depth, branch.tree.depth + 1) }
-  Tree { candidates, guess, depth, branches }
+  for at, branch in branches {
+    invariant depth >= 1 and every i in 0..at { branches[i].tree.depth < depth }
+
+    depth = max(depth, branch.tree.depth + 1)
+  }
+
+  tree = Tree { candidates, guess, depth, branches }
+  prove every secret in remaining {
+    any branch in tree.branches { branch.reply == reply(answers, guess, secret) }
+  }
+
+  prove divides_exactly(tree, answers)
+  tree
+}
+
+fn planned_guess(plan: Plan, candidates: [Member]) -> Member {
+  plan.get(candidates)?.guess else panic("the plan covers every branch")
 }
 
 // Follows the tree as a student would, and returns the guesses that were made.

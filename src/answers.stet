@@ -32,10 +32,6 @@ pub fn group(take words: List<Word>) -> List<Answer> {
     }
 
     invariant every answer in answers {
-      any i in 0..at { all[i].sounds == answer.sounds }
-    }
-
-    invariant every answer in answers {
       [answer.spelling] + answer.alikes
         == all[..at].filter(other => other.sounds == answer.sounds).map(other => other.spelling)
     }

@@ -101,6 +101,9 @@ def check(word_count, shapes, verdict="No strategy has a better worst case."):
 check(1000, ["CVC"])
 check(5000, ["CVC"])
 
+# With no short words, the first guess's cheap bounds are all 0, and every guess is counted in full.
+check(10000, ["CVCCVCVC"])
+
 # This list has nearly every word of one or two sounds, and the search can't settle it.
 check(
     10000,

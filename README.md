@@ -50,7 +50,7 @@ Make the guess, find the reply among its branches, and make the guess beside it,
 
 The symbols and the features' values are yours to choose, one word each. Words may have any length, and `#` starts a comment. lessons/english.txt has the sounds of English to start from.
 
-The search stops when no shallower tree is possible, or when its effort runs out, and says which. `--effort N` allows one or two seconds for each unit, and is 10 by default. `--effort 0` keeps the first tree.
+The search stops when no shallower tree is possible, or when its effort runs out, and says which. `--effort N` is 10 by default. A unit is a fixed amount of searching, which takes under a tenth of a second on a large vocabulary, and up to a few seconds on a small or unusual list. `--effort 0` keeps the first tree.
 
 The exit code is 1 for a mistake in the lesson, 2 for a wrong option or a file that can't be read, and 3 if output was lost.
 
@@ -60,20 +60,23 @@ The exit code is 1 for a mistake in the lesson, 2 for a wrong option or a file t
 |-|-|
 | game | The rules: three bits for each sound |
 | lesson, answers | Reading the file, and grouping the words that sound alike |
-| replies | The table, with 16 bits for each guess and secret, and splitting bitsets by it |
-| ratings | Vector loops that try 32 guesses at once |
-| search, knots | A greedy plan and then shallower ones, pruned by a counting bound and by small sets that are known to be too hard |
+| lexicon, splits | Packing a reply into 16 bits, and splitting candidates into a bitset for each reply |
+| replies | The table of every guess's reply to every secret, with a bit for each mark. Secrets that agree in a feature share that row, and guesses that start alike share a lane |
+| rankings | The order in which guesses are tried, from ratings or crowds, and the counting bound |
+| ratings | Vector loops that rate 512 guesses at once from the table, for a small set of candidates |
+| crowds | Counting packed replies for a large set, only as far as it takes to find the best guess |
+| greedy, search, plans, knots | A greedy plan and then shallower ones, pruned by the counting bound and by small sets that are known to be too hard |
 | tree, report | Growing the plan into a tree by the plain rules, and printing it |
 
-These were measured on four cores, with made-up lists over English sounds. Each tree was shown to be the shallowest.
+`bench/time.sh` times a build on three made-up vocabularies of each kind below. These figures are from four cores with AVX-512, at the default effort. With only AVX2, the times are about a third longer.
 
 | Words | Time | Memory |
 |-|-:|-:|
-| 5,000 of three sounds | 0.3 s | 60 MB |
-| 10,000 of mixed lengths | 1 s | 230 MB |
-| 20,000 of mixed lengths | 5 s | 950 MB |
+| 6,000 of one syllable | 0.1 to 0.3 s | 10 MB |
+| 10,000 of one to four syllables | 0.05 s | 10 MB |
+| 20,000 of one to four syllables | 0.2 to 0.5 s | 18 MB |
 
-A list that's crowded with very short words can use up all of the effort. The table has room for 65,536 words that sound different, which take about a minute and 9 GB.
+A list that's crowded with very short words can use up all of the effort, as one of those of 20,000 does. The table has room for 65,536 words that sound different, and a vocabulary of that size takes about a second and 40 MB.
 
 ## What's proved and what's tested
 
@@ -84,8 +87,9 @@ Proved, for every tree that gets built:
 - Following the tree reaches every secret's group within the tree's stated number of guesses.
 
 Only tested:
-- The packed table, the bitset splits and the vector loops, against plain versions.
+- The packed replies, the table, the bitset splits and the order of the guesses, against plain versions.
 - That the search finishes, and that "no strategy has a better worst case". On small lists, it's compared with trying every strategy.
-- Reading the lesson, and the printed text. A script follows the printed tree to every secret, for lists of up to 10,000 words, and checks the hardest ones.
+- That tuning changed no answer. On small lists, the tree and the effort spent are compared with those of the plain search in src/plain.tests. For ten whole vocabularies, a script compares the output with what the untuned program printed.
+- Reading the lesson, and the printed text, with its average and its hardest secrets. A script follows the printed tree to every secret, for lists of up to 10,000 words, and checks the hardest ones.
 
 Checked on every run: that the search has chosen a guess for every branch.

@@ -29,8 +29,8 @@ inline fn is_candidate(bound: Bound) -> Bool { (bound >> 18) & 1 == 0 }
 inline fn guess_of(bound: Bound) -> Member { Member((bound >> 2) & 0xffff) }
 inline fn stage_of(bound: Bound) -> Size { bound & 3 }
 
-// A stage counts this run of the secrets. Unless the run starts at 0, its pairs add to the last
-// stage's. The last stage counts them all.
+// A stage counts this run of the secrets. Unless the run starts at 0, its pairs add to those of
+// the stage before. The last stage counts them all.
 data Stage { start: Size, end: Size }
 
 type Lanes = [u16; 32]

@@ -12,7 +12,7 @@ import ./report
 import ./search
 import ./tree { Tree }
 
-const steps_per_effort = 1_000_000_000  // That takes a second or two.
+const steps_per_effort = 1_000_000_000
 
 // Builds a guessing strategy for a word game whose clues compare speech sounds.
 data Options {

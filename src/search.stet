@@ -22,7 +22,7 @@ type Verdict = solved(depth: Int) | stuck(Knot)
 
 type OutOfSteps {}
 
-// Roughly what it costs to build a set of candidates and look it up, however small the table is.
+// What's charged for looking up a set of candidates, however small the table is.
 const steps_per_set = 500
 
 type Search {

@@ -24,3 +24,8 @@ code=0
 "$PROGRAM" huge 2> err || code=$?
 [ "$code" = 1 ]
 grep -q 'more than 65,536 of the words sound different' err
+
+# Without that word, the first guess tells all the others apart.
+sed '$d' huge > largest
+"$PROGRAM" largest > out
+grep -qx 'Every secret is found within 2 guesses. The average over 65,536 secrets is 2.00.' out

@@ -92,4 +92,4 @@ Only tested:
 - That tuning changed no answer. On small lists, the tree and the effort spent are compared with those of the plain search in src/plain.tests. For ten whole vocabularies, a script compares the output with what the untuned program printed.
 - Reading the lesson, and the printed text, with its average and its hardest secrets. A script follows the printed tree to every secret, for lists of up to 10,000 words, and checks the hardest ones.
 
-Checked on every run: that the search has chosen a guess for every branch.
+Checked on every run: that the search has chosen a guess for every branch with more than one candidate.

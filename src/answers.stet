@@ -1,6 +1,6 @@
 // Gathers the words that no reply can tell apart. The rest of the program treats each group as one
 // answer, and names it by its position in the list.
-import ./game { Sound }
+import ./game { Marks, Sound, true_reply }
 import ./lesson { Word }
 
 // `spelling` is the first word's, and `alikes` has those of the rest.
@@ -77,6 +77,17 @@ spec fn is_first_like(words: [Word], first: Int, at: Int) -> Bool {
   0 <= first <= at < words.size
     and words[first].sounds == words[at].sounds
     and every i in 0..first { words[i].sounds != words[at].sounds }
+}
+
+pub spec fn sounds_of(answers: [Answer], member: Int) -> [Sound] {
+  if 0 <= member < answers.size { answers[member].sounds } else { [] }
+}
+
+// What a student is told about a wrong guess.
+pub spec fn heard(answers: [Answer], guess: Int, secret: Int) -> [Marks] {
+  opaque
+
+  true_reply(sounds_of(answers, guess), sounds_of(answers, secret))
 }
 
 pub fn Answer.add_name(self, edit text: Text) {

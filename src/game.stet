@@ -26,6 +26,7 @@ pub inline fn compare(guessed: Sound, secret: Sound) -> Marks {
 }
 
 pub fn reply(guess: [Sound], secret: [Sound]) -> Reply {
+  claim result == true_reply(guess, secret)
   claim result.size == guess.size
   claim every at, marks in result {
     if at < secret.size { marks_are_true(marks, guess[at], secret[at]) } else { marks == 0 }
@@ -36,6 +37,18 @@ pub fn reply(guess: [Sound], secret: [Sound]) -> Reply {
   } else {
     0
   })
+}
+
+// What `reply` returns, for the claims of other modules.
+pub spec fn true_reply(guess: [Sound], secret: [Sound]) -> [Marks] {
+  claim result.size == guess.size
+  claim every at in 0..guess.size { result[at] == marks_at(guess, secret, at) }
+
+  range_list(0, guess.size).map(at => marks_at(guess, secret, at))
+}
+
+pub spec fn marks_at(guess: [Sound], secret: [Sound], at: Int) -> Marks {
+  if 0 <= at < min(guess.size, secret.size) { compare(guess[at], secret[at]) } else { 0 }
 }
 
 pub spec fn marks_are_true(marks: Marks, guessed: Sound, secret: Sound) -> Bool {

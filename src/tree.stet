@@ -1,7 +1,7 @@
 // The decision tree that gets printed. A search only proposes its guesses. The branches come from
 // the rules of the game and not from the packed table, so the claims here hold for any plan.
 import parallel
-import ./answers { Answer }
+import ./answers { Answer, heard }
 import ./game { Reply }
 import ./lexicon { Member, max_answers }
 import ./plans { Plan }
@@ -12,39 +12,29 @@ pub data Tree { candidates: List<Member>, guess: Member, depth: Int, branches: L
 pub data Branch { reply: Reply, tree: Tree }
 
 pub fn Tree.new(answers: [Answer], plan: Plan) -> Tree {
-  require answers.size <= max_answers
-  claim is_exact(result, answers)
-  claim result.candidates.size == answers.size
-  claim every secret in 0..answers.size { result.candidates[secret] == secret }
+  require 0 < answers.size <= max_answers
+  claim is_whole(result, answers)
 
   grow(answers, plan, List.filled_by(answers.size, secret => Member(secret)))
 }
 
 fn grow(answers: [Answer], plan: Plan, candidates: [Member]) -> Tree {
+  proved require candidates.size > 0 and every secret in candidates { secret < answers.size }
   claim is_exact(result, answers) and result.candidates == candidates
 
   if candidates.size == 1 {
     return Tree { candidates, guess: candidates[0], depth: 1, branches: [] }
   }
 
-  guess = planned_guess(plan, candidates)
+  guess = planned_guess(answers, plan, candidates)
   remaining = candidates.filter(secret => secret != guess)
-  parts = remaining.group_by(secret => reply(answers, guess, secret)).into_list()
+  parts = divide(answers, guess, remaining)
   prove every part in parts {
-    part.1.size > 0
-      and part.1 == remaining.filter(secret => reply(answers, guess, secret) == part.0)
-  }
-
-  prove every secret in remaining {
-    any part in parts { part.0 == reply(answers, guess, secret) }
-  }
-
-  prove every j in 0..parts.size {
-    every i in 0..j { parts[i].0 != parts[j].0 }
+    part.1.size > 0 and every secret in part.1 { secret < answers.size }
   }
 
   branches =
-    parallel.map(parts, ((heard, part)) => Branch { reply: heard, tree: grow(answers, plan, part) })
+    parallel.map(parts, ((told, part)) => Branch { reply: told, tree: grow(answers, plan, part) })
   prove every at in 0..parts.size {
     branches[at].reply == parts[at].0
       and branches[at].tree.candidates == parts[at].1
@@ -54,37 +44,133 @@ fn grow(answers: [Answer], plan: Plan, candidates: [Member]) -> Tree {
   var depth = 1
   for at, branch in branches {
     invariant depth >= 1 and every i in 0..at { branches[i].tree.depth < depth }
+    invariant depth == 1 or any i in 0..at { branches[i].tree.depth == depth - 1 }
 
     depth = max(depth, branch.tree.depth + 1)
   }
 
   tree = Tree { candidates, guess, depth, branches }
   prove every secret in remaining {
-    any branch in tree.branches { branch.reply == reply(answers, guess, secret) }
+    any branch in tree.branches { branch.reply == heard(answers, guess, secret) }
   }
 
   prove divides_exactly(tree, answers)
   tree
 }
 
-fn planned_guess(plan: Plan, candidates: [Member]) -> Member {
-  plan.get(candidates)?.guess else panic("the plan covers every branch")
+// Returns each reply that the secrets give, with those that give it.
+fn divide(answers: [Answer], guess: Member, secrets: [Member]) -> List<(Reply, List<Member>)> {
+  claim every part in result {
+    part.1.size > 0 and part.1 == secrets.filter(secret => heard(answers, guess, secret) == part.0)
+  }
+
+  claim every secret in secrets {
+    any part in result { part.0 == heard(answers, guess, secret) }
+  }
+
+  claim every j in 0..result.size {
+    every i in 0..j { result[i].0 != result[j].0 }
+  }
+
+  parts = secrets.group_by(secret => reply(answers, guess, secret)).into_list()
+  prove every secret in secrets {
+    reply(answers, guess, secret) == heard(answers, guess, secret)
+  }
+
+  prove every part in parts {
+    part.1 == secrets.filter(secret => heard(answers, guess, secret) == part.0)
+  } by {
+    prove part.1 == secrets.filter(secret => reply(answers, guess, secret) == part.0)
+    filter_same(
+      secrets,
+      secret => reply(answers, guess, secret) == part.0,
+      secret => heard(answers, guess, secret) == part.0,
+    )
+  }
+
+  parts
+}
+
+fn planned_guess(answers: [Answer], plan: Plan, candidates: [Member]) -> Member {
+  claim result < answers.size
+
+  guess = plan.get(candidates)?.guess else panic("the plan covers every branch")
+  if guess >= answers.size { panic("only the teacher's words are guessed") }
+  guess
 }
 
 // Follows the tree as a student would, and returns the guesses that were made.
 pub fn Tree.play(self, answers: [Answer], secret: Member) -> List<Member> {
   proved require is_exact(self, answers) and @candidates.has(secret)
+  claim result == guesses_made(self, answers, secret)
   claim result.last() == secret and result.size <= @depth
 
   if @guess == secret { return [@guess] }
-  heard = reply(answers, @guess, secret)
-  prove @branches.any(branch => branch.reply == heard)  // So a student is never left stuck.
-  branch = @branches.first_where(branch => branch.reply == heard) else panic("the tree is exact")
-  [@guess] + branch.tree.play(answers, secret)
+  told = reply(answers, @guess, secret)
+  prove @branches.any(branch => branch.reply == told)  // So a student is never left stuck.
+  at = @branches.find_where(branch => branch.reply == told) else panic("the tree is exact")
+  [@guess] + @branches[at].tree.play(answers, secret)
 }
 
-// The code and the claims here both rely on this, so it has claims of its own.
+// The guesses of a student who follows any tree at all. They stop at a reply that has no branch.
+pub spec fn guesses_made(tree: Tree, answers: [Answer], secret: Member) -> [Member] {
+  claim result.size >= 1
+
+  told = heard(answers, tree.guess, secret)
+  if tree.guess == secret { return [tree.guess] }
+  at = tree.branches.find_where(branch => branch.reply == told) else return [tree.guess]
+  [tree.guess] + guesses_made(tree.branches[at].tree, answers, secret)
+}
+
+// The stated depth is the true one. No secret takes more guesses, and some secret takes that many.
+pub proof fn depth_is_true(tree: Tree, answers: [Answer]) {
+  require is_exact(tree, answers)
+  claim every secret in tree.candidates {
+    guesses_made(tree, answers, secret).last() == secret
+      and guesses_made(tree, answers, secret).size <= tree.depth
+  }
+
+  claim any secret in tree.candidates { guesses_made(tree, answers, secret).size == tree.depth }
+
+  prove every secret in tree.candidates {
+    guesses_made(tree, answers, secret).last() == secret
+      and guesses_made(tree, answers, secret).size <= tree.depth
+  } by {
+    if secret != tree.guess
+        and tree.branches.find_where(branch => branch.reply == heard(answers, tree.guess, secret))
+          is some(at) {
+      goes_down(tree, answers, at)
+      depth_is_true(tree.branches[at].tree, answers)
+    }
+  }
+
+  if tree.branches.find_where(branch => branch.tree.depth == tree.depth - 1) is some(at) {
+    goes_down(tree, answers, at)
+    depth_is_true(tree.branches[at].tree, answers)
+  } else {
+    prove guesses_made(tree, answers, tree.candidates[0]).size == tree.depth
+  }
+}
+
+// A branch has just the candidates whose games go on in it.
+pub proof fn goes_down(tree: Tree, answers: [Answer], at: Int) {
+  require is_exact(tree, answers), 0 <= at < tree.branches.size
+  claim is_exact(tree.branches[at].tree, answers)
+  claim every secret: Member {
+    tree.branches[at].tree.candidates.has(secret)
+      == (tree.candidates.has(secret)
+        and secret != tree.guess
+        and heard(answers, tree.guess, secret) == tree.branches[at].reply)
+  }
+
+  claim every secret in tree.branches[at].tree.candidates {
+    guesses_made(tree, answers, secret)
+      == [tree.guess] + guesses_made(tree.branches[at].tree, answers, secret)
+  }
+}
+
 fn reply(answers: [Answer], guess: Member, secret: Member) -> Reply {
+  claim result == heard(answers, guess, secret)
   claim result.size == answers[guess].sounds.size
   claim every at, marks in result {
     match answers[secret].sounds.get(at) {
@@ -96,10 +182,24 @@ fn reply(answers: [Answer], guess: Member, secret: Member) -> Reply {
   game.reply(answers[guess].sounds, answers[secret].sounds)
 }
 
+// The tree is exact, and its candidates are all of the answers, in order.
+pub spec fn is_whole(tree: Tree, answers: [Answer]) -> Bool {
+  is_exact(tree, answers)
+    and tree.candidates.size == answers.size
+    and every secret in 0..answers.size { tree.candidates[secret] == secret }
+}
+
+// Every guess is one of the answers and divides its candidates exactly, and every depth is one more
+// than the deepest branch's.
 pub spec fn is_exact(tree: Tree, answers: [Answer]) -> Bool {
-  divides_exactly(tree, answers) and tree.depth >= 1 and every branch in tree.branches {
-    branch.tree.depth < tree.depth and is_exact(branch.tree, answers)
-  }
+  tree.guess < answers.size
+    and tree.candidates.size > 0
+    and divides_exactly(tree, answers)
+    and (tree.depth == 1 or any branch in tree.branches { branch.tree.depth == tree.depth - 1 })
+    and tree.depth >= 1
+    and every branch in tree.branches {
+      branch.tree.depth < tree.depth and is_exact(branch.tree, answers)
+    }
 }
 
 // Each candidate but the guess has a branch for its reply, no reply has two branches, and a branch
@@ -107,7 +207,7 @@ pub spec fn is_exact(tree: Tree, answers: [Answer]) -> Bool {
 pub spec fn divides_exactly(tree: Tree, answers: [Answer]) -> Bool {
   remaining = tree.candidates.filter(secret => secret != tree.guess)
   (every secret in remaining {
-    any branch in tree.branches { branch.reply == reply(answers, tree.guess, secret) }
+    any branch in tree.branches { branch.reply == heard(answers, tree.guess, secret) }
   })
     and (every j in 0..tree.branches.size {
       every i in 0..j { tree.branches[i].reply != tree.branches[j].reply }
@@ -115,6 +215,6 @@ pub spec fn divides_exactly(tree: Tree, answers: [Answer]) -> Bool {
     and every branch in tree.branches {
       branch.tree.candidates.size > 0
         and branch.tree.candidates
-          == remaining.filter(secret => reply(answers, tree.guess, secret) == branch.reply)
+          == remaining.filter(secret => heard(answers, tree.guess, secret) == branch.reply)
     }
 }

@@ -28,3 +28,10 @@ test "a guess that has been ruled out keeps every candidate" {
   secret: Member = each(1, 2)
   expect Tree.new(answers, plan).play(answers, secret) == [0, 3, secret]
 }
+
+test "the depth is that of the longest game, whatever depths the plan gives" {
+  plan = plan_of([([0, 1, 2, 3], 0), ([1], 1), ([2, 3], each(2, 3)), ([2], 2), ([3], 3)])
+  tree = Tree.new(four_answers(), plan)
+  expect tree.candidates.map(secret => tree.play(four_answers(), secret).size).max() == tree.depth
+  expect tree.branches.map(branch => branch.tree.depth) == [1, 2]
+}

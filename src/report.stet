@@ -3,7 +3,8 @@ import parallel
 import ./answers { Answer }
 import ./game { Marks, bits_per_sound, manner_mark, place_mark, voicing_mark }
 import ./lexicon { Member }
-import ./tree { Branch, Tree }
+import ./games { hardest_games, total_guesses }
+import ./tree { Branch, Tree, guesses_made, is_whole }
 
 const legend = """
   A reply has three marks for each sound of the guess: V, P and M if its voicing,
@@ -27,16 +28,20 @@ pub fn sound_alikes(answers: [Answer]) -> Text {
   text
 }
 
-pub fn summary(tree: Tree) -> Text {
-  secrets = tree.candidates
-  average = F64(total_guesses(tree)) / F64(secrets.size)
-  "Every secret is found within {tree.depth.with_noun("guess", "guesses")}. "
-    + "The average over {secrets.size.with_noun("secret", "secrets")} is {average.to_fixed(2)}.\n"
+pub fn summary(tree: Tree, answers: [Answer]) -> Text {
+  proved require is_whole(tree, answers)
+  claim any total: Int {
+    total == tree.candidates.sum(secret => guesses_made(tree, answers, secret).size)
+      and result == summary_text(tree.depth, total, answers.size)
+  }
+
+  summary_text(tree.depth, total_guesses(tree, answers), answers.size)
 }
 
-// Each guess is made once for each of its candidates.
-fn total_guesses(tree: Tree) -> Int {
-  tree.candidates.size + tree.branches.sum(branch => total_guesses(branch.tree))
+fn summary_text(depth: Int, total: Int, secret_count: Size) -> Text {
+  average = F64(total) / F64(secret_count)
+  "Every secret is found within {depth.with_noun("guess", "guesses")}. "
+    + "The average over {secret_count.with_noun("secret", "secrets")} is {average.to_fixed(2)}.\n"
 }
 
 pub fn verdict(depth: Int, lower_bound: Int) -> Text {
@@ -140,14 +145,23 @@ fn marks_text(marks: Marks) -> Text {
 }
 
 pub fn hardest_secrets(tree: Tree, answers: [Answer]) -> Text {
-  var games = List<List<Member>>(), earlier = List<Member>()
-  add_longest_games(edit games, tree, edit earlier)
-  games.sort_by_int(guesses => guesses[tree.depth - 1])
+  proved require is_whole(tree, answers)
+  claim any games: List<List<Member>> {
+    games
+        == tree.candidates
+          .filter(secret => guesses_made(tree, answers, secret).size == tree.depth)
+          .map(secret => guesses_made(tree, answers, secret))
+      and result == games_text(tree.depth, games, answers)
+  }
 
-  var text = "The hardest secrets take {tree.depth.with_noun("guess", "guesses")}:\n"
+  games_text(tree.depth, hardest_games(tree, answers), answers)
+}
+
+fn games_text(depth: Int, games: [List<Member>], answers: [Answer]) -> Text {
+  var text = "The hardest secrets take {depth.with_noun("guess", "guesses")}:\n"
   for guesses in games {
     text.add("  ")
-    answers[guesses[tree.depth - 1]].add_name(edit text)
+    answers[guesses[depth - 1]].add_name(edit text)
     for turn, guess in guesses {
       text.add(if turn == 0 { ": " } else { " → " })
       answers[guess].add_name(edit text)
@@ -157,17 +171,4 @@ pub fn hardest_secrets(tree: Tree, answers: [Answer]) -> Text {
   }
 
   text
-}
-
-// Adds the guesses of each game that lasts the tree's whole depth. The last of them is its secret.
-fn add_longest_games(edit games: List<List<Member>>, tree: Tree, edit earlier: List<Member>) {
-  earlier.push(tree.guess)
-  if tree.branches.is_empty() { games.push(earlier) }
-  for branch in tree.branches {
-    if branch.tree.depth == tree.depth - 1 {
-      add_longest_games(edit games, branch.tree, edit earlier)
-    }
-  }
-
-  earlier.truncate(earlier.size - 1)
 }

@@ -90,7 +90,22 @@ pub spec fn heard(answers: [Answer], guess: Int, secret: Int) -> [Marks] {
   true_reply(sounds_of(answers, guess), sounds_of(answers, secret))
 }
 
+pub spec fn Answer.name(self) -> [u8] {
+  @spelling.bytes + @alikes.flat_map(alike => " / ".bytes + alike.bytes)
+}
+
+pub spec fn name_of(answers: [Answer], member: Int) -> [u8] {
+  if 0 <= member < answers.size { answers[member].name() } else { [] }
+}
+
 pub fn Answer.add_name(self, edit text: Text) {
+  claim text == old text + @name()
+
   text.add(@spelling)
-  for alike in @alikes { text.add(" / {alike}") }
+  for at, alike in @alikes {
+    invariant text
+      == old text + @spelling + @alikes[..at].flat_map(done => " / ".bytes + done.bytes)
+
+    text.add(" / {alike}")
+  }
 }

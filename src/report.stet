@@ -1,9 +1,9 @@
 // Writes what the teacher reads.
 import parallel
-import ./answers { Answer }
+import ./answers { Answer, name_of }
 import ./game { Marks, bits_per_sound, manner_mark, place_mark, voicing_mark }
 import ./lexicon { Member }
-import ./games { hardest_games, total_guesses }
+import ./games { hardest_games, is_hardest, total_guesses }
 import ./tree { Branch, Tree, guesses_made, is_whole }
 
 const legend = """
@@ -12,13 +12,21 @@ const legend = """
 
   """
 
+const all_distinct = "Every word can be told apart from the others.\n"
+const alikes_heading = "No reply can tell these words apart, so each line counts as one secret:\n"
+
 pub fn sound_alikes(answers: [Answer]) -> Text {
-  if answers.all(answer => answer.alikes.is_empty()) {
-    return "Every word can be told apart from the others.\n"
+  claim if answers.all(answer => answer.alikes.is_empty()) {
+    result == all_distinct
+  } else {
+    result == alikes_heading + answers.flat_map(alikes_line)
   }
 
-  var text = "No reply can tell these words apart, so each line counts as one secret:\n"
-  for answer in answers {
+  if answers.all(answer => answer.alikes.is_empty()) { return all_distinct }
+  var text: Text = alikes_heading
+  for at, answer in answers {
+    invariant text == alikes_heading + answers[..at].flat_map(alikes_line)
+
     if answer.alikes.is_empty() { continue }
     text.add("  ")
     answer.add_name(edit text)
@@ -26,6 +34,10 @@ pub fn sound_alikes(answers: [Answer]) -> Text {
   }
 
   text
+}
+
+spec fn alikes_line(answer: Answer) -> List<u8> {
+  if answer.alikes.is_empty() { [] } else { "  ".bytes + answer.name() + "\n".bytes }
 }
 
 pub fn summary(tree: Tree, answers: [Answer]) -> Text {
@@ -146,29 +158,55 @@ fn marks_text(marks: Marks) -> Text {
 
 pub fn hardest_secrets(tree: Tree, answers: [Answer]) -> Text {
   proved require is_whole(tree, answers)
-  claim any games: List<List<Member>> {
-    games
-        == tree.candidates
-          .filter(secret => guesses_made(tree, answers, secret).size == tree.depth)
-          .map(secret => guesses_made(tree, answers, secret))
-      and result == games_text(tree.depth, games, answers)
-  }
+  claim result
+    == hardest_heading(tree.depth)
+      + tree.candidates
+        .filter(secret => is_hardest(tree, answers, secret))
+        .map(secret => guesses_made(tree, answers, secret))
+        .flat_map(guesses => game_line(guesses, answers))
 
-  games_text(tree.depth, hardest_games(tree, answers), answers)
-}
+  games = hardest_games(tree, answers)
+  var text = hardest_heading(tree.depth)
+  for at, guesses in games {
+    invariant text
+      == hardest_heading(tree.depth) + games[..at].flat_map(done => game_line(done, answers))
 
-fn games_text(depth: Int, games: [List<Member>], answers: [Answer]) -> Text {
-  var text = "The hardest secrets take {depth.with_noun("guess", "guesses")}:\n"
-  for guesses in games {
-    text.add("  ")
-    answers[guesses[depth - 1]].add_name(edit text)
-    for turn, guess in guesses {
-      text.add(if turn == 0 { ": " } else { " → " })
-      answers[guess].add_name(edit text)
-    }
-
-    text.push('\n')
+    add_game(edit text, guesses, answers)
   }
 
   text
+}
+
+fn hardest_heading(depth: Int) -> Text {
+  "The hardest secrets take {depth.with_noun("guess", "guesses")}:\n"
+}
+
+// The secret, which is the last guess, and then all of the guesses.
+spec fn game_line(guesses: [Member], answers: [Answer]) -> List<u8> {
+  secret = guesses.last() else return []
+  "  ".bytes
+    + name_of(answers, secret)
+    + ": ".bytes
+    + name_of(answers, guesses[0])
+    + guesses[1..].flat_map(guess => " → ".bytes + name_of(answers, guess))
+    + "\n".bytes
+}
+
+fn add_game(edit text: Text, guesses: [Member], answers: [Answer]) {
+  claim text == old text + game_line(guesses, answers)
+
+  text.add("  ")
+  answers[guesses[guesses.size - 1]].add_name(edit text)
+  text.add(": ")
+  answers[guesses[0]].add_name(edit text)
+  spec start = text
+  for at, guess in guesses[1..] {
+    invariant text
+      == start + guesses[1..][..at].flat_map(done => " → ".bytes + name_of(answers, done))
+
+    text.add(" → ")
+    answers[guess].add_name(edit text)
+  }
+
+  text.push('\n')
 }

@@ -7,6 +7,7 @@ import system
 import ./answers { Answer, group }
 import ./lesson
 import ./lexicon { max_answers }
+import ./outline
 import ./replies { Table }
 import ./report
 import ./search
@@ -49,7 +50,7 @@ fn run(options: Options) {
   outcome = search.run(Table.new(answers), Int(options.effort) * steps_per_effort)
   tree = Tree.new(answers, outcome.plan)
   print([report.summary(tree, answers), report.verdict(tree.depth, outcome.lower_bound), "\n"])
-  print(report.outline(tree, answers))
+  print(outline.draw(tree, answers))
   print(["\n", report.hardest_secrets(tree, answers)])
 }
 

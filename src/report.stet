@@ -1,16 +1,8 @@
-// Writes what the teacher reads.
-import parallel
+// Writes what the teacher reads, apart from the tree itself.
 import ./answers { Answer, name_of }
-import ./game { Marks, bits_per_sound, manner_mark, place_mark, voicing_mark }
 import ./lexicon { Member }
 import ./games { hardest_games, is_hardest, total_guesses }
-import ./tree { Branch, Tree, guesses_made, is_whole }
-
-const legend = """
-  A reply has three marks for each sound of the guess: V, P and M if its voicing,
-  place and manner match the secret's sound in that position, and a dot if not.
-
-  """
+import ./tree { Tree, guesses_made, is_whole }
 
 const all_distinct = "Every word can be told apart from the others.\n"
 const alikes_heading = "No reply can tell these words apart, so each line counts as one secret:\n"
@@ -61,99 +53,6 @@ pub fn verdict(depth: Int, lower_bound: Int) -> Text {
 
   if lower_bound == depth { return "No strategy has a better worst case.\n" }
   "The search stopped before ruling out a worst case as low as {lower_bound}. Try a higher --effort.\n"
-}
-
-// A job draws this many of the first guess's branches.
-const branches_per_job = 256
-
-// Returns the text in pieces.
-pub fn outline(tree: Tree, answers: [Answer]) -> List<Text> {
-  var top = "{legend}\nStart with "
-  add_guess(edit top, tree, answers)
-  order = by_reply(tree.branches)
-  var pieces = parallel.filled_by(order.size.ceil_div(branches_per_job), job => {
-    var text = "", margin = ""
-    for rank in job * branches_per_job..min((job + 1) * branches_per_job, order.size) {
-      add_branch(
-        edit text,
-        tree.branches[order[rank]],
-        rank == order.size - 1,
-        answers,
-        edit margin,
-      )
-    }
-
-    text
-  })
-
-  pieces.insert(0, top)
-  pieces
-}
-
-// Finishes the current line.
-fn add_guess(edit text: Text, tree: Tree, answers: [Answer]) {
-  answers[tree.guess].add_name(edit text)
-  if tree.candidates.size > 1 {
-    caveat = if tree.candidates.has(tree.guess) { "" } else { ", just for the clue" }
-    text.add("  ({tree.candidates.size} left{caveat})")
-  }
-
-  text.push('\n')
-}
-
-// Draws the branch and all that's below it, with each line starting after `margin`.
-fn add_branch(
-  edit text: Text,
-  branch: Branch,
-  is_last: Bool,
-  answers: [Answer],
-  edit margin: Text,
-) {
-  text.add(margin)
-  text.add(if is_last { "└─ " } else { "├─ " })
-  for marks in branch.reply { text.add(marks_texts[marks]) }
-  text.add("→ ")
-  add_guess(edit text, branch.tree, answers)
-
-  below = branch.tree.branches
-  if below.is_empty() { return }
-  margin_size = margin.size
-  margin.add(if is_last { "   " } else { "│  " })
-  for rank, at in by_reply(below) {
-    add_branch(edit text, below[at], rank == below.size - 1, answers, edit margin)
-  }
-
-  margin.truncate(margin_size)
-}
-
-// The marks of this many sounds fit in an Int, which is much quicker to sort by.
-const max_packed_sounds = 21
-
-// Returns the branches' positions, with the highest reply first. The replies are all of one length.
-fn by_reply(branches: [Branch]) -> List<Int> {
-  var order = List.filled_by(branches.size, at => at)
-  for start in reverse 0..(branches.first()?.reply.size else 0).ceil_div(max_packed_sounds) {
-    order.sort_by_int(at => {
-      var packed = 0
-      for marks in branches[at].reply[start * max_packed_sounds..].first_items(max_packed_sounds) {
-        packed = (packed << bits_per_sound) | Int(marks)
-      }
-
-      -packed
-    })
-  }
-
-  order
-}
-
-const marks_texts = List.filled_by(1 << bits_per_sound, marks => "{marks_text(Marks(marks))} ")
-
-fn marks_text(marks: Marks) -> Text {
-  var text = ""
-  text.push(if marks & voicing_mark != 0 { 'V' } else { '.' })
-  text.push(if marks & place_mark != 0 { 'P' } else { '.' })
-  text.push(if marks & manner_mark != 0 { 'M' } else { '.' })
-  text
 }
 
 pub fn hardest_secrets(tree: Tree, answers: [Answer]) -> Text {

@@ -1,12 +1,4 @@
-import ./replies { Table }
-import ./samples { random_answers }
-import ./search
-
-fn random_tree(seed: u64, longest: u8) -> (List<Answer>, Tree) {
-  answers = random_answers(seed, 30, 1 + longest % 50, 1 + longest % 5)
-  tree = Tree.new(answers, search.run(Table.new(answers), 0).plan)
-  (answers, tree)
-}
+import ./samples { random_tree }
 
 fn name(answer: Answer) -> Text { ([answer.spelling] + answer.alikes).join(" / ") }
 
@@ -19,10 +11,4 @@ test "the total and the hardest secrets are those of playing every game" (seed: 
     == games
       .filter(game => game.size == tree.depth)
       .map(game => "  {game[game.size - 1]}: {game.join(" → ")}")
-}
-
-test "branches are in the order of their replies, however long" (seed: u64, longest: u8) {
-  (_, tree) = random_tree(seed, longest)
-  replies = tree.branches.map(branch => branch.reply)
-  expect by_reply(tree.branches).map(at => replies[at]) == replies.sorted().reversed()
 }

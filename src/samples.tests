@@ -4,6 +4,9 @@ import ./answers { Answer, group }
 import ./game { Sound }
 import ./lesson { Word }
 import ./lexicon { Member }
+import ./replies { Table }
+import ./search
+import ./tree { Tree }
 
 pub fn answers_of(words: [List<u8>]) -> List<Answer> {
   group(List.filled_by(words.size, i => Word { spelling: "w{i}", sounds: words[i].map(sound) }))
@@ -26,4 +29,10 @@ pub fn random_members(seed: u64, size: Size, count: Size) -> List<Member> {
   var rng = random.new(seed), members = List.filled_by(size, at => Member(at))
   rng.shuffle(edit members)
   members.first_items(count).sorted()
+}
+
+pub fn random_tree(seed: u64, longest: u8) -> (List<Answer>, Tree) {
+  answers = random_answers(seed, 30, 1 + longest % 50, 1 + longest % 5)
+  tree = Tree.new(answers, search.run(Table.new(answers), 0).plan)
+  (answers, tree)
 }

@@ -2,11 +2,12 @@
 // the rules of the game and not from the packed table, so the claims here hold for any plan.
 import parallel
 import ./answers { Answer, heard }
-import ./game { Reply }
+import ./game { Reply, bits_per_sound }
 import ./lexicon { Member, max_answers }
 import ./plans { Plan }
 
-// `depth` is the most guesses that any candidate takes, counting this one.
+// `depth` is the most guesses that any candidate takes, counting this one. The branches
+// have the highest reply first.
 pub data Tree { candidates: List<Member>, guess: Member, depth: Int, branches: List<Branch> }
 
 pub data Branch { reply: Reply, tree: Tree }
@@ -72,7 +73,7 @@ fn divide(answers: [Answer], guess: Member, secrets: [Member]) -> List<(Reply, L
     every i in 0..j { result[i].0 != result[j].0 }
   }
 
-  parts = secrets.group_by(secret => reply(answers, guess, secret)).into_list()
+  var parts = secrets.group_by(secret => reply(answers, guess, secret)).into_list()
   prove every secret in secrets {
     reply(answers, guess, secret) == heard(answers, guess, secret)
   }
@@ -88,7 +89,29 @@ fn divide(answers: [Answer], guess: Member, secrets: [Member]) -> List<(Reply, L
     )
   }
 
+  sort_by_reply(edit parts)
   parts
+}
+
+// The marks of this many sounds fit in an Int, which is much quicker to sort by.
+const max_packed_sounds = 21
+
+// Puts the highest reply first. The replies are all of one length.
+fn sort_by_reply(edit parts: [(Reply, List<Member>)]) {
+  claim is_permutation(parts, old parts)
+
+  for start in reverse 0..(parts.first()?.0.size else 0).ceil_div(max_packed_sounds) {
+    invariant is_permutation(parts, old parts)
+
+    parts.sort_by_int(((told, _)) => {
+      var packed = 0
+      for marks in told[start * max_packed_sounds..].first_items(max_packed_sounds) {
+        packed = (packed << bits_per_sound) | Int(marks)
+      }
+
+      -packed
+    })
+  }
 }
 
 fn planned_guess(answers: [Answer], plan: Plan, candidates: [Member]) -> Member {

@@ -1,5 +1,5 @@
 import ./plans { Choice }
-import ./samples { answers_of }
+import ./samples { answers_of, random_tree }
 
 fn plan_of(guesses: [(List<Member>, Member)]) -> Plan {
   var plan = Plan.new(4)
@@ -15,8 +15,8 @@ fn four_answers() -> List<Answer> { answers_of([[0], [1], [2], [4]]) }
 
 test "candidates that give the same reply share a branch" {
   tree = Tree.new(four_answers(), plan_of([([0, 1, 2, 3], 0), ([1], 1), ([2, 3], 3), ([2], 2)]))
-  expect tree.branches.map(branch => branch.reply) == [[0b011], [0b101]]
-  expect tree.branches.map(branch => branch.tree.candidates) == [[1], [2, 3]]
+  expect tree.branches.map(branch => branch.reply) == [[0b101], [0b011]]
+  expect tree.branches.map(branch => branch.tree.candidates) == [[2, 3], [1]]
   expect tree.depth == 3
   expect tree.play(four_answers(), 0) == [0]
   expect tree.play(four_answers(), 2) == [0, 3, 2]
@@ -33,5 +33,11 @@ test "the depth is that of the longest game, whatever depths the plan gives" {
   plan = plan_of([([0, 1, 2, 3], 0), ([1], 1), ([2, 3], each(2, 3)), ([2], 2), ([3], 3)])
   tree = Tree.new(four_answers(), plan)
   expect tree.candidates.map(secret => tree.play(four_answers(), secret).size).max() == tree.depth
-  expect tree.branches.map(branch => branch.tree.depth) == [1, 2]
+  expect tree.branches.map(branch => branch.tree.depth) == [2, 1]
+}
+
+test "branches are in the order of their replies, however long" (seed: u64, longest: u8) {
+  (_, tree) = random_tree(seed, longest)
+  replies = tree.branches.map(branch => branch.reply)
+  expect replies == replies.sorted().reversed()
 }

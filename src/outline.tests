@@ -1,0 +1,16 @@
+import ./plans { Choice, Plan }
+import ./samples { answers_of }
+
+test "a guess that can't be the secret is marked, and a margin shows what's still to come" {
+  answers = answers_of([[0], [2], [4], [3]])
+  var plan = Plan.new(4)
+  plan.put([0, 1, 2, 3], Choice { guess: 0, depth: 3 })
+  plan.put([1, 2], Choice { guess: 3, depth: 2 })
+  expect draw(Tree.new(answers, plan), answers).join("").lines()[3..] == [
+    "Start with w0  (4 left)",
+    "├─ V.M → w3  (2 left, just for the clue)",
+    "│  ├─ .PM → w1",
+    "│  └─ ..M → w2",
+    "└─ ..M → w3",
+  ]
+}

@@ -17,9 +17,7 @@ pub fn group(take words: List<Word>) -> List<Answer> {
       == (old words).filter(word => word.sounds == answer.sounds).map(word => word.spelling)
   }
 
-  claim every j in 0..result.size {
-    every i in 0..j { result[i].sounds != result[j].sounds }
-  }
+  claim all_sound_different(result)
 
   firsts = find_firsts(words)
   spec all = words
@@ -79,6 +77,12 @@ spec fn is_first_like(words: [Word], first: Int, at: Int) -> Bool {
     and every i in 0..first { words[i].sounds != words[at].sounds }
 }
 
+pub spec fn all_sound_different(answers: [Answer]) -> Bool {
+  every j in 0..answers.size {
+    every i in 0..j { answers[i].sounds != answers[j].sounds }
+  }
+}
+
 pub spec fn sounds_of(answers: [Answer], member: Int) -> [Sound] {
   if 0 <= member < answers.size { answers[member].sounds } else { [] }
 }
@@ -88,6 +92,13 @@ pub spec fn heard(answers: [Answer], guess: Int, secret: Int) -> [Marks] {
   opaque
 
   true_reply(sounds_of(answers, guess), sounds_of(answers, secret))
+}
+
+// After this guess, a student can't tell which of the two is the secret.
+pub spec fn confuses(answers: [Answer], guess: Int, a: Int, b: Int) -> Bool {
+  opaque
+
+  (a == guess) == (b == guess) and heard(answers, guess, a) == heard(answers, guess, b)
 }
 
 pub spec fn Answer.name(self) -> [u8] {

@@ -1,7 +1,9 @@
 // The answers' features, laid out so that comparing two vectors packs a reply into a small integer.
 import masks
-import ./answers { Answer }
-import ./game { Feature, Sound, bits_per_sound }
+import ./answers { Answer, all_sound_different, confuses, heard, sounds_of }
+import ./game { Feature, Sound, bits_per_sound, marks_at }
+
+part proofs/columns
 
 // An answer's position in the list. A set of candidates lists its members in ascending order.
 pub type Member = u16
@@ -29,36 +31,111 @@ pub type Lexicon {
   pub readonly heads: List<Block>,        // Each answer's first block.
   tails: List<Block>,                     // An empty block, and then their later blocks.
   tail_starts: List<Size>,
+  pub readonly answers: ProofOnly<List<Answer>>,
+}
+  claim @lengths.size == @answers.size and @heads.size == @answers.size <= max_answers
+  claim is_laid_out(@answers, @lengths, @heads, @tails, @tail_starts)
+  claim has_true_values(@answers, @value_counts, @heads, @tails, @tail_starts)
+
+// The lexicon while its columns are being filled.
+type Draft {
+  lengths: List<Size>,
+  value_counts: List<Size>,
+  heads: List<Block>,
+  tails: List<Block>,
+  tail_starts: List<Size>,
 }
 
-// No two of the answers may have equal sounds.
 pub fn Lexicon.new(answers: [Answer]) -> Lexicon {
   require answers.size <= max_answers
+  claim result.answers == answers
+
+  var draft = Draft.new(answers)
+  var longer = List.filled_by(answers.size, at => Member(at)), position: Size = 0
+  var values = List<Value>()
+  while not longer.is_empty() {
+    invariant draft.is_filled_before(answers, first_column(position))
+    invariant every value in values { value == unmatched }
+    invariant is_set(longer, answers.size)
+    invariant every member in 0..answers.size {
+      if answers[member].sounds.size > position { longer.has(Member(member)) }
+    }
+
+    sounds = longer.map(member => answers[member].sounds[position])
+    first = first_column(position)
+    proof columns_of_sound(answers, position)
+    draft.fill_column(
+      proof_only(answers),
+      first,
+      longer,
+      sounds.map(sound => sound.manner),
+      edit values,
+    )
+    draft.fill_column(
+      proof_only(answers),
+      first + 1,
+      longer,
+      sounds.map(sound => sound.place),
+      edit values,
+    )
+    draft.fill_column(
+      proof_only(answers),
+      first + 2,
+      longer,
+      sounds.map(sound => sound.voicing),
+      edit values,
+    )
+    position += 1
+    proof skips_to_next_sound(draft, answers, position)
+    prove every member in longer { draft.lengths[member] == answers[member].sounds.size }
+    longer.retain(member => draft.lengths[member] > position)
+  }
+
+  proof ends_filled(draft, answers, position)
+  Draft { lengths, value_counts, heads, tails, tail_starts } = take draft
+  Lexicon { lengths, value_counts, heads, tails, tail_starts, answers: proof_only(answers) }
+}
+
+fn Draft.new(answers: [Answer]) -> Draft {
+  claim result.is_filled_before(answers, 0)
 
   lengths: List<Size> = answers.map(answer => answer.sounds.size)
   var tail_starts: List<Size> = [1]
-  for at, length in lengths { tail_starts.push(tail_starts[at] + block_count(length) - 1) }
-  var lexicon = Lexicon {
+  for at, length in lengths {
+    invariant tail_starts.size == at + 1 and tail_starts[0] == 1
+    invariant every i in 0..at {
+      tail_starts[i + 1] == tail_starts[i] + block_count(lengths[i]) - 1
+    }
+
+    invariant every j in 0..at + 1 {
+      every i in 0..j { tail_starts[i] <= tail_starts[j] }
+    }
+
+    tail_starts.push(tail_starts[at] + block_count(length) - 1)
+  }
+
+  var heads = List.filled(answers.size, [unmatched; block_size])
+  for at, edit head in heads { head[own_lane] = Member(at) }
+  prove every at in 0..heads.size {
+    every lane in 0..block_size {
+      heads[at][lane] == if lane == own_lane { at } else { 0 }
+    }
+  }
+
+  Draft {
     value_counts: List.filled(block_count(lengths.max() else 0) * block_size, Size(1)),
-    heads: List.filled(answers.size, [unmatched; block_size]),
+    heads,
     tails: List.filled(tail_starts[answers.size], [unmatched; block_size]),
     lengths,
     tail_starts,
   }
+}
 
-  for at, edit head in lexicon.heads { head[own_lane] = Member(at) }
-  var longer = lexicon.everything(), position: Size = 0, values = List<Value>()
-  while not longer.is_empty() {
-    sounds = longer.map(member => answers[member].sounds[position])
-    first = first_column(position)
-    lexicon.fill_column(first, longer, sounds.map(sound => sound.manner), edit values)
-    lexicon.fill_column(first + 1, longer, sounds.map(sound => sound.place), edit values)
-    lexicon.fill_column(first + 2, longer, sounds.map(sound => sound.voicing), edit values)
-    position += 1
-    longer.retain(member => lexicon.lengths[member] > position)
+// The members are answers, in ascending order.
+pub spec fn is_set(members: [Member], answer_count: Int) -> Bool {
+  (every member in members { member < answer_count }) and every j in 0..members.size {
+    every i in 0..j { members[i] < members[j] }
   }
-
-  lexicon
 }
 
 pub inline fn block_count(length: Size) -> Size { max(length.ceil_div(sounds_per_block), 1) }
@@ -68,35 +145,150 @@ pub inline fn first_column(position: Size) -> Size {
 }
 
 // `values` is scratch space. It's indexed by feature, and is all `unmatched` between calls.
-fn Lexicon.fill_column(
+fn Draft.fill_column(
   edit self,
+  answers: ProofOnly<List<Answer>>,
   column: Size,
   members: [Member],
   features: [Feature],
   edit values: List<Value>,
 ) {
-  seen_once = Value.max_value()
+  proved require @is_filled_before(answers, column) and column % block_size != own_lane
+  proved require every value in values { value == unmatched }
+  proved require is_set(members, answers.size) and features.size == members.size
+  proved require every at, member in members { feature_at(answers, member, column) == features[at] }
+  proved require every member in 0..answers.size {
+    feature_at(answers, member, column) is none or any other in members { other == member }
+  }
+
+  claim @is_filled_before(answers, column + 1)
+  claim every value in values { value == unmatched }
+
   values.grow_to(Int(features.max() else 0) + 1, unmatched)
-  for feature in features {
+  count = number_repeated(features, edit values)
+  @value_counts[column] = count
+  spec before = self
+  for at, member in members {
+    invariant @is_laid_out(answers) and @value_counts == before.value_counts
+    invariant every other: Size { other == column or @column(other) == before.column(other) }
+    invariant every i in 0..at { @column(column)[members[i]] == numbered(values[features[i]]) }
+    invariant every other in 0..answers.size {
+      @column(column)[other] == unmatched or any i in 0..at { members[i] == other }
+    }
+
+    @put(answers, member, column, numbered(values[features[at]]))
+  }
+
+  prove is_numbered(@column(column), count, answers, column)
+  prove @is_filled_before(answers, column + 1)
+  for at, feature in features {
+    invariant every other, value in values {
+      value == unmatched or any i in at..features.size { features[i] == other }
+    }
+
+    values[feature] = unmatched
+  }
+}
+
+pub const seen_once = Value.max_value()
+
+inline fn numbered(value: Value) -> Value {
+  if value == seen_once { unmatched } else { value }
+}
+
+// Gives each feature that's repeated its own number. Returns how many values there are then, with
+// `unmatched`.
+inline fn number_repeated(features: [Feature], edit values: [Value]) -> Size {
+  proved require every value in values { value == unmatched }
+  claim 1 <= result <= seen_once and has_numbers(features, features.size, values, result)
+
+  var count: Size = 1
+  for at, feature in features {
+    invariant 1 <= count <= seen_once and has_numbers(features, at, values, count)
+
     if values[feature] == unmatched {
       values[feature] = seen_once
     } else if values[feature] == seen_once {
-      values[feature] = Value(@value_counts[column])
-      @value_counts[column] += 1
+      if count == seen_once {
+        panic("each value is shared, so there are at most half as many as answers")
+      }
+
+      values[feature] = Value(count)
+      count += 1
     }
+  }
+
+  count
+}
+
+inline fn Draft.put(
+  edit self,
+  answers: ProofOnly<List<Answer>>,
+  member: Member,
+  column: Size,
+  value: Value,
+) {
+  proved require @is_laid_out(answers) and feature_at(answers, member, column) is not none
+  claim @is_laid_out(answers) and @value_counts == old @value_counts
+  claim @column(column) == (old self).column(column).with_item_at(member, value)
+  claim every other: Size {
+    other == column or @column(other) == (old self).column(other)
   }
 
   (index, lane) = (column / block_size, column % block_size)
-  for at, member in members {
-    value = if values[features[at]] == seen_once { unmatched } else { values[features[at]] }
-    if index == 0 {
-      @heads[member][lane] = value
-    } else {
-      @tails[@tail_starts[member] + index - 1][lane] = value
-    }
+  if index == 0 {
+    @heads[member][lane] = value
+  } else {
+    prove @tail_starts[member] + index - 1 < @tail_starts[Int(member) + 1]
+    @tails[@tail_starts[member] + index - 1][lane] = value
   }
 
-  for feature in features { values[feature] = unmatched }
+  prove every other: Size {
+    every at in 0..answers.size {
+      value_in(@heads, @tails, @tail_starts, at, other)
+        == if at == member and other == column {
+          value
+        } else {
+          value_in(old @heads, old @tails, @tail_starts, at, other)
+        }
+    }
+  }
+}
+
+pub spec fn Lexicon.value_at(self, member: Int, column: Int) -> Value {
+  opaque
+
+  value_in(@heads, @tails, @tail_starts, member, column)
+}
+
+// Whether the secret gives the guess this column's mark.
+pub spec fn Lexicon.has_mark(self, guess: Int, secret: Int, column: Int) -> Bool {
+  column != own_lane
+    and @value_at(guess, column) != unmatched
+    and @value_at(guess, column) == @value_at(secret, column)
+}
+
+pub spec fn Lexicon.same_marks(self, guess: Int, a: Int, b: Int) -> Bool {
+  every column: Size { @has_mark(guess, a, column) == @has_mark(guess, b, column) }
+}
+
+// Comparing the values gives the game's own replies.
+pub proof fn Lexicon.marks_are_replies(self, guess: Int, a: Int, b: Int) {
+  require 0 <= guess < @size(), 0 <= a < @size(), 0 <= b < @size()
+  claim confuses(@answers, guess, a, b)
+    == ((a == guess) == (b == guess) and @same_marks(guess, a, b))
+
+  if a != guess and b != guess {
+    prove every column: Size {
+      @has_mark(guess, a, column) == matches(@answers, guess, a, column)
+        and @has_mark(guess, b, column) == matches(@answers, guess, b, column)
+    } by {
+      mark_is_match(self, guess, a, column)
+      mark_is_match(self, guess, b, column)
+    }
+
+    matches_are_replies(@answers, guess, a, b)
+  }
 }
 
 pub inline fn Lexicon.size(self) -> Size { @heads.size }

@@ -3,7 +3,7 @@ import masks
 import ./answers { Answer, all_sound_different, confuses, heard, sounds_of }
 import ./game { Feature, Sound, bits_per_sound, marks_at }
 
-part proofs/columns
+part proofs/columns, proofs/packing
 
 // An answer's position in the list. A set of candidates lists its members in ascending order.
 pub type Member = u16
@@ -272,6 +272,14 @@ pub spec fn Lexicon.same_marks(self, guess: Int, a: Int, b: Int) -> Bool {
   every column: Size { @has_mark(guess, a, column) == @has_mark(guess, b, column) }
 }
 
+pub spec fn Lexicon.is_block(self, block: Block, member: Int, index: Int) -> Bool {
+  every lane in 0..block_size { block[lane] == @value_at(member, index * block_size + lane) }
+}
+
+pub spec fn Lexicon.varies(self, members: [Member], column: Int) -> Bool {
+  any member in members { @value_at(member, column) != @value_at(members[0], column) }
+}
+
 // Comparing the values gives the game's own replies.
 pub proof fn Lexicon.marks_are_replies(self, guess: Int, a: Int, b: Int) {
   require 0 <= guess < @size(), 0 <= a < @size(), 0 <= b < @size()
@@ -293,13 +301,20 @@ pub proof fn Lexicon.marks_are_replies(self, guess: Int, a: Int, b: Int) {
 
 pub inline fn Lexicon.size(self) -> Size { @heads.size }
 
-pub fn Lexicon.everything(self) -> List<Member> { List.filled_by(@size(), at => Member(at)) }
+pub fn Lexicon.everything(self) -> List<Member> {
+  claim result.size == @size() and is_set(result, @size())
+  claim every at in 0..@size() { result[at] == at }
+
+  List.filled_by(@size(), at => Member(at))
+}
 
 pub inline fn Lexicon.tail(self, member: Member) -> [Block] {
   @tails[@tail_starts[member]..@tail_starts[Int(member) + 1]]
 }
 
 pub inline fn Lexicon.block(self, member: Member, index: Size) -> Block {
+  claim @is_block(result, member, index)
+
   if index == 0 {
     @heads[member]
   } else {
@@ -308,12 +323,17 @@ pub inline fn Lexicon.block(self, member: Member, index: Size) -> Block {
 }
 
 pub inline fn Lexicon.value(self, member: Member, column: Size) -> Value {
+  claim result == @value_at(member, column)
+
   if column < block_size { return @heads[member][column] }
   block = @tail(member).get(column / block_size - 1) else return unmatched
   block[column % block_size]
 }
 
 pub inline fn Lexicon.longest(self, members: [Member]) -> Size {
+  claim every member in members { member < @size() and @lengths[member] <= result }
+  claim result == 0 or any member in members { @lengths[member] == result }
+
   var longest: Size = 0
   for member in members { longest = max(longest, @lengths[member]) }
   longest
@@ -321,9 +341,22 @@ pub inline fn Lexicon.longest(self, members: [Member]) -> Size {
 
 // Returns a bit for each column of this block in which the members aren't all alike.
 pub inline fn Lexicon.varying_lanes(self, members: [Member], index: Size) -> u16 {
+  claim members.size > 0 and every lane in 0..block_size {
+    has_bit(result, lane) == (lane != own_lane and @varies(members, index * block_size + lane))
+  }
+
   first = @block(members[0], index)
   var alike = u16.max_value()
-  for member in members[1..] { alike &= equal_lanes(first, @block(member, index)) }
+  for at, member in members[1..] {
+    invariant every lane in 0..block_size {
+      has_bit(alike, lane) == every i in 0..at + 1 {
+        @value_at(members[i], index * block_size + lane) == first[lane]
+      }
+    }
+
+    alike &= equal_lanes(first, @block(member, index))
+  }
+
   ~(alike | (1 << own_lane))
 }
 
@@ -345,12 +378,23 @@ pub simd fn Lexicon.pack_replies(
   edit replies: [u16],
 ) -> ignorable Bool {
   require replies.size == secrets.size
+  claim are_replies(replies, @answers, guess, secrets)
+  claim if result { is_numbered_by_first(replies) }
 
   head = @heads[guess]
   live = live_lanes(head)
-  for at, secret in secrets { replies[at] = equal_lanes(head, @heads[secret]) & live }
+  for at, secret in secrets {
+    invariant every i in 0..at {
+      secrets[i] < @size() and replies[i] == packed_marks(head, @heads[secrets[i]])
+    }
+
+    replies[at] = equal_lanes(head, @heads[secret]) & live
+  }
+
+  proof heads_are_packed(self, guess, secrets, replies)
   if @lengths[guess] <= sounds_per_block
       or secrets.all(secret => @lengths[secret] <= sounds_per_block) {
+    proof nothing_is_left(self, guess, secrets, replies, 1)
     return false
   }
 
@@ -358,46 +402,125 @@ pub simd fn Lexicon.pack_replies(
   true
 }
 
+// Two of the numbers are equal just when the guess confuses their secrets.
+pub spec fn are_replies(replies: [u16], answers: [Answer], guess: Int, secrets: [Member]) -> Bool {
+  replies.size == secrets.size and every i, a in secrets {
+    every j, b in secrets { (replies[i] == replies[j]) == confuses(answers, guess, a, b) }
+  }
+}
+
+// Each number is the position where it first appears.
+pub spec fn is_numbered_by_first(numbers: [u16]) -> Bool {
+  every at, number in numbers { number <= at and numbers[number] == number }
+}
+
 // Adds the marks of two more blocks at a time, and renumbers the replies so that they still fit.
 simd fn Lexicon.add_tails(self, guess: Member, secrets: [Member], edit replies: [u16]) {
   require replies.size == secrets.size
+  proved require guess < @size() and every secret in secrets { secret < @size() }
+  proved require @are_replies_before(replies, guess, secrets, 1)
+  claim are_replies(replies, @answers, guess, secrets) and is_numbered_by_first(replies)
 
-  var wide = List.filled(secrets.size, u64(0))
-  for index in 1..block_count(@lengths[guess]) by 2 {
+  var wide = List.filled(secrets.size, u64(0)), index: Size = 1
+  loop {
+    invariant index >= 1
+      and wide.size == secrets.size
+      and @are_replies_before(replies, guess, secrets, index)
+
     (first, second) = (@block(guess, index), @block(guess, index + 1))
     live = u64(live_lanes(first)) | (u64(live_lanes(second)) << block_size)
     var most_blocks: Int = 0
     for at, secret in secrets {
+      invariant wide.size == secrets.size and every i in 0..at {
+        wide[i] == joined(
+          replies[i],
+          packed_marks(first, @block_at(secrets[i], index)),
+          packed_marks(second, @block_at(secrets[i], index + 1)),
+        ) and block_count(@lengths[secrets[i]]) <= index + most_blocks
+      }
+
       // These don't branch on the secret's length, which would be hard to predict.
       (start, end) = (@tail_starts[secret] + index - 1, @tail_starts[Int(secret) + 1])
       marks = u64(equal_lanes(first, @tails[start * Int(start < end)]))
         | (u64(equal_lanes(second, @tails[(start + 1) * Int(start + 1 < end)])) << block_size)
+      prove @tails[start * Int(start < end)] == @block_at(secret, index)
+      prove @tails[(start + 1) * Int(start + 1 < end)] == @block_at(secret, index + 1)
       wide[at] = (u64(replies[at]) << 32) | (marks & live)
+      proof masked_together(
+        replies[at],
+        equal_lanes(first, @block_at(secret, index)),
+        equal_lanes(second, @block_at(secret, index + 1)),
+        live_lanes(first),
+        live_lanes(second),
+      )
       most_blocks = max(most_blocks, end - start)
     }
 
-    if number_by_first(wide, edit replies) == secrets.size or most_blocks <= 2 { return }
+    proof tails_are_packed(self, guess, secrets, replies, wide, index, first, second)
+    are_all_apart = number_by_first(wide, edit replies) == secrets.size
+    index += 2
+    prove @are_replies_before(replies, guess, secrets, index)
+    if are_all_apart or most_blocks <= 2 or index >= block_count(@lengths[guess]) {
+      proof nothing_is_left(self, guess, secrets, replies, index)
+      return
+    }
   }
 }
 
 // Numbers each key by the position where it first appears, and returns how many keys differ.
 pub fn number_by_first(keys: [u64], edit numbers: [u16]) -> Size {
   require numbers.size == keys.size, 0 < keys.size <= max_answers
+  claim is_numbered_by_first(numbers)
+  claim every i, a in keys {
+    every j, b in keys { (numbers[i] == numbers[j]) == (a == b) }
+  }
+
+  claim if result == keys.size {
+    every at, number in numbers { number == at }
+  }
 
   // A slot of this hash table holds a position. The first key's is 0, which also stands for a free
   // slot, so that key is never stored.
   slot_bits = u64(keys.size).bit_width() + 2
   var slots = List.filled(1 << slot_bits, u16(0)), count: Size = 1
   for at, key in keys {
-    var slot = Int((key *% 0x9e37_79b9_7f4a_7c15) >> (64 - slot_bits))
-    while (slots[slot] != 0) & (keys[slots[slot]] != key) { slot = (slot + 1) & (slots.size - 1) }
+    invariant slots.size == 1 << slot_bits and holds_firsts(slots, slot_bits, keys, at)
+    invariant every i in 0..at { is_first_of(keys, numbers[i], i) }
+    invariant count <= max(at, 1)
+      and if count == at {
+        every i in 0..at { numbers[i] == i }
+      }
+
+    home = home_slot(key, slot_bits)
+    var slot = home
+    while (slots[slot] != 0) & (keys[slots[slot]] != key) {
+      invariant 0 <= slot < slots.size
+      invariant every passed, held in slots {
+        if probes(home, passed, slots.size) < probes(home, slot, slots.size) {
+          held != 0 and keys[held] != key
+        }
+      }
+
+      proof wraps_round(slot, slot_bits)
+      slot = (slot + 1) & (slots.size - 1)
+    }
 
     // Whether a key is new is hard to predict, so this doesn't branch on it.
     is_new = (slots[slot] == 0) & (key != keys[0])
+    proof probe_ends(slots, slot_bits, keys, at, slot)
+    spec before = slots
     slots[slot] |= u16(at * Int(is_new))
+    prove slots == if is_new { before.with_item_at(slot, u16(at)) } else { before }
     numbers[at] = slots[slot]
     count += Int(is_new)
   }
 
   count
+}
+
+inline fn home_slot(key: u64, slot_bits: Int) -> Int {
+  require 2 <= slot_bits <= 19
+  claim 0 <= result < 1 << slot_bits
+
+  Int((key *% 0x9e37_79b9_7f4a_7c15) >> (64 - slot_bits))
 }

@@ -4,7 +4,7 @@
 import cli
 import io
 import system
-import ./answers { Answer, group }
+import ./answers { Answer, all_sound_different, group }
 import ./lesson
 import ./lexicon { max_answers }
 import ./outline
@@ -26,6 +26,8 @@ Options is cli.Cli { file as "FILE" }
 type Failure = bad_lesson(Text) | read_failed(Text) | write_failed(Text)
 
 fn read_answers(path: Path?) -> List<Answer> {
+  claim if succeeds { all_sound_different(result) }
+
   file = io.reader_or_stdin(path).read_all() catch e { fail Failure.read_failed("{e}") }
 
   words = lesson.parse(file) catch line {

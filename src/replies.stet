@@ -4,17 +4,28 @@
 // secret's rows spell its packed replies side by side, and a vector handles 512 guesses at once.
 // Secrets that have the same value in a column share that row, which keeps the table small.
 import parallel
-import ./answers { Answer }
-import ./game { Sound, bits_per_sound }
+import ./answers { Answer, all_sound_different, confuses, heard, sounds_of }
+import ./game { Sound, bits_per_sound, marks_at }
 import ./lexicon {
-  Block, Lexicon, Member, block_count, block_size, first_column, sounds_per_block, unmatched,
+  Block, Lexicon, Member, block_count, block_size, feature_at, first_column, is_set, own_lane,
+  position_of, sounds_per_block, unmatched,
 }
+
+part proofs/lanes
 
 // The bits of 512 lanes. A *tile* is one such run of lanes.
 pub const tile_lanes = 512
 pub type Bits = [u64; 8]
 
 pub const no_bits: Bits = [u64(0); 8]
+
+pub spec fn is_on(bits: Bits, lane: Int) -> Bool {
+  0 <= lane < tile_lanes and has_bit(bits[lane / 64], lane % 64)
+}
+
+pub spec fn is_on_in(tiles: [Bits], lane: Int) -> Bool {
+  0 <= lane < tiles.size * tile_lanes and is_on(tiles[lane / tile_lanes], lane % tile_lanes)
+}
 
 // Loops take the rows of this many secrets at a time, which is as many as stay in registers.
 pub const group_size = 8
@@ -25,6 +36,7 @@ const short_reaches: [Size] = [2, 3]
 
 // The last sheet reaches the end of every word.
 pub type Table { pub readonly lexicon: Lexicon, sheets: List<Sheet> }
+  claim every sheet in @sheets { sheet.is_of(@lexicon) }
 
 pub type Sheet {
   pub readonly reach: Size,            // The longest secret that it's for.
@@ -35,8 +47,52 @@ pub type Sheet {
   bits: List<Bits>,  // Every row's first tile, and then every row's second, and so on.
 }
 
-// No two of the answers may have equal sounds.
+// Every lane has guesses that start alike, and every row has just their true marks.
+pub spec fn Sheet.is_of(self, lexicon: Lexicon) -> Bool {
+  opaque
+
+  claim if result { are_lanes(lexicon.answers, @reach, @guesses, @lanes) }
+
+  all_sound_different(lexicon.answers)
+    and are_lanes(lexicon.answers, @reach, @guesses, @lanes)
+    and are_first_rows(lexicon, @reach, @first_rows, @row_count)
+    and @bits.size == @guesses.size.ceil_div(tile_lanes) * @row_count
+    and has_rows(lexicon, @guesses, @first_rows, @row_count, @bits, @guesses.size)
+}
+
+pub spec fn are_lanes(answers: [Answer], reach: Size, guesses: [Member], lanes: [u16]) -> Bool {
+  lanes.size == answers.size
+    and (every lane, guess in guesses { guess < answers.size and lanes[guess] == lane })
+    and every guess, lane in lanes {
+      lane < guesses.size and start_alike(answers, reach, guess, guesses[lane])
+    }
+}
+
+pub spec fn start_alike(answers: [Answer], reach: Size, a: Int, b: Int) -> Bool {
+  opaque
+
+  sounds_of(answers, a).first_items(reach) == sounds_of(answers, b).first_items(reach)
+}
+
+// The sheet is true, and reaches the end of each of the secrets.
+pub spec fn Sheet.is_for(self, lexicon: Lexicon, secrets: [Member]) -> Bool {
+  @is_of(lexicon) and every secret in secrets {
+    secret < lexicon.size() and lexicon.lengths[secret] <= @reach
+  }
+}
+
+pub spec fn Sheet.tells_apart(self, lexicon: Lexicon, lane: Int, a: Int, b: Int) -> Bool {
+  0 <= lane < @guesses.size and not confuses(lexicon.answers, @guesses[lane], a, b)
+}
+
+pub spec fn Sheet.is_right(self, lane: Int, secret: Int) -> Bool {
+  0 <= secret < @lanes.size and @lanes[secret] == lane
+}
+
 pub fn Table.new(answers: [Answer]) -> Table {
+  proved require all_sound_different(answers)
+  claim result.lexicon.answers == answers
+
   lexicon = Lexicon.new(answers)
   longest = lexicon.lengths.max() else 0
   reaches = short_reaches.filter(reach => reach < longest) + [longest]
@@ -48,41 +104,152 @@ pub inline fn Table.size(self) -> Size { @lexicon.size() }
 
 // Returns the narrowest sheet for secrets of this length.
 pub inline fn Table.sheet(self, length: Size) -> read Sheet {
+  claim result.is_of(@lexicon) and result.reach >= length
+  claim identical(result, @sheet_for(length) else result) and @sheet_for(length) is not none
+  claim identical(@sheet_for(result.reach), @sheet_for(length))
+
   @sheets.first_where(sheet => sheet.reach >= length) else panic("no word is that long")
 }
 
+pub spec fn Table.sheet_for(self, length: Int) -> Sheet? {
+  opaque
+
+  @sheets[try @sheets.find_where(sheet => sheet.reach >= length)]
+}
+
 fn Sheet.new(answers: [Answer], lexicon: Lexicon, reach: Size, is_whole: Bool) -> Sheet {
+  proved require lexicon.answers == answers and all_sound_different(answers)
+  claim result.is_of(lexicon)
+
   (guesses, lanes) = if is_whole {
     (lexicon.everything(), lexicon.everything())
   } else {
     share_lanes(answers, reach)
   }
 
-  var first_rows = List<Size>(), row_count: Size = 0
-  for count in lexicon.value_counts.first_items(first_column(reach)) {
-    first_rows.push(row_count)
-    row_count += count
-  }
-
+  prove are_lanes(lexicon.answers, reach, guesses, lanes)
+  (first_rows, row_count) = number_rows(lexicon, reach)
   var bits = List.filled(guesses.size.ceil_div(tile_lanes) * row_count, no_bits)
+  proof starts_empty(lexicon, guesses, first_rows, row_count, bits)
   for lane, guess in guesses {
-    edit tile = bits[lane / tile_lanes * row_count..][..row_count]
-    for position in 0..min(lexicon.lengths[guess], reach) {
-      for column in first_column(position)..first_column(position) + bits_per_sound {
-        value = lexicon.value(guess, column)
-        tile[first_rows[column] + value][lane / 64 % 8] |= u64(Int(value != unmatched))
-          << (lane % 64)
+    invariant bits.size == guesses.size.ceil_div(tile_lanes) * row_count
+    invariant has_rows(lexicon, guesses, first_rows, row_count, bits, lane)
+
+    spec before = bits
+    start = lane / tile_lanes * row_count
+    add_guess(lexicon, reach, first_rows, guess, lane % tile_lanes, edit bits[start..][..row_count])
+    prove every at in start..start + row_count {
+      every k in 0..tile_lanes {
+        is_on(bits[at], k)
+          == (is_on(before[at], k)
+            or k == lane % tile_lanes
+              and sets_row(lexicon, first_rows, guess, at - start, first_rows.size))
       }
+    } by {
+      prove bits[at] == bits[start..][..row_count][at - start]
+        and before[at] == before[start..][..row_count][at - start]
     }
+
+    proof adds_a_lane(lexicon, guesses, first_rows, row_count, before, bits, lane)
   }
 
   Sheet { reach, guesses, lanes, first_rows, row_count, bits }
 }
 
+// Returns where each column's rows start, and how many rows there are.
+fn number_rows(lexicon: Lexicon, reach: Size) -> (List<Size>, Size) {
+  claim are_first_rows(lexicon, reach, result.0, result.1)
+
+  var first_rows = List<Size>(), row_count: Size = 0
+  for column, count in lexicon.value_counts.first_items(first_column(reach)) {
+    invariant first_rows.size == column and every j in 0..column {
+      first_rows[j] + lexicon.value_counts[j] <= row_count
+        and every i in 0..j { first_rows[i] + lexicon.value_counts[i] <= first_rows[j] }
+    }
+
+    first_rows.push(row_count)
+    row_count += count
+  }
+
+  (first_rows, row_count)
+}
+
+// Turns on the guess's lane in the row of each of its values.
+inline fn add_guess(
+  lexicon: Lexicon,
+  reach: Size,
+  first_rows: [Size],
+  guess: Member,
+  lane: Size,
+  edit tile: [Bits],
+) {
+  proved require lane < tile_lanes and first_rows.size <= columns_before(reach)
+  claim every row in 0..tile.size {
+    every k in 0..tile_lanes {
+      is_on(tile[row], k)
+        == (is_on((old tile)[row], k)
+          or k == lane and sets_row(lexicon, first_rows, guess, row, first_rows.size))
+    }
+  }
+
+  length = min(lexicon.lengths[guess], reach)
+  for position in 0..length {
+    invariant every row in 0..tile.size {
+      every k in 0..tile_lanes {
+        is_on(tile[row], k)
+          == (is_on((old tile)[row], k)
+            or k == lane and sets_row(lexicon, first_rows, guess, row, first_column(position)))
+      }
+    }
+
+    proof next_sound(position)
+    for column in first_column(position)..first_column(position) + bits_per_sound {
+      invariant every row in 0..tile.size {
+        every k in 0..tile_lanes {
+          is_on(tile[row], k)
+            == (is_on((old tile)[row], k)
+              or k == lane and sets_row(lexicon, first_rows, guess, row, column))
+        }
+      }
+
+      value = lexicon.value(guess, column)
+      turn_on(edit tile[first_rows[column] + value], lane, value != unmatched)
+    }
+  }
+
+  prove every column in first_column(length)..first_rows.size {
+    column % block_size == own_lane or lexicon.value_at(guess, column) == unmatched
+  } by {
+    lexicon.value_is_in_range(guess, column)
+    prove position_of(column) >= length
+  }
+}
+
+inline fn turn_on(edit bits: Bits, lane: Size, is_wanted: Bool) {
+  proved require lane < tile_lanes
+  claim every k in 0..tile_lanes {
+    is_on(bits, k) == (is_on(old bits, k) or k == lane and is_wanted)
+  }
+
+  bits[lane / 64 % 8] |= u64(Int(is_wanted)) << (lane % 64)
+}
+
 // Returns the first guess in each lane, and each guess's lane.
 fn share_lanes(answers: [Answer], reach: Size) -> (List<Member>, List<u16>) {
+  claim are_lanes(answers, reach, result.0, result.1)
+
   var by_start = Map<[Sound], u16>(), guesses = List<Member>(), lanes = List<u16>()
   for guess, answer in answers {
+    invariant lanes.size == guess
+      and every lane, first in guesses { first < guess and lanes[first] == lane }
+    invariant every done, lane in lanes {
+      lane < guesses.size and start_alike(answers, reach, done, guesses[lane])
+    }
+
+    invariant every start, lane in by_start {
+      lane < guesses.size and start == answers[guesses[lane]].sounds.first_items(reach)
+    }
+
     lane = by_start.get_or_insert(answer.sounds.first_items(reach), u16(guesses.size))
     if lane == guesses.size { guesses.push(Member(guess)) }
     lanes.push(lane)
@@ -94,7 +261,22 @@ fn share_lanes(answers: [Answer], reach: Size) -> (List<Member>, List<u16>) {
 pub inline fn Sheet.tile_count(self) -> Size { @guesses.size.ceil_div(tile_lanes) }
 
 // Returns that tile of every row.
-pub inline fn Sheet.tile(self, index: Size) -> [Bits] { @bits[index * @row_count..][..@row_count] }
+pub inline fn Sheet.tile(self, index: Size) -> [Bits] {
+  claim result == @tile_at(index)
+
+  @bits[index * @row_count..][..@row_count]
+}
+
+pub spec fn Sheet.tile_at(self, index: Int) -> [Bits] {
+  opaque
+
+  start = index * @row_count
+  if 0 <= start and start + @row_count <= @bits.size {
+    @bits[start..start + @row_count]
+  } else {
+    []
+  }
+}
 
 // Returns the secrets' rows, a column at a time, each padded to whole groups with an empty row. It
 // leaves out the columns in which they're all alike, since those marks can't tell them apart.
@@ -124,15 +306,24 @@ pub simd fn Sheet.rows(self, lexicon: Lexicon, secrets: [Member]) -> List<Size> 
 }
 
 inline fn Sheet.blocks_for(self, lexicon: Lexicon, secrets: [Member]) -> Size {
+  claim result >= 1
+    and if @is_for(lexicon, secrets) {
+      every secret in secrets { lexicon.lengths[secret] <= result * sounds_per_block }
+    }
+
   if @reach <= sounds_per_block { 1 } else { block_count(lexicon.longest(secrets)) }
 }
 
 pub inline fn has_lane(lanes: [Bits], lane: Size) -> Bool {
+  claim result == is_on_in(lanes, lane)
+
   (lanes[lane / tile_lanes][lane / 64 % 8] >> (lane % 64)) & 1 == 1
 }
 
 // Returns the part of this tile in which a guess is right, if the secret is in that lane.
 pub inline fn only_lane(lane: Size, tile: Size) -> Bits {
+  claim every k in 0..tile_lanes { is_on(result, k) == (lane == tile * tile_lanes + k) }
+
   var bits = no_bits
   for w in 0..8 {
     bits[w] = if u64(lane / 64) == u64(8 * tile + w) { u64(1) << (lane % 64) } else { 0 }
@@ -149,29 +340,99 @@ pub simd fn Sheet.keep_telling_apart(
   edit lanes: [Bits],
 ) {
   require secrets.size >= 2
+  proved require @is_for(lexicon, secrets)
+    and is_set(secrets, lexicon.size())
+    and lanes.size == @tile_count()
+  claim every lane in 0..lanes.size * tile_lanes {
+    is_on_in(lanes, lane) == (is_on_in(old lanes, lane) and @divides(lexicon, lane, secrets))
+  }
 
   // A mark that any of them gets in a column where they aren't alike is one that another doesn't.
   blocks = @blocks_for(lexicon, secrets)
   head_columns = lexicon.varying_lanes(secrets, 0)
-  for index, edit kept in lanes {
+  for index in 0..lanes.size {
+    invariant every later in index..lanes.size { lanes[later] == (old lanes)[later] }
+    invariant every done in 0..index {
+      every k in 0..tile_lanes {
+        is_on(lanes[done], k)
+          == (is_on((old lanes)[done], k) and @divides(lexicon, done * tile_lanes + k, secrets))
+      }
+    }
+
     tile = @tile(index)
+    spec first = index * tile_lanes
     var telling = no_bits
-    for secret in secrets {
-      right = only_lane(@lanes[secret], index)
-      for w in 0..8 { telling[w] |= right[w] }
+    for at, secret in secrets {
+      invariant every k in 0..tile_lanes {
+        is_on(telling, k) == any i in 0..at {
+          @is_right(first + k, secrets[i])
+            or @has_telling_mark(lexicon, secrets, first + k, secrets[i], 0)
+        }
+      }
+
+      add_lanes(edit telling, only_lane(@lanes[secret], index))
+      proof lexicon.head_is_block(secret)
+      proof marks_are_telling(
+        self,
+        lexicon,
+        secrets,
+        index,
+        secret,
+        0,
+        lexicon.heads[secret],
+        head_columns,
+      )
       add_marks(tile, @first_rows, lexicon.heads[secret], head_columns, edit telling)
     }
 
     for block in 1..blocks {
+      invariant every k in 0..tile_lanes {
+        is_on(telling, k) == @is_telling_before(lexicon, secrets, first + k, block)
+      }
+
       columns = lexicon.varying_lanes(secrets, block)
       first_rows = @first_rows[block * block_size..]
-      for secret in secrets {
-        add_marks(tile, first_rows, lexicon.block(secret, block), columns, edit telling)
+      for at, secret in secrets {
+        invariant every k in 0..tile_lanes {
+          is_on(telling, k)
+            == (@is_telling_before(lexicon, secrets, first + k, block) or any i in 0..at {
+              @has_telling_mark(lexicon, secrets, first + k, secrets[i], block)
+            })
+        }
+
+        values = lexicon.block(secret, block)
+        proof marks_are_telling(self, lexicon, secrets, index, secret, block, values, columns)
+        add_marks(tile, first_rows, values, columns, edit telling)
       }
     }
 
-    for w in 0..8 { kept[w] &= telling[w] }
+    prove every k in 0..tile_lanes {
+      is_on(telling, k) == @divides(lexicon, first + k, secrets)
+    } by {
+      telling_is_dividing(self, lexicon, secrets, first + k, blocks)
+    }
+
+    keep_lanes(edit lanes[index], telling)
   }
+}
+
+// The lane's guesses don't get the same reply from all of the secrets.
+pub spec fn Sheet.divides(self, lexicon: Lexicon, lane: Int, secrets: [Member]) -> Bool {
+  opaque
+
+  any secret in secrets { @tells_apart(lexicon, lane, secrets[0], secret) }
+}
+
+pub inline fn add_lanes(edit bits: Bits, more: Bits) {
+  claim every k in 0..tile_lanes { is_on(bits, k) == (is_on(old bits, k) or is_on(more, k)) }
+
+  for w in 0..8 { bits[w] |= more[w] }
+}
+
+pub inline fn keep_lanes(edit bits: Bits, kept: Bits) {
+  claim every k in 0..tile_lanes { is_on(bits, k) == (is_on(old bits, k) and is_on(kept, k)) }
+
+  for w in 0..8 { bits[w] &= kept[w] }
 }
 
 // Adds the lanes of the guesses that get any of these columns' marks from the secret.
@@ -182,11 +443,42 @@ inline fn add_marks(
   columns: u16,
   edit lanes: Bits,
 ) {
-  var left = columns
-  while left != 0 {
-    column = left.trailing_zeros()
-    left &= left - 1
-    row = tile[first_rows[column] + secret[column]]
-    for w in 0..8 { lanes[w] |= row[w] }
+  claim every k in 0..tile_lanes {
+    is_on(lanes, k) == (is_on(old lanes, k) or gets_any_mark(tile, first_rows, secret, columns, k))
   }
+
+  var left = columns
+  spec var from = 0
+  while left != 0 {
+    invariant 0 <= from <= block_size and every column in 0..block_size {
+      has_bit(left, column) == (column >= from and has_bit(columns, column))
+    }
+
+    invariant every k in 0..tile_lanes {
+      is_on(lanes, k)
+        == (is_on(old lanes, k) or any column in 0..from {
+          has_bit(columns, column) and gets_mark(tile, first_rows, secret, column, k)
+        })
+    }
+
+    column = take_first(edit left)
+    add_lanes(edit lanes, tile[first_rows[column] + secret[column]])
+    spec from = column + 1
+  }
+}
+
+// Clears the lowest bit, and returns its position.
+inline fn take_first(edit bits: u16) -> Size {
+  proved require bits != 0
+  claim result < block_size
+    and has_bit(old bits, result)
+    and bits.count_ones() == (old bits).count_ones() - 1
+  claim every k in 0..block_size {
+    has_bit(bits, k) == (has_bit(old bits, k) and k != result)
+      and (k >= result or not has_bit(old bits, k))
+  }
+
+  first = bits.trailing_zeros()
+  bits &= bits - 1
+  first
 }

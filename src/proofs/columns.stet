@@ -240,3 +240,14 @@ proof fn matches_are_replies(answers: [Answer], guess: Int, a: Int, b: Int) {
     }
   }
 }
+
+// Answers that have the same feature have the same value.
+pub proof fn Lexicon.same_feature(self, a: Int, b: Int, column: Size) {
+  require 0 <= a < @size(), 0 <= b < @size(), column != own_lane
+  require feature_at(@answers, a, column) == feature_at(@answers, b, column)
+  claim @value_at(a, column) == @value_at(b, column)
+
+  values = column_in(@heads, @tails, @tail_starts, column)
+  prove is_numbered(values, @value_counts.get(column) else 1, @answers, column)
+  prove values[a] == @value_at(a, column) and values[b] == @value_at(b, column)
+}

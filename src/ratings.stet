@@ -4,6 +4,7 @@
 // added up in binary, with a row for each digit, so one instruction works on a whole tile.
 import ./lexicon { Lexicon, Member }
 import ./replies { Bits, Sheet, group_size, has_lane, no_bits, only_lane, tile_lanes }
+import ./tallies { add_group, complement, highest, nonzero_words }
 
 // Below this many comparisons of rows, waking the other cores costs more than it saves.
 const min_parallel_comparisons = 1 << 14
@@ -92,7 +93,7 @@ inline fn count_told_apart(
       }
 
       if group == at / group_size { keep_first(at % group_size, edit apart) }
-      add_one(edit digits[3..], add_eight(edit ones, edit twos, edit fours, apart))
+      add_group(edit ones, edit twos, edit fours, edit digits[3..], apart)
     }
   }
 
@@ -125,8 +126,7 @@ pub simd fn Ratings.narrowed(
     tile = sheet.tile(index)
     edit scores = digits[index * @digit_count..][..@digit_count]
 
-    // Adding to a number's complement subtracts from the number.
-    for edit digit in scores[1..] { flip(edit digit) }
+    complement(edit scores[1..])
     var ones = scores[1], twos = scores[2], fours = scores[3]
     for at in subset.size..order.size {
       right = only_lane(sheet.lanes[order[at]], index)
@@ -151,21 +151,17 @@ pub simd fn Ratings.narrowed(
         }
 
         keep_first(min(at - first, group_size), edit apart)
-        add_one(edit scores[4..], add_eight(edit ones, edit twos, edit fours, apart))
+        add_group(edit ones, edit twos, edit fours, edit scores[4..], apart)
       }
     }
 
     scores[1] = ones
     scores[2] = twos
     scores[3] = fours
-    for edit digit in scores[1..] { flip(edit digit) }
+    complement(edit scores[1..])
   }
 
   Ratings { digit_count: @digit_count, digits }
-}
-
-inline fn flip(edit bits: Bits) {
-  for w in 0..8 { bits[w] = ~bits[w] }
 }
 
 // A candidate is only compared with earlier ones, so that each pair counts once.
@@ -178,35 +174,6 @@ inline fn keep_first(count: Size, edit apart: [Bits; group_size]) {
 
 const ones_then_zeros = List.filled(group_size, u64.max_value()) + List.filled(group_size, u64(0))
 
-inline fn add_one(edit digits: [Bits], bits: Bits) {
-  var carry = bits
-  for edit digit in digits {
-    had = digit
-    for w in 0..8 { digit[w] = had[w] ^ carry[w] }
-    for w in 0..8 { carry[w] &= had[w] }
-  }
-}
-
-// Adds two bits to a digit in each lane, and returns the carries.
-inline fn add_two(edit digit: Bits, a: Bits, b: Bits) -> Bits {
-  var carry = no_bits
-  for w in 0..8 { carry[w] = (digit[w] & a[w]) | ((digit[w] ^ a[w]) & b[w]) }
-  for w in 0..8 { digit[w] = digit[w] ^ a[w] ^ b[w] }
-  carry
-}
-
-inline fn add_four(edit ones: Bits, edit twos: Bits, a: Bits, b: Bits, c: Bits, d: Bits) -> Bits {
-  first = add_two(edit ones, a, b)
-  second = add_two(edit ones, c, d)
-  add_two(edit twos, first, second)
-}
-
-inline fn add_eight(edit ones: Bits, edit twos: Bits, edit fours: Bits, bits: [Bits; 8]) -> Bits {
-  first = add_four(edit ones, edit twos, bits[0], bits[1], bits[2], bits[3])
-  second = add_four(edit ones, edit twos, bits[4], bits[5], bits[6], bits[7])
-  add_two(edit fours, first, second)
-}
-
 // Returns the most promising guess in these lanes, and how many pairs it confuses.
 pub simd fn Ratings.best(
   self,
@@ -216,16 +183,7 @@ pub simd fn Ratings.best(
 ) -> (Member, Int)? {
   var top_score = 0, top_guess = Member(0)
   for index, offered in lanes {
-    // From the highest digit down, keep the lanes that have a 1, if any does.
-    var leaders = offered, score = 0
-    for digit in reverse @digits[index * @digit_count..][..@digit_count] {
-      var ones = no_bits
-      for w in 0..8 { ones[w] = leaders[w] & digit[w] }
-      has_one = Int(nonzero_words(ones) != 0)
-      spared = u64(has_one) -% 1
-      for w in 0..8 { leaders[w] &= digit[w] | spared }
-      score = 2 *% score +% has_one
-    }
+    (score, leaders) = highest(@digits[index * @digit_count..][..@digit_count], offered)
 
     // Of two guesses that aren't candidates, the one in the earlier tile comes first.
     if score <= top_score - top_score % 2 { continue }
@@ -234,15 +192,6 @@ pub simd fn Ratings.best(
   }
 
   if top_score == 0 { none } else { (top_guess, pair_count(candidates) - top_score / 2) }
-}
-
-inline fn nonzero_words(bits: Bits) -> u32 {
-  var words: u32 = 0
-  for w in 0..8 {
-    words |= if bits[w] != 0 { u32(1) << w } else { 0 }
-  }
-
-  words
 }
 
 // A candidate may come later in the lesson than the first guess in its lane.

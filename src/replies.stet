@@ -282,27 +282,124 @@ pub spec fn Sheet.tile_at(self, index: Int) -> [Bits] {
 // leaves out the columns in which they're all alike, since those marks can't tell them apart.
 pub simd fn Sheet.rows(self, lexicon: Lexicon, secrets: [Member]) -> List<Size> {
   require secrets.size > 0
+  proved require @is_for(lexicon, secrets)
+  claim @are_rows(lexicon, secrets, result)
 
   stride = secrets.size.round_up(group_size)
   var rows = List<Size>()
-  for index in 0..@blocks_for(lexicon, secrets) {
+  spec var listed = List<Int>()
+  blocks = @blocks_for(lexicon, secrets)
+  for index in 0..blocks {
+    invariant rows.size == listed.size * stride
+      and @has_runs(lexicon, secrets, rows, stride, listed)
+    invariant every column in 0..index * block_size {
+      column % block_size == own_lane or not lexicon.varies(secrets, column) or listed.has(column)
+    }
+
     var columns = lexicon.varying_lanes(secrets, index), start = rows.size
+    spec shorter = rows
     rows.grow_by(columns.count_ones() * stride, 0)
+    proof keeps_runs(self, lexicon, secrets, shorter, rows, stride, listed)
     while columns != 0 {
-      column = index * block_size + columns.trailing_zeros()
-      columns &= columns - 1
-      first_row = @first_rows[column]
-      edit column_rows = rows[start..][..secrets.size]
-      start += stride
-      if column < block_size {
-        for at, secret in secrets { column_rows[at] = first_row + lexicon.heads[secret][column] }
-      } else {
-        for at, secret in secrets { column_rows[at] = first_row + lexicon.value(secret, column) }
+      invariant start == listed.size * stride and rows.size == start + columns.count_ones() * stride
+      invariant @has_runs(lexicon, secrets, rows, stride, listed) and not has_bit(columns, own_lane)
+      invariant every column in 0..(index + 1) * block_size {
+        column % block_size == own_lane
+          or not lexicon.varies(secrets, column)
+          or listed.has(column)
+          or has_bit(columns, column - index * block_size)
       }
+
+      column = index * block_size + take_first(edit columns)
+      spec before = rows
+      fill_run(lexicon, secrets, column, @first_rows[column], edit rows[start..][..secrets.size])
+      proof keeps_runs(self, lexicon, secrets, before, rows, stride, listed)
+      prove every at, secret in secrets {
+        row_in(rows, stride, listed.size, at)
+          == @first_rows[column] + lexicon.value_at(secret, column)
+      } by {
+        prove rows[start + at] == rows[start..][..secrets.size][at]
+      }
+
+      spec listed = listed + [column]
+      start += stride
     }
   }
 
+  proof runs_are_rows(self, lexicon, secrets, rows, listed, blocks)
   rows
+}
+
+inline fn fill_run(
+  lexicon: Lexicon,
+  secrets: [Member],
+  column: Size,
+  first_row: Size,
+  edit run: [Size],
+) {
+  proved require run.size == secrets.size
+  claim every at, secret in secrets { run[at] == first_row + lexicon.value_at(secret, column) }
+
+  if column < block_size {
+    for at, secret in secrets { run[at] = first_row + lexicon.heads[secret][column] }
+    prove every at, secret in secrets {
+      run[at] == first_row + lexicon.value_at(secret, column)
+    } by {
+      lexicon.head_is_block(secret)
+    }
+  } else {
+    for at, secret in secrets { run[at] = first_row + lexicon.value(secret, column) }
+  }
+}
+
+// A lane tells two of the secrets apart just when it's right for one, or their rows differ there.
+pub spec fn Sheet.are_rows(self, lexicon: Lexicon, secrets: [Member], rows: [Size]) -> Bool {
+  opaque
+
+  stride = stride_of(secrets)
+  rows.size == rows.size / stride * stride and every index in 0..@tile_count() {
+    every i, a in secrets {
+      every j, b in secrets {
+        every k in 0..tile_lanes {
+          lane = index * tile_lanes + k
+          @tells_apart(lexicon, lane, a, b)
+            == (a != b
+              and (@is_right(lane, a)
+                or @is_right(lane, b)
+                or rows_differ(@tile_at(index), rows, stride, rows.size / stride, i, j, k)))
+        }
+      }
+    }
+  }
+}
+
+pub spec fn stride_of(secrets: [Member]) -> Int {
+  max((secrets.size + group_size - 1) / group_size, 1) * group_size
+}
+
+pub spec fn rows_differ(
+  tile: [Bits],
+  rows: [Size],
+  stride: Int,
+  runs: Int,
+  i: Int,
+  j: Int,
+  lane: Int,
+) -> Bool {
+  any run in 0..runs {
+    is_on(bits_in(tile, rows, stride, run, i), lane)
+      != is_on(bits_in(tile, rows, stride, run, j), lane)
+  }
+}
+
+pub spec fn bits_in(tile: [Bits], rows: [Size], stride: Int, run: Int, at: Int) -> Bits {
+  tile.get(row_in(rows, stride, run, at)) else no_bits
+}
+
+pub spec fn row_in(rows: [Size], stride: Int, run: Int, at: Int) -> Size {
+  opaque
+
+  rows.get(run * stride + at) else 0
 }
 
 inline fn Sheet.blocks_for(self, lexicon: Lexicon, secrets: [Member]) -> Size {

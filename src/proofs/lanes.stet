@@ -432,3 +432,98 @@ proof fn telling_is_dividing(
     }
   }
 }
+
+// Each run of the rows has the secrets' rows for one of these columns.
+spec fn Sheet.has_runs(
+  self,
+  lexicon: Lexicon,
+  secrets: [Member],
+  rows: [Size],
+  stride: Int,
+  columns: [Int],
+) -> Bool {
+  every run, column in columns {
+    0 <= column < @first_rows.size and column != own_lane and every at, secret in secrets {
+      row_in(rows, stride, run, at) == @first_rows[column] + lexicon.value_at(secret, column)
+    }
+  }
+}
+
+proof fn keeps_runs(
+  sheet: Sheet,
+  lexicon: Lexicon,
+  secrets: [Member],
+  before: [Size],
+  rows: [Size],
+  stride: Int,
+  columns: [Int],
+) {
+  require secrets.size <= stride, columns.size * stride <= min(before.size, rows.size)
+  require sheet.has_runs(lexicon, secrets, before, stride, columns),
+    every at in 0..columns.size * stride { rows[at] == before[at] }
+  claim sheet.has_runs(lexicon, secrets, rows, stride, columns)
+
+  prove every run in 0..columns.size {
+    every at in 0..secrets.size {
+      row_in(rows, stride, run, at) == row_in(before, stride, run, at)
+    }
+  } by {
+    runs_are_apart(run, columns.size, stride)
+  }
+}
+
+proof fn runs_are_rows(
+  sheet: Sheet,
+  lexicon: Lexicon,
+  secrets: [Member],
+  rows: [Size],
+  columns: [Int],
+  blocks: Size,
+) {
+  require sheet.is_for(lexicon, secrets), rows.size == columns.size * stride_of(secrets)
+  require sheet.has_runs(lexicon, secrets, rows, stride_of(secrets), columns)
+  require every secret in secrets { lexicon.lengths[secret] <= blocks * sounds_per_block }
+  require every column in 0..blocks * block_size {
+    column % block_size == own_lane or not lexicon.varies(secrets, column) or columns.has(column)
+  }
+
+  claim sheet.are_rows(lexicon, secrets, rows)
+
+  stride = stride_of(secrets)
+  prove rows.size / stride == columns.size
+  prove every index in 0..sheet.tile_count() {
+    every i, a in secrets {
+      every j, b in secrets {
+        every k in 0..tile_lanes {
+          sheet.tells_apart(lexicon, index * tile_lanes + k, a, b)
+            == (a != b
+              and (sheet.is_right(index * tile_lanes + k, a)
+                or sheet.is_right(index * tile_lanes + k, b)
+                or rows_differ(sheet.tile_at(index), rows, stride, columns.size, i, j, k)))
+        }
+      }
+    }
+  } by {
+    lane = index * tile_lanes + k
+    apart_by_marks(sheet, lexicon, lane, a, b)
+    prove every run, column in columns {
+      is_on(bits_in(sheet.tile_at(index), rows, stride, run, i), k)
+          == sheet.has_mark(lexicon, lane, a, column)
+        and is_on(bits_in(sheet.tile_at(index), rows, stride, run, j), k)
+          == sheet.has_mark(lexicon, lane, b, column)
+    } by {
+      row_is_true(sheet, lexicon, index, a, column)
+      row_is_true(sheet, lexicon, index, b, column)
+    }
+
+    prove every column: Size {
+      if sheet.has_mark(lexicon, lane, a, column) != sheet.has_mark(lexicon, lane, b, column) {
+        columns.has(column)
+      }
+    } by {
+      ends_in_time(sheet, lexicon, a, column)
+      ends_in_time(sheet, lexicon, b, column)
+      prove lexicon.varies(secrets, column) and column < blocks * block_size
+    }
+  }
+}

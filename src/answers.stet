@@ -101,6 +101,18 @@ pub spec fn confuses(answers: [Answer], guess: Int, a: Int, b: Int) -> Bool {
   (a == guess) == (b == guess) and heard(answers, guess, a) == heard(answers, guess, b)
 }
 
+// The guess leaves each of the secrets by itself, so that one more guess is enough.
+pub spec fn separates(answers: [Answer], guess: Int, secrets: [u16]) -> Bool {
+  every a in secrets {
+    every b in secrets { a == b or not confuses(answers, guess, a, b) }
+  }
+}
+
+// The guess gets the same reply from all of the secrets.
+pub spec fn leaves_whole(answers: [Answer], guess: Int, secrets: [u16]) -> Bool {
+  every secret in secrets { confuses(answers, guess, secrets[0], secret) }
+}
+
 pub spec fn Answer.name(self) -> [u8] {
   @spelling.bytes + @alikes.flat_map(alike => " / ".bytes + alike.bytes)
 }

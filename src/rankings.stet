@@ -80,7 +80,7 @@ pub fn Ranking.best(edit self, table: Table, candidates: [Member]) -> Pick? {
   sheet = table.sheet(@reach)
   (guess, confused_pairs) = try match edit @method {
     :separator(guess) => some((guess, 0))
-    :compared(ratings) => ratings.best(sheet, candidates, @lanes)
+    :compared(ratings) => ratings.best(table.lexicon, sheet, candidates, @lanes)
     :counted(crowd) => crowd.best(table.lexicon, sheet, @lanes)
   }
 

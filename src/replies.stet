@@ -4,7 +4,9 @@
 // secret's rows spell its packed replies side by side, and a vector handles 512 guesses at once.
 // Secrets that have the same value in a column share that row, which keeps the table small.
 import parallel
-import ./answers { Answer, all_sound_different, confuses, heard, sounds_of }
+import ./answers {
+  Answer, all_sound_different, confuses, heard, leaves_whole, separates, sounds_of,
+}
 import ./game { Sound, bits_per_sound, marks_at }
 import ./lexicon {
   Block, Lexicon, Member, block_count, block_size, feature_at, first_column, is_set, own_lane,
@@ -87,6 +89,26 @@ pub spec fn Sheet.tells_apart(self, lexicon: Lexicon, lane: Int, a: Int, b: Int)
 
 pub spec fn Sheet.is_right(self, lane: Int, secret: Int) -> Bool {
   0 <= secret < @lanes.size and @lanes[secret] == lane
+}
+
+// What a lower bound needs of the best guess in these lanes. If it confuses any candidates, so does
+// every guess there, and if there's none, every guess there gets one reply from them all.
+pub spec fn is_sound_pick(
+  pick: (Member, Int)?,
+  lexicon: Lexicon,
+  sheet: Sheet,
+  candidates: [Member],
+  lanes: [Bits],
+) -> Bool {
+  every guess, lane in sheet.lanes {
+    if is_on_in(lanes, lane) {
+      match pick {
+        some((_, confused_pairs)) =>
+          confused_pairs == 0 or not separates(lexicon.answers, guess, candidates)
+        none => leaves_whole(lexicon.answers, guess, candidates)
+      }
+    }
+  }
 }
 
 pub fn Table.new(answers: [Answer]) -> Table {

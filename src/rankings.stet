@@ -81,7 +81,7 @@ pub fn Ranking.best(edit self, table: Table, candidates: [Member]) -> Pick? {
   (guess, confused_pairs) = try match edit @method {
     :separator(guess) => some((guess, 0))
     :compared(ratings) => ratings.best(table.lexicon, sheet, candidates, @lanes)
-    :counted(crowd) => crowd.best(table.lexicon, sheet, @lanes)
+    :counted(crowd) => crowd.best(table.lexicon, sheet, candidates, @lanes)
   }
 
   Pick { guess, confused_pairs }

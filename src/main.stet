@@ -51,7 +51,7 @@ fn run(options: Options) {
   print([report.sound_alikes(answers), "\n"])
   outcome = search.run(Table.new(answers), Int(options.effort) * steps_per_effort)
   tree = Tree.new(answers, outcome.plan)
-  print([report.summary(tree, answers), report.verdict(tree.depth, outcome.lower_bound), "\n"])
+  print([report.summary(tree, answers), report.verdict(tree, answers, outcome.lower_bound), "\n"])
   print(outline.draw(tree, answers))
   print(["\n", report.hardest_secrets(tree, answers)])
 }

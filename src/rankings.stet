@@ -2,11 +2,13 @@
 // leaves the fewest pairs of candidates in the same part, then a candidate, since it might be
 // right, and then the first in the lesson.
 import parallel
+import ./answers { confuses, leaves_whole, separates }
 import ./crowds { Crowd, shared_length }
-import ./lexicon { Member }
+import ./lexicon { Member, is_set }
 import ./ratings { Ratings }
-import ./replies { Bits, Sheet, Table }
-import ./splits { Split }
+import ./replies { Bits, Sheet, Table, is_on_in }
+import ./splits { Split, branch_count }
+import ./strategies { is_knot, most_found, too_many_to_find }
 
 pub data Pick { guess: Member, confused_pairs: Int }
 
@@ -31,8 +33,41 @@ pub type Ranking {
 // No guess beats the first candidate that tells them all apart.
 type Method = separator(Member) | compared(Ratings) | counted(Box<Crowd>)
 
+// Its ratings or bounds are true of these candidates.
+pub spec fn Ranking.is_for(self, table: Table, candidates: [Member]) -> Bool {
+  opaque
+
+  claim if result { is_set(candidates, table.size()) }
+
+  sheet = table.sheet_for(@reach) else return false
+  lexicon = table.lexicon
+  is_set(candidates, table.size()) and sheet.is_for(lexicon, candidates) and match @method {
+    :separator(_) => @lanes.size == 0
+    :compared(ratings) =>
+      @lanes.size == sheet.tile_count() and ratings.is_for(lexicon, sheet, candidates)
+    :counted(crowd) =>
+      @lanes.size == sheet.tile_count() and crowd.is_for(lexicon, sheet, candidates, @lanes)
+  }
+}
+
+pub spec fn Ranking.offers(self, table: Table, guess: Int) -> Bool {
+  opaque
+
+  @method is :separator(_)
+    or table.sheet_for(@reach) is some(sheet)
+      and sheet.lanes.get(guess) is some(lane)
+      and is_on_in(@lanes, lane)
+}
+
+// No guess has been withdrawn.
+pub spec fn Ranking.is_fresh(self, table: Table, candidates: [Member]) -> Bool {
+  @is_for(table, candidates) and every guess in 0..table.size() { @offers(table, guess) }
+}
+
 pub fn Ranking.new(table: Table, candidates: [Member]) -> Ranking {
   require candidates.size > 0
+  proved require is_set(candidates, table.size())
+  claim result.is_fresh(table, candidates)
 
   longest = table.lexicon.longest(candidates)
   sheet = table.sheet(longest)
@@ -58,6 +93,11 @@ fn is_quicker_to_compare(table: Table, sheet: Sheet, count: Size, longest: Size)
 
 // Returns a fresh ranking for a subset of its candidates.
 pub fn Ranking.narrowed(self, table: Table, candidates: [Member], subset: [Member]) -> Ranking {
+  proved require @is_for(table, candidates)
+    and is_set(subset, table.size())
+    and every member in subset { candidates.has(member) }
+  claim result.is_fresh(table, subset)
+
   if subset.size <= 2 { return Ranking.new(table, subset) }
   :compared(ratings) = @method else return Ranking.new(table, subset)
   sheet = table.sheet(@reach)
@@ -65,7 +105,12 @@ pub fn Ranking.narrowed(self, table: Table, candidates: [Member], subset: [Membe
   Ranking { reach: @reach, method, lanes: every_lane(sheet) }
 }
 
-fn every_lane(sheet: Sheet) -> List<Bits> { List.filled(sheet.tile_count(), [u64.max_value(); 8]) }
+fn every_lane(sheet: Sheet) -> List<Bits> {
+  claim result.size == sheet.tile_count()
+    and every lane in 0..sheet.guesses.size { is_on_in(result, lane) }
+
+  List.filled(sheet.tile_count(), [u64.max_value(); 8])
+}
 
 fn own_separator(table: Table, sheet: Sheet, candidates: [Member]) -> Member? {
   if candidates.size <= 2 { return candidates[0] }
@@ -77,6 +122,22 @@ fn own_separator(table: Table, sheet: Sheet, candidates: [Member]) -> Member? {
 
 // There's always a guess to offer until some have been withdrawn.
 pub fn Ranking.best(edit self, table: Table, candidates: [Member]) -> Pick? {
+  proved require @is_for(table, candidates)
+  claim @is_for(table, candidates)
+    and every guess in 0..table.size() { @offers(table, guess) == (old self).offers(table, guess) }
+
+  // If the best guess confuses a pair, so does every guess on offer. If there's no best, none of
+  // them tells any candidates apart.
+  claim every guess in 0..table.size() {
+    if @offers(table, guess) {
+      match result {
+        some(pick) =>
+          pick.confused_pairs == 0 or not separates(table.lexicon.answers, guess, candidates)
+        none => leaves_whole(table.lexicon.answers, guess, candidates)
+      }
+    }
+  }
+
   sheet = table.sheet(@reach)
   (guess, confused_pairs) = try match edit @method {
     :separator(guess) => some((guess, 0))
@@ -88,39 +149,93 @@ pub fn Ranking.best(edit self, table: Table, candidates: [Member]) -> Pick? {
 }
 
 pub fn most_promising(table: Table, candidates: [Member]) -> Pick {
+  proved require is_set(candidates, table.size())
+  claim result.confused_pairs == 0
+    or every guess in 0..table.size() { not separates(table.lexicon.answers, guess, candidates) }
+
   var ranking = Ranking.new(table, candidates)
   ranking.best(table, candidates) else panic("no guess has been withdrawn")
 }
 
 // Withdraws every guess that gets the same reply from all of these candidates.
-pub fn Ranking.require_dividing(edit self, table: Table, knot: [Member]) {
-  table.sheet(@reach).keep_telling_apart(table.lexicon, knot, edit @lanes)
+pub fn Ranking.require_dividing(edit self, table: Table, candidates: [Member], knot: [Member]) {
+  proved require @is_for(table, candidates)
+    and is_set(knot, table.size())
+    and every member in knot { candidates.has(member) }
+  claim @is_for(table, candidates)
+  claim every guess in 0..table.size() {
+    if (old self).offers(table, guess) {
+      @offers(table, guess) or leaves_whole(table.lexicon.answers, guess, knot)
+    }
+  }
+
+  sheet = table.sheet(@reach)
+  prove sheet.is_for(table.lexicon, candidates) and sheet.is_for(table.lexicon, knot)
+  sheet.keep_telling_apart(table.lexicon, knot, edit @lanes)
+  prove every guess, lane in sheet.lanes {
+    sheet.divides(table.lexicon, lane, knot) or leaves_whole(table.lexicon.answers, guess, knot)
+  } by {
+    prove every member in knot {
+      sheet.tells_apart(table.lexicon, lane, knot[0], member)
+        == not confuses(table.lexicon.answers, guess, knot[0], member)
+    } by {
+      sheet.lane_stands_for(table.lexicon, Member(guess), knot[0], member)
+    }
+  }
+
+  prove if @method is :counted(crowd) {
+    crowd.is_for(table.lexicon, sheet, candidates, @lanes)
+  } by {
+    if @method is :counted(same) {
+      same.is_for_fewer(table.lexicon, sheet, candidates, old @lanes, @lanes)
+    }
+  }
 }
 
-// Returns the larger of `known` and a bound on the guesses that the candidates need. `branch_count`
-// is that of any one guess, which is nearly always enough to show that `known` is the larger.
-pub fn raised_bound(table: Table, candidates: [Member], branch_count: Size, known: Int) -> Int {
-  var widest: Int = branch_count, tried: Size = 0
+// Returns the larger of `known` and a bound on the guesses that the candidates need. `some_width`
+// is any one guess's number of branches, which is nearly always enough to show that `known` is
+// larger.
+pub fn raised_bound(table: Table, candidates: [Member], some_width: Size, known: Int) -> Int {
+  proved require is_set(candidates, table.size()) and known >= 1
+  claim result == known or result > known and is_knot(table.lexicon.answers, candidates, result - 1)
+
+  var widest: Int = some_width, tried: Size = 0
   while tried < table.size() and counting_bound(candidates.size, widest) > known {
+    invariant every guess in 0..tried {
+      branch_count(table.lexicon.answers, guess, candidates) <= widest
+    }
+
     batch = min(max(tried, 4), table.size() - tried)
     widths = parallel.filled_by(
       batch,
       at => Split.new(table.lexicon, Member(tried + at), candidates).parts.size,
     )
-    for width in widths { widest = max(widest, width) }
+    prove every at in 0..batch {
+      widths[at] == branch_count(table.lexicon.answers, tried + at, candidates)
+    }
+
+    widest = max(widest, widths.max() else 0)
+    prove every guess in tried..tried + batch { widths[guess - tried] <= widest }
     tried += batch
   }
 
-  max(known, counting_bound(candidates.size, widest))
+  bound = counting_bound(candidates.size, widest)
+  if bound <= known { return known }
+  proof too_many_to_find(table.lexicon.answers, candidates, widest, bound - 1)
+  bound
 }
 
 // A guess finds one secret, and leads to at most `widest` branches. So d guesses can find at most
 // 1 + widest + … + widest^(d - 1) secrets. This returns the least d for which that's enough.
 fn counting_bound(candidate_count: Size, widest: Int) -> Int {
   require widest > 0
+  claim result == 1 or most_found(widest, result - 1) < candidate_count
 
   var guesses = 1, findable = 1
   while findable < candidate_count {
+    invariant guesses >= 1 and findable == most_found(widest, guesses)
+    invariant guesses == 1 or most_found(widest, guesses - 1) < candidate_count
+
     findable = 1 + widest * findable
     guesses += 1
   }

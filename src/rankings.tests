@@ -41,7 +41,7 @@ fn expect_plain_order(
     parts = replies.split(guess, secrets).filter(part => part.size >= 2)
     knot = rng.choice(parts) else secrets.filter(_ => rng.below(2) == 0)
     if knot.size < 2 { return }
-    ranking.require_dividing(table, knot.map(secret => Member(secret)))
+    ranking.require_dividing(table, candidates, knot.map(secret => Member(secret)))
     expected.retain(other => replies.tells_any_apart(other, knot))
     if parts.is_empty() { return }
   }

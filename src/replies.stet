@@ -461,7 +461,7 @@ pub simd fn Sheet.keep_telling_apart(
   require secrets.size >= 2
   proved require @is_for(lexicon, secrets)
     and is_set(secrets, lexicon.size())
-    and lanes.size == @tile_count()
+    and lanes.size <= @tile_count()
   claim every lane in 0..lanes.size * tile_lanes {
     is_on_in(lanes, lane) == (is_on_in(old lanes, lane) and @divides(lexicon, lane, secrets))
   }

@@ -2,6 +2,7 @@
 import ./answers { Answer, name_of }
 import ./lexicon { Member }
 import ./games { hardest_games, is_hardest, total_guesses }
+import ./strategies { needs }
 import ./tree { Tree, guesses_made, is_whole }
 
 const all_distinct = "Every word can be told apart from the others.\n"
@@ -48,10 +49,15 @@ fn summary_text(depth: Int, total: Int, secret_count: Size) -> Text {
     + "The average over {secret_count.with_noun("secret", "secrets")} is {average.to_fixed(2)}.\n"
 }
 
-pub fn verdict(depth: Int, lower_bound: Int) -> Text {
-  require lower_bound <= depth
+const unbeatable = "No strategy has a better worst case.\n"
 
-  if lower_bound == depth { return "No strategy has a better worst case.\n" }
+pub fn verdict(tree: Tree, answers: [Answer], lower_bound: Int) -> Text {
+  require lower_bound <= tree.depth
+  proved require is_whole(tree, answers) and needs(answers, lower_bound)
+  claim if result == unbeatable { needs(answers, tree.depth) }
+  claim (result == unbeatable) == (lower_bound == tree.depth)
+
+  if lower_bound == tree.depth { return unbeatable }
   "The search stopped before ruling out a worst case as low as {lower_bound}. Try a higher --effort.\n"
 }
 

@@ -7,13 +7,18 @@
 // subset of it does. A *knot* for some limit is a set that can't be solved within it, such as a few
 // rhymes whose first sounds differ only in place. One small knot rules out every set that holds it,
 // and every guess that leaves it whole, which is most of the pruning.
+import ./answers { Answer, leaves_whole, separates }
 import ./greedy
 import ./knots { Knot, Knots }
-import ./lexicon { Member }
+import ./lexicon { Member, full_set_is_everything, is_set }
 import ./plans { Choice, Plan }
 import ./rankings { Ranking, most_promising, raised_bound }
 import ./replies { Table }
 import ./splits { Split }
+import ./strategies {
+  inseparable_needs_three, is_knot, is_ruled_out, knot_has_two, knot_is_a_bound, knot_spreads,
+  needs, no_guess_is_left, stays_ruled_out, whole_knot_rules_out,
+}
 
 // No plan at all finds every secret in fewer guesses than `lower_bound`.
 pub data Outcome { plan: Plan, lower_bound: Int, steps_left: Int }
@@ -33,11 +38,30 @@ type Search {
   plan: Plan,
   knots: Knots = Knots.new(),
 }
+  claim @opening.is_fresh(@table, @table.lexicon.everything())
+  claim needs(@table.lexicon.answers, @lower_bound)
+  claim every (limit, knot) in @knots.added {
+    is_set(knot, @table.size()) and is_knot(@table.lexicon.answers, knot, limit)
+  }
+
+// If the search is stuck, it's on some of the candidates that truly can't be solved within the
+// limit.
+spec fn is_true(verdict: Verdict, answers: [Answer], candidates: [Member], limit: Int) -> Bool {
+  :stuck(knot) = verdict else return true
+  is_knot_in(knot, answers, candidates, limit)
+}
+
+spec fn is_knot_in(knot: [Member], answers: [Answer], candidates: [Member], limit: Int) -> Bool {
+  is_set(knot, answers.size)
+    and is_knot(answers, knot, limit)
+    and every member in knot { candidates.has(member) }
+}
 
 // `max_steps` limits the work after the greedy plan is made. A step is a fixed measure of work, as
 // if each reply were looked up by itself. It isn't a time, so every machine finds the same plan.
 pub fn run(table: Table, max_steps: Int) -> Outcome {
   require table.size() > 0
+  claim needs(table.lexicon.answers, result.lower_bound)
 
   everything = table.lexicon.everything()
   var opening = Ranking.new(table, everything)
@@ -53,23 +77,34 @@ pub fn run(table: Table, max_steps: Int) -> Outcome {
   }
 
   while search.lower_bound < depth {
+    invariant identical(search.table, table)
+
     verdict = search.solve(everything, depth - 1) catch OutOfSteps(_) { break }
     match verdict {
       :solved(shallower) => depth = shallower
-      :stuck(_) => search.raise_bound(depth)
+      :stuck(knot) => search.raise_bound(knot, depth - 1)
     }
   }
 
   Outcome { plan: search.plan, lower_bound: search.lower_bound, steps_left: search.steps_left }
 }
 
-// Notes that some of the candidates need this many guesses.
-fn Search.raise_bound(edit self, guesses: Int) { @lower_bound = max(@lower_bound, guesses) }
+fn Search.raise_bound(edit self, knot: [Member], limit: Int) {
+  proved require is_set(knot, @table.size()) and is_knot(@table.lexicon.answers, knot, limit)
+
+  proof knot_is_a_bound(@table.lexicon.answers, knot, limit)
+  @lower_bound = max(@lower_bound, limit + 1)
+}
 
 // Looks for a plan that finds each of the candidates within `limit` guesses.
 fn Search.solve(edit self, candidates: [Member], limit: Int) -> Verdict {
+  proved require is_set(candidates, @table.size())
+  claim if succeeds { is_true(result, @table.lexicon.answers, candidates, limit) }
+
   if @recall(candidates, limit) is some(verdict) { return verdict }
   ranking = if candidates.size == @table.size() {
+    proof full_set_is_everything(candidates, @table.size())
+    prove candidates == @table.lexicon.everything()
     @opening
   } else {
     Ranking.new(@table, candidates)
@@ -80,12 +115,18 @@ fn Search.solve(edit self, candidates: [Member], limit: Int) -> Verdict {
 
 // Returns the verdict if the plan or a known knot already gives it.
 inline fn Search.recall(edit self, candidates: [Member], limit: Int) -> Verdict? {
+  claim if succeeds and result is some(verdict) {
+    is_true(verdict, @table.lexicon.answers, candidates, limit)
+  }
+
   if @plan.get(candidates) is some(known) and known.depth <= limit { return :solved(known.depth) }
   :stuck(try @known_knot(candidates, limit))
 }
 
 fn Search.work_out(edit self, take ranking: Ranking, candidates: [Member], limit: Int) -> Verdict {
   require limit >= 2
+  proved require ranking.is_fresh(@table, candidates)
+  claim if succeeds { is_true(result, @table.lexicon.answers, candidates, limit) }
 
   @spend(@table.size())
   first = ranking.best(@table, candidates) else panic("no guess has been withdrawn")
@@ -94,7 +135,15 @@ fn Search.work_out(edit self, take ranking: Ranking, candidates: [Member], limit
 
   // A few members are usually enough for a knot, and halving gets near that quickly.
   var count = candidates.size
-  while not @is_separable(candidates[..count / 2]) { count /= 2 }
+  while not @is_separable(candidates[..count / 2]) {
+    invariant count <= candidates.size and every guess in 0..@table.size() {
+      not separates(@table.lexicon.answers, guess, candidates[..count])
+    }
+
+    count /= 2
+  }
+
+  proof inseparable_needs_three(@table.lexicon.answers, candidates[..count])
   :stuck(copy candidates[..count])
 }
 
@@ -111,6 +160,11 @@ fn Search.choose_separator(edit self, guess: Member, candidates: [Member]) -> In
 
 // Two guesses are enough just when the first can tell all the candidates apart.
 fn Search.is_separable(edit self, candidates: [Member]) -> Bool {
+  proved require is_set(candidates, @table.size())
+  claim if succeeds and not result {
+    every guess in 0..@table.size() { not separates(@table.lexicon.answers, guess, candidates) }
+  }
+
   @spend(@table.size())
   most_promising(@table, candidates).confused_pairs == 0
 }
@@ -123,24 +177,83 @@ fn Search.try_guesses(
   candidates: [Member],
   limit: Int,
 ) -> Verdict {
+  proved require limit >= 2 and ranking.is_fresh(@table, candidates)
+  claim if succeeds { is_true(result, @table.lexicon.answers, candidates, limit) }
+
+  spec answers = @table.lexicon.answers
   @spend(candidates.size * @table.size())
   var guess = first, split = Split.new(@table.lexicon, guess, candidates)
-  if raised_bound(@table, candidates, split.parts.size, limit) > limit { return :stuck(candidates) }
+  bound = raised_bound(@table, candidates, split.parts.size, limit)
+  if bound > limit {
+    proof knot_spreads(answers, candidates, bound - 1, candidates, limit)
+    return :stuck(candidates)
+  }
 
   // If every guess leaves some knot whole, those knots together make one for this limit.
   var tangle = Knot()
   loop {
+    invariant split.is_by(answers, guess, candidates) and ranking.is_for(@table, candidates)
+    invariant every member in tangle { candidates.has(member) }
+    invariant every other in 0..answers.size {
+      ranking.offers(@table, other) or is_ruled_out(answers, other, tangle, limit)
+    }
+
     verdict = @try_guess(guess, split, candidates, limit)
     :stuck(knot) = verdict else return verdict
+    proof tangles(answers, candidates, tangle, knot, limit)
     tangle.extend(knot)
-    ranking.require_dividing(@table, knot)
-    guess = ranking.best(@table, candidates)?.guess else break
+    ranking.require_dividing(@table, candidates, knot)
+    guess = ranking.best(@table, candidates)?.guess else {
+      proof no_guess_is_left(answers, tangle, limit)
+      spec tangled = tangle
+      joined = as_set(tangle)
+      proof knot_spreads(answers, tangled, limit, joined, limit)
+      return :stuck(joined)
+    }
+
     split.redo(@table.lexicon, guess, candidates)
   }
+}
 
-  tangle.sort()
-  tangle.dedup()
-  :stuck(tangle)
+// Adding a knot to the tangle rules out the guesses that leave it whole, as well as those before.
+proof fn tangles(
+  answers: [Answer],
+  candidates: [Member],
+  tangle: [Member],
+  knot: [Member],
+  limit: Int,
+) {
+  require limit >= 2, is_knot_in(knot, answers, candidates, limit - 1)
+  claim knot.size > 0
+  claim every guess in 0..answers.size {
+    if is_ruled_out(answers, guess, tangle, limit)
+        or leaves_whole(answers, guess, knot)
+        or leaves_whole(answers, guess, candidates) {
+      is_ruled_out(answers, guess, tangle + knot, limit)
+    }
+  } by {
+    if is_ruled_out(answers, guess, tangle, limit) {
+      stays_ruled_out(answers, guess, tangle, tangle + knot, limit)
+    } else {
+      whole_knot_rules_out(answers, guess, knot, limit)
+      stays_ruled_out(answers, guess, knot, tangle + knot, limit)
+    }
+  }
+
+  knot_has_two(answers, knot, limit - 1)
+}
+
+fn as_set(take members: List<Member>) -> Knot {
+  claim every j in 0..result.size {
+    every i in 0..j { result[i] < result[j] }
+  }
+
+  claim (every member in result { (old members).has(member) })
+    and every member in old members { result.has(member) }
+
+  members.sort()
+  members.dedup()
+  members
 }
 
 // If the guess won't do, the knot is one for `limit - 1` that it leaves whole.
@@ -151,6 +264,12 @@ fn Search.try_guess(
   candidates: [Member],
   limit: Int,
 ) -> Verdict {
+  proved require is_set(candidates, @table.size())
+    and split.is_by(@table.lexicon.answers, guess, candidates)
+  claim if succeeds {
+    is_true(result, @table.lexicon.answers, candidates, limit - 1)
+  }
+
   @spend(@table.size())
   var depth = 2
   for part in split.parts {  // The largest is the likeliest to be too hard.
@@ -167,12 +286,19 @@ fn Search.try_guess(
 
 // Drops each member that the knot can do without, so that it turns up in more sets, and keeps it.
 fn Search.learn(edit self, found: Knot, limit: Int) -> Knot {
+  proved require is_set(found, @table.size()) and is_knot(@table.lexicon.answers, found, limit)
+  claim if succeeds { is_knot_in(result, @table.lexicon.answers, found, limit) }
+
   if @known_knot(found, limit) is some(known) { return known }
-  @raise_bound(limit + 1)
+  @raise_bound(found, limit)
   var knot = found, ranking = Ranking.new(@table, found)
   for member in found {
+    invariant is_knot_in(knot, @table.lexicon.answers, found, limit)
+      and ranking.is_for(@table, knot)
+
     var others = copy knot
     _ = others.remove(knot.find(member) else continue)
+    prove is_set(others, @table.size()) and every other in others { knot.has(other) }
     verdict =
       @recall(others, limit) else @work_out(ranking.narrowed(@table, knot, others), others, limit)
     if verdict is :stuck(smaller) {
@@ -186,6 +312,10 @@ fn Search.learn(edit self, found: Knot, limit: Int) -> Knot {
 }
 
 fn Search.known_knot(edit self, candidates: [Member], limit: Int) -> Knot? {
+  claim if succeeds and result is some(knot) {
+    is_knot_in(knot, @table.lexicon.answers, candidates, limit)
+  }
+
   var steps = steps_per_set
   knot = @knots.find_inside(limit, candidates, edit steps)
   @spend(steps)

@@ -2,6 +2,8 @@
 import unicode
 import ./game { Feature, Sound }
 
+part proofs/symbols
+
 pub data Word { spelling: Text, sounds: List<Sound> }
 
 pub type Problem =
@@ -42,6 +44,7 @@ type Parser {
   recent: List<Recent> = List.filled(1 << recent_bits, Recent {}),
   scratch: List<Sound> = [],
 }
+  claim are_listed(@recent, @sounds)
 
 // A symbol that has been looked up, with its bytes packed into a number.
 data Recent { symbol: u64 = 0, sound: Sound = Sound { voicing: 0, place: 0, manner: 0 } }
@@ -62,12 +65,61 @@ pub fn parse(file: [u8]) -> List<Word> {
 // Nearly every line is a new word in Latin letters, and symbols exactly as they were listed. That
 // needs no normalizing. This reads such a line, and returns false for any other.
 fn Parser.read_plain_word(edit self, line: [u8]) -> Bool {
-  var at: Size = line.find_where(byte => not is_plain[byte]) else return false
-  if at == 0 or not is_blank(line[at]) { return false }
-  spelling = line[..at].utf8() else return false
+  claim identical(@sounds, old @sounds)
+    and identical(@features, old @features)
+    and @section == old @section
 
-  @scratch.clear()
+  // A line that's refused leaves no trace, so the full way gives the answer that it would alone.
+  claim result or @words == old @words and identical(@spellings, old @spellings)
+  claim if result {
+    @words.last() is some(word)
+      and @words == old @words + [word]
+      and is_spelled_by(word, line, @sounds)
+      and not (old @spellings).has(word.spelling)
+      and every spelling: Text {
+        @spellings.has(spelling) == (spelling == word.spelling or (old @spellings).has(spelling))
+      }
+  }
+
+  spelling_size: Size = line.find_where(byte => not is_plain[byte]) else return false
+  if spelling_size == 0 or not is_blank(line[spelling_size]) { return false }
+  spelling = line[..spelling_size].utf8() else return false
+  if not read_symbols(line, spelling_size, @sounds, edit @recent, edit @scratch) { return false }
+  if @scratch.is_empty() or not @spellings.add(spelling) { return false }
+  @words.push(Word { spelling, sounds: copy @scratch })
+  true
+}
+
+// The line has plain bytes that are the word's spelling, and then the symbols of just its sounds.
+spec fn is_spelled_by(word: Word, line: [u8], listed: Map<Text, Sound>) -> Bool {
+  end = word.spelling.size
+  0 < end < line.size
+    and word.spelling == line[..end]
+    and (every byte in line[..end] { is_plain[byte] })
+    and is_blank(line[end])
+    and word.sounds.size > 0
+    and are_sounds_of(word.sounds, symbols_from(line, end), listed)
+}
+
+// Returns false if any symbol from `from` on isn't listed exactly as it's written.
+inline fn read_symbols(
+  line: [u8],
+  from: Size,
+  listed: Map<Text, Sound>,
+  edit recents: [Recent],
+  edit sounds: List<Sound>,
+) -> Bool {
+  proved require are_listed(recents, listed)
+  claim are_listed(recents, listed)
+  claim if result { are_sounds_of(sounds, symbols_from(line, from), listed) }
+
+  sounds.clear()
+  var at = from
+  spec var symbols = List<List<u8>>()
   while at < line.size {
+    invariant are_listed(recents, listed) and are_sounds_of(sounds, symbols, listed)
+    invariant symbols + symbols_from(line, at) == symbols_from(line, from)
+
     if is_blank(line[at]) {
       at += 1
       continue
@@ -77,21 +129,32 @@ fn Parser.read_plain_word(edit self, line: [u8]) -> Bool {
     start = at
     var packed: u64 = 1
     while at < line.size and not is_blank(line[at]) {
+      invariant start <= at <= line.size and symbol_end(line, at) == symbol_end(line, start)
+      invariant at - start >= 8 or packed == packed_symbol(line[start..at])
+
+      proof packs_one_more(line[start..at], line[at], packed)
+      prove line[start..at + 1] == line[start..at] + [line[at]]
       packed = (packed <<% 8) | u64(line[at])
       at += 1
     }
 
-    edit recent = @recent[Size((packed *% 0x9e37_79b9_7f4a_7c15) >> (64 - recent_bits))]
+    edit recent = recents[Size((packed *% 0x9e37_79b9_7f4a_7c15) >> (64 - recent_bits))]
     if recent.symbol != packed or at - start >= 8 {
-      sound = @sounds.get(line[start..at].utf8() else return false) else return false
+      sound = listed.get(line[start..at].utf8() else return false) else return false
       recent = Recent { symbol: if at - start < 8 { packed } else { 0 }, sound }
+    } else {
+      prove every symbol, _ in listed {
+        if packed_symbol(symbol) == packed { symbol == line[start..at] }
+      } by {
+        packs_apart(symbol, line[start..at])
+      }
     }
 
-    @scratch.push(recent.sound)
+    prove is_sound_of(recent.sound, line[start..at], listed)
+    sounds.push(recent.sound)
+    spec symbols = symbols + [line[start..at]]
   }
 
-  if @scratch.is_empty() or not @spellings.add(spelling) { return false }
-  @words.push(Word { spelling, sounds: copy @scratch })
   true
 }
 
@@ -141,6 +204,14 @@ fn Parser.feature(edit self, name: Str) -> Feature {
 }
 
 fn Parser.add_word(edit self, spelling: Str, symbols: [Text]) {
+  claim if succeeds {
+    @words.last() is some(word)
+      and @words == old @words + [word]
+      and word.spelling == spelling
+      and word.sounds.size == symbols.size
+      and every at, sound in word.sounds { is_sound_of(sound, symbols[at], @sounds) }
+  }
+
   if symbols.is_empty() { fail Problem.no_sounds(spelling) }
   if not @spellings.add(spelling) { fail Problem.repeated_word(spelling) }
   sounds = symbols.map(symbol => @sounds.get(symbol) else fail Problem.unknown_sound(symbol))

@@ -126,3 +126,113 @@ test "so it does for more symbols than are remembered" {
 
   expect_plain_parse(file + words)
 }
+
+fn parser_after(lines: Str) -> Parser {
+  var parser = Parser {}
+  for line in lines.lines() { parser.read_line(line) }
+  parser
+}
+
+// Reads the line as `parse` does with one parser, and the slow way with the other. Returns whether
+// the quick way took it.
+fn expect_same_reading(edit quick: Parser, edit slow: Parser, line: [u8]) -> Bool {
+  is_quick = quick.section == :words and quick.read_plain_word(line)
+  expect (if is_quick { none } else { problem_with(edit quick, line) })
+    == problem_with(edit slow, line)
+  expect quick.words == slow.words and quick.spellings == slow.spellings
+  expect quick.section == slow.section and quick.sounds == slow.sounds
+  is_quick
+}
+
+fn problem_with(edit parser: Parser, line: [u8]) -> Problem? {
+  parser.read_line(line) catch problem { return problem }
+  none
+}
+
+// The next line is the first under [words] again, but the remembered symbols stay.
+fn forget_words(edit parser: Parser) {
+  (parser.section, parser.words, parser.spellings) = (:words, [], Set())
+  parser.spellings.add("p")
+}
+
+test "so it does for every line of up to five pieces, good or bad" {
+  set_time_limit(120s)
+  var quick = parser_after("[sounds]\n\u{e3} a b c\npb d e f\n{header}"), slow = copy quick
+  parts: List<List<u8>> = [
+    "p",
+    "b",
+    " ",
+    "\t",
+    "\r",
+    "\u{c}",
+    "#",
+    "\u{e3}",
+    "a\u{303}",
+    "\u{a0}",
+    "\u{0}",
+    "[words]",
+  ].map(part => copy part.bytes) + [[0xc3]]
+  var lines: List<List<u8>> = [[]], quick_count = 0
+  for _ in 0..5 {
+    lines = lines.flat_map(line => parts.map(part => line + part))
+    for line in lines {
+      forget_words(edit quick)
+      forget_words(edit slow)
+      quick_count += Int(expect_same_reading(edit quick, edit slow, line))
+    }
+  }
+
+  expect quick_count > 1000
+}
+
+test "so it does for every character in a spelling, or between symbols" {
+  set_time_limit(120s)
+  var quick = parser_after(header), slow = copy quick, quick_count = 0
+  for code in 0..0x11_0000 {
+    c = Char.of(u32(code)) else continue
+    for line in ["a{c} p", "{c}a p", "a p{c}b"] {
+      forget_words(edit quick)
+      forget_words(edit slow)
+      quick_count += Int(expect_same_reading(edit quick, edit slow, line))
+    }
+  }
+
+  // The quick way takes every spelling in visible ASCII or the later Latin letters.
+  expect quick_count >= 2 * (93 + 0x300 - 0xc0)
+}
+
+// The quick way looks a symbol up as it's written, so a listed one has to read as itself.
+test "a field with any character in it is the same when it's read again" {
+  set_time_limit(120s)
+  for code in 0..0x11_0000 {
+    c = Char.of(u32(code)) else continue
+    fields = fields_of("{c} a{c}\u{301}") catch _ { continue }
+    expect fields_of(fields.join(" ")) == fields
+  }
+}
+
+test "symbols that pack alike are kept apart, whichever is looked up first" {
+  // These differ only in bytes that a packed symbol could lose, or are what a free entry holds.
+  symbols = ["1234567", "01234567", "11234567", "001234567", "234567", "7"]
+  var file = "[sounds]\n"
+  for at, symbol in symbols { file.add("{symbol} v{at} p m\n") }
+  uses = symbols.map(symbol => "{symbol}")
+    + ["\u{1}1234567", "\u{0}7", "\u{0}".repeat(8), "\u{0}".repeat(9)]
+  (first, second) = (uses[each(0..10)], uses[each(0..10)])
+  expect_plain_parse("{file}[words]\none {first} {second}\ntwo {second} {first}")
+}
+
+test "each mistake has its own message" {
+  problems: List<Problem> = [
+    :not_utf8,
+    :control_character,
+    :no_heading,
+    :wrong_feature_count("x"),
+    :repeated_sound("x"),
+    :unknown_sound("x"),
+    :no_sounds("x"),
+    :repeated_word("x"),
+  ]
+  expect Set.of(problems.map(problem => problem.message())).size == problems.size
+  expect problems[3..].all(problem => problem.message().contains(`"x"`))
+}

@@ -1,7 +1,7 @@
 import random
 import ./answers { Answer }
 import ./plain
-import ./samples { answers_of, random_answers, random_members }
+import ./samples { answers_of, crowded_answers, random_answers, random_members }
 
 fn expect_plain_ranking(answers: [Answer], candidates: [Member], seed: u64) {
   if candidates.size < 2 { return }
@@ -77,4 +77,69 @@ test "so they are when every word is long, and the cheap stages say nothing" {
   var rng = random.new(1)
   answers = answers_of(List.filled_by(330, _ => List.filled_by(8, _ => u8(2 * rng.below(3)))))
   expect_plain_ranking(answers, random_members(1, answers.size, answers.size), 1)
+}
+
+test "so they are on both sides of each limit on a set's size and its words' length" {
+  set_time_limit(120s)
+  answers = random_answers(2, 2000, 12, 60)
+  (table, replies) = (Table.new(answers), plain.Replies.new(answers))
+  expect table.sheet(3).tile_count() > 2
+  for longest in [2, 3, 4, 5, 6, 10, 11] {
+    short = table.lexicon.everything().filter(member => answers[member].sounds.size <= longest)
+    most = max_compared_sounds / longest
+    for count in [
+      3,
+      8,
+      9,
+      max_tried,
+      max_tried + 1,
+      max_compared_widely,
+      max_compared_widely + 1,
+      min(most, max_compared),
+      min(most, max_compared) + 1,
+    ] {
+      candidates = random_members(u64(count), short.size, count).map(at => short[at])
+      expect_plain_first(Ranking.new(table, candidates), table, replies, candidates)
+    }
+  }
+}
+
+// A ranking that starts with a guess that tells all of the candidates apart has no other to offer.
+fn expect_plain_first(
+  take ranking: Ranking,
+  table: Table,
+  replies: plain.Replies,
+  candidates: [Member],
+) {
+  if replies.separator(candidates.map(member => Size(member))) is some(guess) {
+    expect ranking.best(table, candidates) == Pick { guess: Member(guess), confused_pairs: 0 }
+  } else {
+    expect_plain_order(ranking, table, replies, candidates, 1)
+  }
+}
+
+test "so they are for a crowded set on a wide table, as it's narrowed one member at a time" {
+  set_time_limit(120s)
+  answers = crowded_answers(3, 2600, each(2, 5, 10), 20)
+  (table, replies) = (Table.new(answers), plain.Replies.new(answers))
+  var candidates = replies.split(0, replies.guesses())[0].first_items(20).map(at => Member(at))
+  var ranking = Ranking.new(table, candidates)
+  while candidates.size > 2 {
+    var others = copy candidates
+    others.remove(candidates.size / 3)
+    ranking = ranking.narrowed(table, candidates, others)
+    candidates = others
+    expect_plain_first(ranking, table, replies, candidates)
+  }
+}
+
+test "of two candidates that tie, the earlier wins even if its lane is in a later tile" {
+  // The first word shares its lane with the last, and over a tile of others start differently.
+  var words: List<List<u8>> = [[4, 1, 1]]
+  for at in 0..700 { words.push([u8(100 + at % 30), u8(100 + at / 30), 0]) }
+  words.append([[0, 1], [2, 1], [4, 1]])
+  answers = answers_of(words)
+  candidates: List<Member> = [701, 702, 703]
+  expect_plain_ranking(answers, candidates, 1)
+  expect most_promising(Table.new(answers), candidates).guess == 701
 }

@@ -24,6 +24,19 @@ pub fn random_answers(seed: u64, count: Size, longest: Int, sound_count: u8) -> 
   }))
 }
 
+// Returns up to `count` answers that crowd together, as rhymes do. Each is one of a few stems of
+// about this length, with one sound changed.
+pub fn crowded_answers(seed: u64, count: Size, length: Size, stem_count: Size) -> List<Answer> {
+  var rng = random.new(seed)
+  stems =
+    List.filled_by(stem_count, _ => List.filled_by(length + rng.below(2), _ => u8(rng.below(70))))
+  answers_of(List.filled_by(count, _ => {
+    var word = stems[rng.below(stem_count)]
+    word[max(word.size - 1 - 5 * rng.below(2), 0)] = u8(rng.below(70))
+    word
+  }))
+}
+
 // Returns `count` of the first `size` answers, or all of them if there are fewer.
 pub fn random_members(seed: u64, size: Size, count: Size) -> List<Member> {
   var rng = random.new(seed), members = List.filled_by(size, at => Member(at))

@@ -1,7 +1,7 @@
 import ./answers { Answer }
 import ./game { Sound }
 import ./plain
-import ./samples { answers_of, random_answers }
+import ./samples { answers_of, crowded_answers, random_answers }
 import ./tree { Tree }
 
 const ample_steps = 1 << 40
@@ -31,6 +31,37 @@ fn fewest_guesses(answers: [Answer]) -> Int {
   guesses
 }
 
+// The same model, for longer lists. It numbers each guess's clues, and remembers its results.
+type Player { clues: List<List<Int>>, results: Map<(List<Int>, Int), Bool> = Map() }
+
+fn Player.can_win(edit self, secrets: [Int], guesses: Int) -> Bool {
+  if secrets.size <= guesses { return true }
+  if guesses == 1 { return false }
+  key = (copy secrets, guesses)
+  if @results.get(key) is some(known) { return known }
+  var wins = false
+  for guess in 0..@clues.size {
+    parts = secrets.filter(secret => secret != guess).group_by(secret => @clues[guess][secret])
+    wins = parts.values().sorted_by(part => -part.size).all(part => @can_win(part, guesses - 1))
+    if wins { break }
+  }
+
+  @results[key] = wins
+  wins
+}
+
+fn Player.new(answers: [Answer]) -> Player {
+  clues = answers.map(guess => {
+    var seen = Map<List<(Bool, Bool, Bool)>, Int>()
+    answers.map(secret => {
+      unused = seen.size
+      seen.get_or_insert(clue(guess.sounds, secret.sounds), unused)
+    })
+  })
+
+  Player { clues }
+}
+
 // Returns the search's lower bound, and the depth of its tree.
 fn bounds(answers: [Answer], max_steps: Int) -> (Int, Int) {
   outcome = run(Table.new(answers), max_steps)
@@ -52,6 +83,27 @@ test "the search finds the model's depth, even where the greedy plan doesn't" {
 
   // These show that the cases were hard enough to need the search.
   expect improved >= 5 and refuted >= 50
+}
+
+test "so it does for longer lists of crowded words, on both sides of each edge of a block" {
+  set_time_limit(120s)
+  var improved = 0, refuted = 0
+  for seed, length in [1, 2, 3, 4, 5, 6, 9, 10, 11, 14, 15, 16, 20, 25] {
+    for count in [40, 70, 110] {
+      answers = crowded_answers(u64(seed), count, Size(length), 2 + seed % 3)
+      (lower_bound, depth) = bounds(answers, ample_steps)
+      var player = Player.new(answers)
+      everything = List.filled_by(answers.size, at => at)
+      expect lower_bound == depth
+      expect player.can_win(everything, depth) and not player.can_win(everything, depth - 1)
+
+      (counted, greedy) = bounds(answers, 0)
+      improved += Int(depth < greedy)
+      refuted += Int(counted < depth)
+    }
+  }
+
+  expect improved >= 3 and refuted >= 10
 }
 
 test "wherever the effort runs out, the plan is whole and the bound is true" (
@@ -116,4 +168,12 @@ test "so they are for crowded lists, which take a long search" {
     answers = random_answers(u64(seed), 30 + 10 * seed, 1 + seed % 3, u8(40 + 3 * seed))
     expect_plain_outcome(answers, 300_000)
   }
+}
+
+test "so they are for lists that take several tiles, with short words or long" {
+  set_time_limit(120s)
+  (length, stem_count) = each((3, 20), (5, 12), (11, 12))
+  answers = crowded_answers(1, 2600, length, stem_count)
+  expect answers.size > 1024
+  expect_plain_outcome(answers, 3_000_000)
 }

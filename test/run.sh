@@ -11,6 +11,17 @@ code=0
 [ "$code" = 2 ]
 grep -q 'no such file or folder' err
 
+code=0
+"$PROGRAM" --effort much lesson 2> err || code=$?
+[ "$code" = 2 ]
+
+if [ -w /dev/full ]; then
+  code=0
+  "$PROGRAM" lesson > /dev/full 2> err || code=$?
+  [ "$code" = 3 ]
+  grep -q 'the output is incomplete' err
+fi
+
 # One word more than the table can number. Each is its own number, spelled in 17 binary sounds.
 awk 'BEGIN {
   print "[sounds]\n0 voiceless velar stop\n1 voiced back open\n[words]"

@@ -125,10 +125,5 @@ pub fn Answer.add_name(self, edit text: Text) {
   claim text == old text + @name()
 
   text.add(@spelling)
-  for at, alike in @alikes {
-    invariant text
-      == old text + @spelling + @alikes[..at].flat_map(done => " / ".bytes + done.bytes)
-
-    text.add(" / {alike}")
-  }
+  for alike in @alikes { text.add(" / {alike}") }
 }

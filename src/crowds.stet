@@ -86,19 +86,6 @@ pub spec fn Crowd.is_for(
     }
 }
 
-pub proof fn Crowd.is_for_fewer(
-  self,
-  lexicon: Lexicon,
-  sheet: Sheet,
-  candidates: [Member],
-  lanes: [Bits],
-  fewer: [Bits],
-) {
-  require @is_for(lexicon, sheet, candidates, lanes),
-    every lane in 0..sheet.guesses.size { is_on_in(lanes, lane) or not is_on_in(fewer, lane) }
-  claim @is_for(lexicon, sheet, candidates, fewer)
-}
-
 pub fn Crowd.new(table: Table, sheet: Sheet, candidates: [Member]) -> Crowd {
   proved require sheet.is_for(table.lexicon, candidates) and is_set(candidates, table.size())
   claim every lanes: List<Bits> { result.is_for(table.lexicon, sheet, candidates, lanes) }
@@ -121,7 +108,6 @@ pub fn Crowd.new(table: Table, sheet: Sheet, candidates: [Member]) -> Crowd {
   prove crowd.is_laid_out(lexicon) and crowd.stages[0].end == shared
 
   starts = table.sheet(min(sheet.reach, shared_length))
-  prove starts.is_for(lexicon, crowd.stage_secrets(0))
   pairs = crowd.count_first_stage(lexicon, starts.guesses)
   prove every guess, lane in starts.lanes {
     pairs[lane] == 0 or not separates(lexicon.answers, guess, candidates)
@@ -132,7 +118,6 @@ pub fn Crowd.new(table: Table, sheet: Sheet, candidates: [Member]) -> Crowd {
   var far = sheet.guesses.map(guess => bound(pairs[starts.lanes[guess]], false, guess, 0))
   for guess in candidates {
     invariant far.size == sheet.guesses.size and are_true(far, lexicon, candidates)
-    invariant every lane, known in far { sheet.lanes[guess_of(known)] == lane }
 
     far[sheet.lanes[guess]] = bound(pairs[starts.lanes[guess]], true, guess, 0)
   }
@@ -153,7 +138,6 @@ fn transposed_heads(lexicon: Lexicon, secrets: [Member]) -> List<[Lanes; block_s
     invariant are_heads(heads, lexicon, secrets, at)
 
     for column, value in lexicon.heads[secret] {
-      invariant are_heads(heads, lexicon, secrets, at)
       invariant every done in 0..column {
         heads[at / 32][done][at % 32] == lexicon.heads[secret][done]
       }
@@ -176,13 +160,6 @@ fn Crowd.count_first_stage(self, lexicon: Lexicon, guesses: [Member]) -> List<u3
 
   var pairs = List.filled(guesses.size, u32(0))
   pairs.parallel_chunks(lookups_per_job.ceil_div(@stages[0].end + 1), (first, edit job) => {
-    invariant pairs.size == guesses.size
-    invariant if @is_laid_out(lexicon) {
-      every at in 0..min(first, pairs.size) {
-        pairs[at] == 0 or not separates(lexicon.answers, guesses[at], @stage_secrets(0))
-      }
-    }
-
     var counter = Counter {}
     for at in 0..job.size {
       invariant if @is_laid_out(lexicon) {
@@ -302,10 +279,7 @@ fn Crowd.tighten(self, lexicon: Lexicon, edit bounds: [Bound], final_stage: Size
     invariant are_tightened(bounds, old bounds, self, lexicon, first)
 
     var counter = Counter {}
-    spec before = job
     for at in 0..job.size {
-      invariant are_tightened(job, before, self, lexicon, at)
-
       job[at] = @tightened(lexicon, job[at], final_stage, edit counter)
     }
   })
@@ -322,8 +296,6 @@ inline fn Crowd.tightened(
 
   var known = loose
   while stage_of(known) < final_stage and known < @horizon {
-    invariant is_tightened(known, loose, self, lexicon)
-
     stage = stage_of(known) + 1
     earlier = if @stages[stage].start > 0 { pairs_of(known) } else { 0 }
     pairs = earlier + @count(lexicon, guess_of(known), stage, edit counter)
@@ -349,19 +321,6 @@ fn Crowd.count(self, lexicon: Lexicon, guess: Member, stage: Size, edit counter:
   length = min(lexicon.lengths[guess], lexicon.lengths[@secrets[end - 1]])
   if length > sounds_per_block {
     lexicon.pack_replies(guess, @candidates, edit counter.replies[..end])
-    prove if @is_laid_out(lexicon) {
-      @stage_secrets(stage) == @secrets and every secret in @candidates { @secrets.has(secret) }
-    }
-
-    prove every j in 0..end {
-      every i in 0..j {
-        (counter.replies[i] == counter.replies[j])
-          == confuses(lexicon.answers, guess, @candidates[i], @candidates[j])
-      }
-    } by {
-      prove counter.replies[..end][i] == counter.replies[i]
-        and counter.replies[..end][j] == counter.replies[j]
-    }
 
     return counter.confused_pairs(0, end, end)
   }
@@ -382,8 +341,6 @@ fn Crowd.count(self, lexicon: Lexicon, guess: Member, stage: Size, edit counter:
       is_packed(counter.replies[at], lexicon.heads[guess], marks, lexicon.heads[@secrets[at]])
     } by {
       (index, k) = (at / 32 - start / 32, at % 32)
-      prove counter.replies[start / 32 * 32..][32 * index + k] == counter.replies[at]
-      prove @heads[start / 32..end.ceil_div(32)][index] == @heads[at / 32]
       prove head_in(@heads[at / 32], k) == lexicon.heads[@secrets[at]]
     }
   }
@@ -423,21 +380,11 @@ simd fn pack_replies(guess: Block, marks: Size, heads: [[Lanes; block_size]], ed
   // No value is this large, so it stands in for those that can't match.
   var values = [[Value.max_value(); 32]; block_size]
   for column in 0..marks {
-    invariant every other in 0..block_size {
-      every k in 0..32 { values[other][k] == sought(guess, column, other) }
-    }
-
     if guess[column] != unmatched { values[column] = [guess[column]; 32] }
   }
 
   right = u16(1) << marks
   for index, columns in heads {
-    invariant 32 * index <= replies.size and every done in 0..index {
-      every k in 0..32 {
-        is_packed(replies[32 * done + k], guess, marks, head_in(heads[done], k))
-      }
-    }
-
     var packed = [u16(0); 32]
     for position in 0..sounds_per_block {
       invariant every k in 0..32 {
@@ -451,32 +398,18 @@ simd fn pack_replies(guess: Block, marks: Size, heads: [[Lanes; block_size]], ed
         }
 
         column = position * bits_per_sound + bit
-        spec before = packed
         set_where_equal(edit packed, column, columns[column], values[column])
         prove every k in 0..32 {
           has_marks(packed[k], guess, marks, head_in(columns, k), column + 1)
-        } by {
-          adds_a_mark(before[k], guess, marks, head_in(columns, k), column)
         }
       }
     }
 
-    prove every k in 0..32 {
-      has_marks(packed[k], guess, marks, head_in(columns, k), own_lane)
-    }
-
-    spec marked = packed
     for k in 0..32 {
       packed[k] = if columns[own_lane][k] == guess[own_lane] { right } else { packed[k] }
     }
 
-    prove every k in 0..32 {
-      packed[k] == if columns[own_lane][k] == guess[own_lane] { right } else { marked[k] }
-    }
-
-    prove every k in 0..32 { is_packed(packed[k], guess, marks, head_in(columns, k)) }
     replies[32 * index..][..32].copy_from(packed)
-    prove every k in 0..32 { replies[32 * index + k] == packed[k] }
   }
 }
 
@@ -520,10 +453,6 @@ inline fn count_repeats(replies: [u16], edit counts: [u32]) -> u32 {
       count == 0 or any i in 0..at { replies[i] == other }
     }
 
-    invariant pairs == 0 or any j in 0..at {
-      any i in 0..j { replies[i] == replies[j] }
-    }
-
     pairs +%= counts[reply]
     counts[reply] +%= 1
   }
@@ -531,13 +460,7 @@ inline fn count_repeats(replies: [u16], edit counts: [u32]) -> u32 {
   if counts.size < 8 * replies.size {
     counts.fill(0)
   } else {
-    for at, reply in replies {
-      invariant every other, count in counts {
-        count == 0 or any i in at..replies.size { replies[i] == other }
-      }
-
-      counts[reply] = 0
-    }
+    for reply in replies { counts[reply] = 0 }
   }
 
   pairs

@@ -94,11 +94,6 @@ pub fn hardest_games(tree: Tree, answers: [Answer]) -> List<List<Member>> {
   }
 
   hardest = tree.candidates.filter(secret => not by_secret[secret].is_empty())
-  proof filter_same(
-    tree.candidates,
-    secret => not by_secret[secret].is_empty(),
-    secret => is_hardest(tree, answers, secret),
-  )
   hardest.map(secret => by_secret[secret])
 }
 
@@ -127,14 +122,12 @@ fn note_hardest(
   }
 
   if tree.branches.is_empty() {
-    prove every secret in tree.candidates { secret == tree.guess }
-    prove tree.candidates[0] == tree.guess and tree.depth == 1
     by_secret[tree.guess] = earlier + [tree.guess]
     return
   }
 
   earlier.push(tree.guess)
-  prove tree.depth > 1 by { goes_down(tree, answers, 0) }
+  prove tree.depth > 1
   for at, branch in tree.branches {
     invariant earlier == old earlier + [tree.guess] and by_secret.size == (old by_secret).size
     invariant every secret: Member {
@@ -154,12 +147,6 @@ fn note_hardest(
     if branch.tree.depth == tree.depth - 1 {
       note_hardest(edit by_secret, branch.tree, answers, edit earlier)
     }
-  }
-
-  prove every at in 0..tree.branches.size {
-    every secret in tree.branches[at].tree.candidates { tree.candidates.has(secret) }
-  } by {
-    goes_down(tree, answers, at)
   }
 
   prove every secret in tree.candidates {

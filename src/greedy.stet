@@ -33,14 +33,11 @@ pub fn plan(table: Table, pick: Pick) -> Greedy {
     crowded,
     part => plan_branch(table, split, pick.guess, part, everything, first_bound),
   )
-  prove every at in 0..branches.size { needs(table.lexicon.answers, branches[at].1.lower_bound) }
 
   var lower_bound = first_bound
   var plan = Plan.new(everything.size), depth: Size = min(everything.size, 2)
   var is_single = List.filled(everything.size, true)
   for (below, branch) in branches {
-    invariant needs(table.lexicon.answers, lower_bound)
-
     depth = max(depth, 1 + below)
     lower_bound = max(lower_bound, branch.lower_bound)
     for (candidates, choice) in branch.choices {
@@ -67,19 +64,16 @@ fn opening_bound(table: Table, everything: [Member], pick: Pick, branch_count: S
   spec answers = table.lexicon.answers
   if everything.size == 1 {
     proof one_secret_needs_a_guess(answers, everything)
-    proof knot_is_a_bound(answers, everything, 0)
     return 1
   }
 
   if pick.confused_pairs == 0 {
     proof two_secrets_need_two(answers, everything[0], everything[1])
-    proof knot_is_a_bound(answers, [everything[0], everything[1]], 1)
     return 2
   }
 
   proof inseparable_needs_three(answers, everything)
   bound = raised_bound(table, everything, branch_count, 3)
-  proof knot_is_a_bound(answers, everything, bound - 1)
   bound
 }
 

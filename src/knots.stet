@@ -66,11 +66,9 @@ fn Knots.with_path(
   }
 
   member = path.first() else return Node {}
-  prove above + [member] + path[1..] == above + path
   if @members[node.start..][..node.edge_count].find(member) is some(at) {
     // A knot that's on the way is always found first.
     if @children[node.start + at].edge_count > 0 {
-      prove @members[node.start + at] == member and @slots[node.start + at].above == above
       child = @with_path(@children[node.start + at], path[1..], limit, proof_only(above + [member]))
       @children[node.start + at] = child
     }
@@ -84,8 +82,6 @@ fn Knots.with_path(
     node.start
   }
 
-  prove has_room(@slots, start, node.edge_count, limit, above)
-    and node.edge_count < @slots[start].room
   child = @with_path(Node {}, path[1..], limit, proof_only(above + [member]))
   @fill(Int(start) + node.edge_count, member, child)
   Node { start, edge_count: node.edge_count + 1 }
@@ -102,7 +98,6 @@ inline fn Knots.fill(edit self, edge: Size, member: Member, child: Node) {
   @members[edge] = member
   @children[edge] = child
   @slots = proof_only(@slots.with_item_at(edge, Slot { ..@slots[edge], is_filled: true }))
-  proof nodes_last(@slots, old @slots)
 }
 
 // Copies a full node's edges to the end, with room for as many again, and returns where they start.
@@ -121,19 +116,16 @@ fn Knots.make_room(edit self, node: Node, limit: Size, above: ProofOnly<Knot>) -
   @children.grow_by(room, Node {})
   @slots =
     proof_only(@slots + range_list(0, room).map(_ => Slot { limit, above, room, is_filled: false }))
-  proof nodes_last(@slots, old @slots)
   for at in 0..Int(node.edge_count) {
     invariant @slots.size == start + room
       and @children.size == start + room
       and @members.size == start + room + edges_at_once
     invariant @added == old @added and @roots == old @roots and only_grew(@slots, old @slots)
-    invariant every other, root in @roots { is_node(@slots, root, other, []) }
     invariant every edge in 0..@slots.size {
       leads_on(@slots, @slots[edge], @members[edge], @children[edge], @added)
     }
 
     invariant has_room(@slots, start, at, limit, above) and @slots[start].room == room
-    invariant every edge in 0..start { @members[edge] == (old @members)[edge] }
 
     @fill(start + at, @members[node.start + at], @children[node.start + at])
   }
@@ -174,11 +166,9 @@ pub simd fn Knots.find_inside(
       spec path = above + [@members[visit.edge()]]
       prove leads_on(@slots, @slots[visit.edge()], @members[visit.edge()], child, @added)
         and candidates.has(@members[visit.edge()])
-      prove path[..depth] == above and every level in 0..depth { path[..level] == above[..level] }
       if child.edge_count == 0 {
         steps += edge_count
         knot = @path[..depth + 1].map(step => @members[step.edge()])
-        prove knot == path
         return knot
       }
 
@@ -195,7 +185,6 @@ pub simd fn Knots.find_inside(
     } else if depth > 0 {
       depth -= 1
       visit = @path[depth]
-      prove every level in 0..depth { above[..depth][..level] == above[..level] }
       spec above = above[..depth]
     } else {
       steps += edge_count
@@ -229,10 +218,6 @@ inline fn among(members: [Member], candidates: [Member]) -> u32 {
   var found: u32 = 0
   if candidates.size > max_compared {
     for k, member in members {
-      invariant every i in 0..edges_at_once {
-        if has_bit(found, i) { candidates.has(members[i]) }
-      }
-
       at = candidates.partition_point(candidate => candidate < member)
       found |= u32(Int(candidates.get(at) == member)) << k
     }

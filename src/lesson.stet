@@ -132,8 +132,6 @@ inline fn read_symbols(
       invariant start <= at <= line.size and symbol_end(line, at) == symbol_end(line, start)
       invariant at - start >= 8 or packed == packed_symbol(line[start..at])
 
-      proof packs_one_more(line[start..at], line[at], packed)
-      prove line[start..at + 1] == line[start..at] + [line[at]]
       packed = (packed <<% 8) | u64(line[at])
       at += 1
     }
@@ -150,7 +148,6 @@ inline fn read_symbols(
       }
     }
 
-    prove is_sound_of(recent.sound, line[start..at], listed)
     sounds.push(recent.sound)
     spec symbols = symbols + [line[start..at]]
   }

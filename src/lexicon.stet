@@ -54,16 +54,10 @@ pub fn Lexicon.new(answers: [Answer]) -> Lexicon {
   var longer = List.filled_by(answers.size, at => Member(at)), position: Size = 0
   var values = List<Value>()
   while not longer.is_empty() {
-    invariant draft.is_filled_before(answers, first_column(position))
-    invariant every value in values { value == unmatched }
     invariant is_set(longer, answers.size)
-    invariant every member in 0..answers.size {
-      if answers[member].sounds.size > position { longer.has(Member(member)) }
-    }
 
     sounds = longer.map(member => answers[member].sounds[position])
     first = first_column(position)
-    proof columns_of_sound(answers, position)
     draft.fill_column(
       proof_only(answers),
       first,
@@ -116,11 +110,6 @@ fn Draft.new(answers: [Answer]) -> Draft {
 
   var heads = List.filled(answers.size, [unmatched; block_size])
   for at, edit head in heads { head[own_lane] = Member(at) }
-  prove every at in 0..heads.size {
-    every lane in 0..block_size {
-      heads[at][lane] == if lane == own_lane { at } else { 0 }
-    }
-  }
 
   Draft {
     value_counts: List.filled(block_count(lengths.max() else 0) * block_size, Size(1)),
@@ -144,13 +133,6 @@ pub proof fn full_set_is_everything(members: [Member], answer_count: Int) {
   claim every at, member in members { member == at }
 
   prove every at in 0..members.size { members[at] >= at }
-  prove every back in 0..members.size {
-    members[members.size - 1 - back] <= members.size - 1 - back
-  }
-
-  prove every at in 0..members.size { members[at] <= at } by {
-    prove members[members.size - 1 - (members.size - 1 - at)] <= at
-  }
 }
 
 pub inline fn block_count(length: Size) -> Size { max(length.ceil_div(sounds_per_block), 1) }
@@ -195,7 +177,6 @@ fn Draft.fill_column(
   }
 
   prove is_numbered(@column(column), count, answers, column)
-  prove @is_filled_before(answers, column + 1)
   for at, feature in features {
     invariant every other, value in values {
       value == unmatched or any i in at..features.size { features[i] == other }
@@ -218,9 +199,7 @@ inline fn number_repeated(features: [Feature], edit values: [Value]) -> Size {
   claim 1 <= result <= seen_once and has_numbers(features, features.size, values, result)
 
   var count: Size = 1
-  for at, feature in features {
-    invariant 1 <= count <= seen_once and has_numbers(features, at, values, count)
-
+  for feature in features {
     if values[feature] == unmatched {
       values[feature] = seen_once
     } else if values[feature] == seen_once {
@@ -254,19 +233,7 @@ inline fn Draft.put(
   if index == 0 {
     @heads[member][lane] = value
   } else {
-    prove @tail_starts[member] + index - 1 < @tail_starts[Int(member) + 1]
     @tails[@tail_starts[member] + index - 1][lane] = value
-  }
-
-  prove every other: Size {
-    every at in 0..answers.size {
-      value_in(@heads, @tails, @tail_starts, at, other)
-        == if at == member and other == column {
-          value
-        } else {
-          value_in(old @heads, old @tails, @tail_starts, at, other)
-        }
-    }
   }
 }
 
@@ -305,9 +272,6 @@ pub proof fn Lexicon.marks_are_replies(self, guess: Int, a: Int, b: Int) {
     prove every column: Size {
       @has_mark(guess, a, column) == matches(@answers, guess, a, column)
         and @has_mark(guess, b, column) == matches(@answers, guess, b, column)
-    } by {
-      mark_is_match(self, guess, a, column)
-      mark_is_match(self, guess, b, column)
     }
 
     matches_are_replies(@answers, guess, a, b)
@@ -398,13 +362,7 @@ pub simd fn Lexicon.pack_replies(
 
   head = @heads[guess]
   live = live_lanes(head)
-  for at, secret in secrets {
-    invariant every i in 0..at {
-      secrets[i] < @size() and replies[i] == packed_marks(head, @heads[secrets[i]])
-    }
-
-    replies[at] = equal_lanes(head, @heads[secret]) & live
-  }
+  for at, secret in secrets { replies[at] = equal_lanes(head, @heads[secret]) & live }
 
   proof heads_are_packed(self, guess, secrets, replies)
   if @lengths[guess] <= sounds_per_block
@@ -438,10 +396,6 @@ simd fn Lexicon.add_tails(self, guess: Member, secrets: [Member], edit replies: 
 
   var wide = List.filled(secrets.size, u64(0)), index: Size = 1
   loop {
-    invariant index >= 1
-      and wide.size == secrets.size
-      and @are_replies_before(replies, guess, secrets, index)
-
     (first, second) = (@block(guess, index), @block(guess, index + 1))
     live = u64(live_lanes(first)) | (u64(live_lanes(second)) << block_size)
     var most_blocks: Int = 0
@@ -474,7 +428,6 @@ simd fn Lexicon.add_tails(self, guess: Member, secrets: [Member], edit replies: 
     proof tails_are_packed(self, guess, secrets, replies, wide, index, first, second)
     are_all_apart = number_by_first(wide, edit replies) == secrets.size
     index += 2
-    prove @are_replies_before(replies, guess, secrets, index)
     if are_all_apart or most_blocks <= 2 or index >= block_count(@lengths[guess]) {
       proof nothing_is_left(self, guess, secrets, replies, index)
       return
@@ -499,7 +452,6 @@ pub fn number_by_first(keys: [u64], edit numbers: [u16]) -> Size {
   slot_bits = u64(keys.size).bit_width() + 2
   var slots = List.filled(1 << slot_bits, u16(0)), count: Size = 1
   for at, key in keys {
-    invariant slots.size == 1 << slot_bits and holds_firsts(slots, slot_bits, keys, at)
     invariant every i in 0..at { is_first_of(keys, numbers[i], i) }
     invariant count <= max(at, 1)
       and if count == at {
@@ -509,13 +461,6 @@ pub fn number_by_first(keys: [u64], edit numbers: [u16]) -> Size {
     home = home_slot(key, slot_bits)
     var slot = home
     while (slots[slot] != 0) & (keys[slots[slot]] != key) {
-      invariant 0 <= slot < slots.size
-      invariant every passed, held in slots {
-        if probes(home, passed, slots.size) < probes(home, slot, slots.size) {
-          held != 0 and keys[held] != key
-        }
-      }
-
       proof wraps_round(slot, slot_bits)
       slot = (slot + 1) & (slots.size - 1)
     }

@@ -81,9 +81,6 @@ fn draw_branches(tree: Tree, answers: [Answer], start: Int, end: Int) -> Text {
 
   var text = "", margin = ""
   for at in start..end {
-    invariant margin == ""
-      and branch_lines(tree, answers, [], start) + text == branch_lines(tree, answers, [], at)
-
     add_branch(edit text, tree.branches[at], at == tree.branches.size - 1, answers, edit margin)
   }
 
@@ -141,11 +138,7 @@ fn add_branch(
 inline fn add_reply(edit text: Text, reply: [Marks]) {
   claim text == old text + reply.flat_map(shown_marks)
 
-  for at, marks in reply {
-    invariant text == old text + reply[..at].flat_map(shown_marks)
-
-    text.add(marks_text(marks))
-  }
+  for marks in reply { text.add(marks_text(marks)) }
 }
 
 table marks_text(marks: Marks) -> Str {

@@ -170,7 +170,6 @@ pub fn Ranking.require_dividing(edit self, table: Table, candidates: [Member], k
   }
 
   sheet = table.sheet(@reach)
-  prove sheet.is_for(table.lexicon, candidates) and sheet.is_for(table.lexicon, knot)
   sheet.keep_telling_apart(table.lexicon, knot, edit @lanes)
   prove every guess, lane in sheet.lanes {
     sheet.divides(table.lexicon, lane, knot) or leaves_whole(table.lexicon.answers, guess, knot)
@@ -180,14 +179,6 @@ pub fn Ranking.require_dividing(edit self, table: Table, candidates: [Member], k
         == not confuses(table.lexicon.answers, guess, knot[0], member)
     } by {
       sheet.lane_stands_for(table.lexicon, Member(guess), knot[0], member)
-    }
-  }
-
-  prove if @method is :counted(crowd) {
-    crowd.is_for(table.lexicon, sheet, candidates, @lanes)
-  } by {
-    if @method is :counted(same) {
-      same.is_for_fewer(table.lexicon, sheet, candidates, old @lanes, @lanes)
     }
   }
 }
@@ -201,6 +192,7 @@ pub fn raised_bound(table: Table, candidates: [Member], some_width: Size, known:
 
   var widest: Int = some_width, tried: Size = 0
   while tried < table.size() and counting_bound(candidates.size, widest) > known {
+    // The bound is only true once `widest` covers every guess.
     invariant every guess in 0..tried {
       branch_count(table.lexicon.answers, guess, candidates) <= widest
     }
@@ -215,7 +207,6 @@ pub fn raised_bound(table: Table, candidates: [Member], some_width: Size, known:
     }
 
     widest = max(widest, widths.max() else 0)
-    prove every guess in tried..tried + batch { widths[guess - tried] <= widest }
     tried += batch
   }
 
@@ -233,9 +224,6 @@ fn counting_bound(candidate_count: Size, widest: Int) -> Int {
 
   var guesses = 1, findable = 1
   while findable < candidate_count {
-    invariant guesses >= 1 and findable == most_found(widest, guesses)
-    invariant guesses == 1 or most_found(widest, guesses - 1) < candidate_count
-
     findable = 1 + widest * findable
     guesses += 1
   }

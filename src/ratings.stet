@@ -6,7 +6,7 @@ import ./answers { Answer, confuses, leaves_whole, separates }
 import ./lexicon { Lexicon, Member, is_set, max_answers }
 import ./replies {
   Bits, Sheet, add_lanes, bits_in, group_size, has_lane, is_on, is_on_in, is_sound_pick, keep_lanes,
-  no_bits, only_lane, row_in, rows_differ, runs_are_apart, stride_of, tile_lanes,
+  no_bits, only_lane, row_in, rows_differ, stride_of, tile_lanes,
 }
 import ./tallies {
   add_group, capacity, capacity_is_power, complement, count_on, highest, nonzero_words, number,
@@ -51,7 +51,6 @@ pub fn Ratings.new(lexicon: Lexicon, sheet: Sheet, candidates: [Member]) -> Rati
   comparisons = rows.size * candidates.size / 2
   if comparisons * (sheet.tile_count() - 1) < min_parallel_comparisons {
     rate_tiles(lexicon, sheet, candidates, rows, 0, digit_count, edit digits)
-    prove digits.size / digit_count == sheet.tile_count()
   } else {
     digits.parallel_chunks(digit_count, (first, edit tile) => {
       invariant digits.size == sheet.tile_count() * digit_count
@@ -68,17 +67,8 @@ pub fn Ratings.new(lexicon: Lexicon, sheet: Sheet, candidates: [Member]) -> Rati
       }
 
       proof is_one_run(first, digit_count, sheet.tile_count())
-      prove tile.size == digit_count
       rate_tiles(lexicon, sheet, candidates, rows, first / digit_count, digit_count, edit tile)
-      prove run_of(tile, digit_count, 0) == tile
-      prove are_scores(tile, lexicon, sheet, candidates, first / digit_count)
     })
-
-    prove every index in 0..sheet.tile_count() {
-      are_scores(run_of(digits, digit_count, index), lexicon, sheet, candidates, index)
-    } by {
-      runs_are_apart(index, sheet.tile_count(), digit_count)
-    }
   }
 
   Ratings { digit_count, digits }
@@ -89,7 +79,6 @@ inline fn digits_for(candidates: [Member]) -> Size {
   claim has_room(result, candidates)
 
   pairs = pair_count(candidates)
-  prove 0 <= pairs < 1 << 32
   width = max(u64(pairs).bit_width(), 3)
   proof capacity_is_power(width)
   1 + width
@@ -119,13 +108,8 @@ simd fn rate_tiles(
   var replies = List<[Bits; group_size]>()
   replies.reserve(stride / group_size * marks)
   for index in 0..digits.size / digit_count {
-    invariant every done in 0..index {
-      are_scores(run_of(digits, digit_count, done), lexicon, sheet, candidates, first_tile + done)
-    }
-
     own = gather(sheet, candidates, rows, first_tile + index, marks, edit replies)
     proof entries_are_true(lexicon, sheet, candidates, rows, first_tile + index, marks, replies)
-    spec before = digits
     edit scores = digits[index * digit_count..][..digit_count]
     scores[0] = own
     count_told_apart(
@@ -138,7 +122,6 @@ simd fn rate_tiles(
       edit scores[1..],
     )
     prove scores[0] == own and are_scores(scores, lexicon, sheet, candidates, first_tile + index)
-    proof other_runs_stay(before, digits, digit_count, index)
   }
 }
 
@@ -172,11 +155,6 @@ inline fn gather(
   for group in 0..stride / group_size {
     invariant replies.size == group * marks
       and has_entries(sheet, candidates, rows, index, marks, replies, group)
-    invariant every k in 0..tile_lanes {
-      is_on(own, k) == any at in 0..min(group * group_size, candidates.size) {
-        sheet.is_right(index * tile_lanes + k, candidates[at])
-      }
-    }
 
     first = group * group_size
     spec before = replies
@@ -189,12 +167,6 @@ inline fn gather(
       }
 
       entry = look_up(tile, rows[mark * stride + first..][..group_size])
-      prove every j in 0..group_size {
-        entry[j] == bits_in(tile, rows, stride, mark, first + j)
-      } by {
-        prove rows[mark * stride + first..][..group_size][j]
-          == row_in(rows, stride, mark, first + j)
-      }
 
       replies.push(entry)
     }
@@ -243,12 +215,6 @@ inline fn own_lanes(
 
   var entry = [no_bits; group_size]
   for j in 0..group_size {
-    invariant every i in 0..j {
-      every k in 0..tile_lanes {
-        is_on(entry[i], k) == sheet.is_right(index * tile_lanes + k, members[min(first + i, last)])
-      }
-    }
-
     entry[j] = only_lane(sheet.lanes[members[min(first + j, last)]], index)
   }
 
@@ -344,8 +310,6 @@ inline fn store(ones: Bits, twos: Bits, fours: Bits, edit digits: [Bits]) {
   digits[0] = ones
   digits[1] = twos
   digits[2] = fours
-  prove digits[3..] == (old digits)[3..]
-  proof tally_is_number(digits)
 }
 
 // Returns the lanes in which one candidate's entries differ from each of a group's.
@@ -385,7 +349,6 @@ inline fn add_differences(edit apart: [Bits; group_size], bits: Bits, others: [B
   }
 
   for j in 0..group_size {
-    invariant every later in j..group_size { apart[later] == (old apart)[later] }
     invariant every i in 0..j {
       every k in 0..tile_lanes {
         is_on(apart[i], k) == (is_on((old apart)[i], k) or is_on(bits, k) != is_on(others[i], k))
@@ -420,15 +383,9 @@ pub simd fn Ratings.narrowed(
 
   // With the dropped candidates last, their pairs are those with any earlier one.
   order = subset_first(candidates, subset, lexicon.size())
-  prove sheet.is_for(lexicon, order)
   rows = sheet.rows(lexicon, order)
   var digits = copy @digits
   for index in 0..sheet.tile_count() {
-    invariant digits.size == @digits.size
-    invariant every later in index..sheet.tile_count() {
-      run_of(digits, @digit_count, later) == run_of(@digits, @digit_count, later)
-    }
-
     invariant every done in 0..index {
       are_scores(run_of(digits, @digit_count, done), lexicon, sheet, subset, done)
     }
@@ -438,7 +395,6 @@ pub simd fn Ratings.narrowed(
     prove scores == run_of(before, @digit_count, index)
     proof order_is_ignored(scores, lexicon, sheet, candidates, order, index)
     drop_last(lexicon, sheet, order, subset.size, rows, index, edit scores)
-    proof other_runs_stay(before, digits, @digit_count, index)
   }
 
   prove has_room(@digit_count, subset)
@@ -457,15 +413,8 @@ inline fn subset_first(candidates: [Member], subset: [Member], answer_count: Siz
 
   var order = List.filled(candidates.size, Member(0)), kept: Size = 0
   for at, member in candidates {
-    invariant order.size == candidates.size
-      and kept <= min(at, subset.size)
-      and (at == kept or subset.size + at - kept <= order.size)
     invariant every i in kept..subset.size {
       any later in at..candidates.size { candidates[later] == subset[i] }
-    }
-
-    invariant every i in 0..kept {
-      any done in 0..at { candidates[done] == subset[i] }
     }
 
     invariant order[..kept] == subset[..kept]
@@ -475,7 +424,6 @@ inline fn subset_first(candidates: [Member], subset: [Member], answer_count: Siz
         == candidates[..at].filter(other => not subset.has(other))
 
     is_kept = subset.get(kept) == member
-    prove is_kept == subset.has(member)
     order[if is_kept { kept } else { subset.size + at - kept }] = member
     kept += Int(is_kept)
   }
@@ -582,15 +530,6 @@ inline fn drop_last(
 
       add_group(edit ones, edit twos, edit fours, edit digits[3..], apart)
     }
-
-    prove every k in 0..tile_lanes {
-      tally(ones, twos, fours, digits[3..], k)
-        == capacity(digits.size)
-          - 1
-          - pairs_left(lane_of(lexicon, sheet, index, k), order, kept, at + 1)
-    } by {
-      drops_a_member(lane_of(lexicon, sheet, index, k), order, kept, at, at)
-    }
   }
 
   store(ones, twos, fours, edit digits)
@@ -599,9 +538,7 @@ inline fn drop_last(
     number(digits, k) == pairs_apart(lane_of(lexicon, sheet, index, k), order[..kept])
   }
 
-  spec counted = digits
   scores[0] = own
-  prove scores[1..] == counted
 }
 
 inline fn toggle(edit bits: Bits, lanes: Bits) {
@@ -636,7 +573,6 @@ inline fn compare_rows(
   var apart = own_lanes(sheet, order, first, at, index)
   spec own = apart
   for j in 0..group_size {
-    invariant every later in j..group_size { apart[later] == own[later] }
     invariant every i in 0..j {
       every k in 0..tile_lanes { is_on(apart[i], k) == (is_on(own[i], k) or is_on(right, k)) }
     }
@@ -657,22 +593,16 @@ inline fn compare_rows(
       }
     }
 
-    proof runs_are_apart(runs, rows.size / stride, stride)
     bits = tile[rows[column + at]]
     others = look_up(tile, rows[column + first..][..group_size])
     prove bits == bits_in(tile, rows, stride, runs, at)
-    prove every j in 0..group_size {
-      others[j] == bits_in(tile, rows, stride, runs, first + j)
-    } by {
-      prove rows[column + first..][..group_size][j] == row_in(rows, stride, runs, first + j)
-    }
+    prove every j in 0..group_size { others[j] == bits_in(tile, rows, stride, runs, first + j) }
 
     add_differences(edit apart, bits, others)
     column += stride
     spec runs += 1
   }
 
-  proof runs_are_apart(runs, rows.size / stride, stride)
   prove runs == rows.size / stride and stride == stride_of(order)
   apart
 }
@@ -687,17 +617,7 @@ inline fn keep_first(count: Size, edit apart: [Bits; group_size]) {
   }
 
   kept = ones_then_zeros[group_size - count..][..group_size]
-  for j in 0..group_size {
-    invariant every later in j..group_size { apart[later] == (old apart)[later] }
-    invariant every i in 0..j {
-      every k in 0..tile_lanes {
-        is_on(apart[i], k) == (i < count and is_on((old apart)[i], k))
-      }
-    }
-
-    prove kept[j] == if j < count { u64.max_value() } else { 0 }
-    keep_lanes(edit apart[j], [kept[j]; 8])
-  }
+  for j in 0..group_size { keep_lanes(edit apart[j], [kept[j]; 8]) }
 }
 
 const ones_then_zeros = List.filled(group_size, u64.max_value()) + List.filled(group_size, u64(0))
@@ -727,9 +647,6 @@ pub simd fn Ratings.best(
     scores = @digits[index * @digit_count..][..@digit_count]
     prove scores == run_of(@digits, @digit_count, index)
       and are_scores(scores, lexicon, sheet, candidates, index)
-    prove every k in 0..tile_lanes {
-      number(scores, k) / 2 == pairs_apart(lane_of(lexicon, sheet, index, k), candidates)
-    }
 
     (score, leaders) = highest(scores, offered)
 

@@ -149,28 +149,13 @@ fn Sheet.new(answers: [Answer], lexicon: Lexicon, reach: Size, is_whole: Bool) -
     share_lanes(answers, reach)
   }
 
-  prove are_lanes(lexicon.answers, reach, guesses, lanes)
   (first_rows, row_count) = number_rows(lexicon, reach)
   var bits = List.filled(guesses.size.ceil_div(tile_lanes) * row_count, no_bits)
   proof starts_empty(lexicon, guesses, first_rows, row_count, bits)
   for lane, guess in guesses {
-    invariant bits.size == guesses.size.ceil_div(tile_lanes) * row_count
-    invariant has_rows(lexicon, guesses, first_rows, row_count, bits, lane)
-
     spec before = bits
     start = lane / tile_lanes * row_count
     add_guess(lexicon, reach, first_rows, guess, lane % tile_lanes, edit bits[start..][..row_count])
-    prove every at in start..start + row_count {
-      every k in 0..tile_lanes {
-        is_on(bits[at], k)
-          == (is_on(before[at], k)
-            or k == lane % tile_lanes
-              and sets_row(lexicon, first_rows, guess, at - start, first_rows.size))
-      }
-    } by {
-      prove bits[at] == bits[start..][..row_count][at - start]
-        and before[at] == before[start..][..row_count][at - start]
-    }
 
     proof adds_a_lane(lexicon, guesses, first_rows, row_count, before, bits, lane)
   }
@@ -183,12 +168,7 @@ fn number_rows(lexicon: Lexicon, reach: Size) -> (List<Size>, Size) {
   claim are_first_rows(lexicon, reach, result.0, result.1)
 
   var first_rows = List<Size>(), row_count: Size = 0
-  for column, count in lexicon.value_counts.first_items(first_column(reach)) {
-    invariant first_rows.size == column and every j in 0..column {
-      first_rows[j] + lexicon.value_counts[j] <= row_count
-        and every i in 0..j { first_rows[i] + lexicon.value_counts[i] <= first_rows[j] }
-    }
-
+  for count in lexicon.value_counts.first_items(first_column(reach)) {
     first_rows.push(row_count)
     row_count += count
   }
@@ -216,15 +196,6 @@ inline fn add_guess(
 
   length = min(lexicon.lengths[guess], reach)
   for position in 0..length {
-    invariant every row in 0..tile.size {
-      every k in 0..tile_lanes {
-        is_on(tile[row], k)
-          == (is_on((old tile)[row], k)
-            or k == lane and sets_row(lexicon, first_rows, guess, row, first_column(position)))
-      }
-    }
-
-    proof next_sound(position)
     for column in first_column(position)..first_column(position) + bits_per_sound {
       invariant every row in 0..tile.size {
         every k in 0..tile_lanes {
@@ -243,7 +214,6 @@ inline fn add_guess(
     column % block_size == own_lane or lexicon.value_at(guess, column) == unmatched
   } by {
     lexicon.value_is_in_range(guess, column)
-    prove position_of(column) >= length
   }
 }
 
@@ -262,12 +232,6 @@ fn share_lanes(answers: [Answer], reach: Size) -> (List<Member>, List<u16>) {
 
   var by_start = Map<[Sound], u16>(), guesses = List<Member>(), lanes = List<u16>()
   for guess, answer in answers {
-    invariant lanes.size == guess
-      and every lane, first in guesses { first < guess and lanes[first] == lane }
-    invariant every done, lane in lanes {
-      lane < guesses.size and start_alike(answers, reach, done, guesses[lane])
-    }
-
     invariant every start, lane in by_start {
       lane < guesses.size and start == answers[guesses[lane]].sounds.first_items(reach)
     }
@@ -339,8 +303,6 @@ pub simd fn Sheet.rows(self, lexicon: Lexicon, secrets: [Member]) -> List<Size> 
       prove every at, secret in secrets {
         row_in(rows, stride, listed.size, at)
           == @first_rows[column] + lexicon.value_at(secret, column)
-      } by {
-        prove rows[start + at] == rows[start..][..secrets.size][at]
       }
 
       spec listed = listed + [column]
@@ -364,11 +326,6 @@ inline fn fill_run(
 
   if column < block_size {
     for at, secret in secrets { run[at] = first_row + lexicon.heads[secret][column] }
-    prove every at, secret in secrets {
-      run[at] == first_row + lexicon.value_at(secret, column)
-    } by {
-      lexicon.head_is_block(secret)
-    }
   } else {
     for at, secret in secrets { run[at] = first_row + lexicon.value(secret, column) }
   }
@@ -470,14 +427,6 @@ pub simd fn Sheet.keep_telling_apart(
   blocks = @blocks_for(lexicon, secrets)
   head_columns = lexicon.varying_lanes(secrets, 0)
   for index in 0..lanes.size {
-    invariant every later in index..lanes.size { lanes[later] == (old lanes)[later] }
-    invariant every done in 0..index {
-      every k in 0..tile_lanes {
-        is_on(lanes[done], k)
-          == (is_on((old lanes)[done], k) and @divides(lexicon, done * tile_lanes + k, secrets))
-      }
-    }
-
     tile = @tile(index)
     spec first = index * tile_lanes
     var telling = no_bits
@@ -490,7 +439,6 @@ pub simd fn Sheet.keep_telling_apart(
       }
 
       add_lanes(edit telling, only_lane(@lanes[secret], index))
-      proof lexicon.head_is_block(secret)
       proof marks_are_telling(
         self,
         lexicon,
@@ -505,10 +453,6 @@ pub simd fn Sheet.keep_telling_apart(
     }
 
     for block in 1..blocks {
-      invariant every k in 0..tile_lanes {
-        is_on(telling, k) == @is_telling_before(lexicon, secrets, first + k, block)
-      }
-
       columns = lexicon.varying_lanes(secrets, block)
       first_rows = @first_rows[block * block_size..]
       for at, secret in secrets {

@@ -17,7 +17,7 @@ import ./replies { Table }
 import ./splits { Split }
 import ./strategies {
   inseparable_needs_three, is_knot, is_ruled_out, knot_has_two, knot_is_a_bound, knot_spreads,
-  needs, no_guess_is_left, stays_ruled_out, whole_knot_rules_out,
+  needs, no_guess_is_left, whole_knot_rules_out,
 }
 
 // No plan at all finds every secret in fewer guesses than `lower_bound`.
@@ -77,8 +77,6 @@ pub fn run(table: Table, max_steps: Int) -> Outcome {
   }
 
   while search.lower_bound < depth {
-    invariant identical(search.table, table)
-
     verdict = search.solve(everything, depth - 1) catch OutOfSteps(_) { break }
     match verdict {
       :solved(shallower) => depth = shallower
@@ -92,7 +90,7 @@ pub fn run(table: Table, max_steps: Int) -> Outcome {
 fn Search.raise_bound(edit self, knot: [Member], limit: Int) {
   proved require is_set(knot, @table.size()) and is_knot(@table.lexicon.answers, knot, limit)
 
-  proof knot_is_a_bound(@table.lexicon.answers, knot, limit)
+  proof knot_is_a_bound(@table.lexicon.answers, knot, limit)  // The whole lesson holds this knot.
   @lower_bound = max(@lower_bound, limit + 1)
 }
 
@@ -104,7 +102,6 @@ fn Search.solve(edit self, candidates: [Member], limit: Int) -> Verdict {
   if @recall(candidates, limit) is some(verdict) { return verdict }
   ranking = if candidates.size == @table.size() {
     proof full_set_is_everything(candidates, @table.size())
-    prove candidates == @table.lexicon.everything()
     @opening
   } else {
     Ranking.new(@table, candidates)
@@ -205,10 +202,7 @@ fn Search.try_guesses(
     ranking.require_dividing(@table, candidates, knot)
     guess = ranking.best(@table, candidates)?.guess else {
       proof no_guess_is_left(answers, tangle, limit)
-      spec tangled = tangle
-      joined = as_set(tangle)
-      proof knot_spreads(answers, tangled, limit, joined, limit)
-      return :stuck(joined)
+      return :stuck(as_set(tangle))
     }
 
     split.redo(@table.lexicon, guess, candidates)
@@ -232,11 +226,8 @@ proof fn tangles(
       is_ruled_out(answers, guess, tangle + knot, limit)
     }
   } by {
-    if is_ruled_out(answers, guess, tangle, limit) {
-      stays_ruled_out(answers, guess, tangle, tangle + knot, limit)
-    } else {
+    if not is_ruled_out(answers, guess, tangle, limit) {
       whole_knot_rules_out(answers, guess, knot, limit)
-      stays_ruled_out(answers, guess, knot, tangle + knot, limit)
     }
   }
 
@@ -293,12 +284,11 @@ fn Search.learn(edit self, found: Knot, limit: Int) -> Knot {
   @raise_bound(found, limit)
   var knot = found, ranking = Ranking.new(@table, found)
   for member in found {
+    // A member is only dropped once the rest are shown to be a knot without it.
     invariant is_knot_in(knot, @table.lexicon.answers, found, limit)
-      and ranking.is_for(@table, knot)
 
     var others = copy knot
     _ = others.remove(knot.find(member) else continue)
-    prove is_set(others, @table.size()) and every other in others { knot.has(other) }
     verdict =
       @recall(others, limit) else @work_out(ranking.narrowed(@table, knot, others), others, limit)
     if verdict is :stuck(smaller) {

@@ -80,7 +80,6 @@ pub inline fn Split.redo(edit self, lexicon: Lexicon, guess: Member, candidates:
     @count_parts(guess, candidates)
   }
 
-  prove are_replies(@replies[..candidates.size], lexicon.answers, guess, candidates)
   proof parts_are_branches(self, lexicon.answers, guess, candidates)
 }
 
@@ -204,14 +203,7 @@ fn Split.count_parts(edit self, guess: Member, candidates: [Member]) {
 
   spec real = @replies[..candidates.size]
   var sizes = List.filled(candidates.size, u16(0))
-  for at, secret in candidates {
-    invariant sizes.size == candidates.size and every k, size in sizes {
-      size == if candidates[k] == guess { 0 } else { real[..at].count(reply => reply == k) }
-    }
-
-    prove real[..at + 1] == real[..at] + [@replies[at]]
-    sizes[@replies[at]] += u16(Int(secret != guess))
-  }
+  for at, secret in candidates { sizes[@replies[at]] += u16(Int(secret != guess)) }
 
   proof sizes_are_counted(real, guess, candidates, sizes)
   @sort_parts(sizes)
@@ -293,14 +285,8 @@ pub simd fn Split.members(self, part: Part, candidates: [Member]) -> List<Member
     }
 
     while bits == 0 {
-      invariant 64 * word + 64 <= @replies.size and start <= 64 * word and next <= 64 * word + 64
-      invariant every i in next..64 * word { @replies[i] != reply }
       invariant every k in 0..64 {
         has_bit(bits, k) == (64 * word + k >= next and @replies[64 * word + k] == reply)
-      }
-
-      prove every i in max(next, 64 * word)..64 * word + 64 {
-        not has_bit(bits, i - 64 * word) and @replies[i] != reply
       }
 
       word += 1
@@ -308,9 +294,6 @@ pub simd fn Split.members(self, part: Part, candidates: [Member]) -> List<Member
     }
 
     found = 64 * word + masks.first_set_bit(bits)
-    prove every i in max(next, 64 * word)..found {
-      not has_bit(bits, i - 64 * word) and @replies[i] != reply
-    }
 
     proof skips_others(@replies, reply, candidates, start, next, found)
     members[at] = candidates[found]

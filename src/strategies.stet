@@ -100,7 +100,7 @@ pub proof fn knot_spreads(
   claim is_knot(answers, secrets, lower)
 }
 
-pub proof fn stays_ruled_out(
+proof fn stays_ruled_out(
   answers: [Answer],
   guess: Int,
   knot: [Member],

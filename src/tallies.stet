@@ -1,5 +1,4 @@
 // Binary numbers with a row of bits for each digit, so that one instruction works on 512 of them.
-import masks
 import ./replies { Bits, group_size, is_on, keep_lanes, no_bits, tile_lanes }
 
 // The number in one lane. The lowest digit comes first.
@@ -28,9 +27,6 @@ pub proof fn tally_is_number(digits: [Bits]) {
   claim capacity(digits.size) == 8 * capacity(digits.size - 3)
   claim every lane in 0..tile_lanes {
     number(digits, lane) == tally(digits[0], digits[1], digits[2], digits[3..], lane)
-  } by {
-    prove number(digits[2..], lane) == Int(is_on(digits[2], lane)) + 2 * number(digits[3..], lane)
-    prove number(digits[1..], lane) == Int(is_on(digits[1], lane)) + 2 * number(digits[2..], lane)
   }
 }
 
@@ -102,10 +98,6 @@ inline fn add_one(edit digits: [Bits], bits: Bits) {
   spec var carries: List<Bits> = [bits]
   for at in 0..digits.size {
     invariant carries.size == at + 1 and carries[0] == bits and carries[at] == carry
-    invariant every later in at..digits.size { digits[later] == (old digits)[later] }
-    invariant every done in 0..at {
-      is_half_sum((old digits)[done], carries[done], digits[done], carries[done + 1])
-    }
 
     add_half(edit digits[at], edit carry)
     spec carries = carries + [carry]
@@ -154,14 +146,7 @@ pub inline fn complement(edit digits: [Bits]) {
     number(digits, k) == capacity(digits.size) - 1 - number(old digits, k)
   }
 
-  for at in 0..digits.size {
-    invariant every later in at..digits.size { digits[later] == (old digits)[later] }
-    invariant every done in 0..at {
-      every k in 0..tile_lanes { is_on(digits[done], k) != is_on((old digits)[done], k) }
-    }
-
-    flip(edit digits[at])
-  }
+  for at in 0..digits.size { flip(edit digits[at]) }
 
   prove every k in 0..tile_lanes {
     number(digits, k) == capacity(digits.size) - 1 - number(old digits, k)
@@ -194,10 +179,6 @@ pub inline fn highest(digits: [Bits], lanes: Bits) -> (Int, Bits) {
   for at, digit in reverse digits {
     invariant 0 <= top < capacity(digits.size - at)
       and are_highest(digits[at..], lanes, top, leaders)
-
-    prove every k in 0..tile_lanes {
-      number(digits[at..], k) == Int(is_on(digit, k)) + 2 * number(digits[at + 1..], k)
-    }
 
     proof capacity_is_power(digits.size - at - 1)
     top = 2 *% top +% keep_ones(edit leaders, digit)
@@ -248,9 +229,6 @@ pub inline fn nonzero_words(bits: Bits) -> u32 {
   }
 
   prove (words != 0) == any w in 0..8 { bits[w] != 0 }
-  prove every w in 0..8 {
-    bits[w] == 0 or is_on(bits, 64 * w + masks.first_set_bit(bits[w]))
-  }
 
   words
 }

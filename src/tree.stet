@@ -51,11 +51,7 @@ fn grow(answers: [Answer], plan: Plan, candidates: [Member]) -> Tree {
   }
 
   tree = Tree { candidates, guess, depth, branches }
-  prove every secret in remaining {
-    any branch in tree.branches { branch.reply == heard(answers, guess, secret) }
-  }
 
-  prove divides_exactly(tree, answers)
   tree
 }
 
@@ -82,11 +78,6 @@ fn divide(answers: [Answer], guess: Member, secrets: [Member]) -> List<(Reply, L
     part.1 == secrets.filter(secret => heard(answers, guess, secret) == part.0)
   } by {
     prove part.1 == secrets.filter(secret => reply(answers, guess, secret) == part.0)
-    filter_same(
-      secrets,
-      secret => reply(answers, guess, secret) == part.0,
-      secret => heard(answers, guess, secret) == part.0,
-    )
   }
 
   sort_by_reply(edit parts)
@@ -101,8 +92,6 @@ fn sort_by_reply(edit parts: [(Reply, List<Member>)]) {
   claim is_permutation(parts, old parts)
 
   for start in reverse 0..(parts.first()?.0.size else 0).ceil_div(max_packed_sounds) {
-    invariant is_permutation(parts, old parts)
-
     parts.sort_by_int(((told, _)) => {
       var packed = 0
       for marks in told[start * max_packed_sounds..].first_items(max_packed_sounds) {
@@ -170,8 +159,6 @@ pub proof fn depth_is_true(tree: Tree, answers: [Answer]) {
   if tree.branches.find_where(branch => branch.tree.depth == tree.depth - 1) is some(at) {
     goes_down(tree, answers, at)
     depth_is_true(tree.branches[at].tree, answers)
-  } else {
-    prove guesses_made(tree, answers, tree.candidates[0]).size == tree.depth
   }
 }
 

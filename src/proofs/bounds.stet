@@ -147,7 +147,6 @@ proof fn lowest_is_sound(
   }
 
   near = crowd.near.items()
-  prove every at in 0..near.size { lowest <= near[at] }
   if has_pairs(lowest) {
     prove every guess, lane in sheet.lanes {
       not (is_on_in(lanes, lane) and separates(lexicon.answers, guess, crowd.candidates))
@@ -165,7 +164,6 @@ proof fn lowest_is_sound(
           }
         } by {
           sheet.lane_stands_for(lexicon, Member(guess), a, b)
-          sheet.lane_stands_for(lexicon, guess_of(bound), a, b)
         }
       }
     }
@@ -181,14 +179,6 @@ spec fn head_in(columns: [Lanes; block_size], k: Int) -> Block {
 
   if not (0 <= k < 32) { return [unmatched; block_size] }
   arrays.map(columns, lanes => lanes[k])
-}
-
-spec fn sought(guess: Block, marks: Int, column: Int) -> Value {
-  if 0 <= column < min(marks, block_size) and guess[column] != unmatched {
-    guess[column]
-  } else {
-    Value.max_value()
-  }
 }
 
 // The reply has the marks of the columns before `end`, if the secret's values are real ones.
@@ -212,25 +202,6 @@ spec fn is_packed(reply: u16, guess: Block, marks: Int, secret: Block) -> Bool {
   }
 }
 
-proof fn adds_a_mark(reply: u16, guess: Block, marks: Int, secret: Block, column: Int) {
-  require 0 <= column < own_lane, has_marks(reply, guess, marks, secret, column)
-  claim has_marks(
-    if secret[column] == sought(guess, marks, column) {
-      reply | (u16(1) <<% column)
-    } else {
-      reply
-    },
-    guess,
-    marks,
-    secret,
-    column + 1,
-  )
-
-  prove every k in 0..block_size {
-    has_bit(reply | (u16(1) <<% column), k) == (has_bit(reply, k) or k == column)
-  } by bits
-}
-
 proof fn packed_alike(
   lexicon: Lexicon,
   guess: Member,
@@ -249,28 +220,19 @@ proof fn packed_alike(
     is_packed(reply, lexicon.heads[guess], length * bits_per_sound, lexicon.heads[b])
   claim confuses(lexicon.answers, guess, a, b)
 
-  lexicon.head_is_block(guess)
   lexicon.head_is_block(a)
-  lexicon.head_is_block(b)
   prove every column in 0..own_lane {
     lexicon.heads[a][column] != Value.max_value() and lexicon.heads[b][column] != Value.max_value()
   } by {
-    lexicon.value_is_in_range(a, column)
     lexicon.value_is_in_range(b, column)
   }
 
-  prove a != guess and b != guess
   prove every column: Size {
     lexicon.has_mark(guess, a, column) == lexicon.has_mark(guess, b, column)
   } by {
     lexicon.value_is_in_range(guess, column)
     lexicon.value_is_in_range(a, column)
     lexicon.value_is_in_range(b, column)
-    if column < length * bits_per_sound {
-      prove lexicon.has_mark(guess, a, column) == has_bit(reply, column)
-    } else {
-      prove column % block_size == own_lane or position_of(column) >= length
-    }
   }
 
   lexicon.marks_are_replies(guess, a, b)

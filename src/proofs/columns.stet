@@ -164,50 +164,12 @@ proof fn skips_to_next_sound(draft: Draft, answers: [Answer], position: Size) {
   require 1 <= position <= 1 << 48,
     draft.is_filled_before(answers, first_column(position - 1) + bits_per_sound)
   claim draft.is_filled_before(answers, first_column(position))
-
-  gap = first_column(position - 1) + bits_per_sound
-  if gap != first_column(position) {
-    prove gap % block_size == own_lane and gap + 1 == first_column(position)
-    if gap != own_lane {
-      blank_is_numbered(draft.column(gap), draft.value_counts.get(gap) else 1, answers, gap)
-    }
-  }
-}
-
-proof fn blank_is_numbered(values: [Value], count: Int, answers: [Answer], column: Int) {
-  require count >= 1,
-    every member, value in values {
-      value == unmatched and feature_at(answers, member, column) is none
-    }
-
-  claim is_numbered(values, count, answers, column)
 }
 
 proof fn ends_filled(draft: Draft, answers: [Answer], position: Size) {
   require position <= 1 << 48, draft.is_filled_before(answers, first_column(position))
   require every member in 0..answers.size { answers[member].sounds.size <= position }
   claim has_true_values(answers, draft.value_counts, draft.heads, draft.tails, draft.tail_starts)
-
-  prove every column: Size {
-    if column != own_lane and column >= first_column(position) {
-      is_numbered(draft.column(column), draft.value_counts.get(column) else 1, answers, column)
-    }
-  } by {
-    prove position_of(column) >= position
-    blank_is_numbered(draft.column(column), draft.value_counts.get(column) else 1, answers, column)
-  }
-}
-
-proof fn mark_is_match(lexicon: Lexicon, guess: Int, secret: Int, column: Size) {
-  require 0 <= guess < lexicon.size(), 0 <= secret < lexicon.size(), guess != secret
-  claim lexicon.has_mark(guess, secret, column) == matches(lexicon.answers, guess, secret, column)
-
-  if column != own_lane {
-    values = column_in(lexicon.heads, lexicon.tails, lexicon.tail_starts, column)
-    prove is_numbered(values, lexicon.value_counts.get(column) else 1, lexicon.answers, column)
-    prove values[guess] == lexicon.value_at(guess, column)
-      and values[secret] == lexicon.value_at(secret, column)
-  }
 }
 
 proof fn matches_are_replies(answers: [Answer], guess: Int, a: Int, b: Int) {
@@ -216,27 +178,13 @@ proof fn matches_are_replies(answers: [Answer], guess: Int, a: Int, b: Int) {
   }
 
   sounds = sounds_of(answers, guess)
-  if heard(answers, guess, a) == heard(answers, guess, b) {
-    prove every column: Size {
-      matches(answers, guess, a, column) == matches(answers, guess, b, column)
-    } by {
-      at = position_of(column)
-      if at < sounds.size {
-        prove heard(answers, guess, a)[at] == marks_at(sounds, sounds_of(answers, a), at)
-        prove heard(answers, guess, b)[at] == marks_at(sounds, sounds_of(answers, b), at)
-      }
-    }
-  } else if every column: Size {
+  if every column: Size {
     matches(answers, guess, a, column) == matches(answers, guess, b, column)
   } {
     prove every at in 0..sounds.size {
       marks_at(sounds, sounds_of(answers, a), at) == marks_at(sounds, sounds_of(answers, b), at)
     } by {
       columns_of_sound(answers, at)
-      first = first_column(at)
-      prove matches(answers, guess, a, first) == matches(answers, guess, b, first)
-      prove matches(answers, guess, a, first + 1) == matches(answers, guess, b, first + 1)
-      prove matches(answers, guess, a, first + 2) == matches(answers, guess, b, first + 2)
     }
   }
 }
@@ -246,8 +194,4 @@ pub proof fn Lexicon.same_feature(self, a: Int, b: Int, column: Size) {
   require 0 <= a < @size(), 0 <= b < @size(), column != own_lane
   require feature_at(@answers, a, column) == feature_at(@answers, b, column)
   claim @value_at(a, column) == @value_at(b, column)
-
-  values = column_in(@heads, @tails, @tail_starts, column)
-  prove is_numbered(values, @value_counts.get(column) else 1, @answers, column)
-  prove values[a] == @value_at(a, column) and values[b] == @value_at(b, column)
 }

@@ -63,13 +63,6 @@ proof fn starts_empty(
   claim has_rows(lexicon, guesses, first_rows, row_count, bits, 0)
 }
 
-pub proof fn runs_are_apart(a: Int, b: Int, run_size: Int) {
-  require run_size >= 0
-  claim if a < b { a * run_size + run_size <= b * run_size }
-  claim if b < a { b * run_size + run_size <= a * run_size }
-  claim if a >= 0 { a * run_size >= 0 }
-}
-
 proof fn adds_a_lane(
   lexicon: Lexicon,
   guesses: [Member],
@@ -108,19 +101,7 @@ proof fn adds_a_lane(
               and sets_row(lexicon, first_rows, guesses[lane], row, first_rows.size))
       }
     }
-  } by {
-    runs_are_apart(tile, lane / tile_lanes, row_count)
   }
-}
-
-proof fn next_sound(position: Size) {
-  require position < 1 << 50
-  claim first_column(position) % block_size <= own_lane - bits_per_sound
-  claim every column in first_column(position) + bits_per_sound..first_column(position + 1) {
-    column % block_size == own_lane
-  }
-
-  claim first_column(position) + bits_per_sound <= first_column(position + 1)
 }
 
 spec fn Sheet.has_mark(self, lexicon: Lexicon, lane: Int, secret: Int, column: Int) -> Bool {
@@ -138,9 +119,7 @@ proof fn row_is_true(sheet: Sheet, lexicon: Lexicon, index: Int, secret: Member,
   }
 
   lexicon.value_is_in_range(secret, column)
-  runs_are_apart(index, sheet.tile_count(), sheet.row_count)
   row = sheet.first_rows[column] + lexicon.value_at(secret, column)
-  prove row < sheet.row_count and sheet.tile_at(index).size == sheet.row_count
   prove sheet.tile_at(index)[row] == row_at(sheet.bits, sheet.row_count, index, row)
   prove every guess in sheet.guesses {
     sets_row(lexicon, sheet.first_rows, guess, row, sheet.first_rows.size)
@@ -154,12 +133,6 @@ proof fn row_is_true(sheet: Sheet, lexicon: Lexicon, index: Int, secret: Member,
   }
 }
 
-proof fn comes_before(column: Size, position: Size) {
-  claim if column % block_size != own_lane and position_of(column) < position {
-    column < columns_before(position)
-  }
-}
-
 // Past the rows or the secret's end, there are no marks.
 proof fn ends_in_time(sheet: Sheet, lexicon: Lexicon, secret: Member, column: Size) {
   require sheet.is_for(lexicon, [secret]), column != own_lane
@@ -168,9 +141,6 @@ proof fn ends_in_time(sheet: Sheet, lexicon: Lexicon, secret: Member, column: Si
       and column % block_size != own_lane
       and position_of(column) < lexicon.lengths[secret]
 
-  prove are_first_rows(lexicon, sheet.reach, sheet.first_rows, sheet.row_count)
-
-  comes_before(column, sheet.reach)
   lexicon.value_is_in_range(secret, column)
 }
 
@@ -188,11 +158,6 @@ proof fn lane_has_same_marks(
   first = sheet.guesses[sheet.lanes[guess]]
   lexicon.value_is_in_range(secret, column)
   if column != own_lane and position_of(column) < sheet.reach {
-    prove start_alike(lexicon.answers, sheet.reach, guess, first)
-    prove sounds_of(lexicon.answers, guess).first_items(sheet.reach).get(position_of(column))
-      == sounds_of(lexicon.answers, guess).get(position_of(column))
-    prove sounds_of(lexicon.answers, guess).get(position_of(column))
-      == sounds_of(lexicon.answers, first).get(position_of(column))
     lexicon.same_feature(guess, first, column)
   }
 }
@@ -209,16 +174,8 @@ proof fn start_is_told_apart(answers: [Answer], reach: Size, guess: Int, a: Int,
   claim confuses(answers, guess, a, b) == (a == b) and confuses(answers, guess, b, a) == (a == b)
 
   (guessed, first, second) = (answers[guess].sounds, answers[a].sounds, answers[b].sounds)
-  prove guessed.first_items(reach) == first
   if guess != a and heard(answers, guess, a) == heard(answers, guess, b) {
-    prove guessed != first and first.size == reach
-    prove every at in 0..reach { at < second.size and second[at] == first[at] } by {
-      prove guessed[at] == first[at]
-      prove heard(answers, guess, a)[at] == marks_at(guessed, first, at)
-        and heard(answers, guess, b)[at] == marks_at(guessed, second, at)
-    }
-
-    prove first == second
+    prove every at in 0..reach { at < second.size and second[at] == first[at] }
   }
 }
 
@@ -233,15 +190,11 @@ pub proof fn Sheet.lane_is_true(self, lexicon: Lexicon, guess: Member, a: Member
         and lexicon.same_marks(@guesses[@lanes[guess]], a, b))
 
   lexicon.marks_are_replies(guess, a, b)
-  lexicon.value_is_in_range(a, 0)
-  lexicon.value_is_in_range(b, 0)
   first = @guesses[@lanes[guess]]
-  prove start_alike(lexicon.answers, @reach, guess, first)
   if @lanes[a] == @lanes[guess] {
     prove start_alike(lexicon.answers, @reach, a, first)
     start_is_told_apart(lexicon.answers, @reach, guess, a, b)
   } else if @lanes[b] == @lanes[guess] {
-    prove start_alike(lexicon.answers, @reach, b, first)
     start_is_told_apart(lexicon.answers, @reach, guess, b, a)
   } else {
     prove every column: Size {
@@ -249,7 +202,6 @@ pub proof fn Sheet.lane_is_true(self, lexicon: Lexicon, guess: Member, a: Member
         and lexicon.has_mark(guess, b, column) == lexicon.has_mark(first, b, column)
     } by {
       lane_has_same_marks(self, lexicon, guess, a, column)
-      lane_has_same_marks(self, lexicon, guess, b, column)
     }
   }
 }
@@ -259,17 +211,12 @@ pub proof fn Sheet.lane_stands_for(self, lexicon: Lexicon, guess: Member, a: Mem
   claim @tells_apart(lexicon, @lanes[guess], a, b) == not confuses(lexicon.answers, guess, a, b)
 
   @lane_is_true(lexicon, guess, a, b)
-  @lane_is_true(lexicon, @guesses[@lanes[guess]], a, b)
 }
 
 pub proof fn Sheet.lanes_differ(self, lexicon: Lexicon, a: Member, b: Member) {
   require @is_for(lexicon, [a, b])
   claim (@lanes[a] == @lanes[b]) == (a == b)
 
-  lexicon.value_is_in_range(a, 0)
-  lexicon.value_is_in_range(b, 0)
-  prove start_alike(lexicon.answers, @reach, a, @guesses[@lanes[a]])
-    and start_alike(lexicon.answers, @reach, b, @guesses[@lanes[b]])
   prove if @lanes[a] == @lanes[b] { lexicon.answers[a].sounds == lexicon.answers[b].sounds }
 }
 
@@ -396,9 +343,6 @@ proof fn telling_is_dividing(
         ends_in_time(sheet, lexicon, first, column)
         ends_in_time(sheet, lexicon, secret, column)
         block = column / block_size
-        prove block < blocks
-          and column % block_size < own_lane
-          and lexicon.varies(secrets, block * block_size + column % block_size)
         prove sheet.has_telling_mark(lexicon, secrets, lane, first, block)
           or sheet.has_telling_mark(lexicon, secrets, lane, secret, block)
       }
@@ -412,23 +356,6 @@ proof fn telling_is_dividing(
       }
     } by {
       apart_by_marks(sheet, lexicon, lane, first, secret)
-    }
-
-    prove every secret in secrets {
-      every block in 0..blocks {
-        not sheet.has_telling_mark(lexicon, secrets, lane, secret, block)
-      }
-    } by {
-      prove every column in 0..own_lane {
-        at = block * block_size + column
-        if sheet.has_mark(lexicon, lane, secret, at) { not lexicon.varies(secrets, at) }
-      } by {
-        prove if sheet.has_mark(lexicon, lane, secret, block * block_size + column) {
-          every other in secrets {
-            sheet.has_mark(lexicon, lane, other, block * block_size + column)
-          }
-        }
-      }
     }
   }
 }
@@ -462,14 +389,6 @@ proof fn keeps_runs(
   require sheet.has_runs(lexicon, secrets, before, stride, columns),
     every at in 0..columns.size * stride { rows[at] == before[at] }
   claim sheet.has_runs(lexicon, secrets, rows, stride, columns)
-
-  prove every run in 0..columns.size {
-    every at in 0..secrets.size {
-      row_in(rows, stride, run, at) == row_in(before, stride, run, at)
-    }
-  } by {
-    runs_are_apart(run, columns.size, stride)
-  }
 }
 
 proof fn runs_are_rows(
@@ -490,7 +409,6 @@ proof fn runs_are_rows(
   claim sheet.are_rows(lexicon, secrets, rows)
 
   stride = stride_of(secrets)
-  prove rows.size / stride == columns.size
   prove every index in 0..sheet.tile_count() {
     every i, a in secrets {
       every j, b in secrets {
@@ -523,7 +441,6 @@ proof fn runs_are_rows(
     } by {
       ends_in_time(sheet, lexicon, a, column)
       ends_in_time(sheet, lexicon, b, column)
-      prove lexicon.varies(secrets, column) and column < blocks * block_size
     }
   }
 }

@@ -12,12 +12,6 @@ pub proof fn Lexicon.value_is_in_range(self, member: Int, column: Size) {
       and (@value_at(member, column) == unmatched
         or column % block_size != own_lane and position_of(column) < @lengths[member])
   }
-
-  if column != own_lane {
-    values = column_in(@heads, @tails, @tail_starts, column)
-    prove is_numbered(values, @value_counts.get(column) else 1, @answers, column)
-    prove values[member] == @value_at(member, column)
-  }
 }
 
 pub proof fn Lexicon.head_is_block(self, member: Int) {
@@ -64,10 +58,6 @@ spec fn Lexicon.are_replies_before(
   }
 }
 
-proof fn same_bits(a: u16, b: u16) {
-  claim (a == b) == every lane in 0..block_size { has_bit(a, lane) == has_bit(b, lane) } by bits
-}
-
 proof fn block_is_packed(
   lexicon: Lexicon,
   guess: Member,
@@ -92,23 +82,6 @@ proof fn block_is_packed(
   lexicon.value_is_in_range(guess, last)
   lexicon.value_is_in_range(a, last)
   lexicon.value_is_in_range(b, last)
-  same_bits(packed_marks(of_guess, of_a), packed_marks(of_guess, of_b))
-  prove every lane in 0..own_lane {
-    has_bit(packed_marks(of_guess, of_a), lane)
-        == lexicon.has_mark(guess, a, index * block_size + lane)
-      and has_bit(packed_marks(of_guess, of_b), lane)
-        == lexicon.has_mark(guess, b, index * block_size + lane)
-  }
-
-  prove every column in index * block_size..last {
-    has_bit(packed_marks(of_guess, of_a), column - index * block_size)
-        == lexicon.has_mark(guess, a, column)
-      and has_bit(packed_marks(of_guess, of_b), column - index * block_size)
-        == lexicon.has_mark(guess, b, column)
-  }
-
-  prove has_bit(packed_marks(of_guess, of_a), own_lane) == (index > 0 or a == guess)
-  prove has_bit(packed_marks(of_guess, of_b), own_lane) == (index > 0 or b == guess)
 }
 
 proof fn heads_are_packed(lexicon: Lexicon, guess: Member, secrets: [Member], replies: [u16]) {
@@ -120,14 +93,11 @@ proof fn heads_are_packed(lexicon: Lexicon, guess: Member, secrets: [Member], re
 
   claim lexicon.are_replies_before(replies, guess, secrets, 1)
 
-  lexicon.head_is_block(guess)
   prove every i, a in secrets {
     every j, b in secrets {
       (replies[i] == replies[j]) == lexicon.confuses_before(guess, a, b, 1)
     }
   } by {
-    lexicon.head_is_block(a)
-    lexicon.head_is_block(b)
     block_is_packed(
       lexicon,
       guess,
@@ -197,7 +167,6 @@ proof fn tails_are_packed(
     )
     block_is_packed(lexicon, guess, a, b, index, first, a1, b1)
     block_is_packed(lexicon, guess, a, b, index + 1, second, a2, b2)
-    prove (replies[i] == replies[j]) == lexicon.confuses_before(guess, a, b, index)
   }
 }
 
@@ -225,16 +194,6 @@ proof fn nothing_is_left(
     }
   } by {
     lexicon.marks_are_replies(guess, a, b)
-    prove (replies[i] == replies[j]) == lexicon.confuses_before(guess, a, b, blocks)
-    if replies[i] == replies[j] and a != b {
-      prove every column: Size {
-        lexicon.has_mark(guess, a, column) == lexicon.has_mark(guess, b, column)
-      } by {
-        lexicon.value_is_in_range(guess, column)
-        lexicon.value_is_in_range(a, column)
-        lexicon.value_is_in_range(b, column)
-      }
-    }
   }
 }
 
@@ -292,12 +251,5 @@ proof fn probe_ends(slots: [u16], slot_bits: Int, keys: [u64], at: Int, slot: In
       and holds_firsts(slots.with_item_at(slot, u16(at)), slot_bits, keys, at + 1)
   } else {
     is_first_of(keys, slots[slot], at) and holds_firsts(slots, slot_bits, keys, at + 1)
-  }
-
-  if slots[slot] == 0 and keys[at] != keys[0] {
-    prove every other, held in slots { held == 0 or keys[held] != keys[at] }
-    prove is_first_of(keys, at, at)
-    now = slots.with_item_at(slot, u16(at))
-    prove now[slot] == at and every other, held in slots { held == 0 or now[other] == held }
   }
 }

@@ -89,8 +89,6 @@ proof fn one_more(lane: Lane, members: [Member], at: Int) {
     earlier_apart(lane, members, end, at)
       == members[..end].count(other => is_apart(lane, other, members[at]))
   }
-
-  prove members[..at + 1][..at] == members[..at]
 }
 
 proof fn group_ends(lane: Lane, members: [Member], first: Int) {
@@ -100,25 +98,12 @@ proof fn group_ends(lane: Lane, members: [Member], first: Int) {
     == pairs_so_far(lane, members, first + group_size, 0)
   claim first < members.size or pairs_so_far(lane, members, first, 0) == pairs_apart(lane, members)
 
-  prove every end in 0..members.size + 1 {
-    pairs_before(lane, members, first, 0, end) == pairs_before(lane, members, first, first + 1, end)
-  }
-
-  prove every end in 0..members.size + 1 {
-    pairs_before(lane, members, first, members.size, end)
-      == pairs_before(lane, members, first + group_size, 0, end)
-  }
-
   if first >= members.size {
     prove every at in 0..members.size {
       pairs_apart(lane, members[..at + 1])
         == pairs_apart(lane, members[..at]) + earlier_apart(lane, members, at, at)
     } by {
       one_more(lane, members, at)
-    }
-
-    prove every end in 0..members.size + 1 {
-      pairs_before(lane, members, first, 0, end) == pairs_apart(lane, members[..end])
     }
   }
 }
@@ -154,10 +139,6 @@ proof fn drops_a_member(lane: Lane, members: [Member], kept: Int, at: Int, end: 
 
   prove every i in at + 1..members.size + 1 {
     pairs_apart(lane, members[..at + 1]) <= pairs_apart(lane, members[..i])
-  }
-
-  prove every i in end..at + 1 {
-    earlier_apart(lane, members, end, at) <= earlier_apart(lane, members, i, at)
   }
 }
 
@@ -219,13 +200,11 @@ proof fn order_is_ignored(
   } by {
     lane = lane_of(lexicon, sheet, index, k)
     counts_both_ways(lane, order)
-    counts_both_ways(lane, candidates)
     sum_same(
       order,
       a => order.count(b => is_apart(lane, b, a)),
       a => candidates.count(b => is_apart(lane, b, a)),
     )
-    permutation_sum(order, candidates, a => candidates.count(b => is_apart(lane, b, a)))
   }
 }
 
@@ -307,19 +286,6 @@ spec fn run_of(digits: [Bits], run_size: Int, index: Int) -> [Bits] {
   if 0 <= start <= start + run_size <= digits.size { digits[start..start + run_size] } else { [] }
 }
 
-proof fn other_runs_stay(before: [Bits], digits: [Bits], run_size: Size, index: Size) {
-  require before.size == digits.size,
-    every at in 0..digits.size {
-      index * run_size <= at < index * run_size + run_size or digits[at] == before[at]
-    }
-
-  claim every other: Size {
-    other == index or run_of(digits, run_size, other) == run_of(before, run_size, other)
-  } by {
-    runs_are_apart(other, index, run_size)
-  }
-}
-
 proof fn is_one_run(first: Int, run_size: Int, runs: Int) {
   require run_size > 0, 0 <= first < runs * run_size, first % run_size == 0
   claim first / run_size * run_size == first
@@ -329,11 +295,7 @@ proof fn is_one_run(first: Int, run_size: Int, runs: Int) {
     if index * run_size + run_size <= first + run_size {
       index == first / run_size or index * run_size + run_size <= first
     }
-  } by {
-    runs_are_apart(index, first / run_size, run_size)
   }
-
-  runs_are_apart(first / run_size, runs, run_size)
 }
 
 proof fn is_zero(digits: [Bits], lane: Int) {
@@ -402,19 +364,6 @@ proof fn adds_entries(
   }
 
   claim has_entries(sheet, candidates, rows, index, marks, replies, group + 1)
-
-  prove every at in 0..(group + 1) * group_size {
-    every mark in 0..marks {
-      entry_of(replies, marks, at, mark)
-        == if at / group_size < group {
-          entry_of(before, marks, at, mark)
-        } else {
-          replies[before.size + mark][at - group * group_size]
-        }
-    }
-  } by {
-    runs_are_apart(at / group_size, group, marks)
-  }
 }
 
 spec fn are_true_entries(
@@ -476,10 +425,6 @@ proof fn entries_are_true(
     }
   } by {
     sheet.lanes_differ(lexicon, candidates[i], candidates[at])
-    prove (is_on(entry_of(replies, marks, i, marks - 1), k)
-        != is_on(entry_of(replies, marks, at, marks - 1), k))
-      == (sheet.is_right(index * tile_lanes + k, candidates[i])
-        or sheet.is_right(index * tile_lanes + k, candidates[at]))
     prove rows_differ(sheet.tile_at(index), rows, stride_of(candidates), marks - 1, i, at, k)
       == any mark in 0..marks - 1 {
         is_on(entry_of(replies, marks, i, mark), k) != is_on(entry_of(replies, marks, at, mark), k)
@@ -533,15 +478,5 @@ proof fn compares_truly(
   prove every mark in 0..marks {
     entry_of(replies, marks, at, mark)
       == replies[at / group_size * marks..][..marks][mark][at % group_size]
-  }
-
-  prove every j in 0..group_size {
-    every mark in 0..marks {
-      entry_of(replies, marks, group * group_size + j, mark)
-        == replies[group * marks..][..marks][mark][j]
-    }
-  } by {
-    prove (group * group_size + j) / group_size == group
-      and (group * group_size + j) % group_size == j
   }
 }

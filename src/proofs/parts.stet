@@ -84,9 +84,7 @@ proof fn counts_fewer(end: Int, f: fn(Int) -> Bool, g: fn(Int) -> Bool, extra: I
 proof fn ranks_differ(sizes: [Int], at: Int) {
   require 0 <= at < sizes.size
   claim every other in 0..sizes.size { other == at or rank(sizes, other) != rank(sizes, at) } by {
-    if is_ahead(sizes, other, at) {
-      counts_fewer(sizes.size, k => is_ahead(sizes, k, other), k => is_ahead(sizes, k, at), other)
-    } else {
+    if not is_ahead(sizes, other, at) {
       counts_fewer(sizes.size, k => is_ahead(sizes, k, at), k => is_ahead(sizes, k, other), at)
     }
   }
@@ -124,8 +122,6 @@ proof fn ones_are_counted(mask: u64, end: Int, f: fn(Int) -> Bool) {
     prove mask.count_ones() == rest.count_ones() + Int(has_bit(mask, end - 1)) by bits
     prove every k in 0..64 { has_bit(rest, k) == (has_bit(mask, k) and k != end - 1) } by bits
     ones_are_counted(rest, end - 1, f)
-  } else {
-    prove mask == 0 by bits
   }
 }
 
@@ -161,15 +157,6 @@ proof fn sizes_are_counted(replies: [u16], guess: Member, candidates: [Member], 
   }
 
   claim widened(sizes) == part_sizes(replies, guess, candidates)
-
-  prove every k, size in sizes { size == part_sizes(replies, guess, candidates)[k] } by {
-    if replies[k] == k {
-      count_same(replies, reply => reply == k, reply => reply == replies[k])
-    } else {
-      prove every reply in replies { reply != k }
-      prove replies[replies[k]] == replies[k]
-    }
-  }
 }
 
 proof fn parts_are_branches(split: Split, answers: [Answer], guess: Member, candidates: [Member]) {
@@ -260,11 +247,7 @@ proof fn lists_the_part(
     members == candidates.filter(secret => confuses(answers, guess, candidates[part.first], secret))
   } by {
     (first, replies) = (candidates[part.first], split.replies[..candidates.size])
-    prove every at in 0..candidates.size {
-      (replies[at] == replies[part.first]) == confuses(answers, guess, first, candidates[at])
-    }
 
-    prove every at in 0..Int(part.first) { replies[at] != replies[part.first] }
     prove every at in 0..candidates.size + 1 {
       giving_between(split.replies, split.replies[part.first], candidates, part.first / 64 * 64, at)
         == candidates[..at].filter(secret => confuses(answers, guess, first, secret))
@@ -274,11 +257,5 @@ proof fn lists_the_part(
       replies[..at].count(reply => reply == split.replies[part.first])
         == candidates[..at].count(secret => confuses(answers, guess, first, secret))
     }
-
-    filter_join(
-      candidates[..end],
-      candidates[end..],
-      secret => confuses(answers, guess, first, secret),
-    )
   }
 }

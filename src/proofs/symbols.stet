@@ -43,12 +43,6 @@ spec fn packed_symbol(symbol: [u8]) -> Int {
   256 * packed_symbol(symbol[..symbol.size - 1]) + last
 }
 
-proof fn packs_one_more(symbol: [u8], byte: u8, packed: u64) {
-  claim if symbol.size < 7 and packed == packed_symbol(symbol) {
-    (packed <<% 8) | u64(byte) == packed_symbol(symbol + [byte])
-  }
-}
-
 proof fn packs_apart(a: [u8], b: [u8]) {
   claim if packed_symbol(a) == packed_symbol(b) { a == b }
 

@@ -40,17 +40,6 @@ spec fn only_grew(slots: [Slot], before: [Slot]) -> Bool {
   }
 }
 
-proof fn nodes_last(slots: [Slot], before: [Slot]) {
-  require only_grew(slots, before)
-  claim every node: Node {
-    every limit: Size {
-      every above: Knot {
-        if is_node(before, node, limit, above) { is_node(slots, node, limit, above) }
-      }
-    }
-  }
-}
-
 spec fn are_candidates(members: [Member], visit: Visit, candidates: [Member]) -> Bool {
   every k in 0..64 {
     if has_bit(visit.untried, k) {

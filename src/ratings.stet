@@ -167,7 +167,6 @@ inline fn gather(
       }
 
       entry = look_up(tile, rows[mark * stride + first..][..group_size])
-
       replies.push(entry)
     }
 
@@ -236,6 +235,7 @@ inline fn count_told_apart(
     number(digits, k) == pairs_apart(lane_of(lexicon, sheet, index, k), candidates)
   }
 
+  spec lanes = lanes_of(lexicon, sheet, index)
   count = candidates.size
   var ones = no_bits, twos = no_bits, fours = no_bits
   digits.fill(no_bits)
@@ -244,22 +244,21 @@ inline fn count_told_apart(
   for group in 0..count.ceil_div(group_size) {
     invariant every k in 0..tile_lanes {
       tally(ones, twos, fours, digits[3..], k)
-        == pairs_so_far(lane_of(lexicon, sheet, index, k), candidates, group * group_size, 0)
+        == pairs_so_far(lanes[k], candidates, group * group_size, 0)
     }
 
     first = group * group_size
     others = replies[group * marks..][..marks]
     prove every k in 0..tile_lanes {
-      pairs_so_far(lane_of(lexicon, sheet, index, k), candidates, first, 0)
-        == pairs_so_far(lane_of(lexicon, sheet, index, k), candidates, first, first + 1)
+      pairs_so_far(lanes[k], candidates, first, 0)
+        == pairs_so_far(lanes[k], candidates, first, first + 1)
     } by {
-      group_ends(lane_of(lexicon, sheet, index, k), candidates, first)
+      group_ends(lanes[k], candidates, first)
     }
 
     for at in first + 1..count {
       invariant every k in 0..tile_lanes {
-        tally(ones, twos, fours, digits[3..], k)
-          == pairs_so_far(lane_of(lexicon, sheet, index, k), candidates, first, at)
+        tally(ones, twos, fours, digits[3..], k) == pairs_so_far(lanes[k], candidates, first, at)
       }
 
       own = replies[at / group_size * marks..][..marks]
@@ -267,13 +266,12 @@ inline fn count_told_apart(
       proof compares_truly(lexicon, sheet, candidates, index, marks, replies, group, at, apart)
       if group == at / group_size { keep_first(at % group_size, edit apart) }
       prove every k in 0..tile_lanes {
-        pairs_so_far(lane_of(lexicon, sheet, index, k), candidates, first, at) + count_on(apart, k)
-            == pairs_so_far(lane_of(lexicon, sheet, index, k), candidates, first, at + 1)
-          and pairs_so_far(lane_of(lexicon, sheet, index, k), candidates, first, at + 1)
-            < capacity(digits.size)
+        pairs_so_far(lanes[k], candidates, first, at) + count_on(apart, k)
+            == pairs_so_far(lanes[k], candidates, first, at + 1)
+          and pairs_so_far(lanes[k], candidates, first, at + 1) < capacity(digits.size)
       } by {
-        counts_a_group(lane_of(lexicon, sheet, index, k), candidates, first, at, apart, k)
-        adds_a_member(lane_of(lexicon, sheet, index, k), candidates, first, at)
+        counts_a_group(lanes[k], candidates, first, at, apart, k)
+        adds_a_member(lanes[k], candidates, first, at)
       }
 
       add_group(edit ones, edit twos, edit fours, edit digits[3..], apart)
@@ -281,21 +279,16 @@ inline fn count_told_apart(
 
     prove every k in 0..tile_lanes {
       tally(ones, twos, fours, digits[3..], k)
-        == pairs_so_far(lane_of(lexicon, sheet, index, k), candidates, first + group_size, 0)
+        == pairs_so_far(lanes[k], candidates, first + group_size, 0)
     } by {
-      group_ends(lane_of(lexicon, sheet, index, k), candidates, first)
+      group_ends(lanes[k], candidates, first)
     }
   }
 
   prove every k in 0..tile_lanes {
-    tally(ones, twos, fours, digits[3..], k)
-      == pairs_apart(lane_of(lexicon, sheet, index, k), candidates)
+    tally(ones, twos, fours, digits[3..], k) == pairs_apart(lanes[k], candidates)
   } by {
-    group_ends(
-      lane_of(lexicon, sheet, index, k),
-      candidates,
-      count.ceil_div(group_size) * group_size,
-    )
+    group_ends(lanes[k], candidates, count.ceil_div(group_size) * group_size)
   }
 
   store(ones, twos, fours, edit digits)
@@ -459,6 +452,7 @@ inline fn drop_last(
     and are_scores(scores, lexicon, sheet, order, index)
   claim are_scores(scores, lexicon, sheet, order[..kept], index)
 
+  spec lanes = lanes_of(lexicon, sheet, index)
   var own = scores[0]
   edit digits = scores[1..]
   complement(edit digits)
@@ -473,9 +467,7 @@ inline fn drop_last(
 
     invariant every k in 0..tile_lanes {
       tally(ones, twos, fours, digits[3..], k)
-        == capacity(digits.size)
-          - 1
-          - pairs_left(lane_of(lexicon, sheet, index, k), order, kept, at)
+        == capacity(digits.size) - 1 - pairs_left(lanes[k], order, kept, at)
     }
 
     right = only_lane(sheet.lanes[order[at]], index)
@@ -491,41 +483,21 @@ inline fn drop_last(
         tally(ones, twos, fours, digits[3..], k)
           == capacity(digits.size)
             - 1
-            - pairs_left(lane_of(lexicon, sheet, index, k), order, kept, at)
-            + earlier_apart(
-              lane_of(lexicon, sheet, index, k),
-              order,
-              min(group * group_size, at),
-              at,
-            )
+            - pairs_left(lanes[k], order, kept, at)
+            + earlier_apart(lanes[k], order, min(group * group_size, at), at)
       }
 
       first = group * group_size
       var apart = compare_rows(lexicon, sheet, order, rows, index, first, at, right)
       keep_first(min(at - first, group_size), edit apart)
       prove every k in 0..tile_lanes {
-        earlier_apart(lane_of(lexicon, sheet, index, k), order, first, at) + count_on(apart, k)
-            == earlier_apart(
-              lane_of(lexicon, sheet, index, k),
-              order,
-              min(first + group_size, at),
-              at,
-            )
-          and earlier_apart(
-            lane_of(lexicon, sheet, index, k),
-            order,
-            min(first + group_size, at),
-            at,
-          ) <= pairs_left(lane_of(lexicon, sheet, index, k), order, kept, at)
+        earlier_apart(lanes[k], order, first, at) + count_on(apart, k)
+            == earlier_apart(lanes[k], order, min(first + group_size, at), at)
+          and earlier_apart(lanes[k], order, min(first + group_size, at), at)
+            <= pairs_left(lanes[k], order, kept, at)
       } by {
-        counts_a_group(lane_of(lexicon, sheet, index, k), order, first, at, apart, k)
-        drops_a_member(
-          lane_of(lexicon, sheet, index, k),
-          order,
-          kept,
-          at,
-          min(first + group_size, at),
-        )
+        counts_a_group(lanes[k], order, first, at, apart, k)
+        drops_a_member(lanes[k], order, kept, at, min(first + group_size, at))
       }
 
       add_group(edit ones, edit twos, edit fours, edit digits[3..], apart)
@@ -534,9 +506,7 @@ inline fn drop_last(
 
   store(ones, twos, fours, edit digits)
   complement(edit digits)
-  prove every k in 0..tile_lanes {
-    number(digits, k) == pairs_apart(lane_of(lexicon, sheet, index, k), order[..kept])
-  }
+  prove every k in 0..tile_lanes { number(digits, k) == pairs_apart(lanes[k], order[..kept]) }
 
   scores[0] = own
 }

@@ -16,6 +16,15 @@ spec fn lane_of(lexicon: Lexicon, sheet: Sheet, index: Int, k: Int) -> Lane {
   Lane { answers: lexicon.answers, guess: sheet.guesses.get(index * tile_lanes + k) }
 }
 
+spec fn lanes_of(lexicon: Lexicon, sheet: Sheet, index: Int) -> [Lane] {
+  opaque
+
+  claim result.size == tile_lanes
+    and every k in 0..tile_lanes { identical(result[k], lane_of(lexicon, sheet, index, k)) }
+
+  range_list(0, tile_lanes).map(k => lane_of(lexicon, sheet, index, k))
+}
+
 spec fn is_apart(lane: Lane, a: Member, b: Member) -> Bool {
   lane.guess is some(guess) and not confuses(lane.answers, guess, a, b)
 }

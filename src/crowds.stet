@@ -4,7 +4,6 @@
 // guess confuses among the shorter candidates are a lower bound, and usually a close one, since
 // it's the short words that crowd together. Only a guess whose bound is the lowest is counted
 // further.
-import arrays
 import ./answers { confuses, separates }
 import ./game { bits_per_sound }
 import ./lexicon {

@@ -177,8 +177,10 @@ spec fn head_in(columns: [Lanes; block_size], k: Int) -> Block {
     every column in 0..block_size { result[column] == columns[column][k] }
   }
 
-  if not (0 <= k < 32) { return [unmatched; block_size] }
-  arrays.map(columns, lanes => lanes[k])
+  var head = [unmatched; block_size]
+  if not (0 <= k < 32) { return head }
+  for column in 0..block_size { head[column] = columns[column][k] }
+  head
 }
 
 // The reply has the marks of the columns before `end`, if the secret's values are real ones.

@@ -8,7 +8,7 @@
 
 ## Rules that must always hold
 1. A reply says truly, for each sound of my guess, whether its voicing, place and manner match the secret's.
-2. If I follow the tree, I reach the secret within the stated number of guesses.
+2. If I follow the tree, I reach the secret within the stated number of guesses, and some secret takes that many.
 3. Words that no reply can tell apart are listed together before the tree, and no others are.
 4. The branches under a guess divide its remaining candidates exactly, with none lost or repeated.
 5. When I'm told that no strategy can do with fewer guesses, none can.

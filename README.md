@@ -63,10 +63,13 @@ The exit code is 1 for a mistake in the lesson, 2 for a wrong option or a file t
 | lexicon, splits | Packing a reply into 16 bits, and splitting candidates into a bitset for each reply |
 | replies | The table of every guess's reply to every secret, with a bit for each mark. Secrets that agree in a feature share that row, and guesses that start alike share a lane |
 | rankings | The order in which guesses are tried, from ratings or crowds, and the counting bound |
-| ratings | Vector loops that rate 512 guesses at once from the table, for a small set of candidates |
+| ratings, tallies | Vector loops that rate 512 guesses at once from the table, for a small set of candidates |
 | crowds | Counting packed replies for a large set, only as far as it takes to find the best guess |
 | greedy, search, plans, knots | A greedy plan and then shallower ones, pruned by the counting bound and by small sets that are known to be too hard |
-| tree, report | Growing the plan into a tree by the plain rules, and printing it |
+| tree | Growing the plan into a tree by the plain rules, and what it means to follow one |
+| games, report, outline | Summing up the tree's games, and printing it all |
+| strategies | What "no strategy can" means, and the reasons for it that the search uses. It's only for proofs |
+| proofs/ | The lemmas behind the other modules' claims. You don't need them to read the code |
 
 `bench/time.sh` times a build on three made-up vocabularies of each kind below. These figures are from four cores with AVX-512, at the default effort. With only AVX2, the times are about a third longer.
 
@@ -80,16 +83,35 @@ A list that's crowded with very short words can use up all of the effort, as one
 
 ## What's proved and what's tested
 
-Proved, for every tree that gets built:
+Each proof covers every lesson, from the list of words that was read to the text of each part of the report. It says nothing about a run that panics or doesn't finish.
+
+Proved about the game and the tree:
 - A reply's marks say truly which features match, for each sound of the guess.
 - Each word is in one group, with just the words whose sounds have the same features. Some reply tells apart any two words from different groups.
 - The branches under every guess divide its other candidates exactly by reply, with none lost or repeated.
-- Following the tree reaches every secret's group within the tree's stated number of guesses.
+- Following the tree reaches every secret's group within the stated number of guesses, and some secret takes that many.
+
+Proved about the report:
+- The list of sound-alikes has just the groups of more than one word.
+- The drawing has a line for each of the tree's branches, with its reply, its guess and how many candidates are left.
+- The summary is made from the tree's true depth, and the total of the guesses that following it takes for each secret.
+- The hardest secrets are just those that take the most guesses, in the lesson's order, each with the guesses that lead to it.
+- When it says that no strategy has a better worst case, none does: any tree that guesses only the teacher's words takes at least as many guesses for some secret. When the search stops early, the bound that it reached is true too.
+
+Proved about the tuned code that the bound rests on, for sets of any size and words of any length:
+- Two packed replies are equal just when a student couldn't tell those secrets apart.
+- A split has one part for each wrong reply, and lists just the candidates that give it.
+- The table's shared rows and lanes tell two secrets apart just when each of the lane's guesses does.
+- A small set's ratings count exactly the pairs that each guess tells apart. Of a crowd's counts, just this is proved: if the best guess on offer confuses a pair, so does every other.
+- A guess is only withdrawn if it gets one reply from all of a knot, and a knot is only found in a set that holds it.
+
+Proved about the quick way to read a word's line: it either changes nothing that the full way reads, or adds one word with a new spelling, and the listed sound of each symbol on the line.
 
 Only tested:
-- The packed replies, the table, the bitset splits and the order of the guesses, against plain versions.
-- That the search finishes, and that "no strategy has a better worst case". On small lists, it's compared with trying every strategy.
-- That tuning changed no answer. On small lists, the tree and the effort spent are compared with those of the plain search in src/plain.tests. For ten whole vocabularies, a script compares the output with what the untuned program printed.
-- Reading the lesson, and the printed text, with its average and its hardest secrets. A script follows the printed tree to every secret, for lists of up to 10,000 words, and checks the hardest ones.
+- That the full way finds the same spelling and symbols on such a line, since that depends on Unicode's tables. The two ways are compared on every character, and on every line of up to five pieces from a set of awkward ones. The rest of reading a lesson is only tested too, apart from looking up a word's sounds.
+- The wording of the summary, the verdict and the headings, the rounding of the average, the order of a guess's branches, and that the report's parts are all printed, in order. A script follows the printed tree to every secret, for lists of up to 10,000 words, and checks the hardest ones.
+- That the search finishes, and that with enough effort it finds the shallowest tree and says so. It's compared with trying every strategy, on lists of up to 110 words and words of up to 26 sounds.
+- Which guess is tried first. That's compared with a plain ranking, on both sides of the limits on a set's size and its words' length at which the method changes.
+- That tuning changed no answer. On small lists, and a few of over 1,000 words, the tree and the effort spent are compared with those of the plain search in src/plain.tests. For ten whole vocabularies, a script compares the output with what the untuned program printed.
 
-Checked on every run: that the search has chosen a guess for every branch with more than one candidate.
+Checked on every run: that the search has chosen one of the teacher's words for every branch with more than one candidate, and that every index and number fits.

@@ -1,0 +1,43 @@
+#!/usr/bin/env python3
+"""Checks that a unit of --effort keeps $PROGRAM busy for seconds, and not for minutes."""
+import os
+import random
+import resource
+import subprocess
+from pathlib import Path
+
+# A unit takes up to about 3 s of processor time. The rest is for slower machines.
+MAX_SECONDS = 15
+
+ENGLISH = Path(__file__).resolve().parent.parent / "lessons/english.txt"
+SOUNDS = ENGLISH.read_text(encoding="utf-8").split("[words]")[0]
+SYMBOLS = [line.split()[0] for line in SOUNDS.splitlines() if line and line[0] not in "#["]
+CONSONANTS, VOWELS = SYMBOLS[:24], SYMBOLS[24:]
+
+# Cores that are waiting for work use processor time too.
+os.sched_setaffinity(0, sorted(os.sched_getaffinity(0))[:4])
+
+
+def lesson(word_count, shapes, consonant_count, vowel_count):
+    rng = random.Random(word_count)
+    choices = {"C": rng.sample(CONSONANTS, consonant_count), "V": rng.sample(VOWELS, vowel_count)}
+    words = [[rng.choice(choices[c]) for c in rng.choice(shapes)] for _ in range(word_count)]
+    return SOUNDS + "[words]\n" + "".join(f"w{at} {' '.join(w)}\n" for at, w in enumerate(words))
+
+
+def seconds_taken(text, effort):
+    before = resource.getrusage(resource.RUSAGE_CHILDREN).ru_utime
+    command = [os.environ["PROGRAM"], "--effort", str(effort)]
+    subprocess.check_output(command, input=text.encode(), timeout=120)
+    return resource.getrusage(resource.RUSAGE_CHILDREN).ru_utime - before
+
+
+def check(*kind):
+    text = lesson(*kind)
+    seconds = seconds_taken(text, 1) - seconds_taken(text, 0)
+    assert seconds < MAX_SECONDS, f"one unit took {seconds:.0f} s on {kind}"
+
+
+# Three guesses are very nearly enough for these, so the search has thousands of first guesses to
+# rule out, and each of them leaves hundreds of long words together.
+check(8000, ["CCVC", "CVCVC", "CVCVCV", "CVCCVC", "CVCVCVC", "CV" * 4, "CV" * 5, "CV" * 9], 24, 5)

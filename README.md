@@ -50,7 +50,7 @@ Make the guess, find the reply among its branches, and make the guess beside it,
 
 The symbols and the features' values are yours to choose, one word each. Words may have any length, and `#` starts a comment. lessons/english.txt has the sounds of English to start from.
 
-The search stops when no shallower tree is possible, or when its effort runs out, and says which. `--effort N` is 10 by default. A unit is a fixed amount of searching, which takes under a tenth of a second on a large vocabulary, and up to a few seconds on a small or unusual list. `--effort 0` keeps the first tree.
+The search stops when no shallower tree is possible, or when its effort runs out, and says which. `--effort N` is 10 by default. A unit is a fixed amount of searching. It takes under a tenth of a second on a large vocabulary with many short words, and up to a second or so on others. `--effort 0` keeps the first tree.
 
 The exit code is 1 for a mistake in the lesson, 2 for a wrong option or a file that can't be read, and 3 if output was lost.
 
@@ -79,7 +79,7 @@ The exit code is 1 for a mistake in the lesson, 2 for a wrong option or a file t
 | 10,000 of one to four syllables | 0.05 s | 10 MB |
 | 20,000 of one to four syllables | 0.2 to 0.5 s | 18 MB |
 
-A list that's crowded with very short words can use up all of the effort, as one of those of 20,000 does. The table has room for 65,536 words that sound different, and a vocabulary of that size takes about a second and 40 MB.
+A list that's crowded with very short words can use up all of the effort, as one of those of 20,000 does. So can thousands of words with few short ones among them, which then take up to 10 seconds. The table has room for 65,536 words that sound different. A vocabulary of that size takes about a second and 40 MB, or 20 seconds if it has no short words. Most of that is for the first tree, which `--effort` doesn't limit.
 
 ## What's proved and what's tested
 
@@ -111,6 +111,7 @@ Only tested:
 - That the full way finds the same spelling and symbols on such a line, since that depends on Unicode's tables. The two ways are compared on every character, and on every line of up to five pieces from a set of awkward ones. The rest of reading a lesson is only tested too, apart from looking up a word's sounds.
 - The wording of the summary, the verdict and the headings, the rounding of the average, the order of a guess's branches, and that the report's parts are all printed, in order. A script follows the printed tree to every secret, for lists of up to 10,000 words, and checks the hardest ones.
 - That the search finishes, and that with enough effort it finds the shallowest tree and says so. It's compared with trying every strategy, on lists of up to 110 words and words of up to 26 sounds.
+- That the effort limits the time. A script times one unit on 31 vocabularies of different kinds.
 - Which guess is tried first. That's compared with a plain ranking, on both sides of the limits on a set's size and its words' length at which the method changes.
 - That tuning changed no answer. On small lists, and a few of over 1,000 words, the tree and the effort spent are compared with those of the plain search in src/plain.tests. For ten whole vocabularies, a script compares the output with what the untuned program printed.
 

@@ -108,6 +108,7 @@ type OutOfSteps {}
 type Search {
   replies: Replies,
   size: Size,
+  lengths: List<Size>,
   steps_left: Int,
   lower_bound: Int = 1,
   choices: Map<List<Size>, Choice> = Map(),
@@ -115,11 +116,17 @@ type Search {
 }
 
 pub fn run(answers: [Answer], max_steps: Int) -> Outcome {
-  var search = Search { replies: Replies.new(answers), size: answers.size, steps_left: max_steps }
+  var search = Search {
+    replies: Replies.new(answers),
+    size: answers.size,
+    lengths: answers.map(answer => answer.sounds.size),
+    steps_left: max_steps,
+  }
+
   everything = search.replies.guesses()
   var depth = search.choose_greedily(everything)
   while search.lower_bound < depth {
-    verdict = search.solve(everything, depth - 1) catch OutOfSteps(_) { break }
+    verdict = search.solve(everything, depth - 1, 0) catch OutOfSteps(_) { break }
     match verdict {
       :solved(shallower) => depth = shallower
       :stuck(_) => search.raise_bound(depth)
@@ -152,21 +159,29 @@ fn Search.most_promising(edit self, candidates: [Size]) -> Size {
   @replies.ranked(candidates)[0]
 }
 
-fn Search.solve(edit self, candidates: [Size], limit: Int) -> Verdict {
+fn Search.steps_to_rank(self, candidates: [Size]) -> Int {
+  @size * (candidates.sum(secret => @lengths[secret]) * min(candidates.size, 256) / 256)
+}
+
+fn Search.solve(edit self, candidates: [Size], limit: Int, ranking_steps: Int) -> Verdict {
   if @choices.get(candidates) is some(known) and known.depth <= limit {
     return :solved(known.depth)
   }
 
   if @known_knot(candidates, limit) is some(knot) { return :stuck(knot) }
-  if @is_separable(candidates) { return :solved(@choose_greedily(candidates)) }
+  @spend(ranking_steps)
+  if @is_separable(candidates, 0) { return :solved(@choose_greedily(candidates)) }
   if limit > 2 { return @try_guesses(candidates, limit) }
   var count = candidates.size
-  while not @is_separable(candidates[..count / 2]) { count /= 2 }
+  while not @is_separable(candidates[..count / 2], @steps_to_rank(candidates[..count / 2])) {
+    count /= 2
+  }
+
   :stuck(candidates[..count])
 }
 
-fn Search.is_separable(edit self, candidates: [Size]) -> Bool {
-  @spend(@size)
+fn Search.is_separable(edit self, candidates: [Size], ranking_steps: Int) -> Bool {
+  @spend(@size + ranking_steps)
   @replies.separator(candidates) is not none
 }
 
@@ -188,7 +203,7 @@ fn Search.try_guess(edit self, guess: Size, candidates: [Size], limit: Int) -> V
   @spend(@size)
   var depth = 1
   for part in @replies.split(guess, candidates) {
-    match @solve(part, limit - 1) {
+    match @solve(part, limit - 1, @steps_to_rank(part)) {
       :solved(below) => depth = max(depth, 1 + below)
       :stuck(knot) => return :stuck(@learn(knot, limit - 1))
     }
@@ -201,10 +216,15 @@ fn Search.try_guess(edit self, guess: Size, candidates: [Size], limit: Int) -> V
 fn Search.learn(edit self, found: List<Size>, limit: Int) -> List<Size> {
   if @known_knot(found, limit) is some(known) { return known }
   @raise_bound(limit + 1)
+  @spend(@steps_to_rank(found))
   var knot = found
   for member in found {
     if not knot.has(member) { continue }
-    if @solve(knot.filter(other => other != member), limit) is :stuck(smaller) { knot = smaller }
+    if knot.size > 96 or knot.any(secret => knot.size * @lengths[secret] > 2560) {
+      @spend(@steps_to_rank(knot))
+    }
+
+    if @solve(knot.filter(other => other != member), limit, 0) is :stuck(smaller) { knot = smaller }
   }
 
   @knots.get_or_insert(limit, Trie.new()).add(knot)

@@ -85,10 +85,27 @@ pub fn Ranking.new(table: Table, candidates: [Member]) -> Ranking {
 }
 
 fn is_quicker_to_compare(table: Table, sheet: Sheet, count: Size, longest: Size) -> Bool {
-  if count * longest > max_compared_sounds { return false }
-  if count <= max_compared_widely { return true }
-  count <= max_compared
+  if is_always_compared(count, longest) { return true }
+  count * longest <= max_compared_sounds
+    and count <= max_compared
     and sheet.tile_count() <= 2 * table.sheet(min(longest, shared_length)).tile_count()
+}
+
+fn is_always_compared(count: Size, longest: Size) -> Bool {
+  count <= max_compared_widely and count * longest <= max_compared_sounds
+}
+
+// What a search is charged for ranking these candidates. Counting takes about a step for each guess
+// and each of their sounds, and comparing a few of them takes less.
+pub fn steps_to_rank(table: Table, candidates: [Member]) -> Int {
+  sounds = candidates.sum(member => table.lexicon.lengths[member])
+  table.size() * (sounds * min(candidates.size, max_compared) / max_compared)
+}
+
+// And for narrowing their ranking. That's cheap if they're compared, but a crowd is counted afresh.
+pub fn steps_to_narrow(table: Table, candidates: [Member]) -> Int {
+  is_compared = is_always_compared(candidates.size, table.lexicon.longest(candidates))
+  if is_compared { 0 } else { steps_to_rank(table, candidates) }
 }
 
 // Returns a fresh ranking for a subset of its candidates.

@@ -12,7 +12,7 @@ import ./greedy
 import ./knots { Knot, Knots }
 import ./lexicon { Member, full_set_is_everything, is_set }
 import ./plans { Choice, Plan }
-import ./rankings { Ranking, most_promising, raised_bound }
+import ./rankings { Ranking, most_promising, raised_bound, steps_to_narrow, steps_to_rank }
 import ./replies { Table }
 import ./splits { Split }
 import ./strategies {
@@ -57,8 +57,8 @@ spec fn is_knot_in(knot: [Member], answers: [Answer], candidates: [Member], limi
     and every member in knot { candidates.has(member) }
 }
 
-// `max_steps` limits the work after the greedy plan is made. A step is a fixed measure of work, as
-// if each reply were looked up by itself. It isn't a time, so every machine finds the same plan.
+// `max_steps` limits the work after the greedy plan is made. A step is a fixed measure of work,
+// about that of comparing two sounds. It isn't a time, so every machine finds the same plan.
 pub fn run(table: Table, max_steps: Int) -> Outcome {
   require table.size() > 0
   claim needs(table.lexicon.answers, result.lower_bound)
@@ -104,6 +104,7 @@ fn Search.solve(edit self, candidates: [Member], limit: Int) -> Verdict {
     proof full_set_is_everything(candidates, @table.size())
     @opening
   } else {
+    @spend(steps_to_rank(@table, candidates))
     Ranking.new(@table, candidates)
   }
 
@@ -162,7 +163,7 @@ fn Search.is_separable(edit self, candidates: [Member]) -> Bool {
     every guess in 0..@table.size() { not separates(@table.lexicon.answers, guess, candidates) }
   }
 
-  @spend(@table.size())
+  @spend(@table.size() + steps_to_rank(@table, candidates))
   most_promising(@table, candidates).confused_pairs == 0
 }
 
@@ -282,6 +283,7 @@ fn Search.learn(edit self, found: Knot, limit: Int) -> Knot {
 
   if @known_knot(found, limit) is some(known) { return known }
   @raise_bound(found, limit)
+  @spend(steps_to_rank(@table, found))
   var knot = found, ranking = Ranking.new(@table, found)
   for member in found {
     // A member is only dropped once the rest are shown to be a knot without it.
@@ -289,6 +291,7 @@ fn Search.learn(edit self, found: Knot, limit: Int) -> Knot {
 
     var others = copy knot
     _ = others.remove(knot.find(member) else continue)
+    @spend(steps_to_narrow(@table, knot))
     verdict =
       @recall(others, limit) else @work_out(ranking.narrowed(@table, knot, others), others, limit)
     if verdict is :stuck(smaller) {

@@ -170,6 +170,13 @@ test "so they are for crowded lists, which take a long search" {
   }
 }
 
+test "so they are when a knot is too wide to compare, and is counted afresh as it's narrowed" {
+  stem = List.filled(each(500, 900), Sound { voicing: 0, place: 0, manner: 0 })
+  answers =
+    random_answers(3, 30, 1, 60).map(answer => Answer { ..answer, sounds: stem + answer.sounds })
+  expect_plain_outcome(answers, ample_steps)
+}
+
 test "so they are for lists that take several tiles, with short words or long" {
   set_time_limit(120s)
   (length, stem_count) = each((3, 20), (5, 12), (11, 12))

@@ -6,9 +6,6 @@ import resource
 import subprocess
 from pathlib import Path
 
-# A unit takes up to about 3 s of processor time. The rest is for slower machines.
-MAX_SECONDS = 15
-
 ENGLISH = Path(__file__).resolve().parent.parent / "lessons/english.txt"
 SOUNDS = ENGLISH.read_text(encoding="utf-8").split("[words]")[0]
 SYMBOLS = [line.split()[0] for line in SOUNDS.splitlines() if line and line[0] not in "#["]
@@ -31,6 +28,11 @@ def seconds_taken(text, effort):
     command = [os.environ["PROGRAM"], "--effort", str(effort)]
     subprocess.check_output(command, input=text.encode(), timeout=120)
     return resource.getrusage(resource.RUSAGE_CHILDREN).ru_utime - before
+
+
+# Builds and machines differ in speed, so the limit is a multiple of the time that the first tree
+# takes when each of 10,000 long guesses is counted in full. A unit takes up to 3 times that.
+MAX_SECONDS = 12 * seconds_taken(lesson(10000, ["CVCCVCVC"], 24, 16), 0)
 
 
 def check(*kind):

@@ -13,6 +13,10 @@ test "comments, a byte-order mark, CR LF and any kind of space are accepted" {
   expect parse(untidy) == parse("{header}one p b")
 }
 
+test "a comment ends with its line, even if that's at a lone CR" {
+  expect parse("{header}one p # easy\rtwo b\r") == parse("{header}one p\ntwo b")
+}
+
 test "case matters in a symbol, but not in a feature" {
   expect parse("{header}[sounds]\nP Voiced BILABIAL stop\n[words]\none p P")[0].sounds == [p, b]
 }

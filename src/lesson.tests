@@ -17,6 +17,26 @@ test "a comment ends with its line, even if that's at a lone CR" {
   expect parse("{header}one p # easy\rtwo b\r") == parse("{header}one p\ntwo b")
 }
 
+// All that Unicode says must end a line.
+const line_ends = ["\n", "\r\n", "\r", "\u{b}", "\u{c}", "\u{85}", "\u{2028}", "\u{2029}"]
+
+test "each line is read and counted, however it ends" (picks: List<(u8, Bool)>) {
+  var file = header.replace("\n", line_ends[picks.size % line_ends.size])
+  for at, (end, has_comment) in picks {
+    file.add("w{at} p b{if has_comment { " # b" } else { "" }}")
+    file.add(line_ends[Int(end) % line_ends.size])
+  }
+
+  expect parse(file) == List.filled_by(picks.size, at => Word { spelling: "w{at}", sounds: [p, b] })
+
+  _ = parse("{file}last") catch bad {
+    expect bad == BadLine { number: 5 + picks.size, problem: :no_sounds("last") }
+    return
+  }
+
+  panic("the mistake wasn't reported")
+}
+
 test "case matters in a symbol, but not in a feature" {
   expect parse("{header}[sounds]\nP Voiced BILABIAL stop\n[words]\none p P")[0].sounds == [p, b]
 }

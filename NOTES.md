@@ -20,4 +20,5 @@
 - Case matters in symbols and words, but not in the features' values.
 - A sound has to be listed before a word uses it. Either heading may appear more than once.
 - A repeated symbol or spelling is refused, so two pronunciations need two names, such as `read` and `read(past)`.
+- A line may end in any way that Unicode allows: LF, CR LF, CR, a vertical tab, a form feed, NEL, or a line or paragraph separator. Each counts in the line numbers.
 - Only the first mistake in a lesson is reported, with its line. A lesson with no words is refused.

@@ -53,13 +53,26 @@ const recent_bits = 9
 
 pub fn parse(file: [u8]) -> List<Word> {
   var parser = Parser {}, number = 0
-  for line in (file.strip_prefix("\u{feff}") else file).split('\n') {
+  text = with_line_feeds(file.strip_prefix("\u{feff}") else file)
+  for line in text.split('\n') {
     number += 1
     if parser.section == :words and parser.read_plain_word(line) { continue }
     parser.read_line(line) catch problem { fail BadLine { number, problem } }
   }
 
   parser.words
+}
+
+// Spreadsheets and word processors end lines in these ways too.
+const other_line_ends = ["\r\n", "\r", "\u{b}", "\u{c}", "\u{85}", "\u{2028}", "\u{2029}"]
+
+fn with_line_feeds(file: [u8]) -> List<u8> {
+  var text = copy file
+  for end in other_line_ends {
+    if text.contains(end) { text = text.replace(end, "\n") }
+  }
+
+  text
 }
 
 // Nearly every line is a new word in Latin letters, and symbols exactly as they were listed. That
@@ -155,7 +168,7 @@ inline fn read_symbols(
   true
 }
 
-inline fn is_blank(byte: u8) -> Bool { byte is ' ' | '\t' | '\r' }
+inline fn is_blank(byte: u8) -> Bool { byte is ' ' | '\t' }
 
 // The bytes of visible ASCII apart from #, and of the characters from U+00C0 to U+02FF. None of
 // those is a space or a control character, or changes when it's normalized.

@@ -79,7 +79,8 @@ test "a damaged file is read, or refused at one of its lines" (position: u8, new
 // Reads every line the slow way.
 fn plain_parse(file: [u8]) -> List<Word> {
   var parser = Parser {}
-  for at, line in (file.strip_prefix("\u{feff}") else file).split('\n').list() {
+  text = with_line_feeds(file.strip_prefix("\u{feff}") else file)
+  for at, line in text.split('\n').list() {
     parser.read_line(line) catch problem { fail BadLine { number: at + 1, problem } }
   }
 

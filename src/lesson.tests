@@ -45,6 +45,10 @@ test "the two encodings of an accent are the same" {
   expect parse("[sounds]\n\u{e3} a b c\n[words]\nan a\u{303}")[0].sounds == [p]
 }
 
+test "a soft hyphen doesn't make a feature's value a different one" {
+  expect parse("{header}[sounds]\nB voiced bi\u{ad}labial stop\n[words]\none B")[0].sounds == [b]
+}
+
 test "each mistake is reported with its line" {
   expect parse("\np a b c") fails BadLine { number: 2, problem: :no_heading }
   expect parse([0xff]) fails BadLine { number: 1, problem: :not_utf8 }

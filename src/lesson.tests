@@ -49,6 +49,42 @@ test "a soft hyphen doesn't make a feature's value a different one" {
   expect parse("{header}[sounds]\nB voiced bi\u{ad}labial stop\n[words]\none B")[0].sounds == [b]
 }
 
+// Marks that change the direction of text don't show either, but they're refused.
+fn invisible_chars() -> List<Text> {
+  List
+    .filled_by(0x11_0000, code => Char.of(u32(code)))
+    .filter_map(c => c)
+    .filter(c => unicode.is_default_ignorable(c) and not c.is_unsafe_to_print())
+    .map(c => "{c}")
+}
+
+test "a lesson means what it shows, with any invisible character in any place" {
+  set_time_limit(120s)
+  shown = "{header}[sounds]\ne\u{301} voiced bilabial stop\n[words]\none p b\ntwo \u{e9}\n"
+  places = unicode.char_indices(shown).map(((at, _)) => at) + [shown.size]
+  for index, hidden in invisible_chars() {
+    // The first few go in every place, and the thousands of others take turns.
+    for at in if index < 40 { places[..] } else { places[index % places.size..][..1] } {
+      words = parse(shown[..at] + hidden + shown[at..])
+      expect words.map(word => word.sounds) == [[p, b], [b]]
+      expect words.map(word => word.spelling.replace(hidden, "")) == ["one", "two"]
+    }
+  }
+}
+
+test "an invisible character doesn't hide a repeated symbol or spelling" {
+  set_time_limit(120s)
+  for hidden in invisible_chars() {
+    expect parse("{header}[sounds]\np{hidden} a b c") fails BadLine { number: 6, .. }
+    expect parse("{header}one p\no{hidden}ne b") fails BadLine { number: 6, .. }
+    expect parse("{header}o{hidden}ne p\none b") fails BadLine { number: 6, .. }
+  }
+}
+
+test "a spelling keeps its joiners, since they shape the letters beside them" {
+  expect parse("{header}a\u{200c}b p")[0].spelling == "a\u{200c}b"
+}
+
 test "each mistake is reported with its line" {
   expect parse("\np a b c") fails BadLine { number: 2, problem: :no_heading }
   expect parse([0xff]) fails BadLine { number: 1, problem: :not_utf8 }

@@ -18,6 +18,7 @@
 - The hardest secrets are all those that take the most guesses in the printed tree, in the lesson's order.
 - The same lesson and effort give the same output on every machine.
 - Case matters in symbols and words, but not in the features' values.
+- Invisible characters, such as soft hyphens, are ignored wherever they are, though a spelling is printed with them. Control characters and marks that change the direction of text are refused outside comments.
 - A sound has to be listed before a word uses it. Either heading may appear more than once.
 - A repeated symbol or spelling is refused, so two pronunciations need two names, such as `read` and `read(past)`.
 - A line may end in any way that Unicode allows: LF, CR LF, CR, a vertical tab, a form feed, NEL, or a line or paragraph separator. Each counts in the line numbers.

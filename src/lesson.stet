@@ -185,18 +185,29 @@ fn fields_of(line: [u8]) -> List<Text> {
     fail Problem.control_character
   }
 
-  fields
+  fields.filter(field => not visible(field).is_empty())
+}
+
+// Pasted text can hold soft hyphens and the like, so fields are compared by what they show.
+fn visible(field: Str) -> Text {
+  var shown = ""
+  for c in field.chars {
+    if not unicode.is_default_ignorable(c) { shown.push_char(c) }
+  }
+
+  unicode.nfc(shown)
 }
 
 fn Parser.read_line(edit self, line: [u8]) {
-  fields = fields_of(line)
+  typed = fields_of(line)
+  fields = typed.map(visible)
   match fields {
     [] => {}
     ["[sounds]"] => @section = :sounds
     ["[words]"] => @section = :words
     [name, ..] => match @section else fail Problem.no_heading {
       :sounds => @add_sound(name, fields[1..])
-      :words => @add_word(name, fields[1..])
+      :words => @add_word(typed[0], fields[1..])  // Some scripts need their joiners.
     }
   }
 }
@@ -223,7 +234,7 @@ fn Parser.add_word(edit self, spelling: Str, symbols: [Text]) {
   }
 
   if symbols.is_empty() { fail Problem.no_sounds(spelling) }
-  if not @spellings.add(spelling) { fail Problem.repeated_word(spelling) }
+  if not @spellings.add(visible(spelling)) { fail Problem.repeated_word(spelling) }
   sounds = symbols.map(symbol => @sounds.get(symbol) else fail Problem.unknown_sound(symbol))
   @words.push(Word { spelling, sounds })
 }

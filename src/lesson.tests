@@ -273,6 +273,8 @@ test "a field with any character in it is the same when it's read again" {
     c = Char.of(u32(code)) else continue
     fields = fields_of("{c} a{c}\u{301}") catch _ { continue }
     expect fields_of(fields.join(" ")) == fields
+    symbols = fields.map(visible)
+    expect fields_of(symbols.join(" ")).map(visible) == symbols
   }
 }
 

@@ -1,10 +1,11 @@
 # Notes
 
 ## Open questions
-- **Does guessing a sound-alike win?** No reply tells "knight" from "night", so they count as one answer, and guessing either finds both. A class that wants the very spelling has to try the rest of the group, and the stated number doesn't count those guesses.
+- **Does guessing a sound-alike win?** No reply tells "knight" from "night", so they count as one answer, and guessing either finds both. A class that wants the very spelling has to try the rest of the group, and the stated number doesn't count those guesses. With lessons/english.txt, that goes for "sheep" and "ship" too.
 - **What is the reply when the words differ in length?** Sounds are compared by position, from the start. A guessed sound past the secret's end matches in nothing. Students aren't told the secret's length, but they are told when a guess is right.
 - **May a word be guessed after it's ruled out?** Yes. Any of the teacher's words may be guessed at any turn, and no other word may.
 - **Must the table keep a separate entry for every guess and secret?** No. It has every reply, a bit for each mark, but words that agree in a feature share those bits. A reply is packed into a 16-bit integer when candidates are split or counted by it. A separate entry for each pair would take 800 MB for 20,000 words.
+- **Should the coach warn of a lesson that's valid but probably a slip?** It doesn't. A misspelled value, such as `bilabal`, is a new value that matches no other. A `#` that's meant as a word boundary, as in `ice-cream aɪ s # k ɹ i m`, starts a comment and cuts the word short. A word of three sounds that's put under `[sounds]` is read as a sound. Warnings could catch these, but would fire on some good lessons too.
 
 ## Rules that must always hold
 1. A reply says truly, for each sound of my guess, whether its voicing, place and manner match the secret's.

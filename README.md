@@ -52,7 +52,7 @@ The symbols and the features' values are yours to choose, one word each. Words m
 
 The search stops when no shallower tree is possible, or when its effort runs out, and says which. `--effort N` is 10 by default. A unit is a fixed amount of searching. It takes under a tenth of a second on a large vocabulary with many short words, and up to a second or so on others. `--effort 0` keeps the first tree.
 
-The exit code is 1 for a mistake in the lesson, 2 for a wrong option or a file that can't be read, and 3 if output was lost.
+The exit code is 1 for a mistake in the lesson, 2 for a wrong option or a file that can't be read, and 3 if output was lost. A closed pipe, as with `| head`, ends it quietly.
 
 ## How it works
 
@@ -79,11 +79,11 @@ The exit code is 1 for a mistake in the lesson, 2 for a wrong option or a file t
 | 10,000 of one to four syllables | 0.05 s | 10 MB |
 | 20,000 of one to four syllables | 0.2 to 0.5 s | 18 MB |
 
-A list that's crowded with very short words can use up all of the effort, as one of those of 20,000 does. So can thousands of words with few short ones among them, which then take up to 10 seconds. The table has room for 65,536 words that sound different. A vocabulary of that size takes about a second and 40 MB, or 20 seconds if it has no short words. Most of that is for the first tree, which `--effort` doesn't limit.
+A list that's crowded with very short words can use up all of the effort, as one of those of 20,000 does. So can thousands of words with few short ones among them, which then take up to 10 seconds. The table has room for 65,536 words that sound different. A vocabulary of that size takes about a second and 40 MB, or 20 seconds if it has no short words. Most of that is for the first tree, which `--effort` doesn't limit. The first tree is also slow if thousands of words can only be tried one by one: 6,000 such words take 100 seconds.
 
 ## What's proved and what's tested
 
-Each proof covers every lesson, from the list of words that was read to the text of each part of the report. It says nothing about a run that panics or doesn't finish.
+Each proof covers every lesson, from the list of words that was read to the text of each part of the report. It counts a group of sound-alikes as one secret, and says nothing about a run that panics or doesn't finish.
 
 Proved about the game and the tree:
 - A reply's marks say truly which features match, for each sound of the guess.
@@ -96,7 +96,7 @@ Proved about the report:
 - The drawing has a line for each of the tree's branches, with its reply, its guess and how many candidates are left.
 - The summary is made from the tree's true depth, and the total of the guesses that following it takes for each secret.
 - The hardest secrets are just those that take the most guesses, in the lesson's order, each with the guesses that lead to it.
-- When it says that no strategy has a better worst case, none does: any tree that guesses only the teacher's words takes at least as many guesses for some secret. When the search stops early, the bound that it reached is true too.
+- When it says that no strategy has a better worst case, none does: any tree that guesses only the teacher's words takes at least as many guesses for some secret. When the search stops early, the bound that it reached is true too, though printing that number is only tested.
 
 Proved about the tuned code that the bound rests on, for sets of any size and words of any length:
 - Two packed replies are equal just when a student couldn't tell those secrets apart.
@@ -109,6 +109,7 @@ Proved about the quick way to read a word's line: it either changes nothing that
 
 Only tested:
 - That the full way finds the same spelling and symbols on such a line, since that depends on Unicode's tables. The two ways are compared on every character, and on every line of up to five pieces from a set of awkward ones. The rest of reading a lesson is only tested too, apart from looking up a word's sounds.
+- That the command hands every word that it read to the proved code.
 - The wording of the summary, the verdict and the headings, the rounding of the average, the order of a guess's branches, and that the report's parts are all printed, in order. A script follows the printed tree to every secret, for lists of up to 10,000 words, and checks the hardest ones.
 - That the search finishes, and that with enough effort it finds the shallowest tree and says so. It's compared with trying every strategy, on lists of up to 110 words and words of up to 26 sounds.
 - That the effort limits the time. A script times one unit on 31 vocabularies of different kinds.

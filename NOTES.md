@@ -1,21 +1,24 @@
 # Notes
 
 ## Open questions
-- **Does guessing a sound-alike win?** No reply tells "knight" from "night", so they count as one answer, and guessing either finds both. A class that wants the very spelling has to try the rest of the group, and the stated number doesn't count those guesses. With lessons/english.txt, that goes for "sheep" and "ship" too.
-- **What is the reply when the words differ in length?** Sounds are compared by position, from the start. A guessed sound past the secret's end matches in nothing. Students aren't told the secret's length, but they are told when a guess is right.
-- **May a word be guessed after it's ruled out?** Yes. Any of the teacher's words may be guessed at any turn, and no other word may.
-- **Must the table keep a separate entry for every guess and secret?** No. It has every reply, a bit for each mark, but words that agree in a feature share those bits. A reply is packed into a 16-bit integer when candidates are split or counted by it. A separate entry for each pair would take 800 MB for 20,000 words.
-- **Should the coach warn of a lesson that's valid but probably a slip?** It doesn't. A misspelled value, such as `bilabal`, is a new value that matches no other. A `#` that's meant as a word boundary, as in `ice-cream aɪ s # k ɹ i m`, starts a comment and cuts the word short. A word of three sounds that's put under `[sounds]` is read as a sound. Warnings could catch these, but would fire on some good lessons too.
+None.
 
 ## Rules that must always hold
 1. A reply says truly, for each sound of my guess, whether its voicing, place and manner match the secret's.
 2. If I follow the tree, I reach the secret within the stated number of guesses, and some secret takes that many.
-3. Words that no reply can tell apart are listed together before the tree, and no others are.
+3. Words that no reply can tell apart are listed together before the tree, and no others are. In a game in progress, that goes for the words that are still possible.
 4. The branches under a guess divide its remaining candidates exactly, with none lost or repeated.
 5. When I'm told that no strategy can do with fewer guesses, none can.
+6. The secrets still possible are exactly those that weren't guessed and would have given every reply. With true replies, the real one is never dropped.
+7. Rules 2, 4 and 5 hold for the tree of a game in progress too, about the secrets still possible, and counting from now.
+8. The advice never gives the secret away: until a guess is right, `--secret` prints just what typing its true replies would.
 
 ## Other rules
-- The search minimizes the worst case of the whole tree. The average is only reported, and a branch with guesses to spare may not be as shallow as it could be.
+- Sound-alikes count as one secret. Guessing any of them wins if the secret is another, and rules them all out if it isn't.
+- Sounds are compared by position, from the start. A guessed sound past the secret's end matches in nothing. Students aren't told the secret's length, but they are told when a guess is right. So a guess that's typed with a reply is a wrong one, even with full marks.
+- Any of the lesson's words may be guessed at any turn, even one that's ruled out or was guessed before, and no other word may.
+- With two secrets left, the tree guesses the earlier in the lesson.
+- The search minimizes the worst case of the tree that it prints, afresh for a game in progress. The average is only reported, and a branch with guesses to spare may not be as shallow as it could be.
 - The hardest secrets are all those that take the most guesses in the printed tree, in the lesson's order.
 - The same lesson and effort give the same output on every machine.
 - Case matters in symbols and words, but not in the features' values.
@@ -24,3 +27,8 @@
 - A repeated symbol or spelling is refused, so two pronunciations need two names, such as `read` and `read(past)`.
 - A line may end in any way that Unicode allows: LF, CR LF, CR, a vertical tab, a form feed, NEL, or a line or paragraph separator. Each counts in the line numbers.
 - Only the first mistake in a lesson is reported, with its line. A lesson with no words is refused.
+- A lesson that's valid gets no warnings, even if it's probably a slip.
+- No two sounds in lessons/english.txt have the same features.
+- `--guess` and `--secret` are read as a lesson's fields are: a word's case matters, but not how its accents are encoded, its invisible characters or the kind of space. There, `#` starts no comment, and a word may start with a dash. Sound-alikes are given by any one of their spellings.
+- A mistake in the lesson is reported first, then one in `--secret`, and then the first faulty turn. That turn is refused even if no word fits the turns before it.
+- When nothing fits, a word is only suggested if it wasn't guessed at any turn, and a single V, P or M is off in all of the replies together. The same slip in two turns is two marks.

@@ -47,9 +47,9 @@ def lesson(kind, word_count, seed):
             if "".join(sounds) not in words:
                 break
         words["".join(sounds)] = sounds
-    english = (Path(__file__).parent.parent / "lessons/english.txt").read_text(encoding="utf-8")
+    english = (Path(__file__).parent / "sounds.txt").read_text(encoding="utf-8")
     lines = [f"{spelling} {' '.join(sounds)}\n" for spelling, sounds in words.items()]
-    return english.split("[words]")[0] + "[words]\n" + "".join(lines)
+    return english + "[words]\n" + "".join(lines)
 
 
 if __name__ == "__main__":

@@ -6,8 +6,8 @@ import resource
 import subprocess
 from pathlib import Path
 
-ENGLISH = Path(__file__).resolve().parent.parent / "lessons/english.txt"
-SOUNDS = ENGLISH.read_text(encoding="utf-8").split("[words]")[0]
+ENGLISH = Path(__file__).resolve().parent.parent / "bench/sounds.txt"
+SOUNDS = ENGLISH.read_text(encoding="utf-8")
 SYMBOLS = [line.split()[0] for line in SOUNDS.splitlines() if line and line[0] not in "#["]
 CONSONANTS, VOWELS = SYMBOLS[:24], SYMBOLS[24:]
 

@@ -2,7 +2,7 @@
 """Checks that $PROGRAM prints just what the coach printed for whole vocabularies before it was tuned.
 
 These are too large for the plain search in src/plain.tests, so each output is kept as a digest. The
-last has about as many words as are allowed. They use the sounds in lessons/english.txt.
+last has about as many words as are allowed. They use the sounds in bench/sounds.txt.
 """
 import hashlib
 import os

@@ -27,17 +27,17 @@ l   voiced     alveolar      lateral
 w   voiced     labiovelar    approximant
 j   voiced     palatal       approximant
 
-# A vowel's backness stands for its place, and its height for its manner. That leaves out
-# tenseness, so no reply tells "sheep" from "ship".
+# A vowel's backness stands for its place, and its height for its manner. The heights are fine
+# enough that no two sounds have the same features, so a reply tells "sheep" from "ship".
 i   voiced     front         high
-ɪ   voiced     front         high
+ɪ   voiced     front         near-high
 ɛ   voiced     front         mid
 æ   voiced     front         low
-ʌ   voiced     central       mid
+ʌ   voiced     central       low-mid
 ə   voiced     central       mid
 ɝ   voiced     central       rhotic
 u   voiced     back          high
-ʊ   voiced     back          high
+ʊ   voiced     back          near-high
 ɔ   voiced     back          mid
 ɑ   voiced     back          low
 eɪ  voiced     front         front-gliding

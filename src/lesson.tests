@@ -289,6 +289,13 @@ test "symbols that pack alike are kept apart, whichever is looked up first" {
   expect_plain_parse("{file}[words]\none {first} {second}\ntwo {second} {first}")
 }
 
+const english: [u8] = embed "../lessons/english.txt"
+
+test "no two sounds of the English lesson have the same features" {
+  sounds = parser_after(english.utf8_lossy()).sounds.values()
+  expect sounds.size == 40 and Set.of(sounds).size == sounds.size
+}
+
 test "each mistake has its own message" {
   problems: List<Problem> = [
     :not_utf8,

@@ -1,6 +1,6 @@
 // Gathers the words that no reply can tell apart. The rest of the program treats each group as one
 // answer, and names it by its position in the list.
-import ./game { Marks, Sound, true_reply }
+import ./game { Marks, Reply, Sound, true_reply }
 import ./lesson { Word }
 
 // `spelling` is the first word's, and `alikes` has those of the rest.
@@ -92,6 +92,19 @@ pub spec fn heard(answers: [Answer], guess: Int, secret: Int) -> [Marks] {
   opaque
 
   true_reply(sounds_of(answers, guess), sounds_of(answers, secret))
+}
+
+pub fn reply(answers: [Answer], guess: u16, secret: u16) -> Reply {
+  claim result == heard(answers, guess, secret)
+  claim result.size == answers[guess].sounds.size
+  claim every at, marks in result {
+    match answers[secret].sounds.get(at) {
+      some(hidden) => game.marks_are_true(marks, answers[guess].sounds[at], hidden)
+      none => marks == 0
+    }
+  }
+
+  game.reply(answers[guess].sounds, answers[secret].sounds)
 }
 
 // After this guess, a student can't tell which of the two is the secret.

@@ -1,12 +1,13 @@
 // Answers for other modules' tests.
 import random
-import ./answers { Answer, group }
+import ./answers { Answer, group, reply }
 import ./game { Sound }
 import ./lesson { Word }
 import ./lexicon { Member }
 import ./replies { Table }
 import ./search
 import ./tree { Tree }
+import ./turns { Turn }
 
 pub fn answers_of(words: [List<u8>]) -> List<Answer> {
   group(List.filled_by(words.size, i => Word { spelling: "w{i}", sounds: words[i].map(sound) }))
@@ -42,6 +43,14 @@ pub fn random_members(seed: u64, size: Size, count: Size) -> List<Member> {
   var rng = random.new(seed), members = List.filled_by(size, at => Member(at))
   rng.shuffle(edit members)
   members.first_items(count).sorted()
+}
+
+// Each number picks a guess, which is skipped if it's right.
+pub fn true_turns(answers: [Answer], secret: Member, picks: [u8]) -> List<Turn> {
+  picks
+    .map(pick => Member(Int(pick) % answers.size))
+    .filter(guess => guess != secret)
+    .map(guess => Turn { guess, reply: reply(answers, guess, secret) })
 }
 
 pub fn random_tree(seed: u64, longest: u8) -> (List<Answer>, Tree) {

@@ -1,7 +1,7 @@
 // The decision tree that gets printed. A search only proposes its guesses. The branches come from
 // the rules of the game and not from the packed table, so the claims here hold for any plan.
 import parallel
-import ./answers { Answer, heard }
+import ./answers { Answer, heard, reply }
 import ./game { Reply, bits_per_sound }
 import ./lexicon { Member, max_answers }
 import ./plans { Plan }
@@ -177,19 +177,6 @@ pub proof fn goes_down(tree: Tree, answers: [Answer], at: Int) {
     guesses_made(tree, answers, secret)
       == [tree.guess] + guesses_made(tree.branches[at].tree, answers, secret)
   }
-}
-
-fn reply(answers: [Answer], guess: Member, secret: Member) -> Reply {
-  claim result == heard(answers, guess, secret)
-  claim result.size == answers[guess].sounds.size
-  claim every at, marks in result {
-    match answers[secret].sounds.get(at) {
-      some(hidden) => game.marks_are_true(marks, answers[guess].sounds[at], hidden)
-      none => marks == 0
-    }
-  }
-
-  game.reply(answers[guess].sounds, answers[secret].sounds)
 }
 
 // The tree is exact, and its candidates are all of the answers, in order.

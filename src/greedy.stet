@@ -1,7 +1,7 @@
 // The first plan, which makes the most promising guess at every turn.
 import parallel
 import ./answers { separates }
-import ./lexicon { Member, is_set }
+import ./lexicon { Member, is_set, is_within }
 import ./plans { Choice, Plan }
 import ./rankings { Pick, most_promising, raised_bound }
 import ./replies { Table }
@@ -10,33 +10,29 @@ import ./strategies {
   inseparable_needs_three, knot_is_a_bound, needs, one_secret_needs_a_guess, two_secrets_need_two,
 }
 
-// No plan at all finds every secret in fewer guesses than `lower_bound`.
+// No plan at all finds all of the secrets in fewer guesses than `lower_bound`.
 pub data Greedy { plan: Plan, depth: Size, lower_bound: Int }
 
 // The choices for one branch of the first guess, apart from those for single candidates.
 type Branch { lower_bound: Int, choices: List<(List<Member>, Choice)> = [] }
 
 // `pick` is the most promising first guess.
-pub fn plan(table: Table, pick: Pick) -> Greedy {
-  proved require table.size() > 0
-  proved require pick.confused_pairs == 0 or every guess in 0..table.size() {
-    not separates(table.lexicon.answers, guess, table.lexicon.everything())
-  }
+pub fn plan(table: Table, secrets: [Member], pick: Pick) -> Greedy {
+  proved require secrets.size > 0 and is_set(secrets, table.size())
+  proved require pick.confused_pairs == 0
+    or every guess in 0..table.size() { not separates(table.lexicon.answers, guess, secrets) }
 
-  claim needs(table.lexicon.answers, result.lower_bound)
+  claim needs(table.lexicon.answers, secrets, result.lower_bound)
 
-  everything = table.lexicon.everything()
-  split = Split.new(table.lexicon, pick.guess, everything)
-  first_bound = opening_bound(table, everything, pick, split.parts.size)
+  split = Split.new(table.lexicon, pick.guess, secrets)
+  first_bound = opening_bound(table, secrets, pick, split.parts.size)
   crowded = split.parts[..split.parts.partition_point(part => part.size > 1)]
-  branches = parallel.map(
-    crowded,
-    part => plan_branch(table, split, pick.guess, part, everything, first_bound),
-  )
+  branches =
+    parallel.map(crowded, part => plan_branch(table, split, pick.guess, part, secrets, first_bound))
 
   var lower_bound = first_bound
-  var plan = Plan.new(everything.size), depth: Size = min(everything.size, 2)
-  var is_single = List.filled(everything.size, true)
+  var plan = Plan.new(table.size()), depth: Size = min(secrets.size, 2)
+  var is_single = List.filled(table.size(), true)
   for (below, branch) in branches {
     depth = max(depth, 1 + below)
     lower_bound = max(lower_bound, branch.lower_bound)
@@ -47,33 +43,33 @@ pub fn plan(table: Table, pick: Pick) -> Greedy {
   }
 
   // A candidate ends up in a branch by itself, unless it's guessed before then.
-  for member in everything {
+  for member in secrets {
     if is_single[member] and member != pick.guess { plan.put_single(member) }
   }
 
-  plan.put(everything, Choice { guess: pick.guess, depth })
+  plan.put(secrets, Choice { guess: pick.guess, depth })
   Greedy { plan, depth, lower_bound }
 }
 
-fn opening_bound(table: Table, everything: [Member], pick: Pick, branch_count: Size) -> Int {
-  proved require everything.size > 0 and is_set(everything, table.size())
+fn opening_bound(table: Table, secrets: [Member], pick: Pick, branch_count: Size) -> Int {
+  proved require secrets.size > 0 and is_set(secrets, table.size())
   proved require pick.confused_pairs == 0
-    or every guess in 0..table.size() { not separates(table.lexicon.answers, guess, everything) }
-  claim result >= 1 and needs(table.lexicon.answers, result)
+    or every guess in 0..table.size() { not separates(table.lexicon.answers, guess, secrets) }
+  claim result >= 1 and needs(table.lexicon.answers, secrets, result)
 
   spec answers = table.lexicon.answers
-  if everything.size == 1 {
-    proof one_secret_needs_a_guess(answers, everything)
+  if secrets.size == 1 {
+    proof one_secret_needs_a_guess(answers, secrets)
     return 1
   }
 
   if pick.confused_pairs == 0 {
-    proof two_secrets_need_two(answers, everything[0], everything[1])
+    proof two_secrets_need_two(answers, secrets[0], secrets[1])
     return 2
   }
 
-  proof inseparable_needs_three(answers, everything)
-  bound = raised_bound(table, everything, branch_count, 3)
+  proof inseparable_needs_three(answers, secrets)
+  bound = raised_bound(table, secrets, branch_count, 3)
   bound
 }
 
@@ -83,42 +79,48 @@ fn plan_branch(
   split: Split,
   guess: Member,
   part: Part,
-  everything: [Member],
+  secrets: [Member],
   lower_bound: Int,
 ) -> (Size, Branch) {
-  proved require is_set(everything, table.size())
-    and split.is_by(table.lexicon.answers, guess, everything)
+  proved require is_set(secrets, table.size())
+    and split.is_by(table.lexicon.answers, guess, secrets)
     and split.parts.has(part)
-  proved require lower_bound >= 1 and needs(table.lexicon.answers, lower_bound)
-  claim needs(table.lexicon.answers, result.1.lower_bound)
+  proved require lower_bound >= 1 and needs(table.lexicon.answers, secrets, lower_bound)
+  claim needs(table.lexicon.answers, secrets, result.1.lower_bound)
 
   var branch = Branch { lower_bound }
-  (branch.choose(table, split.members(part, everything)), branch)
+  (branch.choose(table, proof_only(secrets), split.members(part, secrets)), branch)
 }
 
 // Returns the depth.
-fn Branch.choose(edit self, table: Table, take candidates: List<Member>) -> Size {
+fn Branch.choose(
+  edit self,
+  table: Table,
+  secrets: ProofOnly<List<Member>>,
+  take candidates: List<Member>,
+) -> Size {
   proved require is_set(candidates, table.size())
+    and is_within(candidates, secrets)
     and @lower_bound >= 1
-    and needs(table.lexicon.answers, @lower_bound)
-  claim @lower_bound >= 1 and needs(table.lexicon.answers, @lower_bound)
+    and needs(table.lexicon.answers, secrets, @lower_bound)
+  claim @lower_bound >= 1 and needs(table.lexicon.answers, secrets, @lower_bound)
 
   pick = most_promising(table, candidates)
   var depth: Size = 2
   if pick.confused_pairs > 0 {
     split = Split.new(table.lexicon, pick.guess, candidates)
     @lower_bound = raised_bound(table, candidates, split.parts.size, @lower_bound)
-    prove needs(table.lexicon.answers, @lower_bound) by {
+    prove needs(table.lexicon.answers, secrets, @lower_bound) by {
       if @lower_bound != old @lower_bound {
-        knot_is_a_bound(table.lexicon.answers, candidates, @lower_bound - 1)
+        knot_is_a_bound(table.lexicon.answers, candidates, @lower_bound - 1, secrets)
       }
     }
 
     for part in split.parts {
-      invariant @lower_bound >= 1 and needs(table.lexicon.answers, @lower_bound)
+      invariant @lower_bound >= 1 and needs(table.lexicon.answers, secrets, @lower_bound)
 
       if part.size > 1 {
-        depth = max(depth, 1 + @choose(table, split.members(part, candidates)))
+        depth = max(depth, 1 + @choose(table, secrets, split.members(part, candidates)))
       }
     }
   }

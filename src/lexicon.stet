@@ -127,12 +127,8 @@ pub spec fn is_set(members: [Member], answer_count: Int) -> Bool {
   }
 }
 
-// A set that's as large as the lexicon has all of it.
-pub proof fn full_set_is_everything(members: [Member], answer_count: Int) {
-  require is_set(members, answer_count), members.size == answer_count
-  claim every at, member in members { member == at }
-
-  prove every at in 0..members.size { members[at] >= at }
+pub spec fn is_within(members: [Member], others: [Member]) -> Bool {
+  every member in members { others.has(member) }
 }
 
 pub inline fn block_count(length: Size) -> Size { max(length.ceil_div(sounds_per_block), 1) }

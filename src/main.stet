@@ -49,8 +49,10 @@ fn read_answers(path: Path?) -> List<Answer> {
 fn run(options: Options) {
   answers = read_answers(options.file?.path())
   print([report.sound_alikes(answers), "\n"])
-  outcome = search.run(Table.new(answers), Int(options.effort) * steps_per_effort)
-  tree = Tree.new(answers, outcome.plan)
+  table = Table.new(answers)
+  secrets = table.lexicon.everything()
+  outcome = search.run(table, secrets, Int(options.effort) * steps_per_effort)
+  tree = Tree.new(answers, outcome.plan, secrets)
   print([report.summary(tree, answers), report.verdict(tree, answers, outcome.lower_bound), "\n"])
   print(outline.draw(tree, answers))
   print(["\n", report.hardest_secrets(tree, answers)])

@@ -6,7 +6,7 @@ test "a guess that can't be the secret is marked, and a margin shows what's stil
   var plan = Plan.new(4)
   plan.put([0, 1, 2, 3], Choice { guess: 0, depth: 3 })
   plan.put([1, 2], Choice { guess: 3, depth: 2 })
-  expect draw(Tree.new(answers, plan), answers).join("").lines()[3..] == [
+  expect draw(Tree.new(answers, plan, [0, 1, 2, 3]), answers).join("").lines()[3..] == [
     "Start with w0  (4 left)",
     "├─ V.M → w3  (2 left, just for the clue)",
     "│  ├─ .PM → w1",

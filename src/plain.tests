@@ -115,7 +115,7 @@ type Search {
   knots: Map<Int, Trie> = Map(),
 }
 
-pub fn run(answers: [Answer], max_steps: Int) -> Outcome {
+pub fn run(answers: [Answer], secrets: [Size], max_steps: Int) -> Outcome {
   var search = Search {
     replies: Replies.new(answers),
     size: answers.size,
@@ -123,17 +123,16 @@ pub fn run(answers: [Answer], max_steps: Int) -> Outcome {
     steps_left: max_steps,
   }
 
-  everything = search.replies.guesses()
-  var depth = search.choose_greedily(everything)
+  var depth = search.choose_greedily(secrets)
   while search.lower_bound < depth {
-    verdict = search.solve(everything, depth - 1, 0) catch OutOfSteps(_) { break }
+    verdict = search.solve(secrets, depth - 1, 0) catch OutOfSteps(_) { break }
     match verdict {
       :solved(shallower) => depth = shallower
       :stuck(_) => search.raise_bound(depth)
     }
   }
 
-  var guesses = Map<List<Size>, Size>(), pending: List<List<Size>> = [everything]
+  var guesses = Map<List<Size>, Size>(), pending: List<List<Size>> = [secrets]
   while pending.pop() is some(candidates) {
     choice = search.choices.get(candidates) else panic("the plan covers every branch")
     guesses[candidates] = choice.guess
@@ -154,8 +153,9 @@ fn Search.choose_greedily(edit self, candidates: [Size]) -> Int {
   depth
 }
 
+// No guess tells all of these candidates apart, so they need at least three.
 fn Search.most_promising(edit self, candidates: [Size]) -> Size {
-  @raise_bound(@replies.counting_bound(candidates))
+  @raise_bound(max(@replies.counting_bound(candidates), 3))
   @replies.ranked(candidates)[0]
 }
 

@@ -53,8 +53,8 @@ const unbeatable = "No strategy has a better worst case.\n"
 
 pub fn verdict(tree: Tree, answers: [Answer], lower_bound: Int) -> Text {
   require lower_bound <= tree.depth
-  proved require is_whole(tree, answers) and needs(answers, lower_bound)
-  claim if result == unbeatable { needs(answers, tree.depth) }
+  proved require is_whole(tree, answers) and needs(answers, tree.candidates, lower_bound)
+  claim if result == unbeatable { needs(answers, tree.candidates, tree.depth) }
   claim (result == unbeatable) == (lower_bound == tree.depth)
 
   if lower_bound == tree.depth { return unbeatable }

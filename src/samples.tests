@@ -38,6 +38,8 @@ pub fn crowded_answers(seed: u64, count: Size, length: Size, stem_count: Size) -
   }))
 }
 
+pub fn all_of(answers: [Answer]) -> List<Member> { List.filled_by(answers.size, at => Member(at)) }
+
 // Returns `count` of the first `size` answers, or all of them if there are fewer.
 pub fn random_members(seed: u64, size: Size, count: Size) -> List<Member> {
   var rng = random.new(seed), members = List.filled_by(size, at => Member(at))
@@ -55,6 +57,7 @@ pub fn true_turns(answers: [Answer], secret: Member, picks: [u8]) -> List<Turn> 
 
 pub fn random_tree(seed: u64, longest: u8) -> (List<Answer>, Tree) {
   answers = random_answers(seed, 30, 1 + longest % 50, 1 + longest % 5)
-  tree = Tree.new(answers, search.run(Table.new(answers), 0).plan)
+  secrets = all_of(answers)
+  tree = Tree.new(answers, search.run(Table.new(answers), secrets, 0).plan, secrets)
   (answers, tree)
 }

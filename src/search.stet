@@ -10,7 +10,7 @@
 import ./answers { Answer, leaves_whole, separates }
 import ./greedy
 import ./knots { Knot, Knots }
-import ./lexicon { Member, full_set_is_everything, is_set }
+import ./lexicon { Member, is_set, is_within }
 import ./plans { Choice, Plan }
 import ./rankings { Ranking, most_promising, raised_bound, steps_to_narrow, steps_to_rank }
 import ./replies { Table }
@@ -20,7 +20,7 @@ import ./strategies {
   needs, no_guess_is_left, whole_knot_rules_out,
 }
 
-// No plan at all finds every secret in fewer guesses than `lower_bound`.
+// No plan at all finds all of the secrets in fewer guesses than `lower_bound`.
 pub data Outcome { plan: Plan, lower_bound: Int, steps_left: Int }
 
 type Verdict = solved(depth: Int) | stuck(Knot)
@@ -32,14 +32,15 @@ const steps_per_set = 500
 
 type Search {
   table: read Table,
-  opening: Ranking,  // The ranking for all of the answers, which is by far the dearest to make.
+  secrets: [Member],
+  opening: Ranking,  // The ranking for all of the secrets, which is by far the dearest to make.
   steps_left: Int,
   lower_bound: Int,
   plan: Plan,
   knots: Knots = Knots.new(),
 }
-  claim @opening.is_fresh(@table, @table.lexicon.everything())
-  claim needs(@table.lexicon.answers, @lower_bound)
+  claim @opening.is_fresh(@table, @secrets)
+  claim needs(@table.lexicon.answers, @secrets, @lower_bound)
   claim every (limit, knot) in @knots.added {
     is_set(knot, @table.size()) and is_knot(@table.lexicon.answers, knot, limit)
   }
@@ -57,19 +58,22 @@ spec fn is_knot_in(knot: [Member], answers: [Answer], candidates: [Member], limi
     and every member in knot { candidates.has(member) }
 }
 
+// Any of the table's words may be guessed, whether or not it's one of the secrets.
+//
 // `max_steps` limits the work after the greedy plan is made. A step is a fixed measure of work,
 // about that of comparing two sounds. It isn't a time, so every machine finds the same plan.
-pub fn run(table: Table, max_steps: Int) -> Outcome {
-  require table.size() > 0
-  claim needs(table.lexicon.answers, result.lower_bound)
+pub fn run(table: Table, secrets: [Member], max_steps: Int) -> Outcome {
+  require secrets.size > 0
+  proved require is_set(secrets, table.size())
+  claim needs(table.lexicon.answers, secrets, result.lower_bound)
 
-  everything = table.lexicon.everything()
-  var opening = Ranking.new(table, everything)
-  first =
-    greedy.plan(table, opening.best(table, everything) else panic("no guess has been withdrawn"))
+  var opening = Ranking.new(table, secrets)
+  pick = opening.best(table, secrets) else panic("no guess has been withdrawn")
+  first = greedy.plan(table, secrets, pick)
   var depth: Int = first.depth
   var search = Search {
     table,
+    secrets,
     opening,
     steps_left: max_steps,
     lower_bound: first.lower_bound,
@@ -77,7 +81,7 @@ pub fn run(table: Table, max_steps: Int) -> Outcome {
   }
 
   while search.lower_bound < depth {
-    verdict = search.solve(everything, depth - 1) catch OutOfSteps(_) { break }
+    verdict = search.solve(secrets, depth - 1) catch OutOfSteps(_) { break }
     match verdict {
       :solved(shallower) => depth = shallower
       :stuck(knot) => search.raise_bound(knot, depth - 1)
@@ -88,20 +92,19 @@ pub fn run(table: Table, max_steps: Int) -> Outcome {
 }
 
 fn Search.raise_bound(edit self, knot: [Member], limit: Int) {
-  proved require is_set(knot, @table.size()) and is_knot(@table.lexicon.answers, knot, limit)
+  proved require is_within(knot, @secrets) and is_knot(@table.lexicon.answers, knot, limit)
 
-  proof knot_is_a_bound(@table.lexicon.answers, knot, limit)  // The whole lesson holds this knot.
+  proof knot_is_a_bound(@table.lexicon.answers, knot, limit, @secrets)
   @lower_bound = max(@lower_bound, limit + 1)
 }
 
 // Looks for a plan that finds each of the candidates within `limit` guesses.
 fn Search.solve(edit self, candidates: [Member], limit: Int) -> Verdict {
-  proved require is_set(candidates, @table.size())
+  proved require is_set(candidates, @table.size()) and is_within(candidates, @secrets)
   claim if succeeds { is_true(result, @table.lexicon.answers, candidates, limit) }
 
   if @recall(candidates, limit) is some(verdict) { return verdict }
-  ranking = if candidates.size == @table.size() {
-    proof full_set_is_everything(candidates, @table.size())
+  ranking = if candidates == @secrets {
     @opening
   } else {
     @spend(steps_to_rank(@table, candidates))
@@ -123,7 +126,7 @@ inline fn Search.recall(edit self, candidates: [Member], limit: Int) -> Verdict?
 
 fn Search.work_out(edit self, take ranking: Ranking, candidates: [Member], limit: Int) -> Verdict {
   require limit >= 2
-  proved require ranking.is_fresh(@table, candidates)
+  proved require ranking.is_fresh(@table, candidates) and is_within(candidates, @secrets)
   claim if succeeds { is_true(result, @table.lexicon.answers, candidates, limit) }
 
   @spend(@table.size())
@@ -175,7 +178,9 @@ fn Search.try_guesses(
   candidates: [Member],
   limit: Int,
 ) -> Verdict {
-  proved require limit >= 2 and ranking.is_fresh(@table, candidates)
+  proved require limit >= 2
+    and ranking.is_fresh(@table, candidates)
+    and is_within(candidates, @secrets)
   claim if succeeds { is_true(result, @table.lexicon.answers, candidates, limit) }
 
   spec answers = @table.lexicon.answers
@@ -257,6 +262,7 @@ fn Search.try_guess(
   limit: Int,
 ) -> Verdict {
   proved require is_set(candidates, @table.size())
+    and is_within(candidates, @secrets)
     and split.is_by(@table.lexicon.answers, guess, candidates)
   claim if succeeds {
     is_true(result, @table.lexicon.answers, candidates, limit - 1)
@@ -278,7 +284,7 @@ fn Search.try_guess(
 
 // Drops each member that the knot can do without, so that it turns up in more sets, and keeps it.
 fn Search.learn(edit self, found: Knot, limit: Int) -> Knot {
-  proved require is_set(found, @table.size()) and is_knot(@table.lexicon.answers, found, limit)
+  proved require is_knot_in(found, @table.lexicon.answers, @secrets, limit)
   claim if succeeds { is_knot_in(result, @table.lexicon.answers, found, limit) }
 
   if @known_knot(found, limit) is some(known) { return known }

@@ -1,7 +1,7 @@
 import ./answers { Answer }
 import ./game { Sound }
 import ./plain
-import ./samples { answers_of, crowded_answers, random_answers }
+import ./samples { all_of, answers_of, crowded_answers, random_answers, random_members }
 import ./tree { Tree }
 
 const ample_steps = 1 << 40
@@ -64,8 +64,12 @@ fn Player.new(answers: [Answer]) -> Player {
 
 // Returns the search's lower bound, and the depth of its tree.
 fn bounds(answers: [Answer], max_steps: Int) -> (Int, Int) {
-  outcome = run(Table.new(answers), max_steps)
-  (outcome.lower_bound, Tree.new(answers, outcome.plan).depth)
+  bounds_among(answers, all_of(answers), max_steps)
+}
+
+fn bounds_among(answers: [Answer], secrets: [Member], max_steps: Int) -> (Int, Int) {
+  outcome = run(Table.new(answers), secrets, max_steps)
+  (outcome.lower_bound, Tree.new(answers, outcome.plan, secrets).depth)
 }
 
 test "the search finds the model's depth, even where the greedy plan doesn't" {
@@ -106,6 +110,39 @@ test "so it does for longer lists of crowded words, on both sides of each edge o
   expect improved >= 3 and refuted >= 10
 }
 
+test "so it does when only some of the words can be the secret, and the others give clues" {
+  set_time_limit(120s)
+  var improved = 0, refuted = 0, easier = 0
+  for seed in 0..240 {
+    answers = if seed % 2 == 0 {
+      random_answers(u64(seed), 50, 1 + seed % 3, u8(20 + seed % 61))
+    } else {
+      crowded_answers(u64(seed), 50, 1 + seed % 7, 2)
+    }
+
+    secrets = random_members(u64(seed), answers.size, 1 + seed % 37)
+    (lower_bound, depth) = bounds_among(answers, secrets, ample_steps)
+    var player = Player.new(answers)
+    left = secrets.map(secret => Int(secret))
+    expect lower_bound == depth
+    expect player.can_win(left, depth) and (depth == 1 or not player.can_win(left, depth - 1))
+
+    (counted, greedy) = bounds_among(answers, secrets, 0)
+    expect counted <= depth <= greedy
+    improved += Int(depth < greedy)
+    refuted += Int(counted < depth)
+    easier += Int(depth < bounds(secrets.map(secret => answers[secret]), ample_steps).1)
+  }
+
+  expect improved >= 3 and refuted >= 20 and easier >= 10
+}
+
+test "with two secrets, the earlier is guessed" (seed: u64) {
+  answers = answers_of(List.filled_by(30, at => [u8(at % 7), u8(at)]))
+  secrets = random_members(seed, answers.size, 2)
+  expect run(Table.new(answers), secrets, ample_steps).plan.get(secrets)?.guess == secrets[0]
+}
+
 test "wherever the effort runs out, the plan is whole and the bound is true" (
   seed: u64,
   steps: u16,
@@ -119,16 +156,18 @@ test "the model can't solve a knot, but can without any one member" (seed: u64) 
   answers = random_answers(seed, 16, 1, 70)
   words = answers.map(answer => answer.sounds)
   table = Table.new(answers)
+  everything = table.lexicon.everything()
   var search = Search {
     table,
-    opening: Ranking.new(table, table.lexicon.everything()),
+    secrets: everything,
+    opening: Ranking.new(table, everything),
     steps_left: ample_steps,
     lower_bound: 1,
     plan: Plan.new(table.size()),
   }
 
   for limit in [4, 3, 2] {
-    :stuck(found) = search.solve(table.lexicon.everything(), limit) else continue
+    :stuck(found) = search.solve(everything, limit) else continue
     secrets = search.learn(found, limit).map(member => words[member])
     expect not can_win(words, secrets, limit)
     expect secrets.all(spared => can_win(words, secrets.filter(other => other != spared), limit))
@@ -146,10 +185,14 @@ fn add_guesses(edit guesses: Map<List<Size>, Size>, tree: Tree) {
 }
 
 fn expect_plain_outcome(answers: [Answer], max_steps: Int) {
-  outcome = run(Table.new(answers), max_steps)
+  expect_plain_outcome_among(answers, all_of(answers), max_steps)
+}
+
+fn expect_plain_outcome_among(answers: [Answer], secrets: [Member], max_steps: Int) {
+  outcome = run(Table.new(answers), secrets, max_steps)
   var guesses = Map<List<Size>, Size>()
-  add_guesses(edit guesses, Tree.new(answers, outcome.plan))
-  expect plain.run(answers, max_steps)
+  add_guesses(edit guesses, Tree.new(answers, outcome.plan, secrets))
+  expect plain.run(answers, secrets.map(secret => Size(secret)), max_steps)
     == plain.Outcome { guesses, lower_bound: outcome.lower_bound, steps_left: outcome.steps_left }
 }
 
@@ -183,4 +226,14 @@ test "so they are for lists that take several tiles, with short words or long" {
   answers = crowded_answers(1, 2600, length, stem_count)
   expect answers.size > 1024
   expect_plain_outcome(answers, 3_000_000)
+}
+
+test "so they are when only some of the words can be the secret" (
+  seed: u64,
+  shape: [u8; 4],
+  steps: u16?,
+) {
+  answers = random_answers(seed, 1 + shape[0] % 40, 1 + shape[1] % 7, max(shape[2], 1))
+  secrets = random_members(seed, answers.size, 1 + shape[3] % 30)
+  expect_plain_outcome_among(answers, secrets, steps.map(few => Int(few)) else 1_000_000)
 }

@@ -1,9 +1,9 @@
 // What no strategy can do, and why. These are the reasons that the search relies on when it says
 // that a tree can't be beaten. A *strategy* is any tree at all, however it was made.
 import ./answers { Answer, confuses, heard, leaves_whole, separates }
-import ./lexicon { Member, is_set }
+import ./lexicon { Member, is_set, is_within }
 import ./splits { branch_count, starts_branch }
-import ./tree { Tree, goes_down, guesses_made, is_exact, is_whole }
+import ./tree { Tree, goes_down, guesses_made, is_exact }
 
 // A student who follows the strategy guesses only the teacher's words, and is right within `limit`.
 pub spec fn finds(strategy: Tree, answers: [Answer], secret: Member, limit: Int) -> Bool {
@@ -15,14 +15,12 @@ pub spec fn finds(strategy: Tree, answers: [Answer], secret: Member, limit: Int)
     and every guess in guesses { guess < answers.size }
 }
 
-// Every strategy takes at least this many guesses for some secret.
-pub spec fn needs(answers: [Answer], guesses: Int) -> Bool {
+// Every strategy takes at least this many guesses for one of the secrets.
+pub spec fn needs(answers: [Answer], secrets: [Member], guesses: Int) -> Bool {
   opaque
 
   every strategy: Tree {
-    any secret: Member {
-      secret < answers.size and not finds(strategy, answers, secret, guesses - 1)
-    }
+    any secret in secrets { not finds(strategy, answers, secret, guesses - 1) }
   }
 }
 
@@ -46,13 +44,10 @@ pub spec fn is_ruled_out(answers: [Answer], guess: Int, secrets: [Member], limit
 
 // The printed tree is a strategy like any other, so a true bound is never above its depth.
 pub proof fn bound_is_within_depth(tree: Tree, answers: [Answer], bound: Int) {
-  require is_whole(tree, answers), needs(answers, bound)
+  require is_exact(tree, answers), needs(answers, tree.candidates, bound)
   claim bound <= tree.depth
 
-  prove every secret: Member {
-    if secret < answers.size { finds(tree, answers, secret, tree.depth) }
-  } by {
-    prove tree.candidates[secret] == secret
+  prove every secret in tree.candidates { finds(tree, answers, secret, tree.depth) } by {
     exact_tree_finds(tree, answers, secret)
   }
 }
@@ -81,9 +76,9 @@ proof fn first_turn(strategy: Tree, answers: [Answer], secret: Member, limit: In
           and finds(strategy.branches[at].tree, answers, secret, limit - 1)))
 }
 
-pub proof fn knot_is_a_bound(answers: [Answer], knot: [Member], limit: Int) {
-  require is_knot(answers, knot, limit), every member in knot { member < answers.size }
-  claim needs(answers, limit + 1)
+pub proof fn knot_is_a_bound(answers: [Answer], knot: [Member], limit: Int, secrets: [Member]) {
+  require is_knot(answers, knot, limit), is_within(knot, secrets)
+  claim needs(answers, secrets, limit + 1)
 }
 
 // A set that holds a knot is one too, and so it is for any lower limit.

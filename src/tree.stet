@@ -3,7 +3,7 @@
 import parallel
 import ./answers { Answer, heard, reply }
 import ./game { Reply, bits_per_sound }
-import ./lexicon { Member, max_answers }
+import ./lexicon { Member }
 import ./plans { Plan }
 
 // `depth` is the most guesses that any candidate takes, counting this one. The branches
@@ -12,14 +12,7 @@ pub data Tree { candidates: List<Member>, guess: Member, depth: Int, branches: L
 
 pub data Branch { reply: Reply, tree: Tree }
 
-pub fn Tree.new(answers: [Answer], plan: Plan) -> Tree {
-  require 0 < answers.size <= max_answers
-  claim is_whole(result, answers)
-
-  grow(answers, plan, List.filled_by(answers.size, secret => Member(secret)))
-}
-
-fn grow(answers: [Answer], plan: Plan, candidates: [Member]) -> Tree {
+pub fn Tree.new(answers: [Answer], plan: Plan, candidates: [Member]) -> Tree {
   proved require candidates.size > 0 and every secret in candidates { secret < answers.size }
   claim is_exact(result, answers) and result.candidates == candidates
 
@@ -34,8 +27,11 @@ fn grow(answers: [Answer], plan: Plan, candidates: [Member]) -> Tree {
     part.1.size > 0 and every secret in part.1 { secret < answers.size }
   }
 
-  branches =
-    parallel.map(parts, ((told, part)) => Branch { reply: told, tree: grow(answers, plan, part) })
+  branches = parallel.map(parts, ((told, part)) => Branch {
+    reply: told,
+    tree: Tree.new(answers, plan, part),
+  })
+
   prove every at in 0..parts.size {
     branches[at].reply == parts[at].0
       and branches[at].tree.candidates == parts[at].1

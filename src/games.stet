@@ -1,8 +1,8 @@
 // Sums up the games that a tree leads to. Playing each of them would be slow, since a guess may
 // have thousands of branches, so these walk the tree once, and are proved to give the same answers.
 import ./answers { Answer, heard }
-import ./lexicon { Member }
-import ./tree { Tree, depth_is_true, goes_down, guesses_made, is_exact, is_whole }
+import ./lexicon { Member, is_set }
+import ./tree { Tree, depth_is_true, goes_down, guesses_made, is_exact }
 
 // Each guess is made once for each of its candidates.
 pub fn total_guesses(tree: Tree, answers: [Answer]) -> Int {
@@ -81,7 +81,7 @@ proof fn branches_add_up(tree: Tree, answers: [Answer], count: Int) {
 
 // Returns the guesses of each game that lasts the tree's whole depth, in the order of the secrets.
 pub fn hardest_games(tree: Tree, answers: [Answer]) -> List<List<Member>> {
-  proved require is_whole(tree, answers)
+  proved require is_exact(tree, answers) and is_set(tree.candidates, answers.size)
   claim result == tree.candidates
     .filter(secret => is_hardest(tree, answers, secret))
     .map(secret => guesses_made(tree, answers, secret))

@@ -6,12 +6,13 @@ import io
 import system
 import ./answers { Answer, all_sound_different, group }
 import ./lesson
-import ./lexicon { max_answers }
+import ./lexicon { Member, max_answers }
 import ./outline
 import ./replies { Table }
 import ./report
 import ./search
 import ./tree { Tree }
+import ./turns { Turn, are_left, remaining }
 
 const steps_per_effort = 1_000_000_000
 
@@ -49,13 +50,22 @@ fn read_answers(path: Path?) -> List<Answer> {
 fn run(options: Options) {
   answers = read_answers(options.file?.path())
   print([report.sound_alikes(answers), "\n"])
-  table = Table.new(answers)
-  secrets = table.lexicon.everything()
-  outcome = search.run(table, secrets, Int(options.effort) * steps_per_effort)
+  advise(answers, [], remaining(answers, []).secrets, options.effort)
+}
+
+// Prints the strategy for the secrets that the turns leave.
+fn advise(answers: [Answer], turns: [Turn], secrets: [Member], effort: u32) {
+  proved require all_sound_different(answers) and are_left(secrets, answers, turns)
+
+  outcome = search.run(Table.new(answers), secrets, Int(effort) * steps_per_effort)
   tree = Tree.new(answers, outcome.plan, secrets)
-  print([report.summary(tree, answers), report.verdict(tree, answers, outcome.lower_bound), "\n"])
-  print(outline.draw(tree, answers))
-  print(["\n", report.hardest_secrets(tree, answers)])
+  print([
+    report.summary(tree, answers, turns),
+    report.verdict(tree, answers, turns, outcome.lower_bound),
+    "\n",
+  ])
+  print(outline.draw(tree, answers, turns))
+  print(["\n", report.hardest_secrets(tree, answers, turns)])
 }
 
 fn print(pieces: [Text]) {

@@ -3,6 +3,7 @@ import parallel
 import ./answers { Answer, name_of }
 import ./game { Marks, manner_mark, place_mark, voicing_mark }
 import ./tree { Branch, Tree, is_whole }
+import ./turns { Turn }
 
 const legend = """
   A reply has three marks for each sound of the guess: V, P and M if its voicing,
@@ -14,14 +15,14 @@ const legend = """
 const branches_per_job = 256
 
 // Returns the text in pieces.
-pub fn draw(tree: Tree, answers: [Answer]) -> List<Text> {
-  proved require is_whole(tree, answers)
+pub fn draw(tree: Tree, answers: [Answer], turns: [Turn]) -> List<Text> {
+  proved require is_whole(tree, answers, turns)
   claim result.flat_map(piece => piece.bytes)
-    == "{legend}\nStart with "
+    == "{legend}\n{first_words(turns)} "
       + guess_line(tree, answers)
       + branch_lines(tree, answers, [], tree.branches.size)
 
-  var top = "{legend}\nStart with "
+  var top = "{legend}\n{first_words(turns)} "
   add_guess(edit top, tree, answers)
   count = tree.branches.size
   var pieces = parallel.filled_by(count.ceil_div(branches_per_job), job => {
@@ -35,6 +36,10 @@ pub fn draw(tree: Tree, answers: [Answer]) -> List<Text> {
 
   pieces.insert(0, top)
   pieces
+}
+
+fn first_words(turns: [Turn]) -> Text {
+  if turns.is_empty() { "Start with" } else { "Go on with" }
 }
 
 // The lines of the first `count` branches, each followed by those below it.

@@ -4,6 +4,7 @@ import ./lexicon { Member }
 import ./games { hardest_games, is_hardest, total_guesses }
 import ./strategies { needs }
 import ./tree { Tree, guesses_made, is_whole }
+import ./turns { Turn }
 
 const all_distinct = "Every word can be told apart from the others.\n"
 const alikes_heading = "No reply can tell these words apart, so each line counts as one secret:\n"
@@ -33,27 +34,35 @@ spec fn alikes_line(answer: Answer) -> List<u8> {
   if answer.alikes.is_empty() { [] } else { "  ".bytes + answer.name() + "\n".bytes }
 }
 
-pub fn summary(tree: Tree, answers: [Answer]) -> Text {
-  proved require is_whole(tree, answers)
+pub fn summary(tree: Tree, answers: [Answer], turns: [Turn]) -> Text {
+  proved require is_whole(tree, answers, turns)
   claim any total: Int {
     total == tree.candidates.sum(secret => guesses_made(tree, answers, secret).size)
-      and result == summary_text(tree.depth, total, answers.size)
+      and result == summary_text(tree.depth, total, tree.candidates.size, turns)
   }
 
-  summary_text(tree.depth, total_guesses(tree, answers), answers.size)
+  summary_text(tree.depth, total_guesses(tree, answers), tree.candidates.size, turns)
 }
 
-fn summary_text(depth: Int, total: Int, secret_count: Size) -> Text {
+fn summary_text(depth: Int, total: Int, secret_count: Size, turns: [Turn]) -> Text {
   average = F64(total) / F64(secret_count)
-  "Every secret is found within {depth.with_noun("guess", "guesses")}. "
+  "Every secret is found within {guess_count(depth, turns)}. "
     + "The average over {secret_count.with_noun("secret", "secrets")} is {average.to_fixed(2)}.\n"
+}
+
+fn guess_count(count: Int, turns: [Turn]) -> Text {
+  if turns.is_empty() {
+    count.with_noun("guess", "guesses")
+  } else {
+    count.with_noun("more guess", "more guesses")
+  }
 }
 
 const unbeatable = "No strategy has a better worst case.\n"
 
-pub fn verdict(tree: Tree, answers: [Answer], lower_bound: Int) -> Text {
+pub fn verdict(tree: Tree, answers: [Answer], turns: [Turn], lower_bound: Int) -> Text {
   require lower_bound <= tree.depth
-  proved require is_whole(tree, answers) and needs(answers, tree.candidates, lower_bound)
+  proved require is_whole(tree, answers, turns) and needs(answers, tree.candidates, lower_bound)
   claim if result == unbeatable { needs(answers, tree.candidates, tree.depth) }
   claim (result == unbeatable) == (lower_bound == tree.depth)
 
@@ -61,20 +70,20 @@ pub fn verdict(tree: Tree, answers: [Answer], lower_bound: Int) -> Text {
   "The search stopped before ruling out a worst case as low as {lower_bound}. Try a higher --effort.\n"
 }
 
-pub fn hardest_secrets(tree: Tree, answers: [Answer]) -> Text {
-  proved require is_whole(tree, answers)
+pub fn hardest_secrets(tree: Tree, answers: [Answer], turns: [Turn]) -> Text {
+  proved require is_whole(tree, answers, turns)
   claim result
-    == hardest_heading(tree.depth)
+    == hardest_heading(tree.depth, turns)
       + tree.candidates
         .filter(secret => is_hardest(tree, answers, secret))
         .map(secret => guesses_made(tree, answers, secret))
         .flat_map(guesses => game_line(guesses, answers))
 
   games = hardest_games(tree, answers)
-  var text = hardest_heading(tree.depth)
+  var text = hardest_heading(tree.depth, turns)
   for at, guesses in games {
     invariant text
-      == hardest_heading(tree.depth) + games[..at].flat_map(done => game_line(done, answers))
+      == hardest_heading(tree.depth, turns) + games[..at].flat_map(done => game_line(done, answers))
 
     add_game(edit text, guesses, answers)
   }
@@ -82,8 +91,8 @@ pub fn hardest_secrets(tree: Tree, answers: [Answer]) -> Text {
   text
 }
 
-fn hardest_heading(depth: Int) -> Text {
-  "The hardest secrets take {depth.with_noun("guess", "guesses")}:\n"
+fn hardest_heading(depth: Int, turns: [Turn]) -> Text {
+  "The hardest secrets take {guess_count(depth, turns)}:\n"
 }
 
 // The secret, which is the last guess, and then all of the guesses.

@@ -5,6 +5,7 @@ import ./answers { Answer, heard, reply }
 import ./game { Reply, bits_per_sound }
 import ./lexicon { Member }
 import ./plans { Plan }
+import ./turns { Turn, are_left }
 
 // `depth` is the most guesses that any candidate takes, counting this one. The branches
 // have the highest reply first.
@@ -175,11 +176,10 @@ pub proof fn goes_down(tree: Tree, answers: [Answer], at: Int) {
   }
 }
 
-// The tree is exact, and its candidates are all of the answers, in order.
-pub spec fn is_whole(tree: Tree, answers: [Answer]) -> Bool {
-  is_exact(tree, answers)
-    and tree.candidates.size == answers.size
-    and every secret in 0..answers.size { tree.candidates[secret] == secret }
+// The tree is exact, and its candidates are the secrets that the turns leave, in order. With no
+// turns, that's all of the answers.
+pub spec fn is_whole(tree: Tree, answers: [Answer], turns: [Turn]) -> Bool {
+  is_exact(tree, answers) and are_left(tree.candidates, answers, turns)
 }
 
 // Every guess is one of the answers and divides its candidates exactly, and every depth is one more

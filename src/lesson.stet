@@ -176,20 +176,22 @@ const is_plain = List.filled_by(256, byte => {
   (0x21 <= byte <= 0x7e and byte != '#') or 0x80 <= byte <= 0xbf or 0xc3 <= byte <= 0xcb
 })
 
-// Splits a line at its spaces, and drops any comment. An accented letter can be encoded in two ways
-// that look the same, so the fields are normalized.
+// Splits a line at its spaces, and drops any comment.
 fn fields_of(line: [u8]) -> List<Text> {
   text = line.utf8() else fail Problem.not_utf8
-  fields = unicode.words(text.cut('#').0).map(field => unicode.nfc(field))
-  if fields.any(field => field.char_list().any(c => c.is_unsafe_to_print())) {
-    fail Problem.control_character
-  }
+  split_fields(text.cut('#').0) else fail Problem.control_character
+}
 
+// Returns none if there's a control character. An accented letter can be encoded in two ways that
+// look the same, so the fields are normalized.
+pub fn split_fields(text: Str) -> List<Text>? {
+  fields = unicode.words(text).map(field => unicode.nfc(field))
+  if fields.any(field => field.char_list().any(c => c.is_unsafe_to_print())) { return none }
   fields.filter(field => not visible(field).is_empty())
 }
 
 // Pasted text can hold soft hyphens and the like, so fields are compared by what they show.
-fn visible(field: Str) -> Text {
+pub fn visible(field: Str) -> Text {
   var shown = ""
   for c in field.chars {
     if not unicode.is_default_ignorable(c) { shown.push_char(c) }

@@ -1,0 +1,68 @@
+import ./answers { group }
+
+const lesson_text = """
+  [sounds]
+  p voiceless bilabial stop
+  s voiceless alveolar fricative
+  i voiced front high
+  [words]
+  pea p i
+  sea s i
+  see s i
+  \u{e9}e i
+  pe\u{ad}ace p i s
+  """
+
+fn parsed(guesses: [Text]) -> List<Turn> { parse(group(lesson.parse(lesson_text)), guesses) }
+
+fn refusal(guesses: [Text]) -> BadGuess? {
+  _ = parsed(guesses) catch BadGuess(bad) { return bad }
+  none
+}
+
+test "turns come in order, and any of a group's spellings names it" {
+  expect parsed(["see V.M .P.", "pea ... VPM", "sea ..M VP."]) == [
+    Turn { guess: 1, reply: [0b101, 0b010] },
+    Turn { guess: 0, reply: [0b000, 0b111] },
+    Turn { guess: 1, reply: [0b001, 0b110] },
+  ]
+}
+
+test "marks may be in either case, with any kind of space between their groups" {
+  expect parsed([each("pea v.m vpm", "pea V.m vPM", " pea\tV.M \u{a0}VPM ")])
+    == parsed(["pea V.M VPM"])
+}
+
+test "a word is found by what it shows, as in a lesson" {
+  expect parsed([each("\u{e9}e ...", "e\u{301}e ...", "\u{e9}\u{200b}e .\u{ad}..")])[0].guess == 2
+  expect parsed(["{each("peace", "pe\u{ad}ace", "pea\u{ad}ce")} ... ... ..."])[0].guess == 3
+}
+
+test "a group is just the three marks, each in its own place" {
+  bytes = ".VPMvpmx\u{e}".bytes
+  typed = [bytes[each(0..9)], bytes[each(0..9)], bytes[each(0..9)]]
+  expect parse_marks(typed)
+    == ["...", "..M", ".P.", ".PM", "V..", "V.M", "VP.", "VPM"]
+      .find_where(shown => typed.equals_no_case_ascii(shown))
+      .map(marks => Marks(marks))
+}
+
+test "the first faulty turn is refused, with its number" {
+  cases: List<(Text, Problem)> = [
+    ("", :no_word),
+    ("dog V.M VPM", :unknown_word("dog")),
+    ("Pea V.M VPM", :unknown_word("Pea")),
+    ("pea# V.M VPM", :unknown_word("pea#")),
+    ("\u{202e}pea V.M VPM", :control_character),
+    ("pea", :no_reply),
+    ("pea V.MVPM", :bad_marks("V.MVPM")),
+    ("pea VM VPM", :bad_marks("VM")),
+    ("pea V.M \u{2026}", :bad_marks("\u{2026}")),
+    ("pea V.M VPM # easy", :bad_marks("#")),
+    ("pea V.M", :wrong_group_count("pea", 2)),
+    ("see V.M VPM ...", :wrong_group_count("see", 2)),
+  ]
+  for (typed, problem) in cases {
+    expect refusal(["pea V.M VPM", typed, "cat"]) == BadGuess { number: 2, problem }
+  }
+}

@@ -30,6 +30,7 @@ pub fn Problem.message(self) -> Text {
 }
 
 pub fn parse(answers: [Answer], guesses: [Text]) -> List<Turn> {
+  if guesses.is_empty() { return [] }  // Indexing the spellings takes time.
   members = by_spelling(answers)
   var turns = List<Turn>()
   for at, typed in guesses {

@@ -1,18 +1,21 @@
-// coach [--effort N] [FILE]
+// coach [--effort N] [--guess TURN]... [FILE]
 //
-// Reads a lesson's sounds and words, and prints a strategy for guessing the secret word.
+// Reads a lesson's sounds and words, and prints a strategy for guessing the secret word, from the
+// start or after the guesses so far.
 import cli
 import io
 import system
 import ./answers { Answer, all_sound_different, group }
+import ./history
 import ./lesson
 import ./lexicon { Member, max_answers }
 import ./outline
+import ./progress
 import ./replies { Table }
 import ./report
 import ./search
 import ./tree { Tree }
-import ./turns { Turn, are_left, remaining }
+import ./turns { Remaining, Turn, are_left, remaining }
 
 const steps_per_effort = 1_000_000_000
 
@@ -20,11 +23,13 @@ const steps_per_effort = 1_000_000_000
 data Options {
   file: cli.FileOrDash?,  // the sounds and words, or else standard input
   effort: u32 = 10,       // how hard to look for a shallower tree; 0 keeps the first
+  // a wrong guess and its reply, as in "pea V.M VPM"; one for each turn
+  guesses: List<cli.AnyText>,
 }
 
-Options is cli.Cli { file as "FILE" }
+Options is cli.Cli { file as "FILE", guesses as "--guess TURN" }
 
-type Failure = bad_lesson(Text) | read_failed(Text) | write_failed(Text)
+type Failure = bad_lesson(Text) | bad_game(Text) | read_failed(Text) | write_failed(Text)
 
 fn read_answers(path: Path?) -> List<Answer> {
   claim if succeeds { all_sound_different(result) }
@@ -47,10 +52,31 @@ fn read_answers(path: Path?) -> List<Answer> {
   answers
 }
 
-fn run(options: Options) {
+fn read_turns(answers: [Answer], options: Options) -> List<Turn> {
+  history.parse(answers, options.guesses.map(guess => guess.text())) catch guess {
+    fail Failure.bad_game("guess {guess.number}: {guess.problem.message()}")
+  }
+}
+
+// Returns the exit code.
+fn run(options: Options) -> u8 {
   answers = read_answers(options.file?.path())
-  print([report.sound_alikes(answers), "\n"])
-  advise(answers, [], remaining(answers, []).secrets, options.effort)
+  turns = read_turns(answers, options)
+  Remaining { secrets, counts } = remaining(answers, turns)
+  if turns.is_empty() {
+    print([report.sound_alikes(answers), "\n"])
+  } else {
+    print([progress.turn_lines(answers, turns, counts), "\n"])
+    if secrets.is_empty() {
+      print([progress.nothing_fits])
+      return 1
+    }
+
+    print([progress.still_possible(answers, secrets), "\n"])
+  }
+
+  advise(answers, turns, secrets, options.effort)
+  0
 }
 
 // Prints the strategy for the secrets that the turns leave.
@@ -79,14 +105,12 @@ fn print(pieces: [Text]) {
 fn main() -> u8 {
   options = cli.read<Options>("coach") catch e { return cli.report(e) }
   run(options) catch failure {
-    return match failure {
+    match failure {
       :bad_lesson(message) => complain(1, message)
-      :read_failed(message) => complain(2, message)
+      :bad_game(message) | :read_failed(message) => complain(2, message)
       :write_failed(message) => complain(3, message)
     }
   }
-
-  0
 }
 
 fn complain(exit_code: u8, message: Str) -> u8 {

@@ -91,3 +91,85 @@ test "a search that's cut short doesn't claim to be the best" with scenarios {
     expect run_command("", input: input).stdout.lines()[3] == "No strategy has a better worst case."
   })
 }
+
+const rhymes = "pea p i\nbee b i\ntea t i\nkey k i\nsea s i\nsee s i\n"
+
+const legend = """
+  A reply has three marks for each sound of the guess: V, P and M if its voicing,
+  place and manner match the secret's sound in that position, and a dot if not.
+  """
+
+test "a game in progress gets its turns, what's left and how to go on" with scenarios {
+  with_tool(() => {
+    expected = """
+      1. pea  V.M VPM  (2 left)
+
+      Still possible:
+        tea
+        key
+
+      Every secret is found within 2 more guesses. The average over 2 secrets is 1.50.
+      No strategy has a better worst case.
+
+      {legend}
+
+      Go on with tea  (2 left)
+      └─ V.M VPM → key
+
+      The hardest secrets take 2 more guesses:
+        key: tea → key
+
+      """
+    expect run_command("--guess 'pea V.M VPM'", input: sounds + rhymes)
+      == CommandResult { stdout: expected }
+  })
+}
+
+test "a wrong guess with full marks is ruled out" with scenarios {
+  with_tool(() => {
+    words = "[sounds]\nm voiced bilabial nasal\n[words]\n"
+      + "bat b æ t\ncap k æ p\ncat k æ t\ncats k æ t s\nmat m æ t"
+    expected = """
+      1. bat  ..M VPM VPM  (2 left)
+      2. cat  VPM VPM VPM  (1 left)
+
+      Still possible:
+        cats
+
+      Every secret is found within 1 more guess. The average over 1 secret is 1.00.
+      No strategy has a better worst case.
+
+      {legend}
+
+      Go on with cats
+
+      The hardest secrets take 1 more guess:
+        cats: cats
+
+      """
+    expect run_command("--guess 'bat ..M vpm vpm' --guess 'cat VPM VPM VPM'", input: sounds + words)
+      == CommandResult { stdout: expected }
+  })
+}
+
+test "when nothing fits, every turn is still printed" with scenarios {
+  with_tool(() => {
+    expect run_command("--guess 'see ... ...' --guess 'pea V.M VPM'", input: sounds + rhymes)
+      == CommandResult {
+        exit_code: 1,
+        stdout: "1. sea / see  ... ...  (0 left)\n2. pea  V.M VPM  (0 left)\n\n"
+          + "No word fits all of these replies.\n",
+      }
+  })
+}
+
+test "the first faulty turn is refused, but a mistake in the lesson comes before it"
+    with scenarios {
+  with_tool(() => {
+    arguments = "--guess 'pea {each("V.M VPM", "... ...")}' --guess 'tea V.M' --guess 'dog V.M VPM'"
+    expect run_command(arguments, input: sounds + rhymes)
+      == refusal(2, "guess 2: \"tea\" needs 2 groups of marks, one for each sound")
+    expect run_command(arguments, input: "{sounds}pea")
+      == refusal(1, "line 11: the word \"pea\" has no sounds")
+  })
+}

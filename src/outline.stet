@@ -140,6 +140,14 @@ fn add_branch(
   margin.truncate(margin_size)
 }
 
+// The marks as the tree shows them.
+pub fn reply_text(reply: [Marks]) -> Text {
+  var text = ""
+  add_reply(edit text, reply)
+  _ = text.pop()  // The last group needs no space after it.
+  text
+}
+
 inline fn add_reply(edit text: Text, reply: [Marks]) {
   claim text == old text + reply.flat_map(shown_marks)
 

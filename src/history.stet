@@ -1,47 +1,56 @@
 // Reads the game so far, as the teacher gives it on the command line.
-import ./answers { Answer }
+import ./answers { Answer, reply }
 import ./game { Marks, manner_mark, place_mark, voicing_mark }
 import ./lesson { split_fields, visible }
 import ./lexicon { Member }
 import ./turns { Turn }
+
+// The secret is left out unless it has been guessed, so nothing that's made from this can give it
+// away.
+pub data History { turns: List<Turn>, right_guess: Member? = none }
 
 pub type Problem =
   | control_character
   | no_word
   | unknown_word(Text)
   | no_reply
+  | reply_and_secret
   | bad_marks(Text)
   | wrong_group_count(spelling: Text, sound_count: Size)
+  | game_over
+  | no_guess
 
 // Turns are numbered from 1.
 pub data BadGuess { number: Int, problem: Problem }
+
+pub data BadSecret { problem: Problem }
 
 pub fn Problem.message(self) -> Text {
   match self {
     :control_character => "it has a control character"
     :no_word => "expected a word"
     :unknown_word(spelling) => "\"{spelling}\" isn't one of the lesson's words"
-    :no_reply => "expected a reply after the word"
+    :no_reply => "expected a reply after the word, since there's no --secret"
+    :reply_and_secret => "expected just a word, since --secret gives the replies"
     :bad_marks(group) =>
       "\"{group}\" isn't a group of marks, which is V or a dot, P or a dot, and M or a dot"
     :wrong_group_count(spelling, sound_count) =>
       "\"{spelling}\" needs {sound_count.with_noun("group")} of marks, one for each sound"
+    :game_over => "the game has already been won"
+    :no_guess => "it needs at least one --guess"
   }
 }
 
-pub fn parse(answers: [Answer], guesses: [Text]) -> List<Turn> {
-  if guesses.is_empty() { return [] }  // Indexing the spellings takes time.
-  members = by_spelling(answers)
-  var turns = List<Turn>()
-  for at, typed in guesses {
-    turn = parse_turn(answers, members, typed) catch problem {
-      fail BadGuess { number: at + 1, problem }
-    }
-
-    turns.push(turn)
+pub fn parse(answers: [Answer], guesses: [Text], secret: Text?) -> History {
+  if guesses.is_empty() {
+    if secret is not none { fail BadSecret { problem: :no_guess } }
+    return History { turns: [] }
   }
 
-  turns
+  members = by_spelling(answers)
+  some(typed) = secret else return parse_guesses(answers, members, guesses, none)
+  member = parse_secret(members, typed) catch problem { fail BadSecret { problem } }
+  parse_guesses(answers, members, guesses, member)
 }
 
 fn by_spelling(answers: [Answer]) -> Map<Text, Member> {
@@ -54,15 +63,49 @@ fn by_spelling(answers: [Answer]) -> Map<Text, Member> {
   members
 }
 
-fn parse_turn(answers: [Answer], members: Map<Text, Member>, typed: Str) -> Turn {
-  fields = (split_fields(typed) else fail Problem.control_character).map(visible)
+fn fields_of(typed: Str) -> List<Text> {
+  (split_fields(typed) else fail Problem.control_character).map(visible)
+}
+
+fn parse_secret(members: Map<Text, Member>, typed: Str) -> Member {
+  spelling = fields_of(typed).join(" ")
+  members.get(spelling) else fail Problem.unknown_word(spelling)
+}
+
+fn parse_guesses(
+  answers: [Answer],
+  members: Map<Text, Member>,
+  guesses: [Text],
+  secret: Member?,
+) -> History {
+  var history = History { turns: [] }
+  for at, typed in guesses {
+    if history.right_guess is not none { fail BadGuess { number: at + 1, problem: :game_over } }
+    turn = parse_turn(answers, members, typed, secret) catch problem {
+      fail BadGuess { number: at + 1, problem }
+    }
+
+    if turn.guess == secret { history.right_guess = turn.guess } else { history.turns.push(turn) }
+  }
+
+  history
+}
+
+fn parse_turn(answers: [Answer], members: Map<Text, Member>, typed: Str, secret: Member?) -> Turn {
+  fields = fields_of(typed)
   spelling = fields.first() else fail Problem.no_word
   guess = members.get(spelling) else fail Problem.unknown_word(spelling)
-  if fields.size == 1 { fail Problem.no_reply }
-  reply = fields[1..].map(group => parse_marks(group) else fail Problem.bad_marks(group))
+  groups = fields[1..]
+  if secret is some(hidden) {
+    if not groups.is_empty() { fail Problem.reply_and_secret }
+    return Turn { guess, reply: reply(answers, guess, hidden) }
+  }
+
+  if groups.is_empty() { fail Problem.no_reply }
+  marks = groups.map(group => parse_marks(group) else fail Problem.bad_marks(group))
   sound_count = answers[guess].sounds.size
-  if reply.size != sound_count { fail Problem.wrong_group_count(spelling, sound_count) }
-  Turn { guess, reply }
+  if marks.size != sound_count { fail Problem.wrong_group_count(spelling, sound_count) }
+  Turn { guess, reply: marks }
 }
 
 fn parse_marks(group: [u8]) -> Marks? {

@@ -13,10 +13,14 @@ const lesson_text = """
   pe\u{ad}ace p i s
   """
 
-fn parsed(guesses: [Text]) -> List<Turn> { parse(group(lesson.parse(lesson_text)), guesses) }
+fn history_of(guesses: [Text], secret: Text?) -> History {
+  parse(group(lesson.parse(lesson_text)), guesses, secret)
+}
 
-fn refusal(guesses: [Text]) -> BadGuess? {
-  _ = parsed(guesses) catch BadGuess(bad) { return bad }
+fn parsed(guesses: [Text]) -> List<Turn> { history_of(guesses, none).turns }
+
+fn refusal(guesses: [Text], secret: Text? = none) -> BadGuess? {
+  _ = history_of(guesses, secret) catch BadGuess(bad) { return bad }
   none
 }
 
@@ -65,4 +69,29 @@ test "the first faulty turn is refused, with its number" {
   for (typed, problem) in cases {
     expect refusal(["pea V.M VPM", typed, "cat"]) == BadGuess { number: 2, problem }
   }
+}
+
+test "with a secret, the replies are worked out, and full marks needn't be right" {
+  expect history_of(["sea", "pea"], each("peace", " pe\u{200b}ace "))
+    == History { turns: parsed(["sea V.. VPM", "pea VPM VPM"]) }
+}
+
+test "the secret or a sound-alike is right, and ends the game" {
+  (secret, guess) = (each("sea", "see"), each("sea", "see"))
+  expect history_of([guess], secret) == History { turns: [], right_guess: 1 }
+  expect refusal(["pea", guess, each("pea", "sea", "dog")], secret)
+    == BadGuess { number: 3, problem: :game_over }
+}
+
+test "a guess can't have both a reply and a secret, even if it's right" {
+  expect refusal(["pea", each("pea V.. VPM", "sea VPM VPM")], "sea")
+    == BadGuess { number: 2, problem: :reply_and_secret }
+}
+
+test "a secret has to be one of the words, and have a guess" {
+  expect history_of([each("pea", "dog")], each("", "Sea", "sea see", "sea / see")) fails BadSecret {
+    problem: :unknown_word(_),
+  }
+
+  expect history_of([], "sea") fails BadSecret { problem: :no_guess }
 }

@@ -1,4 +1,4 @@
-// coach [--effort N] [--guess TURN]... [FILE]
+// coach [--effort N] [--secret WORD] [--guess TURN]... [FILE]
 //
 // Reads a lesson's sounds and words, and prints a strategy for guessing the secret word, from the
 // start or after the guesses so far.
@@ -6,7 +6,7 @@ import cli
 import io
 import system
 import ./answers { Answer, all_sound_different, group }
-import ./history
+import ./history { BadGuess, BadSecret, History }
 import ./lesson
 import ./lexicon { Member, max_answers }
 import ./outline
@@ -21,13 +21,15 @@ const steps_per_effort = 1_000_000_000
 
 // Builds a guessing strategy for a word game whose clues compare speech sounds.
 data Options {
-  file: cli.FileOrDash?,  // the sounds and words, or else standard input
-  effort: u32 = 10,       // how hard to look for a shallower tree; 0 keeps the first
-  // a wrong guess and its reply, as in "pea V.M VPM"; one for each turn
-  guesses: List<cli.AnyText>,
+  file: cli.FileOrDash?,       // the sounds and words, or else standard input
+  effort: u32 = 10,            // how hard to look for a shallower tree; 0 keeps the first
+  guesses: List<cli.AnyText>,  // a wrong guess and its reply, as in "pea V.M VPM"
+  secret: cli.AnyText?,        // work out the replies, so that each guess is just a word
 }
 
-Options is cli.Cli { file as "FILE", guesses as "--guess TURN" }
+Options is cli.Cli {
+  file as "FILE", guesses as "--guess TURN", secret as "--secret WORD"
+}
 
 type Failure = bad_lesson(Text) | bad_game(Text) | read_failed(Text) | write_failed(Text)
 
@@ -52,27 +54,39 @@ fn read_answers(path: Path?) -> List<Answer> {
   answers
 }
 
-fn read_turns(answers: [Answer], options: Options) -> List<Turn> {
-  history.parse(answers, options.guesses.map(guess => guess.text())) catch guess {
-    fail Failure.bad_game("guess {guess.number}: {guess.problem.message()}")
+fn read_history(answers: [Answer], options: Options) -> History {
+  history.parse(
+    answers,
+    options.guesses.map(guess => guess.text()),
+    options.secret?.text(),
+  ) catch e {
+    fail Failure.bad_game(match e {
+      BadGuess(guess) => "guess {guess.number}: {guess.problem.message()}"
+      BadSecret(secret) => "--secret: {secret.problem.message()}"
+    })
   }
 }
 
 // Returns the exit code.
 fn run(options: Options) -> u8 {
   answers = read_answers(options.file?.path())
-  turns = read_turns(answers, options)
+  History { turns, right_guess } = read_history(answers, options)
   Remaining { secrets, counts } = remaining(answers, turns)
+  print([progress.turn_lines(answers, turns, counts)])
+  if right_guess is some(guess) {
+    print([progress.right_line(answers, turns.size + 1, guess)])
+    return 0
+  }
+
+  if secrets.is_empty() {
+    print(["\n", progress.nothing_fits])
+    return 1
+  }
+
   if turns.is_empty() {
     print([report.sound_alikes(answers), "\n"])
   } else {
-    print([progress.turn_lines(answers, turns, counts), "\n"])
-    if secrets.is_empty() {
-      print([progress.nothing_fits])
-      return 1
-    }
-
-    print([progress.still_possible(answers, secrets), "\n"])
+    print(["\n", progress.still_possible(answers, secrets), "\n"])
   }
 
   advise(answers, turns, secrets, options.effort)

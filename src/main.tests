@@ -173,3 +173,65 @@ test "the first faulty turn is refused, but a mistake in the lesson comes before
       == refusal(1, "line 11: the word \"pea\" has no sounds")
   })
 }
+
+test "a right guess ends the game, and nothing follows it" with scenarios {
+  with_tool(() => {
+    expect run_command("--secret sea --guess pea --guess see", input: sounds + rhymes)
+      == CommandResult { stdout: "1. pea  V.. VPM  (1 left)\n2. sea / see  (right)\n" }
+    expect run_command("--secret -ee --guess -ee", input: "{sounds}-ee i")
+      == CommandResult { stdout: "1. -ee  (right)\n" }
+  })
+}
+
+test "the advice may be a word that's ruled out, and doesn't depend on the secret" with scenarios {
+  with_tool(() => {
+    input = sounds
+      + "[sounds]\nz voiced alveolar fricative\ntʃ voiceless postalveolar affricate\n[words]\n"
+      + "key k i\nseat s i t\ntea t i\nteach t i tʃ\ntease t i z"
+    expected = """
+      1. key  V.M VPM  (3 left)
+
+      Still possible:
+        tea
+        teach
+        tease
+
+      Every secret is found within 2 more guesses. The average over 3 secrets is 2.00.
+      No strategy has a better worst case.
+
+      {legend}
+
+      Go on with seat  (3 left, just for the clue)
+      ├─ VP. VPM V.. → teach
+      ├─ VP. VPM .P. → tease
+      └─ VP. VPM ... → tea
+
+      The hardest secrets take 2 more guesses:
+        tea: seat → tea
+        teach: seat → teach
+        tease: seat → tease
+
+      """
+    expect run_command("--secret {each("tea", "teach", "tease")} --guess key", input: input)
+      == CommandResult { stdout: expected }
+    expect run_command("--guess 'key V.M VPM'", input: input) == CommandResult { stdout: expected }
+  })
+}
+
+test "a game that doesn't suit its secret is refused" with scenarios {
+  with_tool(() => {
+    input = sounds + rhymes
+    expect run_command("--secret key --guess pea --guess key --guess tea", input: input)
+      == refusal(2, "guess 3: the game has already been won")
+    expect run_command("--secret key --guess 'pea V.M VPM'", input: input)
+      == refusal(2, "guess 1: expected just a word, since --secret gives the replies")
+    expect run_command("--guess pea", input: input)
+      == refusal(2, "guess 1: expected a reply after the word, since there's no --secret")
+    expect run_command("--secret Key --guess pea", input: input)
+      == refusal(2, "--secret: \"Key\" isn't one of the lesson's words")
+    expect run_command("--secret key", input: input)
+      == refusal(2, "--secret: it needs at least one --guess")
+    expect run_command("--secret key", input: sounds)
+      == refusal(1, "there are no words under a [words] heading")
+  })
+}

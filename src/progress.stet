@@ -16,6 +16,12 @@ pub fn turn_lines(answers: [Answer], turns: [Turn], counts: [Size]) -> Text {
   text
 }
 
+pub fn right_line(answers: [Answer], number: Int, guess: Member) -> Text {
+  var text = "{number}. "
+  answers[guess].add_name(edit text)
+  text + "  (right)\n"
+}
+
 pub fn still_possible(answers: [Answer], secrets: [Member]) -> Text {
   var text = "Still possible:\n"
   for secret in secrets {

@@ -79,7 +79,7 @@ fn run(options: Options) -> u8 {
   }
 
   if secrets.is_empty() {
-    print(["\n", progress.nothing_fits])
+    print(["\n", progress.nothing_fits(answers, turns)])
     return 1
   }
 

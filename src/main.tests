@@ -163,6 +163,24 @@ test "when nothing fits, every turn is still printed" with scenarios {
   })
 }
 
+test "when nothing fits, the words that are one mark away are listed" with scenarios {
+  with_tool(() => {
+    expected = """
+      1. bee  ..M VPM  (2 left)
+      2. pea  V.. VPM  (0 left)
+
+      No word fits all of these replies.
+      These would fit if one mark were different:
+        tea: guess 2 would get V.M VPM
+        key: guess 2 would get V.M VPM
+        sea / see: guess 1 would get ... VPM
+
+      """
+    expect run_command("--guess 'bee ..M VPM' --guess 'pea V.. VPM'", input: sounds + rhymes)
+      == CommandResult { exit_code: 1, stdout: expected }
+  })
+}
+
 test "the first faulty turn is refused, but a mistake in the lesson comes before it"
     with scenarios {
   with_tool(() => {

@@ -1,8 +1,8 @@
 // Writes what the teacher reads about the game so far, ahead of the advice.
-import ./answers { Answer }
+import ./answers { Answer, reply }
 import ./lexicon { Member }
 import ./outline { reply_text }
-import ./turns { Turn }
+import ./turns { Turn, mistaken_turn }
 
 // `counts` has how many secrets each turn leaves.
 pub fn turn_lines(answers: [Answer], turns: [Turn], counts: [Size]) -> Text {
@@ -33,4 +33,18 @@ pub fn still_possible(answers: [Answer], secrets: [Member]) -> Text {
   text
 }
 
-pub const nothing_fits = "No word fits all of these replies.\n"
+const no_fit = "No word fits all of these replies.\n"
+const near_misses_heading = "These would fit if one mark were different:\n"
+
+pub fn nothing_fits(answers: [Answer], turns: [Turn]) -> Text {
+  var lines = ""
+  for secret, answer in answers {
+    at = mistaken_turn(answers, turns, Member(secret)) else continue
+    truth = reply(answers, turns[at].guess, Member(secret))
+    lines.add("  ")
+    answer.add_name(edit lines)
+    lines.add(": guess {at + 1} would get {reply_text(truth)}\n")
+  }
+
+  if lines.is_empty() { no_fit } else { no_fit + near_misses_heading + lines }
+}

@@ -1,6 +1,6 @@
 // The wrong guesses of a game in progress, and the secrets that they leave.
 import ./answers { Answer, heard, reply }
-import ./game { Reply }
+import ./game { Marks, Reply }
 import ./lexicon { Member, is_set, max_answers }
 
 // A wrong guess, and what the students say that they were told.
@@ -30,11 +30,30 @@ pub fn remaining(answers: [Answer], turns: [Turn]) -> Remaining {
 
   var secrets = List.filled_by(answers.size, at => Member(at)), counts = List<Size>()
   for turn in turns {
-    secrets.retain(
-      secret => secret != turn.guess and reply(answers, turn.guess, secret) == turn.reply
-    )
+    secrets.retain(secret => turn.allows(answers, secret))
     counts.push(secrets.size)
   }
 
   Remaining { secrets, counts }
+}
+
+fn Turn.allows(self, answers: [Answer], secret: Member) -> Bool {
+  secret != @guess and reply(answers, @guess, secret) == @reply
+}
+
+// Returns the position of the turn in which changing one mark would make the secret fit.
+pub fn mistaken_turn(answers: [Answer], turns: [Turn], secret: Member) -> Int? {
+  at = try turns.find_where(turn => not turn.allows(answers, secret))
+  would_fit = secret != turns[at].guess
+    and is_one_mark_off(turns[at].reply, reply(answers, turns[at].guess, secret))
+    and turns[at + 1..].all(turn => turn.allows(answers, secret))
+  if would_fit { at } else { none }
+}
+
+fn is_one_mark_off(given: [Marks], truth: [Marks]) -> Bool {
+  require given.size == truth.size
+
+  var count = 0
+  for at, marks in given { count += (marks ^ truth[at]).count_ones() }
+  count == 1
 }

@@ -40,3 +40,14 @@ grep -q 'more than 65,536 of the words sound different' err
 sed '$d' huge > largest
 "$PROGRAM" largest > out
 grep -qx 'Every secret is found within 2 guesses. The average over 65,536 secrets is 2.00.' out
+
+# The last word can be guessed, be the secret, and be one mark away.
+"$PROGRAM" --secret w65535 --guess w0 --guess w65535 largest > out
+grep -qx '2. w65535  (right)' out
+"$PROGRAM" --secret w0 --guess w65535 largest > out
+grep -qx 'Go on with w0' out
+marks='... ... ... ... ... ... ... ... ... ... ... ... ... ... ... ...'
+code=0
+"$PROGRAM" --guess "w0 $marks VP." largest > out || code=$?
+[ "$code" = 1 ]
+grep -qxF "  w65535: guess 1 would get $marks VPM" out

@@ -3,7 +3,7 @@ import ./answers { Answer, reply }
 import ./game { Marks, manner_mark, place_mark, voicing_mark }
 import ./lesson { split_fields, visible }
 import ./lexicon { Member }
-import ./turns { Turn }
+import ./turns { Turn, fits }
 
 // The secret is left out unless it has been guessed, so nothing that's made from this can give it
 // away.
@@ -78,6 +78,15 @@ fn parse_guesses(
   guesses: [Text],
   secret: Member?,
 ) -> History {
+  // The real secret is never dropped, and the history only holds it once it has been guessed.
+  claim if succeeds and secret is some(hidden) { fits(answers, result.turns, hidden) }
+  claim if succeeds {
+    match result.right_guess {
+      some(guess) => guess == secret and result.turns.size == guesses.size - 1
+      none => result.turns.size == guesses.size
+    }
+  }
+
   var history = History { turns: [] }
   for at, typed in guesses {
     if history.right_guess is not none { fail BadGuess { number: at + 1, problem: :game_over } }

@@ -1,5 +1,5 @@
 // Writes what the teacher reads about the game so far, ahead of the advice.
-import ./answers { Answer, reply }
+import ./answers { Answer, name_of, reply }
 import ./lexicon { Member }
 import ./outline { reply_text }
 import ./turns { Turn, mistaken_turn }
@@ -22,15 +22,26 @@ pub fn right_line(answers: [Answer], number: Int, guess: Member) -> Text {
   text + "  (right)\n"
 }
 
+const possible_heading = "Still possible:\n"
+
 pub fn still_possible(answers: [Answer], secrets: [Member]) -> Text {
-  var text = "Still possible:\n"
-  for secret in secrets {
+  claim result == possible_heading + secrets.flat_map(secret => possible_line(answers, secret))
+
+  var text: Text = possible_heading
+  for at, secret in secrets {
+    invariant text
+      == possible_heading + secrets[..at].flat_map(done => possible_line(answers, done))
+
     text.add("  ")
     answers[secret].add_name(edit text)
     text.push('\n')
   }
 
   text
+}
+
+spec fn possible_line(answers: [Answer], secret: Member) -> List<u8> {
+  "  ".bytes + name_of(answers, secret) + "\n".bytes
 }
 
 const no_fit = "No word fits all of these replies.\n"

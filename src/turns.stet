@@ -1,6 +1,6 @@
 // The wrong guesses of a game in progress, and the secrets that they leave.
 import ./answers { Answer, heard, reply }
-import ./game { Marks, Reply }
+import ./game { Marks, Reply, manner_mark, place_mark, voicing_mark }
 import ./lexicon { Member, is_set, max_answers }
 
 // A wrong guess, and what the students say that they were told.
@@ -23,26 +23,78 @@ pub spec fn are_left(secrets: [Member], answers: [Answer], turns: [Turn]) -> Boo
   }
 }
 
+pub spec fn count_left(answers: [Answer], turns: [Turn]) -> Int {
+  range_list(0, answers.size).count(secret => fits(answers, turns, secret))
+}
+
 pub fn remaining(answers: [Answer], turns: [Turn]) -> Remaining {
   require answers.size <= max_answers
   claim are_left(result.secrets, answers, turns)
   claim result.counts.size == turns.size
+    and every at, count in result.counts { count == count_left(answers, turns[..at + 1]) }
 
   var secrets = List.filled_by(answers.size, at => Member(at)), counts = List<Size>()
-  for turn in turns {
+  for at, turn in turns {
+    invariant are_left(secrets, answers, turns[..at])
+    invariant counts.size == at
+      and every i, count in counts { count == count_left(answers, turns[..i + 1]) }
+
     secrets.retain(secret => turn.allows(answers, secret))
+    proof size_is_count(secrets, answers, turns[..at + 1], answers.size)
     counts.push(secrets.size)
   }
 
   Remaining { secrets, counts }
 }
 
+proof fn size_is_count(secrets: [Member], answers: [Answer], turns: [Turn], end: Int) {
+  require 0 <= end <= max_answers, is_set(secrets, end)
+  require every secret: Member {
+    secrets.has(secret) == (secret < end and fits(answers, turns, secret))
+  }
+
+  decreases end
+  claim secrets.size == range_list(0, end).count(secret => fits(answers, turns, secret))
+
+  if end == 0 { return }
+  if fits(answers, turns, end - 1) {
+    prove secrets.has(Member(end - 1))
+    prove secrets.last() == Member(end - 1)
+    size_is_count(secrets[..secrets.size - 1], answers, turns, end - 1)
+  } else {
+    size_is_count(secrets, answers, turns, end - 1)
+  }
+}
+
 fn Turn.allows(self, answers: [Answer], secret: Member) -> Bool {
+  claim result == (secret != @guess and heard(answers, @guess, secret) == @reply)
+
   secret != @guess and reply(answers, @guess, secret) == @reply
+}
+
+// The secret wasn't guessed, and would have given every reply but for one mark of this turn's.
+pub spec fn nearly_fits(answers: [Answer], turns: [Turn], secret: Int, mistaken: Int) -> Bool {
+  0 <= mistaken < turns.size and every at, turn in turns {
+    truth = heard(answers, turn.guess, secret)
+    secret != turn.guess
+      and if at == mistaken { differ_in_one_mark(turn.reply, truth) } else { turn.reply == truth }
+  }
+}
+
+pub spec fn differ_in_one_mark(a: [Marks], b: [Marks]) -> Bool {
+  a.size == b.size and any at in 0..a.size {
+    (a[at] ^ b[at] == voicing_mark or a[at] ^ b[at] == place_mark or a[at] ^ b[at] == manner_mark)
+      and every other in 0..a.size { other == at or a[other] == b[other] }
+  }
 }
 
 // Returns the position of the turn in which changing one mark would make the secret fit.
 pub fn mistaken_turn(answers: [Answer], turns: [Turn], secret: Member) -> Int? {
+  claim if result is some(at) { nearly_fits(answers, turns, secret, at) }
+  claim every at in 0..turns.size {
+    if nearly_fits(answers, turns, secret, at) { result == at }
+  }
+
   at = try turns.find_where(turn => not turn.allows(answers, secret))
   would_fit = secret != turns[at].guess
     and is_one_mark_off(turns[at].reply, reply(answers, turns[at].guess, secret))
@@ -52,8 +104,15 @@ pub fn mistaken_turn(answers: [Answer], turns: [Turn], secret: Member) -> Int? {
 
 fn is_one_mark_off(given: [Marks], truth: [Marks]) -> Bool {
   require given.size == truth.size
+  claim result == differ_in_one_mark(given, truth)
 
   var count = 0
-  for at, marks in given { count += (marks ^ truth[at]).count_ones() }
+  for at, marks in given {
+    invariant count >= 0 and (count == 0) == every i in 0..at { given[i] == truth[i] }
+    invariant (count == 1) == differ_in_one_mark(given[..at], truth[..at])
+
+    count += (marks ^ truth[at]).count_ones()
+  }
+
   count == 1
 }

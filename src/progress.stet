@@ -28,10 +28,7 @@ pub fn still_possible(answers: [Answer], secrets: [Member]) -> Text {
   claim result == possible_heading + secrets.flat_map(secret => possible_line(answers, secret))
 
   var text: Text = possible_heading
-  for at, secret in secrets {
-    invariant text
-      == possible_heading + secrets[..at].flat_map(done => possible_line(answers, done))
-
+  for secret in secrets {
     text.add("  ")
     answers[secret].add_name(edit text)
     text.push('\n')

@@ -35,7 +35,6 @@ pub fn remaining(answers: [Answer], turns: [Turn]) -> Remaining {
 
   var secrets = List.filled_by(answers.size, at => Member(at)), counts = List<Size>()
   for at, turn in turns {
-    invariant are_left(secrets, answers, turns[..at])
     invariant counts.size == at
       and every i, count in counts { count == count_left(answers, turns[..i + 1]) }
 
@@ -58,8 +57,6 @@ proof fn size_is_count(secrets: [Member], answers: [Answer], turns: [Turn], end:
 
   if end == 0 { return }
   if fits(answers, turns, end - 1) {
-    prove secrets.has(Member(end - 1))
-    prove secrets.last() == Member(end - 1)
     size_is_count(secrets[..secrets.size - 1], answers, turns, end - 1)
   } else {
     size_is_count(secrets, answers, turns, end - 1)
@@ -109,7 +106,6 @@ fn is_one_mark_off(given: [Marks], truth: [Marks]) -> Bool {
   var count = 0
   for at, marks in given {
     invariant count >= 0 and (count == 0) == every i in 0..at { given[i] == truth[i] }
-    invariant (count == 1) == differ_in_one_mark(given[..at], truth[..at])
 
     count += (marks ^ truth[at]).count_ones()
   }

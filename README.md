@@ -1,6 +1,6 @@
 # Speech Sound Guessing Coach
 
-In this phonetics game, students guess a secret word and learn, for each sound, whether its voicing, place and manner match. Give the coach your words, and it prints a decision tree with as few guesses in the worst case as it can find, and the hardest secrets.
+In this phonetics game, students guess a secret word and learn, for each sound, whether its voicing, place and manner match. Give the coach your words, and it prints a decision tree with as few guesses in the worst case as it can find, and the hardest secrets. Give it the guesses so far too, and it prints what's left and how to go on.
 
 ## Running it
 
@@ -48,11 +48,63 @@ And the coach prints:
 
 Make the guess, find the reply among its branches, and make the guess beside it, until one is right. A guess marked "just for the clue" can't be the secret, but sorts the words that can.
 
-The symbols and the features' values are yours to choose, one word each. Words may have any length, and `#` starts a comment. lessons/english.txt has the sounds of English to start from.
+The symbols and the features' values are yours to choose, one word each. Words may have any length, and `#` starts a comment. lessons/english.txt has the sounds of English to start from, and no two of them have the same features.
+
+Three likely slips make a valid lesson, so the coach won't warn you of them:
+- A misspelled value, such as `bilabal`, is a new value that doesn't match `bilabial`.
+- A `#` that's meant as a word boundary, as in `ice-cream aɪ s # k ɹ i m`, starts a comment and cuts the word short.
+- A word of three sounds that's put under `[sounds]` is read as a sound.
 
 The search stops when no shallower tree is possible, or when its effort runs out, and says which. `--effort N` is 10 by default. A unit is a fixed amount of searching. It takes under a tenth of a second on a large vocabulary with many short words, and up to a second or so on others. `--effort 0` keeps the first tree.
 
-The exit code is 1 for a mistake in the lesson, 2 for a wrong option or a file that can't be read, and 3 if output was lost. A closed pipe, as with `| head`, ends it quietly.
+The exit code is 1 for a mistake in the lesson or replies that no word fits, 2 for a wrong option, a faulty turn or a file that can't be read, and 3 if output was lost. A closed pipe, as with `| head`, ends it quietly.
+
+## A game in progress
+
+Give each wrong guess and its reply, in order. Any of the lesson's words may be guessed, and marks may be in either case.
+
+    tmp/main --guess "bee ..M VPM" lessons/rhymes.txt
+
+The coach searches afresh from there, and prints:
+
+    1. bee  ..M VPM  (2 left)
+
+    Still possible:
+      tea
+      key
+
+    Every secret is found within 2 more guesses. The average over 2 secrets is 1.50.
+    No strategy has a better worst case.
+
+    A reply has three marks for each sound of the guess: V, P and M if its voicing,
+    place and manner match the secret's sound in that position, and a dot if not.
+
+    Go on with tea  (2 left)
+    └─ V.M VPM → key
+
+    The hardest secrets take 2 more guesses:
+      key: tea → key
+
+With `--secret`, give just the words, and the coach works out the replies. Until a guess is right, it prints just what typing those replies would, so the class can watch its output.
+
+    tmp/main --secret key --guess bee --guess tea --guess key lessons/rhymes.txt
+
+    1. bee  ..M VPM  (2 left)
+    2. tea  V.M VPM  (1 left)
+    3. key  (right)
+
+If no word fits the replies, the coach looks for a single mark that may be wrong:
+
+    tmp/main --guess "bee ..M VPM" --guess "pea V.. VPM" lessons/rhymes.txt
+
+    1. bee  ..M VPM  (2 left)
+    2. pea  V.. VPM  (0 left)
+
+    No word fits all of these replies.
+    These would fit if one mark were different:
+      tea: guess 2 would get V.M VPM
+      key: guess 2 would get V.M VPM
+      sea / see: guess 1 would get ... VPM
 
 ## How it works
 
@@ -60,6 +112,7 @@ The exit code is 1 for a mistake in the lesson, 2 for a wrong option or a file t
 |-|-|
 | game | The rules: three bits for each sound |
 | lesson, answers | Reading the file, and grouping the words that sound alike |
+| history, turns, progress | A game in progress: reading its guesses, finding the secrets that fit or nearly fit, and printing those |
 | lexicon, splits | Packing a reply into 16 bits, and splitting candidates into a bitset for each reply |
 | replies | The table of every guess's reply to every secret, with a bit for each mark. Secrets that agree in a feature share that row, and guesses that start alike share a lane |
 | rankings | The order in which guesses are tried, from ratings or crowds, and the counting bound |
@@ -81,9 +134,11 @@ The exit code is 1 for a mistake in the lesson, 2 for a wrong option or a file t
 
 A list that's crowded with very short words can use up all of the effort, as one of those of 20,000 does. So can thousands of words with few short ones among them, which then take up to 10 seconds. The table has room for 65,536 words that sound different. A vocabulary of that size takes about a second and 40 MB, or 20 seconds if it has no short words. Most of that is for the first tree, which `--effort` doesn't limit. The first tree is also slow if thousands of words can only be tried one by one: 6,000 such words take 100 seconds.
 
+A game in progress on 20,000 words of one to four syllables usually takes about 0.03 s. After a guess of one or two sounds, which leaves half of them, it can take as long as the whole tree, or longer.
+
 ## What's proved and what's tested
 
-Each proof covers every lesson, from the list of words that was read to the text of each part of the report. It counts a group of sound-alikes as one secret, and says nothing about a run that panics or doesn't finish.
+Each proof covers every lesson, from the list of words that was read to the text of each part of the report. It counts a group of sound-alikes as one secret, and says nothing about a run that panics or doesn't finish. In a game in progress, the proofs about the tree and its report are about the secrets still possible, counting from now, and a strategy may still guess any of the teacher's words.
 
 Proved about the game and the tree:
 - A reply's marks say truly which features match, for each sound of the guess.
@@ -98,6 +153,12 @@ Proved about the report:
 - The hardest secrets are just those that take the most guesses, in the lesson's order, each with the guesses that lead to it.
 - When it says that no strategy has a better worst case, none does: any tree that guesses only the teacher's words takes at least as many guesses for some secret. When the search stops early, the bound that it reached is true too, though printing that number is only tested.
 
+Proved about a game in progress, from the turns that were read:
+- The secrets still possible are exactly those that weren't guessed and would have given every reply. Their list has just those, in the lesson's order, and the tree is for just those.
+- The count that's worked out for each turn is of the secrets that fit it and all before it.
+- The replies that `--secret` works out are true, so the real secret is never dropped. No guess but the secret's group is taken as right.
+- A word is found to be one mark away, in some turn, just when it wasn't guessed and would have given every reply but for one mark of that turn's.
+
 Proved about the tuned code that the bound rests on, for sets of any size and words of any length:
 - Two packed replies are equal just when a student couldn't tell those secrets apart.
 - A split has one part for each wrong reply, and lists just the candidates that give it.
@@ -110,8 +171,11 @@ Proved about the quick way to read a word's line: it either changes nothing that
 Only tested:
 - That the full way finds the same spelling and symbols on such a line, since that depends on Unicode's tables. The two ways are compared on every character, and on every line of up to five pieces from a set of awkward ones. The rest of reading a lesson is only tested too, apart from looking up a word's sounds.
 - That the command hands every word that it read to the proved code.
+- Reading `--guess` and `--secret`: finding their words, reading the marks, and every refusal.
+- Printing the turns, the right guess and the words that are one mark away, and that `--secret` prints just what its true replies would. The code that prints is only given the secret once it's guessed. A script plays 63 games in all of those ways, on lists of up to 5,000 words, and follows each printed tree.
+- That a game in progress is usually quicker than the whole tree. A script times eleven on 20,000 words.
 - The wording of the summary, the verdict and the headings, the rounding of the average, the order of a guess's branches, and that the report's parts are all printed, in order. A script follows the printed tree to every secret, for lists of up to 10,000 words, and checks the hardest ones.
-- That the search finishes, and that with enough effort it finds the shallowest tree and says so. It's compared with trying every strategy, on lists of up to 110 words and words of up to 26 sounds.
+- That the search finishes, and that with enough effort it finds the shallowest tree and says so. It's compared with trying every strategy, on lists of up to 110 words and words of up to 26 sounds, and for some of the secrets of lists of up to 50.
 - That the effort limits the time. A script times one unit on 31 vocabularies of different kinds.
 - Which guess is tried first. That's compared with a plain ranking, on both sides of the limits on a set's size and its words' length at which the method changes.
 - That tuning changed no answer. On small lists, and a few of over 1,000 words, the tree and the effort spent are compared with those of the plain search in src/plain.tests. For ten whole vocabularies, a script compares the output with what the untuned program printed.

@@ -1,23 +1,26 @@
 # Notes
 
 ## Open questions
-None.
+- Is the verdict worded as you'd like after `--start`? You asked for the usual report, but "No strategy has a better worst case." is false when another first guess does better, and rule 5 forbids that. So it's only printed when it has been shown for every first guess. If it has only been shown for yours, the line is "No strategy that starts with your word has a better worst case."
 
 ## Rules that must always hold
 1. A reply says truly, for each sound of my guess, whether its voicing, place and manner match the secret's.
 2. If I follow the tree, I reach the secret within the stated number of guesses, and some secret takes that many.
 3. Words that no reply can tell apart are listed together before the tree, and no others are. In a game in progress, that goes for the words that are still possible.
 4. The branches under a guess divide its remaining candidates exactly, with none lost or repeated.
-5. When I'm told that no strategy can do with fewer guesses, none can.
+5. When I'm told that no strategy can do with fewer guesses, none can, whatever its first guess. When I'm told that of the strategies that start with my word, none of those can.
 6. The secrets still possible are exactly those that weren't guessed and would have given every reply. With true replies, the real one is never dropped.
 7. Rules 2, 4 and 5 hold for the tree of a game in progress too, about the secrets still possible, and counting from now.
 8. The advice never gives the secret away: until a guess is right, `--secret` prints just what typing its true replies would.
+9. With `--start`, the tree's first guess is the word that I named.
 
 ## Other rules
 - Sound-alikes count as one secret. Guessing any of them wins if the secret is another, and rules them all out if it isn't.
 - Sounds are compared by position, from the start. A guessed sound past the secret's end matches in nothing. Students aren't told the secret's length, but they are told when a guess is right. So a guess that's typed with a reply is a wrong one, even with full marks.
 - Any of the lesson's words may be guessed at any turn, even one that's ruled out or was guessed before, and no other word may.
-- With two secrets left, the tree guesses the earlier in the lesson.
+- With two secrets left, the tree guesses the earlier in the lesson, unless that guess is the one that `--start` names.
+- The word of `--start` is used however few secrets are left, even if it tells nothing, and the coach may guess it again later. It isn't a turn. If it can't be the secret, its line has the count and the mark even for one secret: `(1 left, just for the clue)`. It changes nothing if the game is won or no word fits.
+- With `--start`, the effort goes first to the tree after that word, and what's left to finding out whether another first guess does better. If the search for the tree stops early, the worst case that it names is the least that it couldn't rule out after that word.
 - The search minimizes the worst case of the tree that it prints, afresh for a game in progress. The average is only reported, and a branch with guesses to spare may not be as shallow as it could be.
 - The hardest secrets are all those that take the most guesses in the printed tree, in the lesson's order.
 - The same lesson and effort give the same output on every machine.
@@ -29,6 +32,6 @@ None.
 - Only the first mistake in a lesson is reported, with its line. A lesson with no words is refused.
 - A lesson that's valid gets no warnings, even if it's probably a slip.
 - No two sounds in lessons/english.txt have the same features.
-- `--guess` and `--secret` are read as a lesson's fields are: a word's case matters, but not how its accents are encoded, its invisible characters or the kind of space. There, `#` starts no comment, and a word may start with a dash. Sound-alikes are given by any one of their spellings.
-- A mistake in the lesson is reported first, then one in `--secret`, and then the first faulty turn. That turn is refused even if no word fits the turns before it.
+- `--guess`, `--secret` and `--start` are read as a lesson's fields are: a word's case matters, but not how its accents are encoded, its invisible characters or the kind of space. There, `#` starts no comment, and a word may start with a dash. Sound-alikes are given by any one of their spellings.
+- A mistake in the lesson is reported first, then one in `--secret`, then the first faulty turn, and then one in `--start`. That turn is refused even if no word fits the turns before it, and a `--start` that isn't one of the words is refused even if there's no tree.
 - When nothing fits, a word is only suggested if it wasn't guessed at any turn, and a single V, P or M is off in all of the replies together. The same slip in two turns is two marks.

@@ -72,7 +72,11 @@ spec fn shown_marks(marks: Marks) -> List<u8> {
 spec fn guess_line(tree: Tree, answers: [Answer]) -> [u8] {
   caveat = if tree.candidates.has(tree.guess) { "" } else { ", just for the clue" }
   name_of(answers, tree.guess)
-    + if tree.candidates.size > 1 { "  ({tree.candidates.size} left{caveat})\n" } else { "\n" }
+    + if tree.candidates != [tree.guess] {
+      "  ({tree.candidates.size} left{caveat})\n"
+    } else {
+      "\n"
+    }
 }
 
 inline fn indent(is_last: Bool) -> Str {
@@ -97,7 +101,7 @@ fn add_guess(edit text: Text, tree: Tree, answers: [Answer]) {
   claim text == old text + guess_line(tree, answers)
 
   answers[tree.guess].add_name(edit text)
-  if tree.candidates.size > 1 {
+  if tree.candidates.size > 1 or tree.candidates[0] != tree.guess {
     caveat = if tree.candidates.has(tree.guess) { "" } else { ", just for the clue" }
     text.add("  ({tree.candidates.size} left{caveat})")
   }

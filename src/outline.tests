@@ -23,3 +23,12 @@ test "after a turn, the tree goes on with the secrets that are left" {
   expect draw(Tree.new(answers, plan, [1, 2]), answers, turns).join("").lines()[3..]
     == ["Go on with w1  (2 left)", "└─ V.M → w2"]
 }
+
+test "a lone secret is only counted if the guess is another word" {
+  answers = answers_of([[0], [2], [3]])
+  turns = [Turn { guess: 0, reply: [0b101] }]
+  expect draw(Tree.new(answers, Plan.new(3), [1], start: 1), answers, turns).join("").lines()[3..]
+    == ["Go on with w1"]
+  expect draw(Tree.new(answers, Plan.new(3), [1], start: 2), answers, turns).join("").lines()[3..]
+    == ["Go on with w2  (1 left, just for the clue)", "└─ .PM → w1"]
+}

@@ -13,15 +13,24 @@ pub data Tree { candidates: List<Member>, guess: Member, depth: Int, branches: L
 
 pub data Branch { reply: Reply, tree: Tree }
 
-pub fn Tree.new(answers: [Answer], plan: Plan, candidates: [Member]) -> Tree {
+// `start` is made the first guess, in place of the plan's. It can't be kept in the plan, since it
+// may tell nothing, and then its branch needs another guess for the same candidates.
+pub fn Tree.new(
+  answers: [Answer],
+  plan: Plan,
+  candidates: [Member],
+  start: Member? = none,
+) -> Tree {
+  require if start is some(named) { named < answers.size }
   proved require candidates.size > 0 and every secret in candidates { secret < answers.size }
   claim is_exact(result, answers) and result.candidates == candidates
+  claim start is none or result.guess == start
 
-  if candidates.size == 1 {
+  if candidates.size == 1 and start is none {
     return Tree { candidates, guess: candidates[0], depth: 1, branches: [] }
   }
 
-  guess = planned_guess(answers, plan, candidates)
+  guess = start else planned_guess(answers, plan, candidates)
   remaining = candidates.filter(secret => secret != guess)
   parts = divide(answers, guess, remaining)
   prove every part in parts {

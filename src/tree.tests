@@ -43,3 +43,10 @@ test "branches are in the order of their replies, however long" (seed: u64, long
   replies = tree.branches.map(branch => branch.reply)
   expect replies == replies.sorted().reversed()
 }
+
+test "a named first guess comes before the plan's, which may still be for the same candidates" {
+  plan = plan_of([([1, 2], 1)])
+  answers = answers_of([[0], [2], [4]])
+  expect Tree.new(answers, plan, [1, 2], start: 2).play(answers, 1) == [2, 1]
+  expect Tree.new(answers, plan, [1, 2], start: 0).play(answers, 2) == [0, 1, 2]
+}

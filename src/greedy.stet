@@ -7,7 +7,8 @@ import ./rankings { Pick, most_promising, raised_bound }
 import ./replies { Table }
 import ./splits { Part, Split }
 import ./strategies {
-  inseparable_needs_three, knot_is_a_bound, needs, one_secret_needs_a_guess, two_secrets_need_two,
+  inseparable_needs_three, is_ruled_out, knot_is_a_bound, needs, one_secret_needs_a_guess,
+  two_secrets_need_two,
 }
 
 // No plan at all finds all of the secrets in fewer guesses than `lower_bound`.
@@ -16,22 +17,31 @@ pub data Greedy { plan: Plan, depth: Size, lower_bound: Int }
 // The choices for one branch of the first guess, apart from those for single candidates.
 type Branch { lower_bound: Int, choices: List<(List<Member>, Choice)> = [] }
 
-// `pick` is the most promising first guess.
-pub fn plan(table: Table, secrets: [Member], pick: Pick) -> Greedy {
+// A greedy plan never misses a way to finish in two guesses. So up to this depth, no plan with the
+// same first guess is shallower.
+pub const max_sure_depth = 4
+
+// `pick` is the most promising first guess. If `start` is made in its place, the plan only has the
+// guesses after that, but the depth counts it.
+pub fn plan(table: Table, secrets: [Member], pick: Pick, start: Member?) -> Greedy {
   proved require secrets.size > 0 and is_set(secrets, table.size())
   proved require pick.confused_pairs == 0
     or every guess in 0..table.size() { not separates(table.lexicon.answers, guess, secrets) }
 
   claim needs(table.lexicon.answers, secrets, result.lower_bound)
+  claim if start is some(named) {
+    is_ruled_out(table.lexicon.answers, named, secrets, min(result.depth, max_sure_depth) - 1)
+  }
 
-  split = Split.new(table.lexicon, pick.guess, secrets)
+  guess = start else pick.guess
+  split = Split.new(table.lexicon, guess, secrets)
   first_bound = opening_bound(table, secrets, pick, split.parts.size)
   crowded = split.parts[..split.parts.partition_point(part => part.size > 1)]
   branches =
-    parallel.map(crowded, part => plan_branch(table, split, pick.guess, part, secrets, first_bound))
+    parallel.map(crowded, part => plan_branch(table, split, guess, part, secrets, first_bound))
 
   var lower_bound = first_bound
-  var plan = Plan.new(table.size()), depth: Size = min(secrets.size, 2)
+  var plan = Plan.new(table.size()), depth: Size = if split.parts.is_empty() { 1 } else { 2 }
   var is_single = List.filled(table.size(), true)
   for (below, branch) in branches {
     depth = max(depth, 1 + below)
@@ -44,10 +54,10 @@ pub fn plan(table: Table, secrets: [Member], pick: Pick) -> Greedy {
 
   // A candidate ends up in a branch by itself, unless it's guessed before then.
   for member in secrets {
-    if is_single[member] and member != pick.guess { plan.put_single(member) }
+    if is_single[member] and member != guess { plan.put_single(member) }
   }
 
-  plan.put(secrets, Choice { guess: pick.guess, depth })
+  if start is none { plan.put(secrets, Choice { guess, depth }) }
   Greedy { plan, depth, lower_bound }
 }
 

@@ -96,8 +96,13 @@ pub fn Trie.find_inside(self, candidates: [Size], edit steps: Int) -> List<Size>
   none
 }
 
-// `guesses` has the tree's guess for each of its sets of candidates.
-pub data Outcome { guesses: Map<List<Size>, Size>, lower_bound: Int, steps_left: Int }
+// `guesses` has the tree's guess for each of its sets of candidates, apart from a named start.
+pub data Outcome {
+  guesses: Map<List<Size>, Size>,
+  lower_bound: Int,
+  start_bound: Int,
+  steps_left: Int,
+}
 
 data Choice { guess: Size, depth: Int }
 
@@ -115,7 +120,7 @@ type Search {
   knots: Map<Int, Trie> = Map(),
 }
 
-pub fn run(answers: [Answer], secrets: [Size], max_steps: Int) -> Outcome {
+pub fn run(answers: [Answer], secrets: [Size], max_steps: Int, start: Size?) -> Outcome {
   var search = Search {
     replies: Replies.new(answers),
     size: answers.size,
@@ -123,23 +128,66 @@ pub fn run(answers: [Answer], secrets: [Size], max_steps: Int) -> Outcome {
     steps_left: max_steps,
   }
 
-  var depth = search.choose_greedily(secrets)
-  while search.lower_bound < depth {
-    verdict = search.solve(secrets, depth - 1, 0) catch OutOfSteps(_) { break }
-    match verdict {
-      :solved(shallower) => depth = shallower
-      :stuck(_) => search.raise_bound(depth)
+  var guesses = Map<List<Size>, Size>(), pending: List<List<Size>> = [secrets]
+  start_bound = match start {
+    some(named) => {
+      pending = search.replies.split(named, secrets)
+      search.run_after(secrets, pending)
     }
+    none => search.run_freely(secrets)
   }
 
-  var guesses = Map<List<Size>, Size>(), pending: List<List<Size>> = [secrets]
   while pending.pop() is some(candidates) {
     choice = search.choices.get(candidates) else panic("the plan covers every branch")
     guesses[candidates] = choice.guess
     pending.append(search.replies.split(choice.guess, candidates))
   }
 
-  Outcome { guesses, lower_bound: search.lower_bound, steps_left: search.steps_left }
+  Outcome { guesses, lower_bound: search.lower_bound, start_bound, steps_left: search.steps_left }
+}
+
+fn Search.run_freely(edit self, secrets: [Size]) -> Int {
+  var depth = @choose_greedily(secrets)
+  while @lower_bound < depth {
+    verdict = @solve(secrets, depth - 1, 0) catch OutOfSteps(_) { break }
+    match verdict {
+      :solved(shallower) => depth = shallower
+      :stuck(_) => @raise_bound(depth)
+    }
+  }
+
+  @lower_bound
+}
+
+// `parts` are the branches of the named first guess.
+fn Search.run_after(edit self, secrets: [Size], parts: [List<Size>]) -> Int {
+  @raise_bound(min(secrets.size, 2))
+  if @replies.separator(secrets) is none { _ = @most_promising(secrets) }
+  var depth = 1
+  for part in parts { depth = max(depth, 1 + @choose_greedily(part)) }
+  bound = max(min(depth, 4), @lower_bound)
+  while bound < depth {
+    depth =
+      (@depth_within(secrets, parts, depth - 1) catch OutOfSteps(_) { return bound }) else break
+  }
+
+  if @lower_bound < depth {
+    verdict = @solve(secrets, depth - 1, 0) catch OutOfSteps(_) { return depth }
+    if verdict is :stuck(_) { @raise_bound(depth) }
+  }
+
+  depth
+}
+
+fn Search.depth_within(edit self, secrets: [Size], parts: [List<Size>], limit: Int) -> Int? {
+  var depth = 1
+  for part in parts {
+    ranking_steps = if part == secrets { 0 } else { @steps_to_rank(part) }
+    :solved(below) = @solve(part, limit - 1, ranking_steps) else return none
+    depth = max(depth, 1 + below)
+  }
+
+  depth
 }
 
 fn Search.raise_bound(edit self, guesses: Int) { @lower_bound = max(@lower_bound, guesses) }

@@ -20,8 +20,9 @@ import ./strategies {
   needs, no_guess_is_left, whole_knot_rules_out,
 }
 
-// No plan at all finds all of the secrets in fewer guesses than `lower_bound`.
-pub data Outcome { plan: Plan, lower_bound: Int, steps_left: Int }
+// No plan at all finds all of the secrets in fewer guesses than `lower_bound`. None that begins
+// with the named start does in fewer than `start_bound`. With no start, the two are equal.
+pub data Outcome { plan: Plan, lower_bound: Int, start_bound: Int, steps_left: Int }
 
 type Verdict = solved(depth: Int) | stuck(Knot)
 
@@ -58,19 +59,23 @@ spec fn is_knot_in(knot: [Member], answers: [Answer], candidates: [Member], limi
     and every member in knot { candidates.has(member) }
 }
 
-// Any of the table's words may be guessed, whether or not it's one of the secrets.
+// Any of the table's words may be guessed, whether or not it's one of the secrets. If `start`
+// names the first guess, the plan is for the guesses after it.
 //
 // `max_steps` limits the work after the greedy plan is made. A step is a fixed measure of work,
 // about that of comparing two sounds. It isn't a time, so every machine finds the same plan.
-pub fn run(table: Table, secrets: [Member], max_steps: Int) -> Outcome {
+pub fn run(table: Table, secrets: [Member], max_steps: Int, start: Member? = none) -> Outcome {
   require secrets.size > 0
   proved require is_set(secrets, table.size())
   claim needs(table.lexicon.answers, secrets, result.lower_bound)
+  claim match start {
+    some(named) => is_ruled_out(table.lexicon.answers, named, secrets, result.start_bound - 1)
+    none => result.start_bound == result.lower_bound
+  }
 
   var opening = Ranking.new(table, secrets)
   pick = opening.best(table, secrets) else panic("no guess has been withdrawn")
-  first = greedy.plan(table, secrets, pick)
-  var depth: Int = first.depth
+  first = greedy.plan(table, secrets, pick, start)
   var search = Search {
     table,
     secrets,
@@ -80,15 +85,80 @@ pub fn run(table: Table, secrets: [Member], max_steps: Int) -> Outcome {
     plan: first.plan,
   }
 
-  while search.lower_bound < depth {
-    verdict = search.solve(secrets, depth - 1) catch OutOfSteps(_) { break }
+  start_bound = match start {
+    some(named) => search.improve_after(named, first.depth)
+    none => search.improve(first.depth)
+  }
+
+  Outcome {
+    plan: search.plan,
+    lower_bound: search.lower_bound,
+    start_bound,
+    steps_left: search.steps_left,
+  }
+}
+
+// Returns the lower bound that it reached.
+fn Search.improve(edit self, greedy_depth: Int) -> Int {
+  claim result == @lower_bound
+
+  var depth = greedy_depth
+  while @lower_bound < depth {
+    verdict = @solve(@secrets, depth - 1) catch OutOfSteps(_) { break }
     match verdict {
       :solved(shallower) => depth = shallower
-      :stuck(knot) => search.raise_bound(knot, depth - 1)
+      :stuck(knot) => @raise_bound(knot, depth - 1)
     }
   }
 
-  Outcome { plan: search.plan, lower_bound: search.lower_bound, steps_left: search.steps_left }
+  @lower_bound
+}
+
+// The same, for the plans that begin with `start`. The bound that it returns is only for those.
+fn Search.improve_after(edit self, start: Member, greedy_depth: Int) -> Int {
+  proved require is_ruled_out(
+    @table.lexicon.answers,
+    start,
+    @secrets,
+    min(greedy_depth, greedy.max_sure_depth) - 1,
+  )
+  claim is_ruled_out(@table.lexicon.answers, start, @secrets, result - 1)
+
+  var depth = greedy_depth, bound = max(min(depth, greedy.max_sure_depth), @lower_bound)
+  while bound < depth {
+    verdict = @solve_branches(start, depth - 1) catch OutOfSteps(_) { return bound }
+    match verdict {
+      :solved(shallower) => depth = shallower
+      :stuck(_) => bound = depth
+    }
+  }
+
+  // The plan is done. Any steps that are left may show that no other first guess does better.
+  if @lower_bound < depth {
+    verdict = @solve(@secrets, depth - 1) catch OutOfSteps(_) { return bound }
+    if verdict is :stuck(knot) { @raise_bound(knot, depth - 1) }
+  }
+
+  bound
+}
+
+// Looks for a plan for each branch of the first guess, within `limit` guesses in all. Unlike
+// `try_guess`, it keeps that guess out of the plan, and has no next guess to learn a knot for.
+fn Search.solve_branches(edit self, start: Member, limit: Int) -> Verdict {
+  claim if succeeds and result is :stuck(_) {
+    is_ruled_out(@table.lexicon.answers, start, @secrets, limit)
+  }
+
+  split = Split.new(@table.lexicon, start, @secrets)
+  var depth = 2
+  for part in split.parts {
+    match @solve(split.members(part, @secrets), limit - 1) {
+      :solved(below) => depth = max(depth, 1 + below)
+      :stuck(knot) => return :stuck(knot)
+    }
+  }
+
+  :solved(depth)
 }
 
 fn Search.raise_bound(edit self, knot: [Member], limit: Int) {

@@ -137,6 +137,68 @@ test "so it does when only some of the words can be the secret, and the others g
   expect improved >= 3 and refuted >= 20 and easier >= 10
 }
 
+fn Player.fewest_guesses(edit self, secrets: [Int]) -> Int {
+  var guesses = 1
+  while not @can_win(secrets, guesses) { guesses += 1 }
+  guesses
+}
+
+fn Player.fewest_starting_with(edit self, start: Int, secrets: [Int]) -> Int {
+  parts = secrets.filter(secret => secret != start).group_by(secret => @clues[start][secret])
+  1 + (parts.values().map(part => @fewest_guesses(part)).max() else 0)
+}
+
+test "after a named start, the depth is the model's, and is only the bound if no start beats it" {
+  set_time_limit(120s)
+  var improved = 0, refuted = 0, beaten = 0, unbeaten = 0, wasted = 0
+  for seed in 0..240 {
+    answers = if seed % 2 == 0 {
+      random_answers(u64(seed), 40, 1 + seed % 3, u8(20 + seed % 61))
+    } else {
+      crowded_answers(u64(seed), 40, 1 + seed % 7, 2)
+    }
+
+    secrets = random_members(u64(seed), answers.size, 1 + seed % 43)
+    table = Table.new(answers)
+    left = secrets.map(secret => Int(secret))
+    var player = Player.new(answers)
+    fewest = player.fewest_guesses(left)
+    for start in random_members(u64(seed + 1), answers.size, 5) {
+      best = player.fewest_starting_with(start, left)
+      outcome = run(table, secrets, ample_steps, start)
+      tree = Tree.new(answers, outcome.plan, secrets, start)
+      expect (tree.guess, tree.depth, outcome.start_bound) == (start, best, best)
+      expect outcome.lower_bound <= fewest and (outcome.lower_bound == best) == (fewest == best)
+
+      first = run(table, secrets, 0, start)
+      improved += Int(best < Tree.new(answers, first.plan, secrets, start).depth)
+      refuted += Int(first.start_bound < best)
+      beaten += Int(fewest < best)
+      unbeaten += Int(first.lower_bound < outcome.lower_bound)
+      wasted += Int(tree.branches.any(branch => branch.tree.candidates == secrets))
+    }
+  }
+
+  expect [improved, refuted, beaten, unbeaten, wasted].all(count => count >= 10)
+}
+
+test "wherever the effort runs out after a named start, the plan is whole and both bounds are true" (
+  seed: u64,
+  pick: u8,
+  steps: u16,
+) {
+  answers = random_answers(seed, 24, 1 + pick % 2, 40)
+  (secrets, start) = (all_of(answers), Member(Int(pick) % answers.size))
+  outcome = run(Table.new(answers), secrets, steps, start)
+  left = secrets.map(secret => Int(secret))
+  var player = Player.new(answers)
+  expect outcome.lower_bound <= player.fewest_guesses(left)
+  expect outcome.lower_bound
+    <= outcome.start_bound
+    <= player.fewest_starting_with(start, left)
+    <= Tree.new(answers, outcome.plan, secrets, start).depth
+}
+
 test "with two secrets, the earlier is guessed" (seed: u64) {
   answers = answers_of(List.filled_by(30, at => [u8(at % 7), u8(at)]))
   secrets = random_members(seed, answers.size, 2)
@@ -188,12 +250,24 @@ fn expect_plain_outcome(answers: [Answer], max_steps: Int) {
   expect_plain_outcome_among(answers, all_of(answers), max_steps)
 }
 
-fn expect_plain_outcome_among(answers: [Answer], secrets: [Member], max_steps: Int) {
-  outcome = run(Table.new(answers), secrets, max_steps)
+fn expect_plain_outcome_among(
+  answers: [Answer],
+  secrets: [Member],
+  max_steps: Int,
+  start: Member? = none,
+) {
+  Outcome { plan, lower_bound, start_bound, steps_left } =
+    run(Table.new(answers), secrets, max_steps, start)
+  tree = Tree.new(answers, plan, secrets, start)
   var guesses = Map<List<Size>, Size>()
-  add_guesses(edit guesses, Tree.new(answers, outcome.plan, secrets))
-  expect plain.run(answers, secrets.map(secret => Size(secret)), max_steps)
-    == plain.Outcome { guesses, lower_bound: outcome.lower_bound, steps_left: outcome.steps_left }
+  if start is none { guesses[secrets.map(secret => Size(secret))] = tree.guess }
+  for branch in tree.branches { add_guesses(edit guesses, branch.tree) }
+  expect plain.run(
+    answers,
+    secrets.map(secret => Size(secret)),
+    max_steps,
+    start.map(named => Size(named)),
+  ) == plain.Outcome { guesses, lower_bound, start_bound, steps_left }
 }
 
 test "the tree, the bound and the steps are the plain search's" (
@@ -236,4 +310,11 @@ test "so they are when only some of the words can be the secret" (
   answers = random_answers(seed, 1 + shape[0] % 40, 1 + shape[1] % 7, max(shape[2], 1))
   secrets = random_members(seed, answers.size, 1 + shape[3] % 30)
   expect_plain_outcome_among(answers, secrets, steps.map(few => Int(few)) else 1_000_000)
+}
+
+test "so they are after a named start" (seed: u64, shape: [u8; 5], steps: u16?) {
+  answers = random_answers(seed, 1 + shape[0] % 40, 1 + shape[1] % 3, max(shape[2], 1))
+  secrets = random_members(seed, answers.size, 1 + shape[3] % 40)
+  start = Member(Int(shape[4]) % answers.size)
+  expect_plain_outcome_among(answers, secrets, steps.map(few => Int(few)) else 1_000_000, start)
 }

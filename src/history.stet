@@ -1,4 +1,4 @@
-// Reads the game so far, as the teacher gives it on the command line.
+// Reads the game so far and the word to try next, as the teacher gives them on the command line.
 import ./answers { Answer, reply }
 import ./game { Marks, manner_mark, place_mark, voicing_mark }
 import ./lesson { split_fields, visible }
@@ -49,8 +49,12 @@ pub fn parse(answers: [Answer], guesses: [Text], secret: Text?) -> History {
 
   members = by_spelling(answers)
   some(typed) = secret else return parse_guesses(answers, members, guesses, none)
-  member = parse_secret(members, typed) catch problem { fail BadSecret { problem } }
+  member = parse_word(members, typed) catch problem { fail BadSecret { problem } }
   parse_guesses(answers, members, guesses, member)
+}
+
+pub fn parse_start(answers: [Answer], typed: Str) -> Member {
+  parse_word(by_spelling(answers), typed)
 }
 
 fn by_spelling(answers: [Answer]) -> Map<Text, Member> {
@@ -67,7 +71,7 @@ fn fields_of(typed: Str) -> List<Text> {
   (split_fields(typed) else fail Problem.control_character).map(visible)
 }
 
-fn parse_secret(members: Map<Text, Member>, typed: Str) -> Member {
+fn parse_word(members: Map<Text, Member>, typed: Str) -> Member {
   spelling = fields_of(typed).join(" ")
   members.get(spelling) else fail Problem.unknown_word(spelling)
 }

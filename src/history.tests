@@ -95,3 +95,14 @@ test "a secret has to be one of the words, and have a guess" {
 
   expect history_of([], "sea") fails BadSecret { problem: :no_guess }
 }
+
+test "a start is found as a guess's word is, and has to be just that word" {
+  answers = group(lesson.parse(lesson_text))
+  typed = each("sea", "see", " see\u{a0}", "e\u{301}e", "peace", "\u{200b} pea\u{ad}ce")
+  expect parse_start(answers, typed) == history_of([typed], "pea").turns[0].guess
+  expect parse_start(
+    answers,
+    each("", "dog", "Pea", "pea#", "pea V.M VPM", "sea / see"),
+  ) fails :unknown_word(_)
+  expect parse_start(answers, "\u{202e}pea") fails :control_character
+}

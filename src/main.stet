@@ -1,4 +1,4 @@
-// coach [--effort N] [--secret WORD] [--guess TURN]... [FILE]
+// coach [--effort N] [--secret WORD] [--guess TURN]... [--start WORD] [FILE]
 //
 // Reads a lesson's sounds and words, and prints a strategy for guessing the secret word, from the
 // start or after the guesses so far.
@@ -25,10 +25,11 @@ data Options {
   effort: u32 = 10,            // how hard to look for a shallower tree; 0 keeps the first
   guesses: List<cli.AnyText>,  // a wrong guess and its reply, as in "pea V.M VPM"
   secret: cli.AnyText?,        // work out the replies, so that each guess is just a word
+  start: cli.AnyText?,         // make this word the tree's first guess
 }
 
 Options is cli.Cli {
-  file as "FILE", guesses as "--guess TURN", secret as "--secret WORD"
+  file as "FILE", guesses as "--guess TURN", secret as "--secret WORD", start as "--start WORD"
 }
 
 type Failure = bad_lesson(Text) | bad_game(Text) | read_failed(Text) | write_failed(Text)
@@ -67,10 +68,18 @@ fn read_history(answers: [Answer], options: Options) -> History {
   }
 }
 
+fn read_start(answers: [Answer], options: Options) -> Member? {
+  typed = try options.start
+  history.parse_start(answers, typed.text()) catch problem {
+    fail Failure.bad_game("--start: {problem.message()}")
+  }
+}
+
 // Returns the exit code.
 fn run(options: Options) -> u8 {
   answers = read_answers(options.file?.path())
   History { turns, right_guess } = read_history(answers, options)
+  start = read_start(answers, options)
   Remaining { secrets, counts } = remaining(answers, turns)
   print([progress.turn_lines(answers, turns, counts)])
   if right_guess is some(guess) {
@@ -89,19 +98,20 @@ fn run(options: Options) -> u8 {
     print(["\n", progress.still_possible(answers, secrets), "\n"])
   }
 
-  advise(answers, turns, secrets, options.effort)
+  advise(answers, turns, secrets, start, options.effort)
   0
 }
 
 // Prints the strategy for the secrets that the turns leave.
-fn advise(answers: [Answer], turns: [Turn], secrets: [Member], effort: u32) {
+fn advise(answers: [Answer], turns: [Turn], secrets: [Member], start: Member?, effort: u32) {
   proved require all_sound_different(answers) and are_left(secrets, answers, turns)
+  claim before outline.draw(drawn, _, _) { start is none or drawn.guess == start }
 
-  outcome = search.run(Table.new(answers), secrets, Int(effort) * steps_per_effort)
-  tree = Tree.new(answers, outcome.plan, secrets)
+  outcome = search.run(Table.new(answers), secrets, Int(effort) * steps_per_effort, start)
+  tree = Tree.new(answers, outcome.plan, secrets, start)
   print([
     report.summary(tree, answers, turns),
-    report.verdict(tree, answers, turns, outcome.lower_bound),
+    report.verdict(tree, answers, turns, outcome.lower_bound, outcome.start_bound),
     "\n",
   ])
   print(outline.draw(tree, answers, turns))

@@ -165,10 +165,10 @@ fn Search.run_after(edit self, secrets: [Size], parts: [List<Size>]) -> Int {
   if @replies.separator(secrets) is none { _ = @most_promising(secrets) }
   var depth = 1
   for part in parts { depth = max(depth, 1 + @choose_greedily(part)) }
-  bound = max(min(depth, 4), @lower_bound)
-  while bound < depth {
-    depth =
-      (@depth_within(secrets, parts, depth - 1) catch OutOfSteps(_) { return bound }) else break
+  while depth > max(@lower_bound, 4) {
+    depth = (@depth_within(secrets, parts, depth - 1) catch OutOfSteps(_) {
+      return max(@lower_bound, 4)
+    }) else break
   }
 
   if @lower_bound < depth {

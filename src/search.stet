@@ -124,9 +124,12 @@ fn Search.improve_after(edit self, start: Member, greedy_depth: Int) -> Int {
   )
   claim is_ruled_out(@table.lexicon.answers, start, @secrets, result - 1)
 
-  var depth = greedy_depth, bound = max(min(depth, greedy.max_sure_depth), @lower_bound)
-  while bound < depth {
-    verdict = @solve_branches(start, depth - 1) catch OutOfSteps(_) { return bound }
+  var depth = greedy_depth, bound = min(depth, greedy.max_sure_depth)
+  while max(bound, @lower_bound) < depth {
+    verdict = @solve_branches(start, depth - 1) catch OutOfSteps(_) {
+      return max(bound, @lower_bound)
+    }
+
     match verdict {
       :solved(shallower) => depth = shallower
       :stuck(_) => bound = depth
@@ -135,11 +138,11 @@ fn Search.improve_after(edit self, start: Member, greedy_depth: Int) -> Int {
 
   // The plan is done. Any steps that are left may show that no other first guess does better.
   if @lower_bound < depth {
-    verdict = @solve(@secrets, depth - 1) catch OutOfSteps(_) { return bound }
+    verdict = @solve(@secrets, depth - 1) catch OutOfSteps(_) { return depth }
     if verdict is :stuck(knot) { @raise_bound(knot, depth - 1) }
   }
 
-  bound
+  depth
 }
 
 // Looks for a plan for each branch of the first guess, within `limit` guesses in all. Unlike

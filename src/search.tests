@@ -199,6 +199,23 @@ test "wherever the effort runs out after a named start, the plan is whole and bo
     <= Tree.new(answers, outcome.plan, secrets, start).depth
 }
 
+test "a bound that's learned for every start counts for the named one, if the effort runs out" {
+  var learned = 0
+  for seed in 0..40 {
+    answers = crowded_answers(u64(seed), 110, 1 + seed % 3, 2)
+    (table, secrets) = (Table.new(answers), all_of(answers))
+    first = run(table, secrets, 0, start: 0)
+    needed = ample_steps - run(table, secrets, ample_steps, start: 0).steps_left
+    for tenths in 1..10 {
+      outcome = run(table, secrets, needed * tenths / 10, start: 0)
+      expect outcome.lower_bound <= outcome.start_bound
+      learned += Int(first.start_bound < outcome.lower_bound)
+    }
+  }
+
+  expect learned >= 10
+}
+
 test "with two secrets, the earlier is guessed" (seed: u64) {
   answers = answers_of(List.filled_by(30, at => [u8(at % 7), u8(at)]))
   secrets = random_members(seed, answers.size, 2)

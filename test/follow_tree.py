@@ -180,6 +180,33 @@ def check_games(word_count, shapes, game_count):
         check_turns(lesson, sounds, rng.choice(list(slips(turns)))[2])
 
 
+BEST_FOR_START = "No strategy that starts with your word has a better worst case."
+
+
+def stated_depth(output):
+    return int(re.search(r"found within (\d+)", output)[1])
+
+
+def check_starts(word_count, shapes, game_count):
+    """Names a start after up to two turns: any word, the secret or the latest guess."""
+    lesson, sounds = make_lesson(word_count, shapes)
+    rng = random.Random(word_count)
+    for game in range(game_count):
+        other, secret, *guesses = words = rng.sample(list(sounds), 2 + game % 3)
+        start = [other, secret, words[-1]][game // 3 % 3]
+        turns = [(guess, reply(sounds[guess], sounds[secret])) for guess in guesses]
+        arguments = [f"--guess={spelling(guess)} {heard}" for guess, heard in turns]
+        free = run(lesson, arguments)
+        named = run(lesson, [*arguments, f"--start={spelling(start)}"])
+        parts = named.split("\n\n")
+        assert parts[:-4] == free.split("\n\n")[:-4]
+        assert read_tree(parts[-2])[0]["guess"] == start
+        assert UNBEATABLE in free and stated_depth(named) >= stated_depth(free)
+        verdict = UNBEATABLE if stated_depth(named) == stated_depth(free) else BEST_FOR_START
+        left = fitting(sounds, turns, sounds)
+        check_report(parts[-4:], left, sounds, verdict, "more " if turns else "")
+
+
 check(1000, ["CVC"])
 check(5000, ["CVC"])
 
@@ -196,3 +223,7 @@ check(
 check_games(60, ["V", "CV", "CVC"], 45)
 check_games(1000, ["CV", "CVC", "CVCC", "CVCCVCVC"], 15)
 check_games(5000, ["CVC"], 3)
+
+check_starts(60, ["V", "CV", "CVC"], 45)
+check_starts(1000, ["CV", "CVC", "CVCC", "CVCCVCVC"], 18)
+check_starts(5000, ["CVC"], 9)

@@ -51,3 +51,9 @@ code=0
 "$PROGRAM" --guess "w0 $marks VP." largest > out || code=$?
 [ "$code" = 1 ]
 grep -qxF "  w65535: guess 1 would get $marks VPM" out
+
+# It can be the start too, whether or not it's still possible.
+"$PROGRAM" --start w65535 largest > out
+grep -qx 'Start with w65535  (65536 left)' out
+"$PROGRAM" --start w65535 --secret w0 --guess w65535 largest > out
+grep -qx 'Go on with w65535  (1 left, just for the clue)' out

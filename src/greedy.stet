@@ -7,8 +7,8 @@ import ./rankings { Pick, most_promising, raised_bound }
 import ./replies { Table }
 import ./splits { Part, Split }
 import ./strategies {
-  inseparable_needs_three, is_ruled_out, knot_is_a_bound, needs, one_secret_needs_a_guess,
-  two_secrets_need_two,
+  branch_rules_out, inseparable_needs_three, is_knot, is_ruled_out, knot_is_a_bound, knot_spreads,
+  needs, other_secret_needs_two, one_secret_needs_a_guess, two_secrets_need_two,
 }
 
 // No plan at all finds all of the secrets in fewer guesses than `lower_bound`.
@@ -43,7 +43,17 @@ pub fn plan(table: Table, secrets: [Member], pick: Pick, start: Member?) -> Gree
   var lower_bound = first_bound
   var plan = Plan.new(table.size()), depth: Size = if split.parts.is_empty() { 1 } else { 2 }
   var is_single = List.filled(table.size(), true)
+  prove is_ruled_out(table.lexicon.answers, guess, secrets, depth - 1) by {
+    if split.parts.first() is some(part) {
+      other_secret_needs_two(table.lexicon.answers, guess, secrets, secrets[part.first])
+    } else {
+      one_secret_needs_a_guess(table.lexicon.answers, secrets)
+    }
+  }
+
   for (below, branch) in branches {
+    invariant is_ruled_out(table.lexicon.answers, guess, secrets, min(depth, max_sure_depth) - 1)
+
     depth = max(depth, 1 + below)
     lower_bound = max(lower_bound, branch.lower_bound)
     for (candidates, choice) in branch.choices {
@@ -97,9 +107,18 @@ fn plan_branch(
     and split.parts.has(part)
   proved require lower_bound >= 1 and needs(table.lexicon.answers, secrets, lower_bound)
   claim needs(table.lexicon.answers, secrets, result.1.lower_bound)
+  claim result.0 < 2 or is_ruled_out(table.lexicon.answers, guess, secrets, min(result.0, 3))
 
   var branch = Branch { lower_bound }
-  (branch.choose(table, proof_only(secrets), split.members(part, secrets)), branch)
+  spec members = split.members(part, secrets)
+  depth = branch.choose(table, proof_only(secrets), split.members(part, secrets))
+  prove depth < 2 or is_ruled_out(table.lexicon.answers, guess, secrets, min(depth, 3)) by {
+    if depth >= 2 {
+      branch_rules_out(table.lexicon.answers, guess, members, secrets, min(depth, 3))
+    }
+  }
+
+  (depth, branch)
 }
 
 // Returns the depth.
@@ -114,10 +133,19 @@ fn Branch.choose(
     and @lower_bound >= 1
     and needs(table.lexicon.answers, secrets, @lower_bound)
   claim @lower_bound >= 1 and needs(table.lexicon.answers, secrets, @lower_bound)
+  claim result < 2 or is_knot(table.lexicon.answers, old candidates, min(result, 3) - 1)
 
   pick = most_promising(table, candidates)
-  var depth: Size = 2
+  var depth: Size = min(candidates.size, 2)
+  prove depth < 2 or is_knot(table.lexicon.answers, candidates, 1) by {
+    if depth == 2 {
+      two_secrets_need_two(table.lexicon.answers, candidates[0], candidates[1])
+      knot_spreads(table.lexicon.answers, [candidates[0], candidates[1]], 1, candidates, 1)
+    }
+  }
+
   if pick.confused_pairs > 0 {
+    proof inseparable_needs_three(table.lexicon.answers, candidates)
     split = Split.new(table.lexicon, pick.guess, candidates)
     @lower_bound = raised_bound(table, candidates, split.parts.size, @lower_bound)
     prove needs(table.lexicon.answers, secrets, @lower_bound) by {

@@ -16,8 +16,8 @@ import ./rankings { Ranking, most_promising, raised_bound, steps_to_narrow, step
 import ./replies { Table }
 import ./splits { Split }
 import ./strategies {
-  inseparable_needs_three, is_knot, is_ruled_out, knot_has_two, knot_is_a_bound, knot_spreads,
-  needs, no_guess_is_left, whole_knot_rules_out,
+  branch_rules_out, inseparable_needs_three, is_knot, is_ruled_out, knot_has_two, knot_is_a_bound,
+  knot_spreads, needs, no_guess_is_left, whole_knot_rules_out,
 }
 
 // No plan at all finds all of the secrets in fewer guesses than `lower_bound`. None that begins
@@ -148,6 +148,7 @@ fn Search.improve_after(edit self, start: Member, greedy_depth: Int) -> Int {
 // Looks for a plan for each branch of the first guess, within `limit` guesses in all. Unlike
 // `try_guess`, it keeps that guess out of the plan, and has no next guess to learn a knot for.
 fn Search.solve_branches(edit self, start: Member, limit: Int) -> Verdict {
+  proved require limit >= 2
   claim if succeeds and result is :stuck(_) {
     is_ruled_out(@table.lexicon.answers, start, @secrets, limit)
   }
@@ -157,7 +158,10 @@ fn Search.solve_branches(edit self, start: Member, limit: Int) -> Verdict {
   for part in split.parts {
     match @solve(split.members(part, @secrets), limit - 1) {
       :solved(below) => depth = max(depth, 1 + below)
-      :stuck(knot) => return :stuck(knot)
+      :stuck(knot) => {
+        proof branch_rules_out(@table.lexicon.answers, start, knot, @secrets, limit)
+        return :stuck(knot)
+      }
     }
   }
 

@@ -164,6 +164,37 @@ pub proof fn whole_knot_rules_out(answers: [Answer], guess: Int, knot: [Member],
   }
 }
 
+// So a knot in one of a guess's branches rules that guess out for all of the secrets.
+pub proof fn branch_rules_out(
+  answers: [Answer],
+  guess: Int,
+  knot: [Member],
+  secrets: [Member],
+  limit: Int,
+) {
+  require is_knot(answers, knot, limit - 1), limit >= 2, leaves_whole(answers, guess, knot)
+  require is_set(secrets, answers.size), is_within(knot, secrets)
+  claim is_ruled_out(answers, guess, secrets, limit)
+
+  whole_knot_rules_out(answers, guess, knot, limit)
+  stays_ruled_out(answers, guess, knot, secrets, limit)
+}
+
+// One guess finds no secret but itself.
+pub proof fn other_secret_needs_two(
+  answers: [Answer],
+  guess: Int,
+  secrets: [Member],
+  other: Member,
+) {
+  require secrets.has(other), other != guess
+  claim is_ruled_out(answers, guess, secrets, 1)
+
+  prove every strategy: Tree {
+    strategy.guess != guess or not finds(strategy, answers, other, 1)
+  }
+}
+
 pub proof fn no_guess_is_left(answers: [Answer], secrets: [Member], limit: Int) {
   require secrets.size > 0,
     every guess in 0..answers.size { is_ruled_out(answers, guess, secrets, limit) }

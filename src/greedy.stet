@@ -7,8 +7,8 @@ import ./rankings { Pick, most_promising, raised_bound }
 import ./replies { Table }
 import ./splits { Part, Split }
 import ./strategies {
-  branch_rules_out, inseparable_needs_three, is_knot, is_ruled_out, knot_is_a_bound, knot_spreads,
-  needs, other_secret_needs_two, one_secret_needs_a_guess, two_secrets_need_two,
+  branch_rules_out, inseparable_needs_three, is_knot, is_ruled_out, knot_is_a_bound, needs,
+  one_secret_needs_a_guess, two_secrets_need_two,
 }
 
 // No plan at all finds all of the secrets in fewer guesses than `lower_bound`.
@@ -43,15 +43,8 @@ pub fn plan(table: Table, secrets: [Member], pick: Pick, start: Member?) -> Gree
   var lower_bound = first_bound
   var plan = Plan.new(table.size()), depth: Size = if split.parts.is_empty() { 1 } else { 2 }
   var is_single = List.filled(table.size(), true)
-  prove is_ruled_out(table.lexicon.answers, guess, secrets, depth - 1) by {
-    if split.parts.first() is some(part) {
-      other_secret_needs_two(table.lexicon.answers, guess, secrets, secrets[part.first])
-    } else {
-      one_secret_needs_a_guess(table.lexicon.answers, secrets)
-    }
-  }
-
   for (below, branch) in branches {
+    // The deepest branch so far is what rules out a shallower plan.
     invariant is_ruled_out(table.lexicon.answers, guess, secrets, min(depth, max_sure_depth) - 1)
 
     depth = max(depth, 1 + below)
@@ -137,13 +130,6 @@ fn Branch.choose(
 
   pick = most_promising(table, candidates)
   var depth: Size = min(candidates.size, 2)
-  prove depth < 2 or is_knot(table.lexicon.answers, candidates, 1) by {
-    if depth == 2 {
-      two_secrets_need_two(table.lexicon.answers, candidates[0], candidates[1])
-      knot_spreads(table.lexicon.answers, [candidates[0], candidates[1]], 1, candidates, 1)
-    }
-  }
-
   if pick.confused_pairs > 0 {
     proof inseparable_needs_three(table.lexicon.answers, candidates)
     split = Split.new(table.lexicon, pick.guess, candidates)

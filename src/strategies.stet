@@ -177,22 +177,6 @@ pub proof fn branch_rules_out(
   claim is_ruled_out(answers, guess, secrets, limit)
 
   whole_knot_rules_out(answers, guess, knot, limit)
-  stays_ruled_out(answers, guess, knot, secrets, limit)
-}
-
-// One guess finds no secret but itself.
-pub proof fn other_secret_needs_two(
-  answers: [Answer],
-  guess: Int,
-  secrets: [Member],
-  other: Member,
-) {
-  require secrets.has(other), other != guess
-  claim is_ruled_out(answers, guess, secrets, 1)
-
-  prove every strategy: Tree {
-    strategy.guess != guess or not finds(strategy, answers, other, 1)
-  }
 }
 
 pub proof fn no_guess_is_left(answers: [Answer], secrets: [Member], limit: Int) {

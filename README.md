@@ -1,6 +1,6 @@
 # Speech Sound Guessing Coach
 
-In this phonetics game, students guess a secret word and learn, for each sound, whether its voicing, place and manner match. Give the coach your words, and it prints a decision tree with as few guesses in the worst case as it can find, and the hardest secrets. Give it the guesses so far too, and it prints what's left and how to go on.
+In this phonetics game, students guess a secret word and learn, for each sound, whether its voicing, place and manner match. Give the coach your words, and it prints a decision tree with as few guesses in the worst case as it can find, and the hardest secrets. Give it the guesses so far too, and it prints what's left and how to go on. You can also name the tree's first guess.
 
 ## Running it
 
@@ -106,13 +106,37 @@ If no word fits the replies, the coach looks for a single mark that may be wrong
       key: guess 2 would get V.M VPM
       sea / see: guess 1 would get ... VPM
 
+## Starting with your own word
+
+`--start` makes any of the lesson's words the tree's first guess. The coach chooses the later guesses, for the best worst case that it can find after yours.
+
+    tmp/main --start tea lessons/rhymes.txt
+
+The report is the usual one, and its tree is:
+
+    Start with tea  (5 left)
+    ├─ VP. VPM → sea / see
+    ├─ V.M VPM → pea  (2 left)
+    │  └─ V.M VPM → key
+    └─ ..M VPM → bee
+
+In a game in progress, it answers "What if we tried this one?" Your word is the next guess, and not a turn, and it's used even if it's ruled out or tells you nothing.
+
+    tmp/main --guess "bee ..M VPM" --start pea lessons/rhymes.txt
+
+    Go on with pea  (2 left, just for the clue)
+    └─ V.M VPM → tea  (2 left)
+       └─ V.M VPM → key
+
+That takes a guess more than going on with tea, so the verdict is "No strategy that starts with your word has a better worst case." You get that line when another first guess does better, or the effort ran out before the coach could tell. "No strategy has a better worst case." still means that no first guess at all does better.
+
 ## How it works
 
 | In src/ | |
 |-|-|
 | game | The rules: three bits for each sound |
 | lesson, answers | Reading the file, and grouping the words that sound alike |
-| history, turns, progress | A game in progress: reading its guesses, finding the secrets that fit or nearly fit, and printing those |
+| history, turns, progress | A game in progress: reading its guesses and `--start`, finding the secrets that fit or nearly fit, and printing those |
 | lexicon, splits | Packing a reply into 16 bits, and splitting candidates into a bitset for each reply |
 | replies | The table of every guess's reply to every secret, with a bit for each mark. Secrets that agree in a feature share that row, and guesses that start alike share a lane |
 | rankings | The order in which guesses are tried, from ratings or crowds, and the counting bound |
@@ -134,7 +158,7 @@ If no word fits the replies, the coach looks for a single mark that may be wrong
 
 A list that's crowded with very short words can use up all of the effort, as one of those of 20,000 does. So can thousands of words with few short ones among them, which then take up to 10 seconds. The table has room for 65,536 words that sound different. A vocabulary of that size takes about a second and 40 MB, or 20 seconds if it has no short words. Most of that is for the first tree, which `--effort` doesn't limit. The first tree is also slow if thousands of words can only be tried one by one: 6,000 such words take 100 seconds.
 
-A game in progress on 20,000 words of one to four syllables usually takes about 0.03 s. After a guess of one or two sounds, which leaves half of them, it can take as long as the whole tree, or longer.
+A game in progress on 20,000 words of one to four syllables usually takes about 0.03 s. After a guess of one or two sounds, which leaves half of them, it can take as long as the whole tree, or longer. With `--start`, a run takes about as long as without, or up to twice as long if the word tells little.
 
 ## What's proved and what's tested
 
@@ -145,13 +169,14 @@ Proved about the game and the tree:
 - Each word is in one group, with just the words whose sounds have the same features. Some reply tells apart any two words from different groups.
 - The branches under every guess divide its other candidates exactly by reply, with none lost or repeated.
 - Following the tree reaches every secret's group within the stated number of guesses, and some secret takes that many.
+- With `--start`, the first guess of the tree that's drawn is the word that was read from it.
 
 Proved about the report:
 - The list of sound-alikes has just the groups of more than one word.
 - The drawing has a line for each of the tree's branches, with its reply, its guess and how many candidates are left.
 - The summary is made from the tree's true depth, and the total of the guesses that following it takes for each secret.
 - The hardest secrets are just those that take the most guesses, in the lesson's order, each with the guesses that lead to it.
-- When it says that no strategy has a better worst case, none does: any tree that guesses only the teacher's words takes at least as many guesses for some secret. When the search stops early, the bound that it reached is true too, though printing that number is only tested.
+- When it says that no strategy has a better worst case, none does: any tree that guesses only the teacher's words takes at least as many guesses for some secret, whatever `--start` named. When it says so of the strategies that start with your word, none of those does. When the search stops early, the bound that it reached is true too, of the strategies that start with your word if you named one, though printing that number is only tested.
 
 Proved about a game in progress, from the turns that were read:
 - The secrets still possible are exactly those that weren't guessed and would have given every reply. Their list has just those, in the lesson's order, and the tree is for just those.
@@ -171,11 +196,12 @@ Proved about the quick way to read a word's line: it either changes nothing that
 Only tested:
 - That the full way finds the same spelling and symbols on such a line, since that depends on Unicode's tables. The two ways are compared on every character, and on every line of up to five pieces from a set of awkward ones. The rest of reading a lesson is only tested too, apart from looking up a word's sounds.
 - That the command hands every word that it read to the proved code.
-- Reading `--guess` and `--secret`: finding their words, reading the marks, and every refusal.
+- Reading `--guess`, `--secret` and `--start`: finding their words, reading the marks, and every refusal.
 - Printing the turns, the right guess and the words that are one mark away, and that `--secret` prints just what its true replies would. The code that prints is only given the secret once it's guessed. A script plays 63 games in all of those ways, on lists of up to 5,000 words, and follows each printed tree.
 - That a game in progress is usually quicker than the whole tree. A script times eleven on 20,000 words.
 - The wording of the summary, the verdict and the headings, the rounding of the average, the order of a guess's branches, and that the report's parts are all printed, in order. A script follows the printed tree to every secret, for lists of up to 10,000 words, and checks the hardest ones.
 - That the search finishes, and that with enough effort it finds the shallowest tree and says so. It's compared with trying every strategy, on lists of up to 110 words and words of up to 26 sounds, and for some of the secrets of lists of up to 50.
+- That with enough effort it finds the shallowest tree after `--start`, and says that no strategy does better whenever that's so. It's compared with trying every strategy, on lists of up to 40 words. A script follows 72 such trees, on lists of up to 5,000 words.
 - That the effort limits the time. A script times one unit on 31 vocabularies of different kinds.
 - Which guess is tried first. That's compared with a plain ranking, on both sides of the limits on a set's size and its words' length at which the method changes.
 - That tuning changed no answer. On small lists, and a few of over 1,000 words, the tree and the effort spent are compared with those of the plain search in src/plain.tests. For ten whole vocabularies, a script compares the output with what the untuned program printed.

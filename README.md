@@ -162,44 +162,47 @@ A game in progress on 20,000 words of one to four syllables usually takes about 
 
 ## What's proved and what's tested
 
-Each proof covers every lesson, from the list of words that was read to the text of each part of the report. It counts a group of sound-alikes as one secret, and says nothing about a run that panics or doesn't finish. In a game in progress, the proofs about the tree and its report are about the secrets still possible, counting from now, and a strategy may still guess any of the teacher's words.
+The proofs hold for every lesson, and count a group of sound-alikes as one secret. In a game in progress, those about the tree and its report are about the secrets still possible, counting from now, and a strategy may still guess any of the teacher's words.
+
+They share two gaps. They say nothing about a run that crashes or doesn't finish. And they cover the command's steps one at a time. It's only tested that the command reads your words and options rightly, hands them and each result on to the next step, and prints it all.
 
 Proved about the game and the tree:
 - A reply's marks say truly which features match, for each sound of the guess.
 - Each word is in one group, with just the words whose sounds have the same features. Some reply tells apart any two words from different groups.
 - The branches under every guess divide its other candidates exactly by reply, with none lost or repeated.
-- Following the tree reaches every secret's group within the stated number of guesses, and some secret takes that many.
-- With `--start`, the first guess of the tree that's drawn is the word that was read from it.
+- Following the tree reaches every secret within its worst-case number of guesses, and some secret takes that many.
+- With `--start`, the tree that's drawn begins with your word.
 
 Proved about the report:
 - The list of sound-alikes has just the groups of more than one word.
 - The drawing has a line for each of the tree's branches, with its reply, its guess and how many candidates are left.
-- The summary is made from the tree's true depth, and the total of the guesses that following it takes for each secret.
+- The summary is made from the tree's true worst case, and the true total of guesses over all of the secrets.
 - The hardest secrets are just those that take the most guesses, in the lesson's order, each with the guesses that lead to it.
-- When it says that no strategy has a better worst case, none does: any tree that guesses only the teacher's words takes at least as many guesses for some secret, whatever `--start` named. When it says so of the strategies that start with your word, none of those does. When the search stops early, the bound that it reached is true too, of the strategies that start with your word if you named one, though printing that number is only tested.
+- "No strategy has a better worst case." is true of every strategy that guesses only the teacher's words, whatever its first guess, and even with `--start`.
+- "No strategy that starts with your word has a better worst case." is true of every such strategy that starts with your word.
+- If the search stops early, no strategy beats the lowest worst case that it hasn't ruled out. With `--start`, that's only of the strategies that start with your word.
 
-Proved about a game in progress, from the turns that were read:
+Proved about a game in progress:
 - The secrets still possible are exactly those that weren't guessed and would have given every reply. Their list has just those, in the lesson's order, and the tree is for just those.
 - The count that's worked out for each turn is of the secrets that fit it and all before it.
-- The replies that `--secret` works out are true, so the real secret is never dropped. No guess but the secret's group is taken as right.
-- A word is found to be one mark away, in some turn, just when it wasn't guessed and would have given every reply but for one mark of that turn's.
+- The replies that `--secret` works out are true, so the real secret is never dropped. A guess is taken as right just when it's the secret or sounds like it.
+- A word is found to be one mark away just when it wasn't guessed, and changing a single mark of one reply would make it fit. The turn that's found is the one with that mark.
 
-Proved about the tuned code that the bound rests on, for sets of any size and words of any length:
-- Two packed replies are equal just when a student couldn't tell those secrets apart.
-- A split has one part for each wrong reply, and lists just the candidates that give it.
-- The table's shared rows and lanes tell two secrets apart just when each of the lane's guesses does.
-- A small set's ratings count exactly the pairs that each guess tells apart. Of a crowd's counts, just this is proved: if the best guess on offer confuses a pair, so does every other.
-- A guess is only withdrawn if it gets one reply from all of a knot, and a knot is only found in a set that holds it.
+Proved about the search's shortcuts, which the verdicts rest on, for any number of words of any length:
+- The packed replies, and the table of them, tell two secrets apart just when a student could.
+- Splitting candidates by a guess gives one part for each wrong reply, with just the candidates that give it.
+- For a small set of candidates, the search counts exactly the pairs that each guess tells apart. For a large set, less is proved: if its best guess leaves some pair together, so does every other guess that it's still considering.
+- The search remembers small sets of words that take too many guesses. It only uses one to give up on candidates that include all of it, or on a guess that gets the same reply from all of it.
 
-Proved about the quick way to read a word's line: it either changes nothing that the full way reads, or adds one word with a new spelling, and the listed sound of each symbol on the line.
+Proved about reading a lesson: most words' lines are read in a quick way, and the others in a full way. The quick way either leaves the line to the full way, having changed nothing, or adds one word with a new spelling, and the listed sound for each of its symbols.
 
 Only tested:
-- That the full way finds the same spelling and symbols on such a line, since that depends on Unicode's tables. The two ways are compared on every character, and on every line of up to five pieces from a set of awkward ones. The rest of reading a lesson is only tested too, apart from looking up a word's sounds.
-- That the command hands every word that it read to the proved code.
+- That the full way would find the same spelling and symbols as the quick way, since that depends on Unicode's tables. The two ways are compared on every character, and on every line of up to five pieces from a set of awkward ones. The rest of reading a lesson is only tested too, apart from looking up a word's sounds.
 - Reading `--guess`, `--secret` and `--start`: finding their words, reading the marks, and every refusal.
 - Printing the turns, the right guess and the words that are one mark away, and that `--secret` prints just what its true replies would. The code that prints is only given the secret once it's guessed. A script plays 63 games in all of those ways, on lists of up to 5,000 words, and follows each printed tree.
 - That a game in progress is usually quicker than the whole tree. A script times eleven on 20,000 words.
-- The wording of the summary, the verdict and the headings, the rounding of the average, the order of a guess's branches, and that the report's parts are all printed, in order. A script follows the printed tree to every secret, for lists of up to 10,000 words, and checks the hardest ones.
+- The wording of the summary, the verdict and the headings, and the numbers as they're printed there, including working out the average from the total.
+- The order of a guess's branches, and of the report's parts. A script follows the printed tree to every secret, for lists of up to 10,000 words, and checks the hardest ones.
 - That the search finishes, and that with enough effort it finds the shallowest tree and says so. It's compared with trying every strategy, on lists of up to 110 words and words of up to 26 sounds, and for some of the secrets of lists of up to 50.
 - That with enough effort it finds the shallowest tree after `--start`, and says that no strategy does better whenever that's so. It's compared with trying every strategy, on lists of up to 40 words. A script follows 72 such trees, on lists of up to 5,000 words.
 - That the effort limits the time. A script times one unit on 31 vocabularies of different kinds.

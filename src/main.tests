@@ -467,3 +467,21 @@ test "a start that isn't one of the words is always refused, after any other mis
       == refusal(1, "line 11: the word \"pea\" has no sounds")
   })
 }
+
+fn repeat_refusal(option: Str) -> CommandResult {
+  refusal(2, "{option} may only be given once (see --help)")
+}
+
+test "a second secret or start is refused, before a mistake in the lesson or a turn"
+    with scenarios {
+  with_tool(() => {
+    (arguments, option) = each(
+      ("--secret key --guess pea --secret tea --guess tea", "--secret"),
+      ("--start tea --start key", "--start"),
+      ("--start nonsense --start key", "--start"),
+      ("--start tea --guess 'pea V.M' --start=tea", "--start"),
+    )
+    expect run_command(arguments, input: each(sounds + rhymes, "{sounds}pea"))
+      == repeat_refusal(option)
+  })
+}

@@ -1,4 +1,5 @@
 // These tests run the real main on a simulated machine.
+import arrays
 import server/scenarios { CommandResult, run_command }
 
 const sounds = """
@@ -483,5 +484,46 @@ test "a second secret or start is refused, before a mistake in the lesson or a t
     )
     expect run_command(arguments, input: each(sounds + rhymes, "{sounds}pea"))
       == repeat_refusal(option)
+  })
+}
+
+type OptionName = secret | start | guess | effort
+data TypedOption { name: OptionName, pick: u8, is_joined: Bool }
+
+fn TypedOption.text(self) -> Text {
+  // A value that looks like an option isn't a use of it.
+  words = ["key", "tea", "pea", "dog", "--secret", "--start=key"]
+  value = if @name == :effort { "{@pick % 2}" } else { words[Int(@pick) % words.size] }
+  "--{@name.name}{if @is_joined { "=" } else { " " }}{value}"
+}
+
+test "in any order or form, only --guess and --effort can be repeated" (options: List<TypedOption>)
+    with scenarios {
+  with_tool(() => {
+    typed = options.first_items(6)
+    [secrets, starts, guesses, efforts] =
+      arrays.map(OptionName.all, name => typed.filter(option => option.name == name))
+    expected = if secrets.size > 1 {
+      repeat_refusal("--secret")
+    } else if starts.size > 1 {
+      repeat_refusal("--start")
+    } else {
+      run_typed(secrets + starts + guesses + efforts.last_items(1))
+    }
+
+    expect run_typed(typed) == expected
+    expect expected.stderr.contains("once") == (secrets.size > 1 or starts.size > 1)
+  })
+}
+
+fn run_typed(options: [TypedOption]) -> CommandResult {
+  run_command(options.map(option => option.text()).join(" "), input: sounds + rhymes)
+}
+
+test "the help only says of --guess that it can be repeated" with scenarios {
+  with_tool(() => {
+    lines = run_command("--help").stdout.lines()
+    expect lines.filter(line => line.contains("repeated")).map(line => line.trim().cut(' ').0)
+      == ["--guess"]
   })
 }

@@ -33,5 +33,6 @@
 - A lesson that's valid gets no warnings, even if it's probably a slip.
 - No two sounds in lessons/english.txt have the same features.
 - `--guess`, `--secret` and `--start` are read as a lesson's fields are: a word's case matters, but not how its accents are encoded, its invisible characters or the kind of space. There, `#` starts no comment, and a word may start with a dash. Sound-alikes are given by any one of their spellings.
-- A mistake in the lesson is reported first, then one in `--secret`, then the first faulty turn, and then one in `--start`. That turn is refused even if no word fits the turns before it, and a `--start` that isn't one of the words is refused even if there's no tree.
+- A second `--secret` or `--start` is a wrong option, even with the same word. The error shows neither word, and names `--secret` if both are repeated. Of several `--effort`s, the last counts.
+- A wrong option is reported first, then a mistake in the lesson, then one in `--secret`, then the first faulty turn, and then one in `--start`. That turn is refused even if no word fits the turns before it, and a `--start` that isn't one of the words is refused even if there's no tree.
 - When nothing fits, a word is only suggested if it wasn't guessed at any turn, and a single V, P or M is off in all of the replies together. The same slip in two turns is two marks.

@@ -57,6 +57,8 @@ Three likely slips make a valid lesson, so the coach won't warn you of them:
 
 The search stops when no shallower tree is possible, or when its effort runs out, and says which. `--effort N` is 10 by default. A unit is a fixed amount of searching. It takes under a tenth of a second on a large vocabulary with many short words, and up to a second or so on others. `--effort 0` keeps the first tree.
 
+`--secret` and `--start`, which are described below, may each be given only once.
+
 The exit code is 1 for a mistake in the lesson or replies that no word fits, 2 for a wrong option, a faulty turn or a file that can't be read, and 3 if output was lost. A closed pipe, as with `| head`, ends it quietly.
 
 ## A game in progress

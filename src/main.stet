@@ -32,7 +32,27 @@ Options is cli.Cli {
   file as "FILE", guesses as "--guess TURN", secret as "--secret WORD", start as "--start WORD"
 }
 
+// The same command line, with every use of each option. A list in `Options` would make the help say
+// that its option can be repeated, and cli's `reject_repeats` would refuse a second --effort too.
+data Uses {
+  file: Text?,
+  effort: List<u32>,
+  guess: List<cli.AnyText>,
+  secret: List<cli.AnyText>,
+  start: List<cli.AnyText>,
+}
+
+Uses is cli.Cli { file as "FILE" }
+
 type Failure = bad_lesson(Text) | bad_game(Text) | read_failed(Text) | write_failed(Text)
+
+fn read_options() -> Options {
+  options = cli.read<Options>("coach")
+  uses = cli.parse<Uses>("coach", Env.args().map(argument => argument[..]))
+  if uses.secret.size > 1 { fail cli.invalid("coach", "--secret may only be given once") }
+  if uses.start.size > 1 { fail cli.invalid("coach", "--start may only be given once") }
+  options
+}
 
 fn read_answers(path: Path?) -> List<Answer> {
   claim if succeeds { all_sound_different(result) }
@@ -127,7 +147,7 @@ fn print(pieces: [Text]) {
 }
 
 fn main() -> u8 {
-  options = cli.read<Options>("coach") catch e { return cli.report(e) }
+  options = read_options() catch e { return cli.report(e) }
   run(options) catch failure {
     match failure {
       :bad_lesson(message) => complain(1, message)

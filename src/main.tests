@@ -246,8 +246,8 @@ test "a game that doesn't suit its secret is refused" with scenarios {
       == refusal(2, "guess 1: expected just a word, since --secret gives the replies")
     expect run_command("--guess pea", input: input)
       == refusal(2, "guess 1: expected a reply after the word, since there's no --secret")
-    expect run_command("--secret Key --guess pea", input: input)
-      == refusal(2, "--secret: \"Key\" isn't one of the lesson's words")
+    expect run_command("--secret {each("Key", "kee")} --guess pea", input: input)
+      == refusal(2, "--secret: it isn't one of the lesson's words")
     expect run_command("--secret key", input: input)
       == refusal(2, "--secret: it needs at least one --guess")
     expect run_command("--secret key", input: sounds)

@@ -1,5 +1,6 @@
 // These tests run the real main on a simulated machine.
 import arrays
+import shlex
 import server/scenarios { CommandResult, run_command }
 
 const sounds = """
@@ -525,5 +526,29 @@ test "the help only says of --guess that it can be repeated" with scenarios {
     lines = run_command("--help").stdout.lines()
     expect lines.filter(line => line.contains("repeated")).map(line => line.trim().cut(' ').0)
       == ["--guess"]
+  })
+}
+
+test "an error about the secret is one of a few fixed lines, whatever was typed for it" (
+  ending: Text,
+  shape: [u8; 3],
+) with scenarios {
+  with_tool(() => {
+    // No argument can hold a NUL.
+    word = ["", "key", "sea ", "\u{202e}"][shape[0] % 4] + ending.replace("\u{0}", "")
+    secret = if shape[1] % 2 == 0 {
+      shlex.join(["--secret", word])
+    } else {
+      shlex.join(["--secret={word}"])
+    }
+
+    others = ["", "--guess pea", "--guess pea --start tea", "--guess pea {secret}"][shape[2] % 4]
+    expect [
+      "",
+      "coach: --secret: it isn't one of the lesson's words\n",
+      "coach: --secret: it has a control character\n",
+      "coach: --secret: it needs at least one --guess\n",
+      "coach: --secret may only be given once (see --help)\n",
+    ].has(run_command("{secret} {others}", input: sounds + rhymes).stderr)
   })
 }

@@ -13,6 +13,7 @@
 7. Rules 2, 4 and 5 hold for the tree of a game in progress too, about the secrets still possible, and counting from now.
 8. The advice never gives the secret away: until a guess is right, `--secret` prints just what typing its true replies would.
 9. With `--start`, the tree's first guess is the word that I named.
+10. An error about `--secret` never shows the word that I gave it.
 
 ## Other rules
 - Sound-alikes count as one secret. Guessing any of them wins if the secret is another, and rules them all out if it isn't.

@@ -87,7 +87,7 @@ The coach searches afresh from there, and prints:
     The hardest secrets take 2 more guesses:
       key: tea → key
 
-With `--secret`, give just the words, and the coach works out the replies. Until a guess is right, it prints just what typing those replies would, so the class can watch its output.
+With `--secret`, give just the words, and the coach works out the replies. Until a guess is right, it prints just what typing those replies would, and an error about the secret never shows it, so the class can watch its output.
 
     tmp/main --secret key --guess bee --guess tea --guess key lessons/rhymes.txt
 
@@ -200,7 +200,7 @@ Proved about reading a lesson: most words' lines are read in a quick way, and th
 
 Only tested:
 - That the full way would find the same spelling and symbols as the quick way, since that depends on Unicode's tables. The two ways are compared on every character, and on every line of up to five pieces from a set of awkward ones. The rest of reading a lesson is only tested too, apart from looking up a word's sounds.
-- Reading `--guess`, `--secret` and `--start`: finding their words, reading the marks, and every refusal.
+- Reading `--guess`, `--secret` and `--start`: finding their words, reading the marks, and every refusal. Drawn command lines check that a second `--secret` or `--start` is refused, and that no error about `--secret` shows its word.
 - Printing the turns, the right guess and the words that are one mark away, and that `--secret` prints just what its true replies would. The code that prints is only given the secret once it's guessed. A script plays 63 games in all of those ways, on lists of up to 5,000 words, and follows each printed tree.
 - That a game in progress is usually quicker than the whole tree. A script times eleven on 20,000 words.
 - The wording of the summary, the verdict and the headings, and the numbers as they're printed there, including working out the average from the total.

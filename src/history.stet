@@ -18,12 +18,16 @@ pub type Problem =
   | bad_marks(Text)
   | wrong_group_count(spelling: Text, sound_count: Size)
   | game_over
-  | no_guess
 
 // Turns are numbered from 1.
 pub data BadGuess { number: Int, problem: Problem }
 
-pub data BadSecret { problem: Problem }
+// The class may be watching, so these hold nothing of what was typed.
+pub table BadSecret | message: Str {
+  control_character | "it has a control character"
+  unknown_word      | "it isn't one of the lesson's words"
+  no_guess          | "it needs at least one --guess"
+}
 
 pub fn Problem.message(self) -> Text {
   match self {
@@ -37,19 +41,25 @@ pub fn Problem.message(self) -> Text {
     :wrong_group_count(spelling, sound_count) =>
       "\"{spelling}\" needs {sound_count.with_noun("group")} of marks, one for each sound"
     :game_over => "the game has already been won"
-    :no_guess => "it needs at least one --guess"
   }
 }
 
 pub fn parse(answers: [Answer], guesses: [Text], secret: Text?) -> History {
   if guesses.is_empty() {
-    if secret is not none { fail BadSecret { problem: :no_guess } }
+    if secret is not none { fail BadSecret.no_guess }
     return History { turns: [] }
   }
 
   members = by_spelling(answers)
   some(typed) = secret else return parse_guesses(answers, members, guesses, none)
-  member = parse_word(members, typed) catch problem { fail BadSecret { problem } }
+  member = parse_word(members, typed) catch problem {
+    fail if problem is :control_character {
+      BadSecret.control_character
+    } else {
+      BadSecret.unknown_word
+    }
+  }
+
   parse_guesses(answers, members, guesses, member)
 }
 

@@ -89,11 +89,12 @@ test "a guess can't have both a reply and a secret, even if it's right" {
 }
 
 test "a secret has to be one of the words, and have a guess" {
-  expect history_of([each("pea", "dog")], each("", "Sea", "sea see", "sea / see")) fails BadSecret {
-    problem: :unknown_word(_),
-  }
-
-  expect history_of([], "sea") fails BadSecret { problem: :no_guess }
+  expect history_of(
+    [each("pea", "dog")],
+    each("", "Sea", "sea see", "sea / see"),
+  ) fails BadSecret.unknown_word
+  expect history_of(["pea"], "\u{202e}sea") fails BadSecret.control_character
+  expect history_of([], "sea") fails BadSecret.no_guess
 }
 
 test "a start is found as a guess's word is, and has to be just that word" {

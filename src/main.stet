@@ -83,7 +83,7 @@ fn read_history(answers: [Answer], options: Options) -> History {
   ) catch e {
     fail Failure.bad_game(match e {
       BadGuess(guess) => "guess {guess.number}: {guess.problem.message()}"
-      BadSecret(secret) => "--secret: {secret.problem.message()}"
+      BadSecret(secret) => "--secret: {secret.message}"
     })
   }
 }

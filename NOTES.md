@@ -1,7 +1,7 @@
 # Notes
 
 ## Open questions
-- Is the verdict worded as you'd like after `--start`? You asked for the usual report, but "No strategy has a better worst case." is false when another first guess does better, and rule 5 forbids that. So it's only printed when it has been shown for every first guess. If it has only been shown for yours, the line is "No strategy that starts with your word has a better worst case."
+None.
 
 ## Rules that must always hold
 1. A reply says truly, for each sound of my guess, whether its voicing, place and manner match the secret's.

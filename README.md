@@ -50,10 +50,11 @@ Make the guess, find the reply among its branches, and make the guess beside it,
 
 The symbols and the features' values are yours to choose, one word each. Words may have any length, and `#` starts a comment. lessons/english.txt has the sounds of English to start from, and no two of them have the same features.
 
-Three likely slips make a valid lesson, so the coach won't warn you of them:
+Four likely slips make a valid lesson, so the coach won't warn you of them:
 - A misspelled value, such as `bilabal`, is a new value that doesn't match `bilabial`.
 - A `#` that's meant as a word boundary, as in `ice-cream aɪ s # k ɹ i m`, starts a comment and cuts the word short.
 - A word of three sounds that's put under `[sounds]` is read as a sound.
+- A name ends at its first space. With the English sounds, `plan b p l æ n b i` is the word `plan`, with seven sounds that begin with b. Write `plan-b` instead.
 
 The search stops when no shallower tree is possible, or when its effort runs out, and says which. `--effort N` is 10 by default. A unit is a fixed amount of searching. It takes under a tenth of a second on a large vocabulary with many short words, and up to a second or so on others. `--effort 0` keeps the first tree.
 

@@ -310,3 +310,9 @@ test "each mistake has its own message" {
   expect Set.of(problems.map(problem => problem.message())).size == problems.size
   expect problems[3..].all(problem => problem.message().contains(`"x"`))
 }
+
+test "a name ends at its first space, even if the rest of it reads as a sound" {
+  words = parse("{english.utf8_lossy()}plan b p l æ n b i\nplan-b p l æ n b i")
+  expect words.last_items(2).map(word => (word.spelling, word.sounds.size))
+    == [("plan", 7), ("plan-b", 6)]
+}

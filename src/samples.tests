@@ -1,4 +1,5 @@
 // Answers for other modules' tests.
+import arrays
 import random
 import ./answers { Answer, group, reply }
 import ./game { Sound }
@@ -36,6 +37,26 @@ pub fn crowded_answers(seed: u64, count: Size, length: Size, stem_count: Size) -
     word[max(word.size - 1 - 5 * rng.below(2), 0)] = u8(rng.below(70))
     word
   }))
+}
+
+// Returns a set of `size` words that differ only in one feature of one sound, as "heed", "hid" and
+// "head" do, and all or some of up to three more such sets. They're shuffled.
+pub fn vowel_answers(seed: u64, size: Size) -> List<Answer> {
+  var rng = random.new(seed), words = List<Word>()
+  varied = rng.below(3)
+  for set in 0..1 + rng.below(4) {
+    var sounds = List.filled_by(1 + rng.below(4), _ => sound(u8(rng.below(4))))
+    at = rng.below(sounds.size)
+    for vowel in 0..if set == 0 or rng.below(2) == 0 { size } else { rng.below(size) } {
+      [voicing, place, manner] =
+        arrays.map([0, 1, 2], feature => u32(if feature == varied { 10 + vowel } else { 9 }))
+      sounds[at] = Sound { voicing, place, manner }
+      words.push(Word { spelling: "w{words.size}", sounds })
+    }
+  }
+
+  rng.shuffle(edit words)
+  group(words)
 }
 
 pub fn all_of(answers: [Answer]) -> List<Member> { List.filled_by(answers.size, at => Member(at)) }

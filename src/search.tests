@@ -1,8 +1,11 @@
 import ./answers { Answer }
 import ./game { Sound }
 import ./plain
-import ./samples { all_of, answers_of, crowded_answers, random_answers, random_members }
+import ./samples {
+  all_of, answers_of, crowded_answers, random_answers, random_members, true_turns, vowel_answers,
+}
 import ./tree { Tree }
+import ./turns
 
 const ample_steps = 1 << 40
 
@@ -256,6 +259,22 @@ test "the model can't solve a knot, but can without any one member" (seed: u64) 
 test "words that all differ in the same way have to be tried one by one" {
   answers = answers_of(List.filled_by(6, at => [u8(16 * at)]))
   expect bounds(answers, 0) == (6, 6)
+}
+
+test "a hundredth of a unit of effort settles a lesson of vowels, after any turns and any start" (
+  seed: u64,
+  shape: [u8; 3],
+  picks: List<u8>,
+  named: u8?,
+) {
+  answers = vowel_answers(seed, 40 - shape[0] % 40)
+  secret = Member(Int(shape[1]) % answers.size)
+  secrets =
+    turns.remaining(answers, true_turns(answers, secret, picks.first_items(shape[2] % 3))).secrets
+  start = named.map(pick => Member(Int(pick) % answers.size))
+  outcome = run(Table.new(answers), secrets, 10_000_000, start)
+  expect outcome.steps_left > 1_000_000
+  expect outcome.start_bound == Tree.new(answers, outcome.plan, secrets, start).depth
 }
 
 fn add_guesses(edit guesses: Map<List<Size>, Size>, tree: Tree) {

@@ -23,6 +23,8 @@ None.
 - The word of `--start` is used however few secrets are left, even if it tells nothing, and the coach may guess it again later. It isn't a turn. If it can't be the secret, its line has the count and the mark even for one secret: `(1 left, just for the clue)`. It changes nothing if the game is won or no word fits.
 - With `--start`, the effort goes first to the tree after that word, and what's left to finding out whether another first guess does better. If the search for the tree stops early, the worst case that it names is the least that it couldn't rule out after that word.
 - The search minimizes the worst case of the tree that it prints, afresh for a game in progress. The average is only reported, and a branch with guesses to spare may not be as shallow as it could be.
+- A "heed, hid, head" lesson of up to 40 vowels, with one other word or a second word for each vowel, gets its tree within two seconds at the default effort, and is told that no strategy does better. So does a game in progress, and `--start`, except that a start which costs a guess keeps its own verdict.
+- The first tree is outside `--effort`, however long it takes.
 - The hardest secrets are all those that take the most guesses in the printed tree, in the lesson's order.
 - The same lesson and effort give the same output on every machine.
 - Case matters in symbols and words, but not in the features' values.

@@ -56,7 +56,9 @@ Four likely slips make a valid lesson, so the coach won't warn you of them:
 - A word of three sounds that's put under `[sounds]` is read as a sound.
 - A name ends at its first space. With the English sounds, `plan b p l æ n b i` is the word `plan`, with seven sounds that begin with b. Write `plan-b` instead.
 
-The search stops when no shallower tree is possible, or when its effort runs out, and says which. `--effort N` is 10 by default. A unit is a fixed amount of searching. It takes under a tenth of a second on a large vocabulary with many short words, and up to a second or so on others. `--effort 0` keeps the first tree.
+The search stops when no shallower tree is possible, or when its effort runs out, and says which. `--effort N` is 10 by default. A unit is a fixed amount of searching. It takes under a tenth of a second on a large vocabulary with many short words, and up to about two seconds on others. `--effort 0` keeps the first tree.
+
+A "heed, hid, head" lesson, whose words differ only in one feature of one sound, needs a guess for each of them. The coach sees that at once, even among other words. But other small lessons can still use up all of the effort, which takes about 20 seconds by default. That happens when the tree is some 20 guesses deep for another reason: say, 20 vowels that each have their own place and their own manner, or 60 words that each have two of 30 vowels. `--effort 0` prints a tree for them at once.
 
 `--secret` and `--start`, which are described below, may each be given only once.
 
@@ -146,6 +148,7 @@ That takes a guess more than going on with tea, so the verdict is "No strategy t
 | ratings, tallies | Vector loops that rate 512 guesses at once from the table, for a small set of candidates |
 | crowds | Counting packed replies for a large set, only as far as it takes to find the best guess |
 | greedy, search, plans, knots | A greedy plan and then shallower ones, pruned by the counting bound and by small sets that are known to be too hard |
+| families | Finding the sets of words that differ in just one feature of one sound, and so need a guess each |
 | tree | Growing the plan into a tree by the plain rules, and what it means to follow one |
 | games, report, outline | Summing up the tree's games, and printing it all |
 | strategies | What "no strategy can" means, and the reasons for it that the search uses. It's only for proofs |
@@ -196,6 +199,7 @@ Proved about the search's shortcuts, which the verdicts rest on, for any number 
 - Splitting candidates by a guess gives one part for each wrong reply, with just the candidates that give it.
 - For a small set of candidates, the search counts exactly the pairs that each guess tells apart. For a large set, less is proved: if its best guess leaves some pair together, so does every other guess that it's still considering.
 - The search remembers small sets of words that take too many guesses. It only uses one to give up on candidates that include all of it, or on a guess that gets the same reply from all of it.
+- No guess singles out more than one of the words that differ only in one feature of one sound, so they need a guess each. That every such set of nine or more is found is only tested.
 
 Proved about reading a lesson: most words' lines are read in a quick way, and the others in a full way. The quick way either leaves the line to the full way, having changed nothing, or adds one word with a new spelling, and the listed sound for each of its symbols.
 
@@ -209,6 +213,7 @@ Only tested:
 - That the search finishes, and that with enough effort it finds the shallowest tree and says so. It's compared with trying every strategy, on lists of up to 110 words and words of up to 26 sounds, and for some of the secrets of lists of up to 50.
 - That with enough effort it finds the shallowest tree after `--start`, and says that no strategy does better whenever that's so. It's compared with trying every strategy, on lists of up to 40 words. A script follows 72 such trees, on lists of up to 5,000 words.
 - That the effort limits the time. A script times one unit on 31 vocabularies of different kinds.
+- That a "heed, hid, head" lesson is settled quickly. A script gives two seconds to each of two kinds with 3 to 40 vowels, with turns and `--start` too, and the steps are counted on drawn lessons of other kinds.
 - Which guess is tried first. That's compared with a plain ranking, on both sides of the limits on a set's size and its words' length at which the method changes.
 - That tuning changed no answer. On small lists, and a few of over 1,000 words, the tree and the effort spent are compared with those of the plain search in src/plain.tests. For ten whole vocabularies, a script compares the output with what the untuned program printed.
 

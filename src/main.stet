@@ -11,7 +11,6 @@ import ./lesson
 import ./lexicon { Member, max_answers }
 import ./outline
 import ./progress
-import ./replies { Table }
 import ./report
 import ./search
 import ./tree { Tree }
@@ -127,7 +126,7 @@ fn advise(answers: [Answer], turns: [Turn], secrets: [Member], start: Member?, e
   proved require all_sound_different(answers) and are_left(secrets, answers, turns)
   claim before outline.draw(drawn, _, _) { start is none or drawn.guess == start }
 
-  outcome = search.run(Table.new(answers), secrets, Int(effort) * steps_per_effort, start)
+  outcome = search.run(answers, secrets, Int(effort) * steps_per_effort, start)
   tree = Tree.new(answers, outcome.plan, secrets, start)
   print([
     report.summary(tree, answers, turns),

@@ -1,7 +1,7 @@
 // The search as it was before it was tuned, on plain lists and the game's own replies. The fast one
 // has to make the same choices and count the same steps, so that it prints the same tree.
 import ./answers { Answer }
-import ./game
+import ./game { Sound }
 
 pub data Rating { confused_pairs: Int, branch_count: Int }
 
@@ -67,6 +67,33 @@ pub fn Replies.counting_bound(self, candidates: [Size]) -> Int {
   guesses
 }
 
+// The sets of nine or more secrets that differ only in one feature of one sound.
+pub fn families(answers: [Answer], secrets: [Size]) -> List<List<Size>> {
+  var found = Set<List<Size>>()
+  for first in secrets {
+    others =
+      secrets.group_by(other => only_difference(answers[first].sounds, answers[other].sounds))
+    for difference, members in others {
+      if difference is not none and members.size >= 8 { found.add((members + [first]).sorted()) }
+    }
+  }
+
+  found.keys().sorted()
+}
+
+// Returns the sound's position and the feature's.
+fn only_difference(a: [Sound], b: [Sound]) -> (Int, Int)? {
+  if a.size != b.size { return none }
+  var differences = List<(Int, Int)>()
+  for at in 0..a.size {
+    if a[at].voicing != b[at].voicing { differences.push((at, 0)) }
+    if a[at].place != b[at].place { differences.push((at, 1)) }
+    if a[at].manner != b[at].manner { differences.push((at, 2)) }
+  }
+
+  if differences.size == 1 { differences[0] } else { none }
+}
+
 pub type Trie { ends_knot: Bool = false, edges: List<Edge> = [] }
 
 type Edge { member: Size, rest: Trie }
@@ -114,6 +141,7 @@ type Search {
   replies: Replies,
   size: Size,
   lengths: List<Size>,
+  families: List<List<Size>>,
   steps_left: Int,
   lower_bound: Int = 1,
   choices: Map<List<Size>, Choice> = Map(),
@@ -125,6 +153,7 @@ pub fn run(answers: [Answer], secrets: [Size], max_steps: Int, start: Size?) -> 
     replies: Replies.new(answers),
     size: answers.size,
     lengths: answers.map(answer => answer.sounds.size),
+    families: families(answers, secrets),
     steps_left: max_steps,
   }
 
@@ -281,6 +310,17 @@ fn Search.learn(edit self, found: List<Size>, limit: Int) -> List<Size> {
 
 fn Search.known_knot(edit self, candidates: [Size], limit: Int) -> List<Size>? {
   var steps = 500
+  for family in @families {
+    if candidates.size <= limit { break }
+    steps += family.size
+    inside = family.filter(member => candidates.has(member))
+    if inside.size > limit {
+      @spend(steps)
+      @raise_bound(limit + 1)
+      return inside[..limit + 1]
+    }
+  }
+
   knot = @knots.get_or_insert(limit, Trie.new()).find_inside(candidates, edit steps)
   @spend(steps)
   knot

@@ -5,7 +5,6 @@ import ./answers { Answer, group, reply }
 import ./game { Sound }
 import ./lesson { Word }
 import ./lexicon { Member }
-import ./replies { Table }
 import ./search
 import ./tree { Tree }
 import ./turns { Turn }
@@ -79,6 +78,6 @@ pub fn true_turns(answers: [Answer], secret: Member, picks: [u8]) -> List<Turn> 
 pub fn random_tree(seed: u64, longest: u8) -> (List<Answer>, Tree) {
   answers = random_answers(seed, 30, 1 + longest % 50, 1 + longest % 5)
   secrets = all_of(answers)
-  tree = Tree.new(answers, search.run(Table.new(answers), secrets, 0).plan, secrets)
+  tree = Tree.new(answers, search.run(answers, secrets, 0).plan, secrets)
   (answers, tree)
 }

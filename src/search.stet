@@ -7,7 +7,8 @@
 // subset of it does. A *knot* for some limit is a set that can't be solved within it, such as a few
 // rhymes whose first sounds differ only in place. One small knot rules out every set that holds it,
 // and every guess that leaves it whole, which is most of the pruning.
-import ./answers { Answer, leaves_whole, separates }
+import ./answers { Answer, all_sound_different, leaves_whole, separates }
+import ./families { is_family }
 import ./greedy
 import ./knots { Knot, Knots }
 import ./lexicon { Member, is_set, is_within }
@@ -39,7 +40,9 @@ type Search {
   lower_bound: Int,
   plan: Plan,
   knots: Knots = Knots.new(),
+  families: List<List<Member>> = [],  // These hold more knots than could be learned one at a time.
 }
+  claim every family in @families { is_family(@table.lexicon.answers, family) }
   claim @opening.is_fresh(@table, @secrets)
   claim needs(@table.lexicon.answers, @secrets, @lower_bound)
   claim every (limit, knot) in @knots.added {
@@ -59,20 +62,21 @@ spec fn is_knot_in(knot: [Member], answers: [Answer], candidates: [Member], limi
     and every member in knot { candidates.has(member) }
 }
 
-// Any of the table's words may be guessed, whether or not it's one of the secrets. If `start`
-// names the first guess, the plan is for the guesses after it.
+// Any of the answers may be guessed, whether or not it's one of the secrets. If `start` names the
+// first guess, the plan is for the guesses after it.
 //
 // `max_steps` limits the work after the greedy plan is made. A step is a fixed measure of work,
 // about that of comparing two sounds. It isn't a time, so every machine finds the same plan.
-pub fn run(table: Table, secrets: [Member], max_steps: Int, start: Member? = none) -> Outcome {
+pub fn run(answers: [Answer], secrets: [Member], max_steps: Int, start: Member? = none) -> Outcome {
   require secrets.size > 0
-  proved require is_set(secrets, table.size())
-  claim needs(table.lexicon.answers, secrets, result.lower_bound)
+  proved require all_sound_different(answers) and is_set(secrets, answers.size)
+  claim needs(answers, secrets, result.lower_bound)
   claim match start {
-    some(named) => is_ruled_out(table.lexicon.answers, named, secrets, result.start_bound - 1)
+    some(named) => is_ruled_out(answers, named, secrets, result.start_bound - 1)
     none => result.start_bound == result.lower_bound
   }
 
+  table = Table.new(answers)
   var opening = Ranking.new(table, secrets)
   pick = opening.best(table, secrets) else panic("no guess has been withdrawn")
   first = greedy.plan(table, secrets, pick, start)
@@ -83,6 +87,8 @@ pub fn run(table: Table, secrets: [Member], max_steps: Int, start: Member? = non
     steps_left: max_steps,
     lower_bound: first.lower_bound,
     plan: first.plan,
+    // No family is larger than a plan's depth, so most lists needn't be looked through.
+    families: if first.depth >= families.min_size { families.find(answers, secrets) } else { [] },
   }
 
   start_bound = match start {
@@ -193,6 +199,7 @@ fn Search.solve(edit self, candidates: [Member], limit: Int) -> Verdict {
 
 // Returns the verdict if the plan or a known knot already gives it.
 inline fn Search.recall(edit self, candidates: [Member], limit: Int) -> Verdict? {
+  proved require is_within(candidates, @secrets)
   claim if succeeds and result is some(verdict) {
     is_true(verdict, @table.lexicon.answers, candidates, limit)
   }
@@ -388,13 +395,16 @@ fn Search.learn(edit self, found: Knot, limit: Int) -> Knot {
 }
 
 fn Search.known_knot(edit self, candidates: [Member], limit: Int) -> Knot? {
+  proved require is_within(candidates, @secrets)
   claim if succeeds and result is some(knot) {
     is_knot_in(knot, @table.lexicon.answers, candidates, limit)
   }
 
   var steps = steps_per_set
-  knot = @knots.find_inside(limit, candidates, edit steps)
+  knot = families.knot_inside(@table.lexicon.answers, @families, candidates, limit, edit steps)
+    else @knots.find_inside(limit, candidates, edit steps)
   @spend(steps)
+  if knot is some(known) { @raise_bound(known, limit) }  // A family's isn't counted until now.
   knot
 }
 

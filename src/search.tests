@@ -71,7 +71,7 @@ fn bounds(answers: [Answer], max_steps: Int) -> (Int, Int) {
 }
 
 fn bounds_among(answers: [Answer], secrets: [Member], max_steps: Int) -> (Int, Int) {
-  outcome = run(Table.new(answers), secrets, max_steps)
+  outcome = run(answers, secrets, max_steps)
   (outcome.lower_bound, Tree.new(answers, outcome.plan, secrets).depth)
 }
 
@@ -162,18 +162,17 @@ test "after a named start, the depth is the model's, and is only the bound if no
     }
 
     secrets = random_members(u64(seed), answers.size, 1 + seed % 43)
-    table = Table.new(answers)
     left = secrets.map(secret => Int(secret))
     var player = Player.new(answers)
     fewest = player.fewest_guesses(left)
     for start in random_members(u64(seed + 1), answers.size, 5) {
       best = player.fewest_starting_with(start, left)
-      outcome = run(table, secrets, ample_steps, start)
+      outcome = run(answers, secrets, ample_steps, start)
       tree = Tree.new(answers, outcome.plan, secrets, start)
       expect (tree.guess, tree.depth, outcome.start_bound) == (start, best, best)
       expect outcome.lower_bound <= fewest and (outcome.lower_bound == best) == (fewest == best)
 
-      first = run(table, secrets, 0, start)
+      first = run(answers, secrets, 0, start)
       improved += Int(best < Tree.new(answers, first.plan, secrets, start).depth)
       refuted += Int(first.start_bound < best)
       beaten += Int(fewest < best)
@@ -192,7 +191,7 @@ test "wherever the effort runs out after a named start, the plan is whole and bo
 ) {
   answers = random_answers(seed, 24, 1 + pick % 2, 40)
   (secrets, start) = (all_of(answers), Member(Int(pick) % answers.size))
-  outcome = run(Table.new(answers), secrets, steps, start)
+  outcome = run(answers, secrets, steps, start)
   left = secrets.map(secret => Int(secret))
   var player = Player.new(answers)
   expect outcome.lower_bound <= player.fewest_guesses(left)
@@ -206,11 +205,11 @@ test "a bound that's learned for every start counts for the named one, if the ef
   var learned = 0
   for seed in 0..40 {
     answers = crowded_answers(u64(seed), 110, 1 + seed % 3, 2)
-    (table, secrets) = (Table.new(answers), all_of(answers))
-    first = run(table, secrets, 0, start: 0)
-    needed = ample_steps - run(table, secrets, ample_steps, start: 0).steps_left
+    secrets = all_of(answers)
+    first = run(answers, secrets, 0, start: 0)
+    needed = ample_steps - run(answers, secrets, ample_steps, start: 0).steps_left
     for tenths in 1..10 {
-      outcome = run(table, secrets, needed * tenths / 10, start: 0)
+      outcome = run(answers, secrets, needed * tenths / 10, start: 0)
       expect outcome.lower_bound <= outcome.start_bound
       learned += Int(first.start_bound < outcome.lower_bound)
     }
@@ -222,7 +221,7 @@ test "a bound that's learned for every start counts for the named one, if the ef
 test "with two secrets, the earlier is guessed" (seed: u64) {
   answers = answers_of(List.filled_by(30, at => [u8(at % 7), u8(at)]))
   secrets = random_members(seed, answers.size, 2)
-  expect run(Table.new(answers), secrets, ample_steps).plan.get(secrets)?.guess == secrets[0]
+  expect run(answers, secrets, ample_steps).plan.get(secrets)?.guess == secrets[0]
 }
 
 test "wherever the effort runs out, the plan is whole and the bound is true" (
@@ -272,9 +271,30 @@ test "a hundredth of a unit of effort settles a lesson of vowels, after any turn
   secrets =
     turns.remaining(answers, true_turns(answers, secret, picks.first_items(shape[2] % 3))).secrets
   start = named.map(pick => Member(Int(pick) % answers.size))
-  outcome = run(Table.new(answers), secrets, 10_000_000, start)
+  outcome = run(answers, secrets, 10_000_000, start)
   expect outcome.steps_left > 1_000_000
   expect outcome.start_bound == Tree.new(answers, outcome.plan, secrets, start).depth
+}
+
+test "there, the depth and the bounds are the model's, on both sides of a family's least size" {
+  set_time_limit(120s)
+  var beaten = 0, harder = 0
+  for seed in 0..24 {
+    size = families.min_size - 1 + seed % 3
+    answers = vowel_answers(u64(seed), size)
+    (secrets, start) = (all_of(answers), Member(seed % answers.size))
+    left = secrets.map(secret => Int(secret))
+    var player = Player.new(answers)
+    (fewest, best) = (player.fewest_guesses(left), player.fewest_starting_with(start, left))
+    expect bounds(answers, ample_steps) == (fewest, fewest)
+
+    outcome = run(answers, secrets, ample_steps, start)
+    expect outcome.start_bound == best and (outcome.lower_bound == best) == (fewest == best)
+    beaten += Int(fewest < best)
+    harder += Int(size < fewest)
+  }
+
+  expect beaten > 0 and harder > 0
 }
 
 fn add_guesses(edit guesses: Map<List<Size>, Size>, tree: Tree) {
@@ -292,8 +312,7 @@ fn expect_plain_outcome_among(
   max_steps: Int,
   start: Member? = none,
 ) {
-  Outcome { plan, lower_bound, start_bound, steps_left } =
-    run(Table.new(answers), secrets, max_steps, start)
+  Outcome { plan, lower_bound, start_bound, steps_left } = run(answers, secrets, max_steps, start)
   tree = Tree.new(answers, plan, secrets, start)
   var guesses = Map<List<Size>, Size>()
   if start is none { guesses[secrets.map(secret => Size(secret))] = tree.guess }
@@ -353,4 +372,16 @@ test "so they are after a named start" (seed: u64, shape: [u8; 5], steps: u16?) 
   secrets = random_members(seed, answers.size, 1 + shape[3] % 40)
   start = Member(Int(shape[4]) % answers.size)
   expect_plain_outcome_among(answers, secrets, steps.map(few => Int(few)) else 1_000_000, start)
+}
+
+test "so they are for lessons of vowels, with or without a start" (
+  seed: u64,
+  shape: [u8; 2],
+  named: u8?,
+  steps: u16?,
+) {
+  answers = vowel_answers(seed, 8 + shape[0] % 5)
+  secrets = random_members(seed, answers.size, 48 - shape[1] % 40)
+  start = named.map(pick => Member(Int(pick) % answers.size))
+  expect_plain_outcome_among(answers, secrets, steps.map(few => Int(few)) else 300_000, start)
 }

@@ -214,6 +214,57 @@ pub proof fn inseparable_needs_three(answers: [Answer], secrets: [Member]) {
   no_guess_is_left(answers, secrets, 2)
 }
 
+// All of the secrets but one, at most, give this guess the same reply.
+pub spec fn singles_out_one(answers: [Answer], guess: Int, secrets: [Member]) -> Bool {
+  any odd: Member { are_alike_but(answers, guess, secrets, odd) }
+}
+
+pub spec fn are_alike_but(answers: [Answer], guess: Int, secrets: [Member], odd: Member) -> Bool {
+  every a in secrets {
+    every b in secrets { a == odd or b == odd or confuses(answers, guess, a, b) }
+  }
+}
+
+// Secrets that can only be tried one by one need a guess each.
+pub proof fn one_by_one_is_knot(answers: [Answer], secrets: [Member], limit: Int) {
+  require is_set(secrets, answers.size), 0 <= limit < secrets.size
+  require every guess in 0..answers.size { singles_out_one(answers, guess, secrets) }
+  decreases limit
+  claim is_knot(answers, secrets, limit)
+
+  if limit <= 1 {
+    one_secret_needs_a_guess(answers, secrets)
+    if limit == 1 {
+      two_secrets_need_two(answers, secrets[0], secrets[1])
+      knot_spreads(answers, [secrets[0], secrets[1]], 1, secrets, 1)
+    }
+
+    return
+  }
+
+  prove every guess in 0..answers.size { is_ruled_out(answers, guess, secrets, limit) } by {
+    prove every odd: Member {
+      if are_alike_but(answers, guess, secrets, odd) {
+        is_ruled_out(answers, guess, secrets, limit)
+      }
+    } by {
+      spec rest = secrets.filter(secret => secret != odd)
+      prove is_set(rest, answers.size) and rest.size >= secrets.size - 1
+      some_are_singled_out(answers, secrets, rest)
+      one_by_one_is_knot(answers, rest, limit - 1)
+      branch_rules_out(answers, guess, rest, secrets, limit)
+    }
+  }
+
+  no_guess_is_left(answers, secrets, limit)
+}
+
+pub proof fn some_are_singled_out(answers: [Answer], secrets: [Member], rest: [Member]) {
+  require is_within(rest, secrets)
+  require every guess in 0..answers.size { singles_out_one(answers, guess, secrets) }
+  claim every guess in 0..answers.size { singles_out_one(answers, guess, rest) }
+}
+
 // A guess finds one secret, and leads to at most `widest` branches.
 pub spec fn most_found(widest: Int, limit: Int) -> Int {
   claim widest < 0 or result >= 0

@@ -4,9 +4,7 @@
 import ./answers { Answer, all_sound_different, confuses, sounds_of }
 import ./game { Sound }
 import ./lexicon { Member, is_set, is_within }
-import ./strategies {
-  are_alike_but, is_knot, one_by_one_is_knot, singles_out_one, some_are_singled_out,
-}
+import ./strategies { are_alike_but, is_knot, one_by_one_is_knot, singles_out_one }
 
 part proofs/values
 
@@ -30,10 +28,8 @@ pub fn find(answers: [Answer], secrets: [Member]) -> List<List<Member>> {
   var families = List<List<Member>>(), pending: List<(List<Member>, Size)> = [(secrets, 0)]
   while pending.pop() is some((members, at)) {
     invariant every (waiting, _) in pending { is_set(waiting, answers.size) }
-    invariant every family in families { is_family(answers, family) }
 
     longer = members.filter(member => at < answers[member].sounds.size)
-    prove is_set(longer, answers.size)
     by_sound = longer.group_by(member => answers[member].sounds[at])
     if by_sound.size >= min_size {
       for feature in Trait.all { families.append(differing_in(answers, longer, at, feature)) }
@@ -43,7 +39,6 @@ pub fn find(answers: [Answer], secrets: [Member]) -> List<List<Member>> {
       invariant every (waiting, _) in pending { is_set(waiting, answers.size) }
 
       prove alike == longer.filter(member => answers[member].sounds[at] == sound)
-      prove is_set(alike, answers.size)
       if alike.size >= min_size { pending.push((alike, at + 1)) }
     }
   }
@@ -104,7 +99,6 @@ pub fn knot_inside(
       member => candidates.get(candidates.partition_point(other => other < member)) == member
     )
     if inside.size > limit {
-      proof some_are_singled_out(answers, family, inside[..limit + 1])
       proof one_by_one_is_knot(answers, inside[..limit + 1], limit)
       return inside[..limit + 1]
     }

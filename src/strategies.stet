@@ -234,11 +234,7 @@ pub proof fn one_by_one_is_knot(answers: [Answer], secrets: [Member], limit: Int
 
   if limit <= 1 {
     one_secret_needs_a_guess(answers, secrets)
-    if limit == 1 {
-      two_secrets_need_two(answers, secrets[0], secrets[1])
-      knot_spreads(answers, [secrets[0], secrets[1]], 1, secrets, 1)
-    }
-
+    if limit == 1 { two_secrets_need_two(answers, secrets[0], secrets[1]) }
     return
   }
 
@@ -249,20 +245,12 @@ pub proof fn one_by_one_is_knot(answers: [Answer], secrets: [Member], limit: Int
       }
     } by {
       spec rest = secrets.filter(secret => secret != odd)
-      prove is_set(rest, answers.size) and rest.size >= secrets.size - 1
-      some_are_singled_out(answers, secrets, rest)
       one_by_one_is_knot(answers, rest, limit - 1)
       branch_rules_out(answers, guess, rest, secrets, limit)
     }
   }
 
   no_guess_is_left(answers, secrets, limit)
-}
-
-pub proof fn some_are_singled_out(answers: [Answer], secrets: [Member], rest: [Member]) {
-  require is_within(rest, secrets)
-  require every guess in 0..answers.size { singles_out_one(answers, guess, secrets) }
-  claim every guess in 0..answers.size { singles_out_one(answers, guess, rest) }
 }
 
 // A guess finds one secret, and leads to at most `widest` branches.

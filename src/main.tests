@@ -1,5 +1,4 @@
 // These tests run the real main on a simulated machine.
-import arrays
 import shlex
 import server/scenarios { CommandResult, run_command }
 
@@ -502,19 +501,22 @@ test "in any order or form, only --guess and --effort can be repeated" (options:
     with scenarios {
   with_tool(() => {
     typed = options.first_items(6)
-    [secrets, starts, guesses, efforts] =
-      arrays.map(OptionName.all, name => typed.filter(option => option.name == name))
+    (secrets, starts) = (uses_of(typed, :secret), uses_of(typed, :start))
     expected = if secrets.size > 1 {
       repeat_refusal("--secret")
     } else if starts.size > 1 {
       repeat_refusal("--start")
     } else {
-      run_typed(secrets + starts + guesses + efforts.last_items(1))
+      run_typed(secrets + starts + uses_of(typed, :guess) + uses_of(typed, :effort).last_items(1))
     }
 
     expect run_typed(typed) == expected
     expect expected.stderr.contains("once") == (secrets.size > 1 or starts.size > 1)
   })
+}
+
+fn uses_of(options: [TypedOption], name: OptionName) -> List<TypedOption> {
+  options.filter(option => option.name == name)
 }
 
 fn run_typed(options: [TypedOption]) -> CommandResult {

@@ -1,5 +1,4 @@
 // Answers for other modules' tests.
-import arrays
 import random
 import ./answers { Answer, group, reply }
 import ./game { Sound }
@@ -47,9 +46,9 @@ pub fn vowel_answers(seed: u64, size: Size) -> List<Answer> {
     var sounds = List.filled_by(1 + rng.below(4), _ => sound(u8(rng.below(4))))
     at = rng.below(sounds.size)
     for vowel in 0..if set == 0 or rng.below(2) == 0 { size } else { rng.below(size) } {
-      [voicing, place, manner] =
-        arrays.map([0, 1, 2], feature => u32(if feature == varied { 10 + vowel } else { 9 }))
-      sounds[at] = Sound { voicing, place, manner }
+      var values = [u32(9); 3]
+      values[varied] = u32(10 + vowel)
+      sounds[at] = Sound { voicing: values[0], place: values[1], manner: values[2] }
       words.push(Word { spelling: "w{words.size}", sounds })
     }
   }

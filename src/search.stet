@@ -132,13 +132,17 @@ fn Search.improve_after(edit self, start: Member, greedy_depth: Int) -> Int {
 
   var depth = greedy_depth, bound = min(depth, greedy.max_sure_depth)
   while max(bound, @lower_bound) < depth {
-    verdict = @solve_branches(start, depth - 1) catch OutOfSteps(_) {
+    split = Split.new(@table.lexicon, start, @secrets)
+    verdict = @solve_branches(start, split, @secrets, depth - 1) catch OutOfSteps(_) {
       return max(bound, @lower_bound)
     }
 
     match verdict {
       :solved(shallower) => depth = shallower
-      :stuck(_) => bound = depth
+      :stuck(knot) => {
+        proof branch_rules_out(@table.lexicon.answers, start, knot, @secrets, depth - 1)
+        bound = depth
+      }
     }
   }
 
@@ -149,29 +153,6 @@ fn Search.improve_after(edit self, start: Member, greedy_depth: Int) -> Int {
   }
 
   depth
-}
-
-// Looks for a plan for each branch of the first guess, within `limit` guesses in all. Unlike
-// `try_guess`, it keeps that guess out of the plan, and has no next guess to learn a knot for.
-fn Search.solve_branches(edit self, start: Member, limit: Int) -> Verdict {
-  proved require limit >= 2
-  claim if succeeds and result is :stuck(_) {
-    is_ruled_out(@table.lexicon.answers, start, @secrets, limit)
-  }
-
-  split = Split.new(@table.lexicon, start, @secrets)
-  var depth = 2
-  for part in split.parts {
-    match @solve(split.members(part, @secrets), limit - 1) {
-      :solved(below) => depth = max(depth, 1 + below)
-      :stuck(knot) => {
-        proof branch_rules_out(@table.lexicon.answers, start, knot, @secrets, limit)
-        return :stuck(knot)
-      }
-    }
-  }
-
-  :solved(depth)
 }
 
 fn Search.raise_bound(edit self, knot: [Member], limit: Int) {
@@ -353,16 +334,40 @@ fn Search.try_guess(
   }
 
   @spend(@table.size())
+  match @solve_branches(guess, split, candidates, limit) {
+    :solved(depth) => {
+      @plan.put(candidates, Choice { guess, depth })
+      :solved(depth)
+    }
+    :stuck(knot) => :stuck(@learn(knot, limit - 1))
+  }
+}
+
+// Looks for a plan for each of the guess's branches. `limit` and the depth count the guess too.
+inline fn Search.solve_branches(
+  edit self,
+  guess: Member,
+  split: Split,
+  candidates: [Member],
+  limit: Int,
+) -> Verdict {
+  proved require is_set(candidates, @table.size())
+    and is_within(candidates, @secrets)
+    and split.is_by(@table.lexicon.answers, guess, candidates)
+  claim if succeeds and result is :stuck(knot) {
+    is_knot_in(knot, @table.lexicon.answers, candidates, limit - 1)
+      and leaves_whole(@table.lexicon.answers, guess, knot)
+  }
+
   var depth = 2
   for part in split.parts {  // The largest is the likeliest to be too hard.
     if part.size == 1 and @plan.get(candidates[part.first..][..1]) is not none { continue }
     match @solve(split.members(part, candidates), limit - 1) {
       :solved(below) => depth = max(depth, 1 + below)
-      :stuck(knot) => return :stuck(@learn(knot, limit - 1))
+      :stuck(knot) => return :stuck(knot)
     }
   }
 
-  @plan.put(candidates, Choice { guess, depth })
   :solved(depth)
 }
 

@@ -167,7 +167,12 @@ fn Search.solve(edit self, candidates: [Member], limit: Int) -> Verdict {
   proved require is_set(candidates, @table.size()) and is_within(candidates, @secrets)
   claim if succeeds { is_true(result, @table.lexicon.answers, candidates, limit) }
 
-  if @recall(candidates, limit) is some(verdict) { return verdict }
+  if @recall(candidates, limit) is some(verdict) {
+    // A learned knot has raised the bound already, but a family's hasn't.
+    if verdict is :stuck(knot) { @raise_bound(knot, limit) }
+    return verdict
+  }
+
   ranking = if candidates == @secrets {
     @opening
   } else {
@@ -180,7 +185,6 @@ fn Search.solve(edit self, candidates: [Member], limit: Int) -> Verdict {
 
 // Returns the verdict if the plan or a known knot already gives it.
 inline fn Search.recall(edit self, candidates: [Member], limit: Int) -> Verdict? {
-  proved require is_within(candidates, @secrets)
   claim if succeeds and result is some(verdict) {
     is_true(verdict, @table.lexicon.answers, candidates, limit)
   }
@@ -376,8 +380,9 @@ fn Search.learn(edit self, found: Knot, limit: Int) -> Knot {
   proved require is_knot_in(found, @table.lexicon.answers, @secrets, limit)
   claim if succeeds { is_knot_in(result, @table.lexicon.answers, found, limit) }
 
-  if @known_knot(found, limit) is some(known) { return known }
+  recalled = @known_knot(found, limit)
   @raise_bound(found, limit)
+  if recalled is some(known) { return known }
   @spend(steps_to_rank(@table, found))
   var knot = found, ranking = Ranking.new(@table, found)
   for member in found {
@@ -399,8 +404,8 @@ fn Search.learn(edit self, found: Knot, limit: Int) -> Knot {
   knot
 }
 
+// Looks among the candidates for part of a family, or else for a knot that was learned.
 fn Search.known_knot(edit self, candidates: [Member], limit: Int) -> Knot? {
-  proved require is_within(candidates, @secrets)
   claim if succeeds and result is some(knot) {
     is_knot_in(knot, @table.lexicon.answers, candidates, limit)
   }
@@ -409,7 +414,6 @@ fn Search.known_knot(edit self, candidates: [Member], limit: Int) -> Knot? {
   knot = families.knot_inside(@table.lexicon.answers, @families, candidates, limit, edit steps)
     else @knots.find_inside(limit, candidates, edit steps)
   @spend(steps)
-  if knot is some(known) { @raise_bound(known, limit) }  // A family's isn't counted until now.
   knot
 }
 

@@ -1,8 +1,8 @@
-// The first plan, which makes the most promising guess at every turn.
+// The first plan, which makes the most promising guess at every turn after its first.
 import parallel
 import ./answers { separates }
 import ./lexicon { Member, is_set, is_within }
-import ./plans { Choice, Plan }
+import ./plans { Choice, Choices }
 import ./rankings { Pick, most_promising, raised_bound }
 import ./replies { Table }
 import ./splits { Part, Split }
@@ -12,7 +12,7 @@ import ./strategies {
 }
 
 // No plan at all finds all of the secrets in fewer guesses than `lower_bound`.
-pub data Greedy { plan: Plan, depth: Size, lower_bound: Int }
+pub data Greedy { choices: Choices, depth: Size, lower_bound: Int }
 
 // The choices for one branch of the first guess, apart from those for single candidates.
 type Branch { lower_bound: Int, choices: List<(List<Member>, Choice)> = [] }
@@ -21,19 +21,16 @@ type Branch { lower_bound: Int, choices: List<(List<Member>, Choice)> = [] }
 // same first guess is shallower.
 pub const max_sure_depth = 4
 
-// `pick` is the most promising first guess. If `start` is made in its place, the plan only has the
-// guesses after that, but the depth counts it.
-pub fn plan(table: Table, secrets: [Member], pick: Pick, start: Member?) -> Greedy {
+// The plan begins with `guess`. That needn't be the most promising one, `pick`, which is only used
+// for the lower bound.
+pub fn plan(table: Table, secrets: [Member], guess: Member, pick: Pick) -> Greedy {
   proved require secrets.size > 0 and is_set(secrets, table.size())
   proved require pick.confused_pairs == 0
-    or every guess in 0..table.size() { not separates(table.lexicon.answers, guess, secrets) }
+    or every other in 0..table.size() { not separates(table.lexicon.answers, other, secrets) }
 
   claim needs(table.lexicon.answers, secrets, result.lower_bound)
-  claim if start is some(named) {
-    is_ruled_out(table.lexicon.answers, named, secrets, min(result.depth, max_sure_depth) - 1)
-  }
+  claim is_ruled_out(table.lexicon.answers, guess, secrets, min(result.depth, max_sure_depth) - 1)
 
-  guess = start else pick.guess
   split = Split.new(table.lexicon, guess, secrets)
   first_bound = opening_bound(table, secrets, pick, split.parts.size)
   crowded = split.parts[..split.parts.partition_point(part => part.size > 1)]
@@ -41,7 +38,7 @@ pub fn plan(table: Table, secrets: [Member], pick: Pick, start: Member?) -> Gree
     parallel.map(crowded, part => plan_branch(table, split, guess, part, secrets, first_bound))
 
   var lower_bound = first_bound
-  var plan = Plan.new(table.size()), depth: Size = if split.parts.is_empty() { 1 } else { 2 }
+  var choices = Choices.new(table.size()), depth: Size = if split.parts.is_empty() { 1 } else { 2 }
   var is_single = List.filled(table.size(), true)
   for (below, branch) in branches {
     // The deepest branch so far is what rules out a shallower plan.
@@ -50,18 +47,17 @@ pub fn plan(table: Table, secrets: [Member], pick: Pick, start: Member?) -> Gree
     depth = max(depth, 1 + below)
     lower_bound = max(lower_bound, branch.lower_bound)
     for (candidates, choice) in branch.choices {
-      plan.put(candidates, choice)
+      choices.put(candidates, choice)
       if candidates.has(choice.guess) { is_single[choice.guess] = false }
     }
   }
 
   // A candidate ends up in a branch by itself, unless it's guessed before then.
   for member in secrets {
-    if is_single[member] and member != guess { plan.put_single(member) }
+    if is_single[member] and member != guess { choices.put_single(member) }
   }
 
-  if start is none { plan.put(secrets, Choice { guess, depth }) }
-  Greedy { plan, depth, lower_bound }
+  Greedy { choices, depth, lower_bound }
 }
 
 fn opening_bound(table: Table, secrets: [Member], pick: Pick, branch_count: Size) -> Int {

@@ -127,7 +127,7 @@ fn advise(answers: [Answer], turns: [Turn], secrets: [Member], start: Member?, e
   claim before outline.draw(drawn, _, _) { start is none or drawn.guess == start }
 
   outcome = search.run(answers, secrets, Int(effort) * steps_per_effort, start)
-  tree = Tree.new(answers, outcome.plan, secrets, start)
+  tree = Tree.new(answers, outcome.plan, secrets)
   print([
     report.summary(tree, answers, turns),
     report.verdict(tree, answers, turns, outcome.lower_bound, outcome.start_bound),

@@ -1,12 +1,18 @@
-// The best way that's known to find a secret among each set of candidates.
+// What the search proposes: the guesses that a tree is grown from.
 import ./lexicon { Member }
+
+// The first guess is kept apart from the choices after it. One that the teacher named may tell
+// nothing, and then its branch needs another guess for the same candidates.
+pub data Plan { first_guess: Member, choices: Choices }
 
 pub data Choice { guess: Member, depth: Size }
 
+// The best way that's known to find a secret among each set of candidates.
+//
 // A search looks up a few hundred thousand short lists, so they're kept end to end in `entries`,
 // with an open hash table over them. An entry is the guess, the depth and the size, each of the
 // last two less one so that it fits, and then the candidates.
-pub type Plan {
+pub type Choices {
   has_single: List<Bool>,  // A single candidate is its own guess, so it needs no entry.
   entries: List<u16> = [],
   entry_count: Size = 0,
@@ -21,11 +27,11 @@ const free: u8 = 0
 
 inline fn tag_of(code: u64) -> u8 { max(u8(code >> 56), 1) }
 
-pub fn Plan.new(answer_count: Size) -> Plan {
-  Plan { has_single: List.filled(answer_count, false) }
+pub fn Choices.new(answer_count: Size) -> Choices {
+  Choices { has_single: List.filled(answer_count, false) }
 }
 
-pub inline fn Plan.get(self, candidates: [Member]) -> Choice? {
+pub inline fn Choices.get(self, candidates: [Member]) -> Choice? {
   if candidates.size == 1 {
     return if @has_single[candidates[0]] { Choice { guess: candidates[0], depth: 1 } } else { none }
   }
@@ -36,9 +42,9 @@ pub inline fn Plan.get(self, candidates: [Member]) -> Choice? {
   Choice { guess: @entries[at], depth: Size(@entries[at + 1]) + 1 }
 }
 
-pub inline fn Plan.put_single(edit self, candidate: Member) { @has_single[candidate] = true }
+pub inline fn Choices.put_single(edit self, candidate: Member) { @has_single[candidate] = true }
 
-pub fn Plan.put(edit self, candidates: [Member], choice: Choice) {
+pub fn Choices.put(edit self, candidates: [Member], choice: Choice) {
   if candidates.size == 1 { return @put_single(candidates[0]) }
   if 2 * @entry_count >= @tags.size { @grow() }
   code = hash(candidates)
@@ -56,7 +62,7 @@ pub fn Plan.put(edit self, candidates: [Member], choice: Choice) {
 }
 
 // Returns the candidates' slot, or the free one that they'd take.
-inline fn Plan.find(self, candidates: [Member], code: u64) -> Size {
+inline fn Choices.find(self, candidates: [Member], code: u64) -> Size {
   var slot = Size((code >> 8) & u64(@tags.size - 1))
   while @tags[slot] != free {
     if @tags[slot] == tag_of(code) and @candidates_at(@positions[slot]) == candidates { break }
@@ -66,11 +72,11 @@ inline fn Plan.find(self, candidates: [Member], code: u64) -> Size {
   slot
 }
 
-inline fn Plan.candidates_at(self, at: Size) -> [Member] {
+inline fn Choices.candidates_at(self, at: Size) -> [Member] {
   @entries[at + header_size..][..Int(@entries[at + 2]) + 1]
 }
 
-fn Plan.grow(edit self) {
+fn Choices.grow(edit self) {
   @tags = List.filled(2 * @tags.size, free)
   @positions = List.filled(@tags.size, Size(0))
   var at: Size = 0

@@ -1,5 +1,4 @@
-import ./plans { Choice, Plan }
-import ./samples { answers_of, random_tree }
+import ./samples { answers_of, plan_of, random_tree }
 
 fn name(answer: Answer) -> Text { ([answer.spelling] + answer.alikes).join(" / ") }
 
@@ -16,9 +15,7 @@ test "the total and the hardest secrets are those of playing every game" (seed: 
 
 test "after a turn, the guesses and the secrets are counted from now" {
   answers = answers_of([[0], [2], [4], [3]])
-  var plan = Plan.new(4)
-  plan.put([1, 2], Choice { guess: 1, depth: 2 })
-  tree = Tree.new(answers, plan, [1, 2])
+  tree = Tree.new(answers, plan_of(1), [1, 2])
   turns = [Turn { guess: 0, reply: [0b101] }]
   expect summary(tree, answers, turns)
     == "Every secret is found within 2 more guesses. The average over 2 secrets is 1.50.\n"

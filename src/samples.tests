@@ -4,6 +4,7 @@ import ./answers { Answer, group, reply }
 import ./game { Sound }
 import ./lesson { Word }
 import ./lexicon { Member }
+import ./plans { Choice, Choices, Plan }
 import ./search
 import ./tree { Tree }
 import ./turns { Turn }
@@ -72,6 +73,16 @@ pub fn true_turns(answers: [Answer], secret: Member, picks: [u8]) -> List<Turn> 
     .map(pick => Member(Int(pick) % answers.size))
     .filter(guess => guess != secret)
     .map(guess => Turn { guess, reply: reply(answers, guess, secret) })
+}
+
+// `later` has the guess for each set of candidates after the first guess.
+pub fn plan_of(first_guess: Member, later: [(List<Member>, Member)] = []) -> Plan {
+  var choices = Choices.new(4)
+  for (candidates, guess) in later {
+    choices.put(candidates, Choice { guess, depth: candidates.size })
+  }
+
+  Plan { first_guess, choices }
 }
 
 pub fn random_tree(seed: u64, longest: u8) -> (List<Answer>, Tree) {

@@ -12,7 +12,7 @@ import ./families { is_family }
 import ./greedy
 import ./knots { Knot, Knots }
 import ./lexicon { Member, is_set, is_within }
-import ./plans { Choice, Plan }
+import ./plans { Choice, Choices, Plan }
 import ./rankings { Ranking, most_promising, raised_bound, steps_to_narrow, steps_to_rank }
 import ./replies { Table }
 import ./splits { Split }
@@ -38,7 +38,7 @@ type Search {
   opening: Ranking,  // The ranking for all of the secrets, which is by far the dearest to make.
   steps_left: Int,
   lower_bound: Int,
-  plan: Plan,
+  choices: Choices,
   knots: Knots = Knots.new(),
   families: List<List<Member>> = [],  // These hold more knots than could be learned one at a time.
 }
@@ -62,14 +62,15 @@ spec fn is_knot_in(knot: [Member], answers: [Answer], candidates: [Member], limi
     and every member in knot { candidates.has(member) }
 }
 
-// Any of the answers may be guessed, whether or not it's one of the secrets. If `start` names the
-// first guess, the plan is for the guesses after it.
+// Any of the answers may be guessed, whether or not it's one of the secrets. If `start` names
+// one, the plan begins with it.
 //
 // `max_steps` limits the work after the greedy plan is made. A step is a fixed measure of work,
 // about that of comparing two sounds. It isn't a time, so every machine finds the same plan.
 pub fn run(answers: [Answer], secrets: [Member], max_steps: Int, start: Member? = none) -> Outcome {
   require secrets.size > 0
   proved require all_sound_different(answers) and is_set(secrets, answers.size)
+  claim start is none or result.plan.first_guess == start
   claim needs(answers, secrets, result.lower_bound)
   claim match start {
     some(named) => is_ruled_out(answers, named, secrets, result.start_bound - 1)
@@ -79,14 +80,14 @@ pub fn run(answers: [Answer], secrets: [Member], max_steps: Int, start: Member? 
   table = Table.new(answers)
   var opening = Ranking.new(table, secrets)
   pick = opening.best(table, secrets) else panic("no guess has been withdrawn")
-  first = greedy.plan(table, secrets, pick, start)
+  first = greedy.plan(table, secrets, start else pick.guess, pick)
   var search = Search {
     table,
     secrets,
     opening,
     steps_left: max_steps,
     lower_bound: first.lower_bound,
-    plan: first.plan,
+    choices: first.choices,
     // No family is larger than a plan's depth, so most lists needn't be looked through.
     families: if first.depth >= families.min_size { families.find(answers, secrets) } else { [] },
   }
@@ -96,8 +97,10 @@ pub fn run(answers: [Answer], secrets: [Member], max_steps: Int, start: Member? 
     none => search.improve(first.depth)
   }
 
+  // There's only a choice for all of the secrets if the search has beaten the greedy plan.
+  first_guess = start else search.choices.get(secrets)?.guess else pick.guess
   Outcome {
-    plan: search.plan,
+    plan: Plan { first_guess, choices: search.choices },
     lower_bound: search.lower_bound,
     start_bound,
     steps_left: search.steps_left,
@@ -183,13 +186,16 @@ fn Search.solve(edit self, candidates: [Member], limit: Int) -> Verdict {
   @work_out(ranking, candidates, limit)
 }
 
-// Returns the verdict if the plan or a known knot already gives it.
+// Returns the verdict if a choice or a known knot already gives it.
 inline fn Search.recall(edit self, candidates: [Member], limit: Int) -> Verdict? {
   claim if succeeds and result is some(verdict) {
     is_true(verdict, @table.lexicon.answers, candidates, limit)
   }
 
-  if @plan.get(candidates) is some(known) and known.depth <= limit { return :solved(known.depth) }
+  if @choices.get(candidates) is some(known) and known.depth <= limit {
+    return :solved(known.depth)
+  }
+
   :stuck(try @known_knot(candidates, limit))
 }
 
@@ -220,11 +226,11 @@ fn Search.work_out(edit self, take ranking: Ranking, candidates: [Member], limit
 // The guess leaves each of the others by itself. Returns the depth.
 fn Search.choose_separator(edit self, guess: Member, candidates: [Member]) -> Int {
   for other in candidates {
-    if other != guess { @plan.put_single(other) }
+    if other != guess { @choices.put_single(other) }
   }
 
   depth = min(candidates.size, 2)
-  @plan.put(candidates, Choice { guess, depth })
+  @choices.put(candidates, Choice { guess, depth })
   depth
 }
 
@@ -340,7 +346,7 @@ fn Search.try_guess(
   @spend(@table.size())
   match @solve_branches(guess, split, candidates, limit) {
     :solved(depth) => {
-      @plan.put(candidates, Choice { guess, depth })
+      @choices.put(candidates, Choice { guess, depth })
       :solved(depth)
     }
     :stuck(knot) => :stuck(@learn(knot, limit - 1))
@@ -365,7 +371,7 @@ inline fn Search.solve_branches(
 
   var depth = 2
   for part in split.parts {  // The largest is the likeliest to be too hard.
-    if part.size == 1 and @plan.get(candidates[part.first..][..1]) is not none { continue }
+    if part.size == 1 and @choices.get(candidates[part.first..][..1]) is not none { continue }
     match @solve(split.members(part, candidates), limit - 1) {
       :solved(below) => depth = max(depth, 1 + below)
       :stuck(knot) => return :stuck(knot)

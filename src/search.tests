@@ -168,12 +168,12 @@ test "after a named start, the depth is the model's, and is only the bound if no
     for start in random_members(u64(seed + 1), answers.size, 5) {
       best = player.fewest_starting_with(start, left)
       outcome = run(answers, secrets, ample_steps, start)
-      tree = Tree.new(answers, outcome.plan, secrets, start)
+      tree = Tree.new(answers, outcome.plan, secrets)
       expect (tree.guess, tree.depth, outcome.start_bound) == (start, best, best)
       expect outcome.lower_bound <= fewest and (outcome.lower_bound == best) == (fewest == best)
 
       first = run(answers, secrets, 0, start)
-      improved += Int(best < Tree.new(answers, first.plan, secrets, start).depth)
+      improved += Int(best < Tree.new(answers, first.plan, secrets).depth)
       refuted += Int(first.start_bound < best)
       beaten += Int(fewest < best)
       unbeaten += Int(first.lower_bound < outcome.lower_bound)
@@ -198,7 +198,7 @@ test "wherever the effort runs out after a named start, the plan is whole and bo
   expect outcome.lower_bound
     <= outcome.start_bound
     <= player.fewest_starting_with(start, left)
-    <= Tree.new(answers, outcome.plan, secrets, start).depth
+    <= Tree.new(answers, outcome.plan, secrets).depth
 }
 
 test "a bound that's learned for every start counts for the named one, if the effort runs out" {
@@ -221,7 +221,7 @@ test "a bound that's learned for every start counts for the named one, if the ef
 test "with two secrets, the earlier is guessed" (seed: u64) {
   answers = answers_of(List.filled_by(30, at => [u8(at % 7), u8(at)]))
   secrets = random_members(seed, answers.size, 2)
-  expect run(answers, secrets, ample_steps).plan.get(secrets)?.guess == secrets[0]
+  expect run(answers, secrets, ample_steps).plan.first_guess == secrets[0]
 }
 
 test "wherever the effort runs out, the plan is whole and the bound is true" (
@@ -244,7 +244,7 @@ test "the model can't solve a knot, but can without any one member" (seed: u64) 
     opening: Ranking.new(table, everything),
     steps_left: ample_steps,
     lower_bound: 1,
-    plan: Plan.new(table.size()),
+    choices: Choices.new(table.size()),
   }
 
   for limit in [4, 3, 2] {
@@ -273,7 +273,7 @@ test "a hundredth of a unit of effort settles a lesson of vowels, after any turn
   start = named.map(pick => Member(Int(pick) % answers.size))
   outcome = run(answers, secrets, 10_000_000, start)
   expect outcome.steps_left > 1_000_000
-  expect outcome.start_bound == Tree.new(answers, outcome.plan, secrets, start).depth
+  expect outcome.start_bound == Tree.new(answers, outcome.plan, secrets).depth
 }
 
 test "there, the depth and the bounds are the model's, on both sides of a family's least size" {
@@ -313,7 +313,7 @@ fn expect_plain_outcome_among(
   start: Member? = none,
 ) {
   Outcome { plan, lower_bound, start_bound, steps_left } = run(answers, secrets, max_steps, start)
-  tree = Tree.new(answers, plan, secrets, start)
+  tree = Tree.new(answers, plan, secrets)
   var guesses = Map<List<Size>, Size>()
   if start is none { guesses[secrets.map(secret => Size(secret))] = tree.guess }
   for branch in tree.branches { add_guesses(edit guesses, branch.tree) }

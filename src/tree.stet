@@ -4,7 +4,7 @@ import parallel
 import ./answers { Answer, heard, reply }
 import ./game { Reply, bits_per_sound }
 import ./lexicon { Member }
-import ./plans { Plan }
+import ./plans { Choices, Plan }
 import ./turns { Turn, are_left }
 
 // `depth` is the most guesses that any candidate takes, counting this one. The branches
@@ -13,24 +13,21 @@ pub data Tree { candidates: List<Member>, guess: Member, depth: Int, branches: L
 
 pub data Branch { reply: Reply, tree: Tree }
 
-// `start` is made the first guess, in place of the plan's. It can't be kept in the plan, since it
-// may tell nothing, and then its branch needs another guess for the same candidates.
-pub fn Tree.new(
-  answers: [Answer],
-  plan: Plan,
-  candidates: [Member],
-  start: Member? = none,
-) -> Tree {
-  require if start is some(named) { named < answers.size }
+pub fn Tree.new(answers: [Answer], plan: Plan, secrets: [Member]) -> Tree {
+  require plan.first_guess < answers.size
+  proved require secrets.size > 0 and every secret in secrets { secret < answers.size }
+  claim is_exact(result, answers) and result.candidates == secrets
+  claim result.guess == plan.first_guess
+
+  grow(answers, plan.choices, secrets, plan.first_guess)
+}
+
+fn grow(answers: [Answer], choices: Choices, candidates: [Member], guess: Member) -> Tree {
+  proved require guess < answers.size
   proved require candidates.size > 0 and every secret in candidates { secret < answers.size }
-  claim is_exact(result, answers) and result.candidates == candidates
-  claim start is none or result.guess == start
+  claim is_exact(result, answers) and result.candidates == candidates and result.guess == guess
 
-  if candidates.size == 1 and start is none {
-    return Tree { candidates, guess: candidates[0], depth: 1, branches: [] }
-  }
-
-  guess = start else planned_guess(answers, plan, candidates)
+  if candidates == [guess] { return Tree { candidates, guess, depth: 1, branches: [] } }
   remaining = candidates.filter(secret => secret != guess)
   parts = divide(answers, guess, remaining)
   prove every part in parts {
@@ -39,7 +36,7 @@ pub fn Tree.new(
 
   branches = parallel.map(parts, ((told, part)) => Branch {
     reply: told,
-    tree: Tree.new(answers, plan, part),
+    tree: grow(answers, choices, part, chosen_guess(answers, choices, part)),
   })
 
   prove every at in 0..parts.size {
@@ -109,10 +106,12 @@ fn sort_by_reply(edit parts: [(Reply, List<Member>)]) {
   }
 }
 
-fn planned_guess(answers: [Answer], plan: Plan, candidates: [Member]) -> Member {
+fn chosen_guess(answers: [Answer], choices: Choices, candidates: [Member]) -> Member {
+  proved require every secret in candidates { secret < answers.size }
   claim result < answers.size
 
-  guess = plan.get(candidates)?.guess else panic("the plan covers every branch")
+  if candidates.size == 1 { return candidates[0] }
+  guess = choices.get(candidates)?.guess else panic("the plan covers every branch")
   if guess >= answers.size { panic("only the teacher's words are guessed") }
   guess
 }

@@ -1,22 +1,10 @@
-import ./plans { Choice }
-import ./samples { answers_of, random_tree }
-
-fn plan_of(guesses: [(List<Member>, Member)]) -> Plan {
-  var plan = Plan.new(4)
-  for (candidates, guess) in guesses {
-    plan.put(candidates, Choice { guess, depth: candidates.size })
-  }
-
-  plan
-}
+import ./samples { answers_of, plan_of, random_tree }
 
 // Sounds 2 and 4 differ from sound 0 only in place, and sound 1 only in voicing.
 fn four_answers() -> List<Answer> { answers_of([[0], [1], [2], [4]]) }
 
 test "candidates that give the same reply share a branch" {
-  tree = Tree.new(four_answers(), plan_of([([0, 1, 2, 3], 0), ([1], 1), ([2, 3], 3), ([2], 2)]), [
-    0, 1, 2, 3,
-  ])
+  tree = Tree.new(four_answers(), plan_of(0, [([1], 1), ([2, 3], 3), ([2], 2)]), [0, 1, 2, 3])
   expect tree.branches.map(branch => branch.reply) == [[0b101], [0b011]]
   expect tree.branches.map(branch => branch.tree.candidates) == [[2, 3], [1]]
   expect tree.depth == 3
@@ -26,13 +14,13 @@ test "candidates that give the same reply share a branch" {
 
 test "a guess that has been ruled out keeps every candidate" {
   answers = answers_of([[0], [2], [4], [3]])
-  plan = plan_of([([0, 1, 2, 3], 0), ([1, 2], 3), ([1], 1), ([2], 2), ([3], 3)])
+  plan = plan_of(0, [([1, 2], 3), ([1], 1), ([2], 2), ([3], 3)])
   secret: Member = each(1, 2)
   expect Tree.new(answers, plan, [0, 1, 2, 3]).play(answers, secret) == [0, 3, secret]
 }
 
 test "the depth is that of the longest game, whatever depths the plan gives" {
-  plan = plan_of([([0, 1, 2, 3], 0), ([1], 1), ([2, 3], each(2, 3)), ([2], 2), ([3], 3)])
+  plan = plan_of(0, [([1], 1), ([2, 3], each(2, 3)), ([2], 2), ([3], 3)])
   tree = Tree.new(four_answers(), plan, [0, 1, 2, 3])
   expect tree.candidates.map(secret => tree.play(four_answers(), secret).size).max() == tree.depth
   expect tree.branches.map(branch => branch.tree.depth) == [2, 1]
@@ -44,9 +32,8 @@ test "branches are in the order of their replies, however long" (seed: u64, long
   expect replies == replies.sorted().reversed()
 }
 
-test "a named first guess comes before the plan's, which may still be for the same candidates" {
-  plan = plan_of([([1, 2], 1)])
+test "the first guess comes before the plan's choices, which may still have one for the same candidates" {
   answers = answers_of([[0], [2], [4]])
-  expect Tree.new(answers, plan, [1, 2], start: 2).play(answers, 1) == [2, 1]
-  expect Tree.new(answers, plan, [1, 2], start: 0).play(answers, 2) == [0, 1, 2]
+  expect Tree.new(answers, plan_of(2, [([1, 2], 1)]), [1, 2]).play(answers, 1) == [2, 1]
+  expect Tree.new(answers, plan_of(0, [([1, 2], 1)]), [1, 2]).play(answers, 2) == [0, 1, 2]
 }

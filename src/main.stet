@@ -130,7 +130,7 @@ fn advise(answers: [Answer], turns: [Turn], secrets: [Member], start: Member?, e
   tree = Tree.new(answers, outcome.plan, secrets)
   print([
     report.summary(tree, answers, turns),
-    report.verdict(tree, answers, turns, outcome.lower_bound, outcome.start_bound),
+    report.verdict(tree, answers, turns, outcome.bounds),
     "\n",
   ])
   print(outline.draw(tree, answers, turns))

@@ -2,6 +2,7 @@
 import ./answers { Answer, name_of }
 import ./lexicon { Member }
 import ./games { hardest_games, is_hardest, total_guesses }
+import ./search { LowerBounds }
 import ./strategies { is_ruled_out, needs }
 import ./tree { Tree, guesses_made, is_whole }
 import ./turns { Turn }
@@ -61,29 +62,24 @@ fn guess_count(count: Int, turns: [Turn]) -> Text {
 const unbeatable = "No strategy has a better worst case.\n"
 const best_for_start = "No strategy that starts with your word has a better worst case.\n"
 
-// `lower_bound` is for every strategy, and `start_bound` for those with the tree's first guess.
-// They only differ if the teacher named that guess.
-pub fn verdict(
-  tree: Tree,
-  answers: [Answer],
-  turns: [Turn],
-  lower_bound: Int,
-  start_bound: Int,
-) -> Text {
-  require lower_bound <= tree.depth, start_bound <= tree.depth
-  proved require is_ruled_out(answers, tree.guess, tree.candidates, start_bound - 1)
-  proved require is_whole(tree, answers, turns) and needs(answers, tree.candidates, lower_bound)
+// The two bounds only differ if the teacher named the tree's first guess.
+pub fn verdict(tree: Tree, answers: [Answer], turns: [Turn], bounds: LowerBounds) -> Text {
+  require bounds.overall <= tree.depth, bounds.for_start <= tree.depth
+  proved require is_whole(tree, answers, turns)
+    and bounds.are_true(answers, tree.candidates, tree.guess)
   claim if result == unbeatable { needs(answers, tree.candidates, tree.depth) }
-  claim (result == unbeatable) == (lower_bound == tree.depth)
+  claim (result == unbeatable) == (bounds.overall == tree.depth)
   claim if result == best_for_start {
     is_ruled_out(answers, tree.guess, tree.candidates, tree.depth - 1)
   }
 
-  claim (result == best_for_start) == (lower_bound < tree.depth and start_bound == tree.depth)
+  claim (result == best_for_start)
+    == (bounds.overall < tree.depth and bounds.for_start == tree.depth)
 
-  if lower_bound == tree.depth { return unbeatable }
-  if start_bound == tree.depth { return best_for_start }
-  "The search stopped before ruling out a worst case as low as {start_bound}. Try a higher --effort.\n"
+  if bounds.overall == tree.depth { return unbeatable }
+  if bounds.for_start == tree.depth { return best_for_start }
+  "The search stopped before ruling out a worst case as low as {bounds.for_start}. "
+    + "Try a higher --effort.\n"
 }
 
 pub fn hardest_secrets(tree: Tree, answers: [Answer], turns: [Turn]) -> Text {

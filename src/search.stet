@@ -1,12 +1,17 @@
 // Looks for the plan with the fewest guesses in the worst case.
 //
-// It starts from a greedy plan, and asks for one that's a guess shallower until that's shown to be
+// It begins with a greedy plan, and asks for one that's a guess shallower until that's shown to be
 // impossible, or its effort runs out.
 //
 // Any word may be guessed at any turn, so a set of candidates needs at least as many guesses as any
 // subset of it does. A *knot* for some limit is a set that can't be solved within it, such as a few
 // rhymes whose first sounds differ only in place. One small knot rules out every set that holds it,
-// and every guess that leaves it whole, which is most of the pruning.
+// and every guess that leaves it whole, which is most of the pruning. Knots are learned as guesses
+// fail. They also come from *families*, such as "heed", "hid" and "head", which are found
+// beforehand: any part of one that's larger than the limit is a knot.
+//
+// The teacher may name a *start*. Then only the plans that begin with it count, and any effort
+// that's left goes to finding out whether another first guess would do better.
 import ./answers { Answer, all_sound_different, leaves_whole, separates }
 import ./families { is_family }
 import ./greedy
@@ -21,9 +26,23 @@ import ./strategies {
   knot_spreads, needs, no_guess_is_left, whole_knot_rules_out,
 }
 
-// No plan at all finds all of the secrets in fewer guesses than `lower_bound`. None that begins
-// with the named start does in fewer than `start_bound`. With no start, the two are equal.
-pub data Outcome { plan: Plan, lower_bound: Int, start_bound: Int, steps_left: Int }
+pub data Outcome { plan: Plan, bounds: LowerBounds, steps_left: Int }
+
+// No strategy at all finds every secret in fewer guesses than `overall`. None that begins with the
+// named start does in fewer than `for_start`. With no start, the two are equal.
+pub data LowerBounds { overall: Int, for_start: Int }
+
+pub spec fn LowerBounds.are_true(
+  self,
+  answers: [Answer],
+  secrets: [Member],
+  start: Member?,
+) -> Bool {
+  needs(answers, secrets, @overall) and match start {
+    some(named) => is_ruled_out(answers, named, secrets, @for_start - 1)
+    none => @for_start == @overall
+  }
+}
 
 type Verdict = solved(depth: Int) | stuck(Knot)
 
@@ -45,6 +64,7 @@ type Search {
   claim every family in @families { is_family(@table.lexicon.answers, family) }
   claim @opening.is_fresh(@table, @secrets)
   claim needs(@table.lexicon.answers, @secrets, @lower_bound)
+  claim every method { @lower_bound >= old @lower_bound }
   claim every (limit, knot) in @knots.added {
     is_set(knot, @table.size()) and is_knot(@table.lexicon.answers, knot, limit)
   }
@@ -71,11 +91,7 @@ pub fn run(answers: [Answer], secrets: [Member], max_steps: Int, start: Member? 
   require secrets.size > 0
   proved require all_sound_different(answers) and is_set(secrets, answers.size)
   claim start is none or result.plan.first_guess == start
-  claim needs(answers, secrets, result.lower_bound)
-  claim match start {
-    some(named) => is_ruled_out(answers, named, secrets, result.start_bound - 1)
-    none => result.start_bound == result.lower_bound
-  }
+  claim result.bounds.are_true(answers, secrets, start)
 
   table = Table.new(answers)
   var opening = Ranking.new(table, secrets)
@@ -92,70 +108,62 @@ pub fn run(answers: [Answer], secrets: [Member], max_steps: Int, start: Member? 
     families: if first.depth >= families.min_size { families.find(answers, secrets) } else { [] },
   }
 
-  start_bound = match start {
-    some(named) => search.improve_after(named, first.depth)
-    none => search.improve(first.depth)
-  }
+  bounds = search.improve(start, first.depth)
 
   // There's only a choice for all of the secrets if the search has beaten the greedy plan.
   first_guess = start else search.choices.get(secrets)?.guess else pick.guess
-  Outcome {
-    plan: Plan { first_guess, choices: search.choices },
-    lower_bound: search.lower_bound,
-    start_bound,
-    steps_left: search.steps_left,
-  }
+  plan = Plan { first_guess, choices: search.choices }
+  Outcome { plan, bounds, steps_left: search.steps_left }
 }
 
-// Returns the lower bound that it reached.
-fn Search.improve(edit self, greedy_depth: Int) -> Int {
-  claim result == @lower_bound
+// Asks for shallower plans until there's none, or the steps run out.
+fn Search.improve(edit self, start: Member?, greedy_depth: Int) -> LowerBounds {
+  proved require if start is some(named) {
+    sure_depth = min(greedy_depth, greedy.max_sure_depth)
+    is_ruled_out(@table.lexicon.answers, named, @secrets, sure_depth - 1)
+  }
+
+  claim result.are_true(@table.lexicon.answers, @secrets, start)
 
   var depth = greedy_depth
-  while @lower_bound < depth {
-    verdict = @solve(@secrets, depth - 1) catch OutOfSteps(_) { break }
-    match verdict {
-      :solved(shallower) => depth = shallower
-      :stuck(knot) => @raise_bound(knot, depth - 1)
-    }
-  }
-
-  @lower_bound
-}
-
-// The same, for the plans that begin with `start`. The bound that it returns is only for those.
-fn Search.improve_after(edit self, start: Member, greedy_depth: Int) -> Int {
-  proved require is_ruled_out(
-    @table.lexicon.answers,
-    start,
-    @secrets,
-    min(greedy_depth, greedy.max_sure_depth) - 1,
-  )
-  claim is_ruled_out(@table.lexicon.answers, start, @secrets, result - 1)
-
-  var depth = greedy_depth, bound = min(depth, greedy.max_sure_depth)
-  while max(bound, @lower_bound) < depth {
-    split = Split.new(@table.lexicon, start, @secrets)
-    verdict = @solve_branches(start, split, @secrets, depth - 1) catch OutOfSteps(_) {
-      return max(bound, @lower_bound)
-    }
-
-    match verdict {
-      :solved(shallower) => depth = shallower
-      :stuck(knot) => {
-        proof branch_rules_out(@table.lexicon.answers, start, knot, @secrets, depth - 1)
-        bound = depth
+  var start_bound = if start is none { @lower_bound } else { min(depth, greedy.max_sure_depth) }
+  {
+    while max(start_bound, @lower_bound) < depth {
+      match @solve_secrets(start, depth - 1) {
+        :solved(shallower) => depth = shallower
+        :stuck(_) => start_bound = depth
       }
     }
+
+    // The plan is done, but if its start was named, another first guess might still do better.
+    if @lower_bound < depth { _ = @solve_secrets(none, depth - 1) }
+  } catch OutOfSteps(_) {}
+
+  LowerBounds { overall: @lower_bound, for_start: max(start_bound, @lower_bound) }
+}
+
+// Looks for a whole plan within the limit that begins with `start`, or else with any guess.
+fn Search.solve_secrets(edit self, start: Member?, limit: Int) -> Verdict {
+  proved require start is none or limit >= 2
+  claim if succeeds and result is :stuck(_) {
+    match start {
+      some(named) => is_ruled_out(@table.lexicon.answers, named, @secrets, limit)
+      none => @lower_bound > limit
+    }
   }
 
-  // The plan is done. Any steps that are left may show that no other first guess does better.
-  if @lower_bound < depth {
-    verdict = @solve(@secrets, depth - 1) catch OutOfSteps(_) { return depth }
-    if verdict is :stuck(knot) { @raise_bound(knot, depth - 1) }
+  some(named) = start else {
+    verdict = @solve(@secrets, limit)
+    if verdict is :stuck(knot) { @raise_bound(knot, limit) }
+    return verdict
   }
 
-  depth
+  verdict = @solve_branches(named, Split.new(@table.lexicon, named, @secrets), @secrets, limit)
+  if verdict is :stuck(knot) {
+    proof branch_rules_out(@table.lexicon.answers, named, knot, @secrets, limit)
+  }
+
+  verdict
 }
 
 fn Search.raise_bound(edit self, knot: [Member], limit: Int) {

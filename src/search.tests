@@ -72,7 +72,7 @@ fn bounds(answers: [Answer], max_steps: Int) -> (Int, Int) {
 
 fn bounds_among(answers: [Answer], secrets: [Member], max_steps: Int) -> (Int, Int) {
   outcome = run(answers, secrets, max_steps)
-  (outcome.lower_bound, Tree.new(answers, outcome.plan, secrets).depth)
+  (outcome.bounds.overall, Tree.new(answers, outcome.plan, secrets).depth)
 }
 
 test "the search finds the model's depth, even where the greedy plan doesn't" {
@@ -169,14 +169,15 @@ test "after a named start, the depth is the model's, and is only the bound if no
       best = player.fewest_starting_with(start, left)
       outcome = run(answers, secrets, ample_steps, start)
       tree = Tree.new(answers, outcome.plan, secrets)
-      expect (tree.guess, tree.depth, outcome.start_bound) == (start, best, best)
-      expect outcome.lower_bound <= fewest and (outcome.lower_bound == best) == (fewest == best)
+      expect (tree.guess, tree.depth, outcome.bounds.for_start) == (start, best, best)
+      expect outcome.bounds.overall <= fewest
+        and (outcome.bounds.overall == best) == (fewest == best)
 
       first = run(answers, secrets, 0, start)
       improved += Int(best < Tree.new(answers, first.plan, secrets).depth)
-      refuted += Int(first.start_bound < best)
+      refuted += Int(first.bounds.for_start < best)
       beaten += Int(fewest < best)
-      unbeaten += Int(first.lower_bound < outcome.lower_bound)
+      unbeaten += Int(first.bounds.overall < outcome.bounds.overall)
       wasted += Int(tree.branches.any(branch => branch.tree.candidates == secrets))
     }
   }
@@ -194,9 +195,9 @@ test "wherever the effort runs out after a named start, the plan is whole and bo
   outcome = run(answers, secrets, steps, start)
   left = secrets.map(secret => Int(secret))
   var player = Player.new(answers)
-  expect outcome.lower_bound <= player.fewest_guesses(left)
-  expect outcome.lower_bound
-    <= outcome.start_bound
+  expect outcome.bounds.overall <= player.fewest_guesses(left)
+  expect outcome.bounds.overall
+    <= outcome.bounds.for_start
     <= player.fewest_starting_with(start, left)
     <= Tree.new(answers, outcome.plan, secrets).depth
 }
@@ -210,8 +211,8 @@ test "a bound that's learned for every start counts for the named one, if the ef
     needed = ample_steps - run(answers, secrets, ample_steps, start: 0).steps_left
     for tenths in 1..10 {
       outcome = run(answers, secrets, needed * tenths / 10, start: 0)
-      expect outcome.lower_bound <= outcome.start_bound
-      learned += Int(first.start_bound < outcome.lower_bound)
+      expect outcome.bounds.overall <= outcome.bounds.for_start
+      learned += Int(first.bounds.for_start < outcome.bounds.overall)
     }
   }
 
@@ -273,7 +274,7 @@ test "a hundredth of a unit of effort settles a lesson of vowels, after any turn
   start = named.map(pick => Member(Int(pick) % answers.size))
   outcome = run(answers, secrets, 10_000_000, start)
   expect outcome.steps_left > 1_000_000
-  expect outcome.start_bound == Tree.new(answers, outcome.plan, secrets).depth
+  expect outcome.bounds.for_start == Tree.new(answers, outcome.plan, secrets).depth
 }
 
 test "there, the depth and the bounds are the model's, on both sides of a family's least size" {
@@ -289,7 +290,7 @@ test "there, the depth and the bounds are the model's, on both sides of a family
     expect bounds(answers, ample_steps) == (fewest, fewest)
 
     outcome = run(answers, secrets, ample_steps, start)
-    expect outcome.start_bound == best and (outcome.lower_bound == best) == (fewest == best)
+    expect outcome.bounds.for_start == best and (outcome.bounds.overall == best) == (fewest == best)
     beaten += Int(fewest < best)
     harder += Int(size < fewest)
   }
@@ -312,8 +313,8 @@ fn expect_plain_outcome_among(
   max_steps: Int,
   start: Member? = none,
 ) {
-  Outcome { plan, lower_bound, start_bound, steps_left } = run(answers, secrets, max_steps, start)
-  tree = Tree.new(answers, plan, secrets)
+  outcome = run(answers, secrets, max_steps, start)
+  tree = Tree.new(answers, outcome.plan, secrets)
   var guesses = Map<List<Size>, Size>()
   if start is none { guesses[secrets.map(secret => Size(secret))] = tree.guess }
   for branch in tree.branches { add_guesses(edit guesses, branch.tree) }
@@ -322,7 +323,13 @@ fn expect_plain_outcome_among(
     secrets.map(secret => Size(secret)),
     max_steps,
     start.map(named => Size(named)),
-  ) == plain.Outcome { guesses, lower_bound, start_bound, steps_left }
+  )
+    == plain.Outcome {
+      guesses,
+      lower_bound: outcome.bounds.overall,
+      start_bound: outcome.bounds.for_start,
+      steps_left: outcome.steps_left,
+    }
 }
 
 test "the tree, the bound and the steps are the plain search's" (

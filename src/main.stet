@@ -18,39 +18,40 @@ import ./turns { Remaining, Turn, are_left, remaining }
 
 const steps_per_effort = 1_000_000_000
 
-// Builds a guessing strategy for a word game whose clues compare speech sounds.
-data Options {
-  file: cli.FileOrDash?,       // the sounds and words, or else standard input
+// Every option. `Word` holds one that may only be given once.
+data Options<Word> {
   effort: u32 = 10,            // how hard to look for a shallower tree; 0 keeps the first
   guesses: List<cli.AnyText>,  // a wrong guess and its reply, as in "pea V.M VPM"
-  secret: cli.AnyText?,        // work out the replies, so that each guess is just a word
-  start: cli.AnyText?,         // make this word the tree's first guess
+  secret: Word,                // work out the replies, so that each guess is just a word
+  start: Word,                 // make this word the tree's first guess
 }
 
-Options is cli.Cli {
-  file as "FILE", guesses as "--guess TURN", secret as "--secret WORD", start as "--start WORD"
+Options<Word: cli.Cli> is cli.Cli {
+  guesses as "--guess TURN", secret as "--secret WORD", start as "--start WORD"
 }
 
-// The same command line, with every use of each option. A list in `Options` would make the help say
-// that its option can be repeated, and cli's `reject_repeats` would refuse a second --effort too.
-data Uses {
-  file: Text?,
-  effort: List<u32>,
-  guess: List<cli.AnyText>,
-  secret: List<cli.AnyText>,
-  start: List<cli.AnyText>,
+// Builds a guessing strategy for a word game whose clues compare speech sounds.
+data CommandLine {
+  file: cli.FileOrDash?,  // the sounds and words, or else standard input
+  options: Options<cli.AnyText?>,
 }
+
+CommandLine is cli.Cli { file as "FILE" }
+
+// The same line is read again with lists, to find repeats. Lists in `CommandLine` would make the
+// help say that they're allowed, and cli's `reject_repeats` would refuse a second --effort too.
+data Uses { file: Text?, options: Options<List<cli.AnyText>> }
 
 Uses is cli.Cli { file as "FILE" }
 
 type Failure = bad_lesson(Text) | bad_game(Text) | read_failed(Text) | write_failed(Text)
 
-fn read_options() -> Options {
-  options = cli.read<Options>("coach")
-  uses = cli.parse<Uses>("coach", Env.args().map(argument => argument[..]))
+fn read_command_line() -> CommandLine {
+  line = cli.read<CommandLine>("coach")
+  uses = cli.parse<Uses>("coach", Env.args().map(argument => argument[..])).options
   if uses.secret.size > 1 { fail cli.invalid("coach", "--secret may only be given once") }
   if uses.start.size > 1 { fail cli.invalid("coach", "--start may only be given once") }
-  options
+  line
 }
 
 fn read_answers(path: Path?) -> List<Answer> {
@@ -74,7 +75,7 @@ fn read_answers(path: Path?) -> List<Answer> {
   answers
 }
 
-fn read_history(answers: [Answer], options: Options) -> History {
+fn read_history(answers: [Answer], options: Options<cli.AnyText?>) -> History {
   history.parse(
     answers,
     options.guesses.map(guess => guess.text()),
@@ -87,7 +88,7 @@ fn read_history(answers: [Answer], options: Options) -> History {
   }
 }
 
-fn read_start(answers: [Answer], options: Options) -> Member? {
+fn read_start(answers: [Answer], options: Options<cli.AnyText?>) -> Member? {
   typed = try options.start
   history.parse_start(answers, typed.text()) catch problem {
     fail Failure.bad_game("--start: {problem.message()}")
@@ -95,10 +96,10 @@ fn read_start(answers: [Answer], options: Options) -> Member? {
 }
 
 // Returns the exit code.
-fn run(options: Options) -> u8 {
-  answers = read_answers(options.file?.path())
-  History { turns, right_guess } = read_history(answers, options)
-  start = read_start(answers, options)
+fn run(line: CommandLine) -> u8 {
+  answers = read_answers(line.file?.path())
+  History { turns, right_guess } = read_history(answers, line.options)
+  start = read_start(answers, line.options)
   Remaining { secrets, counts } = remaining(answers, turns)
   print([progress.turn_lines(answers, turns, counts)])
   if right_guess is some(guess) {
@@ -117,7 +118,7 @@ fn run(options: Options) -> u8 {
     print(["\n", progress.still_possible(answers, secrets), "\n"])
   }
 
-  advise(answers, turns, secrets, start, options.effort)
+  advise(answers, turns, secrets, start, line.options.effort)
   0
 }
 
@@ -146,8 +147,8 @@ fn print(pieces: [Text]) {
 }
 
 fn main() -> u8 {
-  options = read_options() catch e { return cli.report(e) }
-  run(options) catch failure {
+  line = read_command_line() catch e { return cli.report(e) }
+  run(line) catch failure {
     match failure {
       :bad_lesson(message) => complain(1, message)
       :bad_game(message) | :read_failed(message) => complain(2, message)

@@ -523,11 +523,21 @@ fn run_typed(options: [TypedOption]) -> CommandResult {
   run_command(options.map(option => option.text()).join(" "), input: sounds + rhymes)
 }
 
-test "the help only says of --guess that it can be repeated" with scenarios {
+test "the help lists every option, and only says of --guess that it can be repeated"
+    with scenarios {
   with_tool(() => {
-    lines = run_command("--help").stdout.lines()
-    expect lines.filter(line => line.contains("repeated")).map(line => line.trim().cut(' ').0)
-      == ["--guess"]
+    expected = """
+      usage: coach [options] [FILE]
+      Builds a guessing strategy for a word game whose clues compare speech sounds.
+        FILE           the sounds and words, or else standard input
+        --effort N     how hard to look for a shallower tree; 0 keeps the first (10 by default)
+        --guess TURN   a wrong guess and its reply, as in "pea V.M VPM" (can be repeated)
+        --secret WORD  work out the replies, so that each guess is just a word
+        --start WORD   make this word the tree's first guess
+        -h, --help
+
+      """
+    expect run_command("--help") == CommandResult { stdout: expected }
   })
 }
 

@@ -5,6 +5,9 @@ import ./lesson { split_fields, visible }
 import ./lexicon { Member }
 import ./turns { Turn, fits }
 
+// `start` is the word to try next.
+pub data Request { history: History, start: Member? = none }
+
 // The secret is left out unless it has been guessed, so nothing that's made from this can give it
 // away.
 pub data History { turns: List<Turn>, right_guess: Member? = none }
@@ -22,18 +25,23 @@ pub type Problem =
 // Turns are numbered from 1.
 pub data BadGuess { number: Int, problem: Problem }
 
+pub data BadStart { problem: Problem }
+
 // The class may be watching, so these hold nothing of what was typed.
-pub table BadSecret | message: Str {
-  control_character | "it has a control character"
-  unknown_word      | "it isn't one of the lesson's words"
+pub table BadSecret | message: Text {
+  control_character | "it {has_control_character}"
+  unknown_word      | "it {is_unknown}"
   no_guess          | "it needs at least one --guess"
 }
 
+const has_control_character = "has a control character"
+const is_unknown = "isn't one of the lesson's words"
+
 pub fn Problem.message(self) -> Text {
   match self {
-    :control_character => "it has a control character"
+    :control_character => "it {has_control_character}"
     :no_word => "expected a word"
-    :unknown_word(spelling) => "\"{spelling}\" isn't one of the lesson's words"
+    :unknown_word(spelling) => "\"{spelling}\" {is_unknown}"
     :no_reply => "expected a reply after the word, since there's no --secret"
     :reply_and_secret => "expected just a word, since --secret gives the replies"
     :bad_marks(group) =>
@@ -44,27 +52,18 @@ pub fn Problem.message(self) -> Text {
   }
 }
 
-pub fn parse(answers: [Answer], guesses: [Text], secret: Text?) -> History {
+pub fn parse(answers: [Answer], guesses: [Text], secret: Text?, start: Text?) -> Request {
   if guesses.is_empty() {
     if secret is not none { fail BadSecret.no_guess }
-    return History { turns: [] }
+
+    // With no word to look up, a large lesson needn't be indexed.
+    if start is none { return Request { history: History { turns: [] } } }
   }
 
   members = by_spelling(answers)
-  some(typed) = secret else return parse_guesses(answers, members, guesses, none)
-  member = parse_word(members, typed) catch problem {
-    fail if problem is :control_character {
-      BadSecret.control_character
-    } else {
-      BadSecret.unknown_word
-    }
-  }
-
-  parse_guesses(answers, members, guesses, member)
-}
-
-pub fn parse_start(answers: [Answer], typed: Str) -> Member {
-  parse_word(by_spelling(answers), typed)
+  hidden = secret.map(typed => parse_secret(members, typed))
+  history = parse_guesses(answers, members, guesses, hidden)
+  Request { history, start: start.map(typed => parse_start(members, typed)) }
 }
 
 fn by_spelling(answers: [Answer]) -> Map<Text, Member> {
@@ -77,13 +76,18 @@ fn by_spelling(answers: [Answer]) -> Map<Text, Member> {
   members
 }
 
-fn fields_of(typed: Str) -> List<Text> {
-  (split_fields(typed) else fail Problem.control_character).map(visible)
+// Returns none if there's a control character.
+fn fields_of(typed: Str) -> List<Text>? { (try split_fields(typed)).map(visible) }
+
+fn parse_secret(members: Map<Text, Member>, typed: Str) -> Member {
+  fields = fields_of(typed) else fail BadSecret.control_character
+  members.get(fields.join(" ")) else fail BadSecret.unknown_word
 }
 
-fn parse_word(members: Map<Text, Member>, typed: Str) -> Member {
-  spelling = fields_of(typed).join(" ")
-  members.get(spelling) else fail Problem.unknown_word(spelling)
+fn parse_start(members: Map<Text, Member>, typed: Str) -> Member {
+  fields = fields_of(typed) else fail BadStart { problem: :control_character }
+  spelling = fields.join(" ")
+  members.get(spelling) else fail BadStart { problem: :unknown_word(spelling) }
 }
 
 fn parse_guesses(
@@ -115,7 +119,7 @@ fn parse_guesses(
 }
 
 fn parse_turn(answers: [Answer], members: Map<Text, Member>, typed: Str, secret: Member?) -> Turn {
-  fields = fields_of(typed)
+  fields = fields_of(typed) else fail Problem.control_character
   spelling = fields.first() else fail Problem.no_word
   guess = members.get(spelling) else fail Problem.unknown_word(spelling)
   groups = fields[1..]

@@ -14,7 +14,11 @@ const lesson_text = """
   """
 
 fn history_of(guesses: [Text], secret: Text?) -> History {
-  parse(group(lesson.parse(lesson_text)), guesses, secret)
+  parse(group(lesson.parse(lesson_text)), guesses, secret, none).history
+}
+
+fn start_of(typed: Text) -> Member? {
+  parse(group(lesson.parse(lesson_text)), [], none, typed).start
 }
 
 fn parsed(guesses: [Text]) -> List<Turn> { history_of(guesses, none).turns }
@@ -98,12 +102,11 @@ test "a secret has to be one of the words, and have a guess" {
 }
 
 test "a start is found as a guess's word is, and has to be just that word" {
-  answers = group(lesson.parse(lesson_text))
   typed = each("sea", "see", " see\u{a0}", "e\u{301}e", "peace", "\u{200b} pea\u{ad}ce")
-  expect parse_start(answers, typed) == history_of([typed], "pea").turns[0].guess
-  expect parse_start(
-    answers,
-    each("", "dog", "Pea", "pea#", "pea V.M VPM", "sea / see"),
-  ) fails :unknown_word(_)
-  expect parse_start(answers, "\u{202e}pea") fails :control_character
+  expect start_of(typed) == history_of([typed], "pea").turns[0].guess
+  expect start_of(each("", "dog", "Pea", "pea#", "pea V.M VPM", "sea / see")) fails BadStart {
+    problem: :unknown_word(_),
+  }
+
+  expect start_of("\u{202e}pea") fails BadStart { problem: :control_character }
 }

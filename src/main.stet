@@ -6,7 +6,7 @@ import cli
 import io
 import system
 import ./answers { Answer, all_sound_different, group }
-import ./history { BadGuess, BadSecret, History }
+import ./history { BadGuess, BadSecret, BadStart, History, Request }
 import ./lesson
 import ./lexicon { Member, max_answers }
 import ./outline
@@ -75,31 +75,21 @@ fn read_answers(path: Path?) -> List<Answer> {
   answers
 }
 
-fn read_history(answers: [Answer], options: Options<cli.AnyText?>) -> History {
-  history.parse(
-    answers,
-    options.guesses.map(guess => guess.text()),
-    options.secret?.text(),
-  ) catch e {
+fn read_request(answers: [Answer], options: Options<cli.AnyText?>) -> Request {
+  guesses = options.guesses.map(guess => guess.text())
+  history.parse(answers, guesses, options.secret?.text(), options.start?.text()) catch e {
     fail Failure.bad_game(match e {
-      BadGuess(guess) => "guess {guess.number}: {guess.problem.message()}"
       BadSecret(secret) => "--secret: {secret.message}"
+      BadGuess(guess) => "guess {guess.number}: {guess.problem.message()}"
+      BadStart(start) => "--start: {start.problem.message()}"
     })
-  }
-}
-
-fn read_start(answers: [Answer], options: Options<cli.AnyText?>) -> Member? {
-  typed = try options.start
-  history.parse_start(answers, typed.text()) catch problem {
-    fail Failure.bad_game("--start: {problem.message()}")
   }
 }
 
 // Returns the exit code.
 fn run(line: CommandLine) -> u8 {
   answers = read_answers(line.file?.path())
-  History { turns, right_guess } = read_history(answers, line.options)
-  start = read_start(answers, line.options)
+  Request { history: History { turns, right_guess }, start } = read_request(answers, line.options)
   Remaining { secrets, counts } = remaining(answers, turns)
   print([progress.turn_lines(answers, turns, counts)])
   if right_guess is some(guess) {

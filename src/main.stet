@@ -13,8 +13,8 @@ import ./outline
 import ./progress
 import ./report
 import ./search
-import ./tree { Tree }
-import ./turns { Remaining, Turn, are_left, remaining }
+import ./tree { Tree, is_whole }
+import ./turns { Phase, Remaining, Turn, are_left, phase_after, remaining }
 
 const steps_per_effort = 1_000_000_000
 
@@ -117,15 +117,26 @@ fn advise(answers: [Answer], turns: [Turn], secrets: [Member], start: Member?, e
   proved require all_sound_different(answers) and are_left(secrets, answers, turns)
   claim before outline.draw(drawn, _, _) { start is none or drawn.guess == start }
 
+  // Each part is about a tree for just the secrets that are left, and is worded to suit the turns.
+  claim before report.summary(shown, _, wording) { suits(turns, shown, answers, wording) }
+  claim before report.verdict(shown, _, _) { is_whole(shown, answers, turns) }
+  claim before outline.draw(shown, _, wording) { suits(turns, shown, answers, wording) }
+  claim before report.hardest_secrets(shown, _, wording) { suits(turns, shown, answers, wording) }
+
   outcome = search.run(answers, secrets, Int(effort) * steps_per_effort, start)
   tree = Tree.new(answers, outcome.plan, secrets)
+  phase = phase_after(turns)
   print([
-    report.summary(tree, answers, turns),
-    report.verdict(tree, answers, turns, outcome.bounds),
+    report.summary(tree, answers, phase),
+    report.verdict(tree, outcome.bounds, proof_only(answers)),
     "\n",
   ])
-  print(outline.draw(tree, answers, turns))
-  print(["\n", report.hardest_secrets(tree, answers, turns)])
+  print(outline.draw(tree, answers, phase))
+  print(["\n", report.hardest_secrets(tree, answers, phase)])
+}
+
+spec fn suits(turns: [Turn], tree: Tree, answers: [Answer], phase: Phase) -> Bool {
+  is_whole(tree, answers, turns) and (phase == :new_game) == turns.is_empty()
 }
 
 fn print(pieces: [Text]) {

@@ -2,8 +2,8 @@
 import parallel
 import ./answers { Answer, name_of }
 import ./game { Marks, manner_mark, place_mark, voicing_mark }
-import ./tree { Branch, Tree, is_whole }
-import ./turns { Turn }
+import ./tree { Branch, Tree, is_exact }
+import ./turns { Phase }
 
 const legend = """
   A reply has three marks for each sound of the guess: V, P and M if its voicing,
@@ -15,14 +15,14 @@ const legend = """
 const branches_per_job = 256
 
 // Returns the text in pieces.
-pub fn draw(tree: Tree, answers: [Answer], turns: [Turn]) -> List<Text> {
-  proved require is_whole(tree, answers, turns)
+pub fn draw(tree: Tree, answers: [Answer], phase: Phase) -> List<Text> {
+  proved require is_exact(tree, answers)
   claim result.flat_map(piece => piece.bytes)
-    == "{legend}\n{first_words(turns)} "
+    == "{legend}\n{first_words(phase)} "
       + guess_line(tree, answers)
       + branch_lines(tree, answers, [], tree.branches.size)
 
-  var top = "{legend}\n{first_words(turns)} "
+  var top = "{legend}\n{first_words(phase)} "
   add_guess(edit top, tree, answers)
   count = tree.branches.size
   var pieces = parallel.filled_by(count.ceil_div(branches_per_job), job => {
@@ -38,8 +38,9 @@ pub fn draw(tree: Tree, answers: [Answer], turns: [Turn]) -> List<Text> {
   pieces
 }
 
-fn first_words(turns: [Turn]) -> Text {
-  if turns.is_empty() { "Start with" } else { "Go on with" }
+table first_words(phase: Phase) -> Str {
+  :new_game    => "Start with"
+  :in_progress => "Go on with"
 }
 
 // The lines of the first `count` branches, each followed by those below it.

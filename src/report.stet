@@ -1,11 +1,11 @@
 // Writes what the teacher reads, apart from the tree itself.
 import ./answers { Answer, name_of }
-import ./lexicon { Member }
+import ./lexicon { Member, is_set }
 import ./games { hardest_games, is_hardest, total_guesses }
 import ./search { LowerBounds }
 import ./strategies { is_ruled_out, needs }
-import ./tree { Tree, guesses_made, is_whole }
-import ./turns { Turn }
+import ./tree { Tree, guesses_made, is_exact }
+import ./turns { Phase }
 
 const all_distinct = "Every word can be told apart from the others.\n"
 const alikes_heading = "No reply can tell these words apart, so each line counts as one secret:\n"
@@ -35,27 +35,26 @@ spec fn alikes_line(answer: Answer) -> List<u8> {
   if answer.alikes.is_empty() { [] } else { "  ".bytes + answer.name() + "\n".bytes }
 }
 
-pub fn summary(tree: Tree, answers: [Answer], turns: [Turn]) -> Text {
-  proved require is_whole(tree, answers, turns)
+pub fn summary(tree: Tree, answers: [Answer], phase: Phase) -> Text {
+  proved require is_exact(tree, answers)
   claim any total: Int {
     total == tree.candidates.sum(secret => guesses_made(tree, answers, secret).size)
-      and result == summary_text(tree.depth, total, tree.candidates.size, turns)
+      and result == summary_text(tree.depth, total, tree.candidates.size, phase)
   }
 
-  summary_text(tree.depth, total_guesses(tree, answers), tree.candidates.size, turns)
+  summary_text(tree.depth, total_guesses(tree, answers), tree.candidates.size, phase)
 }
 
-fn summary_text(depth: Int, total: Int, secret_count: Size, turns: [Turn]) -> Text {
+fn summary_text(depth: Int, total: Int, secret_count: Size, phase: Phase) -> Text {
   average = F64(total) / F64(secret_count)
-  "Every secret is found within {guess_count(depth, turns)}. "
+  "Every secret is found within {guess_count(depth, phase)}. "
     + "The average over {secret_count.with_noun("secret", "secrets")} is {average.to_fixed(2)}.\n"
 }
 
-fn guess_count(count: Int, turns: [Turn]) -> Text {
-  if turns.is_empty() {
-    count.with_noun("guess", "guesses")
-  } else {
-    count.with_noun("more guess", "more guesses")
+fn guess_count(count: Int, phase: Phase) -> Text {
+  match phase {
+    :new_game => count.with_noun("guess", "guesses")
+    :in_progress => count.with_noun("more guess", "more guesses")
   }
 }
 
@@ -63,10 +62,9 @@ const unbeatable = "No strategy has a better worst case.\n"
 const best_for_start = "No strategy that starts with your word has a better worst case.\n"
 
 // The two bounds only differ if the teacher named the tree's first guess.
-pub fn verdict(tree: Tree, answers: [Answer], turns: [Turn], bounds: LowerBounds) -> Text {
+pub fn verdict(tree: Tree, bounds: LowerBounds, answers: ProofOnly<List<Answer>>) -> Text {
   require bounds.overall <= tree.depth, bounds.for_start <= tree.depth
-  proved require is_whole(tree, answers, turns)
-    and bounds.are_true(answers, tree.candidates, tree.guess)
+  proved require is_exact(tree, answers) and bounds.are_true(answers, tree.candidates, tree.guess)
   claim if result == unbeatable { needs(answers, tree.candidates, tree.depth) }
   claim (result == unbeatable) == (bounds.overall == tree.depth)
   claim if result == best_for_start {
@@ -82,20 +80,20 @@ pub fn verdict(tree: Tree, answers: [Answer], turns: [Turn], bounds: LowerBounds
     + "Try a higher --effort.\n"
 }
 
-pub fn hardest_secrets(tree: Tree, answers: [Answer], turns: [Turn]) -> Text {
-  proved require is_whole(tree, answers, turns)
+pub fn hardest_secrets(tree: Tree, answers: [Answer], phase: Phase) -> Text {
+  proved require is_exact(tree, answers) and is_set(tree.candidates, answers.size)
   claim result
-    == hardest_heading(tree.depth, turns)
+    == hardest_heading(tree.depth, phase)
       + tree.candidates
         .filter(secret => is_hardest(tree, answers, secret))
         .map(secret => guesses_made(tree, answers, secret))
         .flat_map(guesses => game_line(guesses, answers))
 
   games = hardest_games(tree, answers)
-  var text = hardest_heading(tree.depth, turns)
+  var text = hardest_heading(tree.depth, phase)
   for at, guesses in games {
     invariant text
-      == hardest_heading(tree.depth, turns) + games[..at].flat_map(done => game_line(done, answers))
+      == hardest_heading(tree.depth, phase) + games[..at].flat_map(done => game_line(done, answers))
 
     add_game(edit text, guesses, answers)
   }
@@ -103,8 +101,8 @@ pub fn hardest_secrets(tree: Tree, answers: [Answer], turns: [Turn]) -> Text {
   text
 }
 
-fn hardest_heading(depth: Int, turns: [Turn]) -> Text {
-  "The hardest secrets take {guess_count(depth, turns)}:\n"
+fn hardest_heading(depth: Int, phase: Phase) -> Text {
+  "The hardest secrets take {guess_count(depth, phase)}:\n"
 }
 
 // The secret, which is the last guess, and then all of the guesses.

@@ -6,6 +6,13 @@ import ./lexicon { Member, is_set, max_answers }
 // A wrong guess, and what the students say that they were told.
 pub data Turn { guess: Member, reply: Reply }
 
+// The advice is worded differently once there has been a turn.
+pub type Phase = new_game | in_progress
+
+pub fn phase_after(turns: [Turn]) -> Phase {
+  if turns.is_empty() { :new_game } else { :in_progress }
+}
+
 // `counts` has how many secrets were left after each turn.
 pub data Remaining { secrets: List<Member>, counts: List<Size> }
 

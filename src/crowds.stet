@@ -7,7 +7,7 @@
 import ./answers { confuses, separates }
 import ./game { bits_per_sound }
 import ./lexicon {
-  Block, Lexicon, Member, Value, block_size, is_set, own_lane, position_of, sounds_per_block,
+  Block, Lexicon, Member, Value, block_size, is_set, own_column, position_of, sounds_per_block,
   unmatched,
 }
 import ./replies { Bits, Sheet, Table, has_lane, is_on_in, is_sound_pick }
@@ -45,12 +45,13 @@ inline fn stage_of(bound: Bound) -> Size { bound & 3 }
 // the stage before. The last stage counts them all.
 data Stage { start: Size, end: Size }
 
-type Lanes = [u16; 32]
+// A number for each of 32 secrets.
+type Vector = [u16; 32]
 
 pub type Crowd {
   candidates: List<Member>,
-  secrets: List<Member>,                     // The candidates, with the shortest first.
-  heads: Frozen<List<[Lanes; block_size]>>,  // Their first blocks, with a vector for each column.
+  secrets: List<Member>,                      // The candidates, with the shortest first.
+  heads: Frozen<List<[Vector; block_size]>>,  // Their first blocks, with a vector for each column.
   stages: List<Stage>,
   bulk_stage: Size,  // The last stage whose replies fit in one block, which makes it cheap.
 
@@ -129,7 +130,7 @@ pub fn Crowd.new(table: Table, sheet: Sheet, candidates: [Member]) -> Crowd {
   crowd
 }
 
-fn transposed_heads(lexicon: Lexicon, secrets: [Member]) -> List<[Lanes; block_size]> {
+fn transposed_heads(lexicon: Lexicon, secrets: [Member]) -> List<[Vector; block_size]> {
   claim are_heads(result, lexicon, secrets, secrets.size)
 
   var heads = List.filled(secrets.size.ceil_div(32), [[unmatched; 32]; block_size])
@@ -367,7 +368,12 @@ fn Crowd.count(self, lexicon: Lexicon, guess: Member, stage: Size, edit counter:
 }
 
 // Packs the first `marks` marks of 32 replies at a time. A right guess gets the next bit alone.
-simd fn pack_replies(guess: Block, marks: Size, heads: [[Lanes; block_size]], edit replies: [u16]) {
+simd fn pack_replies(
+  guess: Block,
+  marks: Size,
+  heads: [[Vector; block_size]],
+  edit replies: [u16],
+) {
   require marks < block_size
   claim every index, columns in heads {
     every k in 0..32 {
@@ -405,14 +411,14 @@ simd fn pack_replies(guess: Block, marks: Size, heads: [[Lanes; block_size]], ed
     }
 
     for k in 0..32 {
-      packed[k] = if columns[own_lane][k] == guess[own_lane] { right } else { packed[k] }
+      packed[k] = if columns[own_column][k] == guess[own_column] { right } else { packed[k] }
     }
 
     replies[32 * index..][..32].copy_from(packed)
   }
 }
 
-inline fn set_where_equal(edit packed: Lanes, column: Size, a: Lanes, b: Lanes) {
+inline fn set_where_equal(edit packed: Vector, column: Size, a: Vector, b: Vector) {
   require column < block_size
   claim every k in 0..32 {
     packed[k] == if a[k] == b[k] { (old packed)[k] | (u16(1) <<% column) } else { (old packed)[k] }

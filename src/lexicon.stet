@@ -17,13 +17,13 @@ pub type Value = u16
 
 pub const unmatched: Value = 0
 
-// The columns of five sounds. The last lane of an answer's first block is its own number, so the
+// The columns of five sounds. The last column of an answer's first block is its own number, so the
 // last bit of a packed reply says that the guess is right.
 pub type Block = [Value; block_size]
 
 pub const block_size = 16
 pub const sounds_per_block = 5
-pub const own_lane = 15
+pub const own_column = 15
 
 pub type Lexicon {
   pub readonly lengths: List<Size>,
@@ -109,7 +109,7 @@ fn Draft.new(answers: [Answer]) -> Draft {
   }
 
   var heads = List.filled(answers.size, [unmatched; block_size])
-  for at, edit head in heads { head[own_lane] = Member(at) }
+  for at, edit head in heads { head[own_column] = Member(at) }
 
   Draft {
     value_counts: List.filled(block_count(lengths.max() else 0) * block_size, Size(1)),
@@ -146,7 +146,7 @@ fn Draft.fill_column(
   features: [Feature],
   edit values: List<Value>,
 ) {
-  proved require @is_filled_before(answers, column) and column % block_size != own_lane
+  proved require @is_filled_before(answers, column) and column % block_size != own_column
   proved require every value in values { value == unmatched }
   proved require is_set(members, answers.size) and features.size == members.size
   proved require every at, member in members { feature_at(answers, member, column) == features[at] }
@@ -225,11 +225,11 @@ inline fn Draft.put(
     other == column or @column(other) == (old self).column(other)
   }
 
-  (index, lane) = (column / block_size, column % block_size)
+  (index, offset) = (column / block_size, column % block_size)
   if index == 0 {
-    @heads[member][lane] = value
+    @heads[member][offset] = value
   } else {
-    @tails[@tail_starts[member] + index - 1][lane] = value
+    @tails[@tail_starts[member] + index - 1][offset] = value
   }
 }
 
@@ -241,7 +241,7 @@ pub spec fn Lexicon.value_at(self, member: Int, column: Int) -> Value {
 
 // Whether the secret gives the guess this column's mark.
 pub spec fn Lexicon.has_mark(self, guess: Int, secret: Int, column: Int) -> Bool {
-  column != own_lane
+  column != own_column
     and @value_at(guess, column) != unmatched
     and @value_at(guess, column) == @value_at(secret, column)
 }
@@ -251,7 +251,9 @@ pub spec fn Lexicon.same_marks(self, guess: Int, a: Int, b: Int) -> Bool {
 }
 
 pub spec fn Lexicon.is_block(self, block: Block, member: Int, index: Int) -> Bool {
-  every lane in 0..block_size { block[lane] == @value_at(member, index * block_size + lane) }
+  every offset in 0..block_size {
+    block[offset] == @value_at(member, index * block_size + offset)
+  }
 }
 
 pub spec fn Lexicon.varies(self, members: [Member], column: Int) -> Bool {
@@ -315,32 +317,33 @@ pub inline fn Lexicon.longest(self, members: [Member]) -> Size {
 }
 
 // Returns a bit for each column of this block in which the members aren't all alike.
-pub inline fn Lexicon.varying_lanes(self, members: [Member], index: Size) -> u16 {
-  claim members.size > 0 and every lane in 0..block_size {
-    has_bit(result, lane) == (lane != own_lane and @varies(members, index * block_size + lane))
+pub inline fn Lexicon.varying_columns(self, members: [Member], index: Size) -> u16 {
+  claim members.size > 0 and every offset in 0..block_size {
+    has_bit(result, offset)
+      == (offset != own_column and @varies(members, index * block_size + offset))
   }
 
   first = @block(members[0], index)
   var alike = u16.max_value()
   for at, member in members[1..] {
-    invariant every lane in 0..block_size {
-      has_bit(alike, lane) == every i in 0..at + 1 {
-        @value_at(members[i], index * block_size + lane) == first[lane]
+    invariant every offset in 0..block_size {
+      has_bit(alike, offset) == every i in 0..at + 1 {
+        @value_at(members[i], index * block_size + offset) == first[offset]
       }
     }
 
-    alike &= equal_lanes(first, @block(member, index))
+    alike &= equal_columns(first, @block(member, index))
   }
 
-  ~(alike | (1 << own_lane))
+  ~(alike | (1 << own_column))
 }
 
-// Returns a bit for each lane in which a guess can match, or in which it's right.
-pub inline fn live_lanes(guess: Block) -> u16 {
-  masks.bitmask_x16(k => guess[k] != unmatched) | (1 << own_lane)
+// Returns a bit for each of the block's columns in which a guess can match, or in which it's right.
+pub inline fn live_columns(guess: Block) -> u16 {
+  masks.bitmask_x16(k => guess[k] != unmatched) | (1 << own_column)
 }
 
-pub inline fn equal_lanes(a: Block, b: Block) -> u16 { masks.bitmask_x16(k => a[k] == b[k]) }
+pub inline fn equal_columns(a: Block, b: Block) -> u16 { masks.bitmask_x16(k => a[k] == b[k]) }
 
 // Packs each secret's reply into 16 bits. Two of them are equal just when the game's replies are
 // and the guess is wrong for both. If the guess or every secret has at most five sounds, the bits
@@ -357,8 +360,8 @@ pub simd fn Lexicon.pack_replies(
   claim if result { is_numbered_by_first(replies) }
 
   head = @heads[guess]
-  live = live_lanes(head)
-  for at, secret in secrets { replies[at] = equal_lanes(head, @heads[secret]) & live }
+  live = live_columns(head)
+  for at, secret in secrets { replies[at] = equal_columns(head, @heads[secret]) & live }
 
   proof heads_are_packed(self, guess, secrets, replies)
   if @lengths[guess] <= sounds_per_block
@@ -393,7 +396,7 @@ simd fn Lexicon.add_tails(self, guess: Member, secrets: [Member], edit replies: 
   var wide = List.filled(secrets.size, u64(0)), index: Size = 1
   loop {
     (first, second) = (@block(guess, index), @block(guess, index + 1))
-    live = u64(live_lanes(first)) | (u64(live_lanes(second)) << block_size)
+    live = u64(live_columns(first)) | (u64(live_columns(second)) << block_size)
     var most_blocks: Int = 0
     for at, secret in secrets {
       invariant wide.size == secrets.size and every i in 0..at {
@@ -406,17 +409,17 @@ simd fn Lexicon.add_tails(self, guess: Member, secrets: [Member], edit replies: 
 
       // These don't branch on the secret's length, which would be hard to predict.
       (start, end) = (@tail_starts[secret] + index - 1, @tail_starts[Int(secret) + 1])
-      marks = u64(equal_lanes(first, @tails[start * Int(start < end)]))
-        | (u64(equal_lanes(second, @tails[(start + 1) * Int(start + 1 < end)])) << block_size)
+      marks = u64(equal_columns(first, @tails[start * Int(start < end)]))
+        | (u64(equal_columns(second, @tails[(start + 1) * Int(start + 1 < end)])) << block_size)
       prove @tails[start * Int(start < end)] == @block_at(secret, index)
       prove @tails[(start + 1) * Int(start + 1 < end)] == @block_at(secret, index + 1)
       wide[at] = (u64(replies[at]) << 32) | (marks & live)
       proof masked_together(
         replies[at],
-        equal_lanes(first, @block_at(secret, index)),
-        equal_lanes(second, @block_at(secret, index + 1)),
-        live_lanes(first),
-        live_lanes(second),
+        equal_columns(first, @block_at(secret, index)),
+        equal_columns(second, @block_at(secret, index + 1)),
+        live_columns(first),
+        live_columns(second),
       )
       most_blocks = max(most_blocks, end - start)
     }

@@ -9,7 +9,7 @@ import ./answers {
 }
 import ./game { Sound, bits_per_sound, marks_at }
 import ./lexicon {
-  Block, Lexicon, Member, block_count, block_size, feature_at, first_column, is_set, own_lane,
+  Block, Lexicon, Member, block_count, block_size, feature_at, first_column, is_set, own_column,
   position_of, sounds_per_block, unmatched,
 }
 
@@ -211,7 +211,7 @@ inline fn add_guess(
   }
 
   prove every column in first_column(length)..first_rows.size {
-    column % block_size == own_lane or lexicon.value_at(guess, column) == unmatched
+    column % block_size == own_column or lexicon.value_at(guess, column) == unmatched
   } by {
     lexicon.value_is_in_range(guess, column)
   }
@@ -279,18 +279,19 @@ pub simd fn Sheet.rows(self, lexicon: Lexicon, secrets: [Member]) -> List<Size> 
     invariant rows.size == listed.size * stride
       and @has_runs(lexicon, secrets, rows, stride, listed)
     invariant every column in 0..index * block_size {
-      column % block_size == own_lane or not lexicon.varies(secrets, column) or listed.has(column)
+      column % block_size == own_column or not lexicon.varies(secrets, column) or listed.has(column)
     }
 
-    var columns = lexicon.varying_lanes(secrets, index), start = rows.size
+    var columns = lexicon.varying_columns(secrets, index), start = rows.size
     spec shorter = rows
     rows.grow_by(columns.count_ones() * stride, 0)
     proof keeps_runs(self, lexicon, secrets, shorter, rows, stride, listed)
     while columns != 0 {
       invariant start == listed.size * stride and rows.size == start + columns.count_ones() * stride
-      invariant @has_runs(lexicon, secrets, rows, stride, listed) and not has_bit(columns, own_lane)
+      invariant @has_runs(lexicon, secrets, rows, stride, listed)
+        and not has_bit(columns, own_column)
       invariant every column in 0..(index + 1) * block_size {
-        column % block_size == own_lane
+        column % block_size == own_column
           or not lexicon.varies(secrets, column)
           or listed.has(column)
           or has_bit(columns, column - index * block_size)
@@ -425,7 +426,7 @@ pub simd fn Sheet.keep_telling_apart(
 
   // A mark that any of them gets in a column where they aren't alike is one that another doesn't.
   blocks = @blocks_for(lexicon, secrets)
-  head_columns = lexicon.varying_lanes(secrets, 0)
+  head_columns = lexicon.varying_columns(secrets, 0)
   for index in 0..lanes.size {
     tile = @tile(index)
     spec first = index * tile_lanes
@@ -453,7 +454,7 @@ pub simd fn Sheet.keep_telling_apart(
     }
 
     for block in 1..blocks {
-      columns = lexicon.varying_lanes(secrets, block)
+      columns = lexicon.varying_columns(secrets, block)
       first_rows = @first_rows[block * block_size..]
       for at, secret in secrets {
         invariant every k in 0..tile_lanes {

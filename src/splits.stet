@@ -88,8 +88,8 @@ inline fn giving(replies: [u16], reply: u16, word: Size) -> u64 {
   claim 64 * word + 64 <= replies.size
     and every k in 0..64 { has_bit(result, k) == (replies[64 * word + k] == reply) }
 
-  lanes = replies[64 * word..][..64]
-  masks.bitmask_x64(k => lanes[k] == reply)
+  run = replies[64 * word..][..64]
+  masks.bitmask_x64(k => run[k] == reply)
 }
 
 // This sorts by counting the parts that come before each one, which leaves no branch to predict.

@@ -70,7 +70,7 @@ spec fn are_shortest_first(secrets: [Member], lexicon: Lexicon, candidates: [Mem
 }
 
 spec fn are_heads(
-  heads: [[Lanes; block_size]],
+  heads: [[Vector; block_size]],
   lexicon: Lexicon,
   secrets: [Member],
   done: Int,
@@ -89,7 +89,7 @@ spec fn Crowd.is_laid_out(self, lexicon: Lexicon) -> Bool {
 spec fn is_laid_out(
   candidates: [Member],
   secrets: [Member],
-  heads: [[Lanes; block_size]],
+  heads: [[Vector; block_size]],
   stages: [Stage],
   lexicon: Lexicon,
 ) -> Bool {
@@ -170,7 +170,7 @@ proof fn lowest_is_sound(
   }
 }
 
-spec fn head_in(columns: [Lanes; block_size], k: Int) -> Block {
+spec fn head_in(columns: [Vector; block_size], k: Int) -> Block {
   opaque
 
   claim if 0 <= k < 32 {
@@ -185,7 +185,7 @@ spec fn head_in(columns: [Lanes; block_size], k: Int) -> Block {
 
 // The reply has the marks of the columns before `end`, if the secret's values are real ones.
 spec fn has_marks(reply: u16, guess: Block, marks: Int, secret: Block, end: Int) -> Bool {
-  (any column in 0..own_lane { secret[column] == Value.max_value() })
+  (any column in 0..own_column { secret[column] == Value.max_value() })
     or every column in 0..block_size {
       has_bit(reply, column)
         == (column < min(end, marks)
@@ -197,10 +197,10 @@ spec fn has_marks(reply: u16, guess: Block, marks: Int, secret: Block, end: Int)
 spec fn is_packed(reply: u16, guess: Block, marks: Int, secret: Block) -> Bool {
   opaque
 
-  if guess[own_lane] == secret[own_lane] {
+  if guess[own_column] == secret[own_column] {
     has_bit(reply, marks)
   } else {
-    has_marks(reply, guess, marks, secret, own_lane)
+    has_marks(reply, guess, marks, secret, own_column)
   }
 }
 
@@ -223,7 +223,7 @@ proof fn packed_alike(
   claim confuses(lexicon.answers, guess, a, b)
 
   lexicon.head_is_block(a)
-  prove every column in 0..own_lane {
+  prove every column in 0..own_column {
     lexicon.heads[a][column] != Value.max_value() and lexicon.heads[b][column] != Value.max_value()
   } by {
     lexicon.value_is_in_range(b, column)

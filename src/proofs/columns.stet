@@ -7,7 +7,7 @@ pub spec fn position_of(column: Int) -> Int {
 
 // The feature that a column stands for, if the answer is that long.
 pub spec fn feature_at(answers: [Answer], member: Int, column: Int) -> Feature? {
-  if column < 0 or column % block_size == own_lane { return none }
+  if column < 0 or column % block_size == own_column { return none }
   sound = try sounds_of(answers, member).get(position_of(column))
   match column % block_size % bits_per_sound {
     0 => sound.manner
@@ -67,10 +67,10 @@ spec fn is_laid_out(
       every i in 0..j { starts[i] <= starts[j] }
     })
     and tails.size > 0
-    and (every lane in 0..block_size { tails[0][lane] == unmatched })
+    and (every offset in 0..block_size { tails[0][offset] == unmatched })
     and every at in 0..answers.size {
       lengths[at] == answers[at].sounds.size
-        and heads[at][own_lane] == at
+        and heads[at][own_column] == at
         and starts[at + 1] == starts[at] + block_count(lengths[at]) - 1
     }
 }
@@ -98,7 +98,7 @@ spec fn has_true_values(
   opaque
 
   (every count in counts { count >= 1 }) and every column: Size {
-    column == own_lane
+    column == own_column
       or is_numbered(
         column_in(heads, tails, starts, column),
         counts.get(column) else 1,
@@ -135,7 +135,7 @@ spec fn Draft.is_laid_out(self, answers: [Answer]) -> Bool {
 
 spec fn Draft.is_filled_before(self, answers: [Answer], end: Int) -> Bool {
   @is_laid_out(answers) and (every count in @value_counts { count >= 1 }) and every column: Size {
-    column == own_lane
+    column == own_column
       or if column < end {
         is_numbered(@column(column), @value_counts.get(column) else 1, answers, column)
       } else {
@@ -146,7 +146,7 @@ spec fn Draft.is_filled_before(self, answers: [Answer], end: Int) -> Bool {
 
 proof fn columns_of_sound(answers: [Answer], position: Size) {
   require position <= 1 << 48
-  claim first_column(position) % block_size <= own_lane - bits_per_sound
+  claim first_column(position) % block_size <= own_column - bits_per_sound
   claim every bit in 0..bits_per_sound {
     position_of(first_column(position) + bit) == position
       and (first_column(position) + bit) % block_size % bits_per_sound == bit
@@ -191,7 +191,7 @@ proof fn matches_are_replies(answers: [Answer], guess: Int, a: Int, b: Int) {
 
 // Answers that have the same feature have the same value.
 pub proof fn Lexicon.same_feature(self, a: Int, b: Int, column: Size) {
-  require 0 <= a < @size(), 0 <= b < @size(), column != own_lane
+  require 0 <= a < @size(), 0 <= b < @size(), column != own_column
   require feature_at(@answers, a, column) == feature_at(@answers, b, column)
   claim @value_at(a, column) == @value_at(b, column)
 }

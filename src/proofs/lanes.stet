@@ -17,7 +17,7 @@ spec fn are_first_rows(lexicon: Lexicon, reach: Size, first_rows: [Size], row_co
 // The row is for the guess's value in one of the columns before `end`.
 spec fn sets_row(lexicon: Lexicon, first_rows: [Size], guess: Int, row: Int, end: Int) -> Bool {
   any column in 0..min(end, first_rows.size) {
-    column % block_size != own_lane
+    column % block_size != own_column
       and lexicon.value_at(guess, column) != unmatched
       and row == first_rows[column] + lexicon.value_at(guess, column)
   }
@@ -111,7 +111,7 @@ spec fn Sheet.has_mark(self, lexicon: Lexicon, lane: Int, secret: Int, column: I
 // The row for a secret's value has the lanes of the guesses that get its mark.
 proof fn row_is_true(sheet: Sheet, lexicon: Lexicon, index: Int, secret: Member, column: Size) {
   require sheet.is_of(lexicon), 0 <= index < sheet.tile_count(), secret < lexicon.size()
-  require column < sheet.first_rows.size, column != own_lane
+  require column < sheet.first_rows.size, column != own_column
   claim sheet.first_rows[column] + lexicon.value_at(secret, column) < sheet.tile_at(index).size
   claim every k in 0..tile_lanes {
     is_on(sheet.tile_at(index)[sheet.first_rows[column] + lexicon.value_at(secret, column)], k)
@@ -126,7 +126,7 @@ proof fn row_is_true(sheet: Sheet, lexicon: Lexicon, index: Int, secret: Member,
       == lexicon.has_mark(guess, secret, column)
   } by {
     prove every other in 0..sheet.first_rows.size {
-      other == own_lane or lexicon.value_at(guess, other) < lexicon.value_counts[other]
+      other == own_column or lexicon.value_at(guess, other) < lexicon.value_counts[other]
     } by {
       lexicon.value_is_in_range(guess, other)
     }
@@ -135,10 +135,10 @@ proof fn row_is_true(sheet: Sheet, lexicon: Lexicon, index: Int, secret: Member,
 
 // Past the rows or the secret's end, there are no marks.
 proof fn ends_in_time(sheet: Sheet, lexicon: Lexicon, secret: Member, column: Size) {
-  require sheet.is_for(lexicon, [secret]), column != own_lane
+  require sheet.is_for(lexicon, [secret]), column != own_column
   claim lexicon.value_at(secret, column) == unmatched
     or column < sheet.first_rows.size
-      and column % block_size != own_lane
+      and column % block_size != own_column
       and position_of(column) < lexicon.lengths[secret]
 
   lexicon.value_is_in_range(secret, column)
@@ -157,7 +157,7 @@ proof fn lane_has_same_marks(
 
   first = sheet.guesses[sheet.lanes[guess]]
   lexicon.value_is_in_range(secret, column)
-  if column != own_lane and position_of(column) < sheet.reach {
+  if column != own_column and position_of(column) < sheet.reach {
     lexicon.same_feature(guess, first, column)
   }
 }
@@ -260,7 +260,7 @@ spec fn Sheet.has_telling_mark(
 ) -> Bool {
   opaque
 
-  any column in 0..own_lane {
+  any column in 0..own_column {
     lexicon.varies(secrets, block * block_size + column)
       and @has_mark(lexicon, lane, secret, block * block_size + column)
   }
@@ -293,16 +293,16 @@ proof fn marks_are_telling(
     0 <= index < sheet.tile_count(),
     block * block_size <= sheet.first_rows.size
   require lexicon.is_block(values, secret, block)
-  require every lane in 0..block_size {
-    has_bit(columns, lane)
-      == (lane != own_lane and lexicon.varies(secrets, block * block_size + lane))
+  require every offset in 0..block_size {
+    has_bit(columns, offset)
+      == (offset != own_column and lexicon.varies(secrets, block * block_size + offset))
   }
 
   claim every k in 0..tile_lanes {
     gets_any_mark(sheet.tile_at(index), sheet.first_rows[block * block_size..], values, columns, k)
       == sheet.has_telling_mark(lexicon, secrets, index * tile_lanes + k, secret, block)
   } by {
-    prove every column in 0..own_lane {
+    prove every column in 0..own_column {
       gets_mark(sheet.tile_at(index), sheet.first_rows[block * block_size..], values, column, k)
         == sheet.has_mark(lexicon, index * tile_lanes + k, secret, block * block_size + column)
     } by {
@@ -370,7 +370,7 @@ spec fn Sheet.has_runs(
   columns: [Int],
 ) -> Bool {
   every run, column in columns {
-    0 <= column < @first_rows.size and column != own_lane and every at, secret in secrets {
+    0 <= column < @first_rows.size and column != own_column and every at, secret in secrets {
       row_in(rows, stride, run, at) == @first_rows[column] + lexicon.value_at(secret, column)
     }
   }
@@ -403,7 +403,7 @@ proof fn runs_are_rows(
   require sheet.has_runs(lexicon, secrets, rows, stride_of(secrets), columns)
   require every secret in secrets { lexicon.lengths[secret] <= blocks * sounds_per_block }
   require every column in 0..blocks * block_size {
-    column % block_size == own_lane or not lexicon.varies(secrets, column) or columns.has(column)
+    column % block_size == own_column or not lexicon.varies(secrets, column) or columns.has(column)
   }
 
   claim sheet.are_rows(lexicon, secrets, rows)

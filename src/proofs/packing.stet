@@ -5,18 +5,18 @@ part of lexicon
 pub proof fn Lexicon.value_is_in_range(self, member: Int, column: Size) {
   require 0 <= member < @size()
   claim @lengths[member] == @answers[member].sounds.size
-  claim if column == own_lane {
+  claim if column == own_column {
     @value_at(member, column) == member
   } else {
     @value_at(member, column) < min(@value_counts.get(column) else 1, seen_once)
       and (@value_at(member, column) == unmatched
-        or column % block_size != own_lane and position_of(column) < @lengths[member])
+        or column % block_size != own_column and position_of(column) < @lengths[member])
   }
 }
 
 pub proof fn Lexicon.head_is_block(self, member: Int) {
   require 0 <= member < @size()
-  claim @is_block(@heads[member], member, 0) and @heads[member][own_lane] == member
+  claim @is_block(@heads[member], member, 0) and @heads[member][own_column] == member
 }
 
 spec fn Lexicon.block_at(self, member: Member, index: Int) -> Block {
@@ -30,12 +30,12 @@ spec fn Lexicon.block_at(self, member: Member, index: Int) -> Block {
 spec fn packed_marks(guess: Block, secret: Block) -> u16 {
   opaque
 
-  claim every lane in 0..block_size {
-    has_bit(result, lane)
-      == (guess[lane] == secret[lane] and (lane == own_lane or guess[lane] != unmatched))
+  claim every offset in 0..block_size {
+    has_bit(result, offset)
+      == (guess[offset] == secret[offset] and (offset == own_column or guess[offset] != unmatched))
   }
 
-  equal_lanes(guess, secret) & live_lanes(guess)
+  equal_columns(guess, secret) & live_columns(guess)
 }
 
 spec fn Lexicon.confuses_before(self, guess: Int, a: Int, b: Int, blocks: Int) -> Bool {
@@ -78,7 +78,7 @@ proof fn block_is_packed(
         lexicon.has_mark(guess, a, column) == lexicon.has_mark(guess, b, column)
       })
 
-  last = index * block_size + own_lane
+  last = index * block_size + own_column
   lexicon.value_is_in_range(guess, last)
   lexicon.value_is_in_range(a, last)
   lexicon.value_is_in_range(b, last)

@@ -6,7 +6,7 @@ import ./game { Sound }
 import ./lexicon { Member, is_set, is_within }
 import ./strategies { are_alike_but, is_knot, one_by_one_is_knot, singles_out_one }
 
-part proofs/values
+part proofs/families
 
 // The search is quick to settle smaller ones. The sounds of English allow at most six words.
 pub const min_size = 9

@@ -15,7 +15,7 @@ import ./strategies {
 pub data Greedy { choices: Choices, depth: Size, lower_bound: Int }
 
 // The choices for one branch of the first guess, apart from those for single candidates.
-type Branch { lower_bound: Int, choices: List<(List<Member>, Choice)> = [] }
+type BranchChoices { lower_bound: Int, choices: List<(List<Member>, Choice)> = [] }
 
 // A greedy plan never misses a way to finish in two guesses. So up to this depth, no plan with the
 // same first guess is shallower.
@@ -90,7 +90,7 @@ fn plan_branch(
   part: Part,
   secrets: [Member],
   lower_bound: Int,
-) -> (Size, Branch) {
+) -> (Size, BranchChoices) {
   proved require is_set(secrets, table.size())
     and split.is_by(table.lexicon.answers, guess, secrets)
     and split.parts.has(part)
@@ -98,7 +98,7 @@ fn plan_branch(
   claim needs(table.lexicon.answers, secrets, result.1.lower_bound)
   claim result.0 < 2 or is_ruled_out(table.lexicon.answers, guess, secrets, min(result.0, 3))
 
-  var branch = Branch { lower_bound }
+  var branch = BranchChoices { lower_bound }
   spec members = split.members(part, secrets)
   depth = branch.choose(table, proof_only(secrets), split.members(part, secrets))
   prove depth < 2 or is_ruled_out(table.lexicon.answers, guess, secrets, min(depth, 3)) by {
@@ -111,7 +111,7 @@ fn plan_branch(
 }
 
 // Returns the depth.
-fn Branch.choose(
+fn BranchChoices.choose(
   edit self,
   table: Table,
   secrets: ProofOnly<List<Member>>,

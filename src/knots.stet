@@ -32,7 +32,7 @@ data Node { start: u32 = 0, edge_count: u32 = 0 }
 const edges_at_once = 32
 
 // With more candidates than this, it's quicker to search them for each edge.
-const max_compared = 256
+const max_scanned = 256
 
 pub fn Knots.new() -> Knots {
   claim result.added.size == 0
@@ -216,7 +216,7 @@ inline fn among(members: [Member], candidates: [Member]) -> u32 {
   }
 
   var found: u32 = 0
-  if candidates.size > max_compared {
+  if candidates.size > max_scanned {
     for k, member in members {
       at = candidates.partition_point(candidate => candidate < member)
       found |= u32(Int(candidates.get(at) == member)) << k

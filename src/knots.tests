@@ -29,7 +29,7 @@ test "the knot and the steps are the plain trie's, even where nodes have many ed
     candidates = random_members(
       u64(1000 + seed),
       size,
-      if seed % 50 == 0 { max_compared + 1 } else { seed % 20 },
+      if seed % 50 == 0 { max_scanned + 1 } else { seed % 20 },
     )
     var steps = 0, plain_steps = 0
     found = knots.find_inside(2, candidates, edit steps)

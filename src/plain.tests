@@ -133,7 +133,7 @@ pub data Outcome {
 
 data Choice { guess: Size, depth: Int }
 
-type Verdict = solved(depth: Int) | stuck(List<Size>)
+type Attempt = solved(depth: Int) | stuck(List<Size>)
 
 type OutOfSteps {}
 
@@ -178,8 +178,8 @@ pub fn run(answers: [Answer], secrets: [Size], max_steps: Int, start: Size?) -> 
 fn Search.run_freely(edit self, secrets: [Size]) -> Int {
   var depth = @choose_greedily(secrets)
   while @lower_bound < depth {
-    verdict = @solve(secrets, depth - 1, 0) catch OutOfSteps(_) { break }
-    match verdict {
+    attempt = @solve(secrets, depth - 1, 0) catch OutOfSteps(_) { break }
+    match attempt {
       :solved(shallower) => depth = shallower
       :stuck(_) => @raise_bound(depth)
     }
@@ -201,8 +201,8 @@ fn Search.run_after(edit self, secrets: [Size], parts: [List<Size>]) -> Int {
   }
 
   if @lower_bound < depth {
-    verdict = @solve(secrets, depth - 1, 0) catch OutOfSteps(_) { return depth }
-    if verdict is :stuck(_) { @raise_bound(depth) }
+    attempt = @solve(secrets, depth - 1, 0) catch OutOfSteps(_) { return depth }
+    if attempt is :stuck(_) { @raise_bound(depth) }
   }
 
   depth
@@ -240,7 +240,7 @@ fn Search.steps_to_rank(self, candidates: [Size]) -> Int {
   @size * (candidates.sum(secret => @lengths[secret]) * min(candidates.size, 256) / 256)
 }
 
-fn Search.solve(edit self, candidates: [Size], limit: Int, ranking_steps: Int) -> Verdict {
+fn Search.solve(edit self, candidates: [Size], limit: Int, ranking_steps: Int) -> Attempt {
   if @choices.get(candidates) is some(known) and known.depth <= limit {
     return :solved(known.depth)
   }
@@ -262,13 +262,13 @@ fn Search.is_separable(edit self, candidates: [Size], ranking_steps: Int) -> Boo
   @replies.separator(candidates) is not none
 }
 
-fn Search.try_guesses(edit self, candidates: [Size], limit: Int) -> Verdict {
+fn Search.try_guesses(edit self, candidates: [Size], limit: Int) -> Attempt {
   @spend(candidates.size * @size)
   if @replies.counting_bound(candidates) > limit { return :stuck(candidates) }
   var guesses = @replies.ranked(candidates), tangle = Set<Size>()
   while guesses.first() is some(guess) {
-    verdict = @try_guess(guess, candidates, limit)
-    :stuck(knot) = verdict else return verdict
+    attempt = @try_guess(guess, candidates, limit)
+    :stuck(knot) = attempt else return attempt
     tangle.extend(knot)
     guesses.retain(other => @replies.tells_any_apart(other, knot))
   }
@@ -276,7 +276,7 @@ fn Search.try_guesses(edit self, candidates: [Size], limit: Int) -> Verdict {
   :stuck(tangle.keys().sorted())
 }
 
-fn Search.try_guess(edit self, guess: Size, candidates: [Size], limit: Int) -> Verdict {
+fn Search.try_guess(edit self, guess: Size, candidates: [Size], limit: Int) -> Attempt {
   @spend(@size)
   var depth = 1
   for part in @replies.split(guess, candidates) {

@@ -44,7 +44,8 @@ pub spec fn LowerBounds.are_true(
   }
 }
 
-type Verdict = solved(depth: Int) | stuck(Knot)
+// What came of looking for a plan for some candidates, within a limit.
+type Attempt = solved(depth: Int) | stuck(Knot)
 
 type OutOfSteps {}
 
@@ -71,8 +72,8 @@ type Search {
 
 // If the search is stuck, it's on some of the candidates that truly can't be solved within the
 // limit.
-spec fn is_true(verdict: Verdict, answers: [Answer], candidates: [Member], limit: Int) -> Bool {
-  :stuck(knot) = verdict else return true
+spec fn is_true(attempt: Attempt, answers: [Answer], candidates: [Member], limit: Int) -> Bool {
+  :stuck(knot) = attempt else return true
   is_knot_in(knot, answers, candidates, limit)
 }
 
@@ -143,7 +144,7 @@ fn Search.improve(edit self, start: Member?, greedy_depth: Int) -> LowerBounds {
 }
 
 // Looks for a whole plan within the limit that begins with `start`, or else with any guess.
-fn Search.solve_secrets(edit self, start: Member?, limit: Int) -> Verdict {
+fn Search.solve_secrets(edit self, start: Member?, limit: Int) -> Attempt {
   proved require start is none or limit >= 2
   claim if succeeds and result is :stuck(_) {
     match start {
@@ -153,17 +154,17 @@ fn Search.solve_secrets(edit self, start: Member?, limit: Int) -> Verdict {
   }
 
   some(named) = start else {
-    verdict = @solve(@secrets, limit)
-    if verdict is :stuck(knot) { @raise_bound(knot, limit) }
-    return verdict
+    attempt = @solve(@secrets, limit)
+    if attempt is :stuck(knot) { @raise_bound(knot, limit) }
+    return attempt
   }
 
-  verdict = @solve_branches(named, Split.new(@table.lexicon, named, @secrets), @secrets, limit)
-  if verdict is :stuck(knot) {
+  attempt = @solve_branches(named, Split.new(@table.lexicon, named, @secrets), @secrets, limit)
+  if attempt is :stuck(knot) {
     proof branch_rules_out(@table.lexicon.answers, named, knot, @secrets, limit)
   }
 
-  verdict
+  attempt
 }
 
 fn Search.raise_bound(edit self, knot: [Member], limit: Int) {
@@ -174,14 +175,14 @@ fn Search.raise_bound(edit self, knot: [Member], limit: Int) {
 }
 
 // Looks for a plan that finds each of the candidates within `limit` guesses.
-fn Search.solve(edit self, candidates: [Member], limit: Int) -> Verdict {
+fn Search.solve(edit self, candidates: [Member], limit: Int) -> Attempt {
   proved require is_set(candidates, @table.size()) and is_within(candidates, @secrets)
   claim if succeeds { is_true(result, @table.lexicon.answers, candidates, limit) }
 
-  if @recall(candidates, limit) is some(verdict) {
+  if @recall(candidates, limit) is some(attempt) {
     // A learned knot has raised the bound already, but a family's hasn't.
-    if verdict is :stuck(knot) { @raise_bound(knot, limit) }
-    return verdict
+    if attempt is :stuck(knot) { @raise_bound(knot, limit) }
+    return attempt
   }
 
   ranking = if candidates == @secrets {
@@ -194,10 +195,10 @@ fn Search.solve(edit self, candidates: [Member], limit: Int) -> Verdict {
   @work_out(ranking, candidates, limit)
 }
 
-// Returns the verdict if a choice or a known knot already gives it.
-inline fn Search.recall(edit self, candidates: [Member], limit: Int) -> Verdict? {
-  claim if succeeds and result is some(verdict) {
-    is_true(verdict, @table.lexicon.answers, candidates, limit)
+// Returns none unless a choice or a known knot already settles it.
+inline fn Search.recall(edit self, candidates: [Member], limit: Int) -> Attempt? {
+  claim if succeeds and result is some(attempt) {
+    is_true(attempt, @table.lexicon.answers, candidates, limit)
   }
 
   if @choices.get(candidates) is some(known) and known.depth <= limit {
@@ -207,7 +208,7 @@ inline fn Search.recall(edit self, candidates: [Member], limit: Int) -> Verdict?
   :stuck(try @known_knot(candidates, limit))
 }
 
-fn Search.work_out(edit self, take ranking: Ranking, candidates: [Member], limit: Int) -> Verdict {
+fn Search.work_out(edit self, take ranking: Ranking, candidates: [Member], limit: Int) -> Attempt {
   require limit >= 2
   proved require ranking.is_fresh(@table, candidates) and is_within(candidates, @secrets)
   claim if succeeds { is_true(result, @table.lexicon.answers, candidates, limit) }
@@ -260,7 +261,7 @@ fn Search.try_guesses(
   first: Member,
   candidates: [Member],
   limit: Int,
-) -> Verdict {
+) -> Attempt {
   proved require limit >= 2
     and ranking.is_fresh(@table, candidates)
     and is_within(candidates, @secrets)
@@ -284,8 +285,8 @@ fn Search.try_guesses(
       ranking.offers(@table, other) or is_ruled_out(answers, other, tangle, limit)
     }
 
-    verdict = @try_guess(guess, split, candidates, limit)
-    :stuck(knot) = verdict else return verdict
+    attempt = @try_guess(guess, split, candidates, limit)
+    :stuck(knot) = attempt else return attempt
     proof tangles(answers, candidates, tangle, knot, limit)
     tangle.extend(knot)
     ranking.require_dividing(@table, candidates, knot)
@@ -343,7 +344,7 @@ fn Search.try_guess(
   split: Split,
   candidates: [Member],
   limit: Int,
-) -> Verdict {
+) -> Attempt {
   proved require is_set(candidates, @table.size())
     and is_within(candidates, @secrets)
     and split.is_by(@table.lexicon.answers, guess, candidates)
@@ -368,7 +369,7 @@ inline fn Search.solve_branches(
   split: Split,
   candidates: [Member],
   limit: Int,
-) -> Verdict {
+) -> Attempt {
   proved require is_set(candidates, @table.size())
     and is_within(candidates, @secrets)
     and split.is_by(@table.lexicon.answers, guess, candidates)
@@ -406,9 +407,9 @@ fn Search.learn(edit self, found: Knot, limit: Int) -> Knot {
     var others = copy knot
     _ = others.remove(knot.find(member) else continue)
     @spend(steps_to_narrow(@table, knot))
-    verdict =
+    attempt =
       @recall(others, limit) else @work_out(ranking.narrowed(@table, knot, others), others, limit)
-    if verdict is :stuck(smaller) {
+    if attempt is :stuck(smaller) {
       ranking = ranking.narrowed(@table, knot, smaller)
       knot = smaller
     }

@@ -9,7 +9,7 @@ import ./lexicon { Lexicon, Member, are_replies, is_numbered_by_first, number_by
 part proofs/parts
 
 // The bits of one word. More candidates than this are counted in a table.
-const max_compared = 64
+const max_small_split = 64
 
 // The candidates that give one wrong reply. `first` is a position in the list of candidates.
 pub data Part { size: u16, first: u16 }
@@ -69,7 +69,7 @@ pub inline fn Split.redo(edit self, lexicon: Lexicon, guess: Member, candidates:
 
   @replies.grow_to(candidates.size.round_up(64), 0)
   is_numbered = lexicon.pack_replies(guess, candidates, edit @replies[..candidates.size])
-  if candidates.size <= max_compared {
+  if candidates.size <= max_small_split {
     @compare_parts(guess, candidates)
   } else {
     edit replies = @replies[..candidates.size]
@@ -94,7 +94,7 @@ inline fn giving(replies: [u16], reply: u16, word: Size) -> u64 {
 
 // This sorts by counting the parts that come before each one, which leaves no branch to predict.
 simd fn Split.compare_parts(edit self, guess: Member, candidates: [Member]) {
-  require 0 < candidates.size <= max_compared <= @replies.size
+  require 0 < candidates.size <= max_small_split <= @replies.size
   proved require every i, a in candidates {
     every j, b in candidates {
       if @replies[i] == @replies[j] or a == b {
@@ -107,16 +107,17 @@ simd fn Split.compare_parts(edit self, guess: Member, candidates: [Member]) {
   claim are_in_order(@parts, part_sizes(@replies[..candidates.size], guess, candidates))
 
   // A candidate's key is 64 times its part's size, and then higher the earlier the part starts.
-  var replies = [u16(0); max_compared], keys = [u16(0); max_compared]
-  var sizes = [u16(0); max_compared], starts = [u16(0); max_compared]
-  for k in 0..max_compared { replies[k] = @replies[k] }
-  prove every k in 0..max_compared { replies[k] == @replies[k] }
+  var replies = [u16(0); max_small_split], keys = [u16(0); max_small_split]
+  var sizes = [u16(0); max_small_split], starts = [u16(0); max_small_split]
+  for k in 0..max_small_split { replies[k] = @replies[k] }
+  prove every k in 0..max_small_split { replies[k] == @replies[k] }
   spec real = @replies[..candidates.size]
-  var right: u16 = max_compared
+  var right: u16 = max_small_split
   for at in reverse 0..candidates.size {
-    invariant right == max_compared or at <= right < candidates.size and candidates[right] == guess
+    invariant right == max_small_split
+      or at <= right < candidates.size and candidates[right] == guess
     invariant every i in at..min(right, candidates.size) { candidates[i] != guess }
-    invariant every k in 0..max_compared {
+    invariant every k in 0..max_small_split {
       sizes[k] == 64 * real[at..].count(other => other == replies[k])
         and starts[k] < candidates.size
         and if sizes[k] > 0 {
@@ -133,23 +134,23 @@ simd fn Split.compare_parts(edit self, guess: Member, candidates: [Member]) {
     right = if candidates[at] == guess { u16(at) } else { right }
     spec had_sizes = sizes
     spec had_starts = starts
-    for k in 0..max_compared {
+    for k in 0..max_small_split {
       sizes[k] = if replies[k] == reply { sizes[k] +% 64 } else { sizes[k] }
     }
 
-    for k in 0..max_compared {
+    for k in 0..max_small_split {
       starts[k] = if replies[k] == reply { u16(at) } else { starts[k] }
     }
 
-    prove every k in 0..max_compared { sizes[k] == had_sizes[k] + 64 * Int(replies[k] == reply) }
-    prove every k in 0..max_compared {
+    prove every k in 0..max_small_split { sizes[k] == had_sizes[k] + 64 * Int(replies[k] == reply) }
+    prove every k in 0..max_small_split {
       starts[k] == if replies[k] == reply { at } else { Int(had_starts[k]) }
     }
   }
 
   // Only a part's first candidate keeps its key.
   spec true_sizes = part_sizes(real, guess, candidates)
-  for k in 0..max_compared {
+  for k in 0..max_small_split {
     invariant every j in 0..k { keys[j] == key_of(true_sizes, j) }
 
     is_first = (starts[k] == u16(k)) & (u16(k) != right)
@@ -164,12 +165,12 @@ simd fn Split.compare_parts(edit self, guess: Member, candidates: [Member]) {
 
 inline fn Split.place_parts(
   edit self,
-  keys: [u16; max_compared],
+  keys: [u16; max_small_split],
   count: Size,
   sizes: ProofOnly<List<Int>>,
 ) {
-  proved require sizes.size == count <= max_compared
-    and every k in 0..max_compared { keys[k] == key_of(sizes, k) }
+  proved require sizes.size == count <= max_small_split
+    and every k in 0..max_small_split { keys[k] == key_of(sizes, k) }
   claim @replies == old @replies and are_in_order(@parts, sizes)
 
   @parts.grow_to(count, Part { size: 0, first: 0 })

@@ -27,7 +27,7 @@ test "a split is the other candidates, grouped by reply" (seed: u64, shape: [u8;
 test "so it is at the edge of a bitset's word, and on both sides of the switch to counting" {
   answers = random_answers(1, 1200, 7, 6)
   lexicon = Lexicon.new(answers)
-  for count in [63, max_compared, max_compared + 1, 128, 512, 513, answers.size] {
+  for count in [63, max_small_split, max_small_split + 1, 128, 512, 513, answers.size] {
     for guess in 0..10 {
       expect_plain_split(answers, lexicon, Member(70 * guess), lexicon.everything()[..count])
     }

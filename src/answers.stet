@@ -6,6 +6,9 @@ import ./lesson { Word }
 // `spelling` is the first word's, and `alikes` has those of the rest.
 pub data Answer { sounds: List<Sound>, spelling: Text, alikes: List<Text> = [] }
 
+// An answer's position in the list. A set of candidates lists its members in ascending order.
+pub type Member = u16
+
 // The answers are in the order of their first words.
 pub fn group(take words: List<Word>) -> List<Answer> {
   claim every word in old words {
@@ -94,7 +97,7 @@ pub spec fn heard(answers: [Answer], guess: Int, secret: Int) -> [Marks] {
   true_reply(sounds_of(answers, guess), sounds_of(answers, secret))
 }
 
-pub fn reply(answers: [Answer], guess: u16, secret: u16) -> Reply {
+pub fn reply(answers: [Answer], guess: Member, secret: Member) -> Reply {
   claim result == heard(answers, guess, secret)
   claim result.size == answers[guess].sounds.size
   claim every at, marks in result {
@@ -115,14 +118,14 @@ pub spec fn confuses(answers: [Answer], guess: Int, a: Int, b: Int) -> Bool {
 }
 
 // The guess leaves each of the secrets by itself, so that one more guess is enough.
-pub spec fn separates(answers: [Answer], guess: Int, secrets: [u16]) -> Bool {
+pub spec fn separates(answers: [Answer], guess: Int, secrets: [Member]) -> Bool {
   every a in secrets {
     every b in secrets { a == b or not confuses(answers, guess, a, b) }
   }
 }
 
 // The guess gets the same reply from all of the secrets.
-pub spec fn leaves_whole(answers: [Answer], guess: Int, secrets: [u16]) -> Bool {
+pub spec fn leaves_whole(answers: [Answer], guess: Int, secrets: [Member]) -> Bool {
   every secret in secrets { confuses(answers, guess, secrets[0], secret) }
 }
 

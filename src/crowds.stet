@@ -4,11 +4,10 @@
 // guess confuses among the shorter candidates are a lower bound, and usually a close one, since
 // it's the short words that crowd together. Only a guess whose bound is the lowest is counted
 // further.
-import ./answers { confuses, separates }
+import ./answers { Member, confuses, separates }
 import ./game { bits_per_sound }
 import ./lexicon {
-  Block, Lexicon, Member, Value, block_size, is_set, own_column, position_of, sounds_per_block,
-  unmatched,
+  Block, Lexicon, Value, block_size, is_set, own_column, position_of, sounds_per_block, unmatched,
 }
 import ./replies { Bits, Sheet, Table, has_lane, is_on_in, is_sound_pick }
 

@@ -1,9 +1,9 @@
 // A *family* is a set of words that differ only in one feature of one sound, as "heed", "hid" and
 // "head" do if their vowels differ only in place. No guess singles out more than one of them, so
 // they need a guess each. A search would only find that out by trying them in every order.
-import ./answers { Answer, all_sound_different, confuses, sounds_of }
+import ./answers { Answer, Member, all_sound_different, confuses, sounds_of }
 import ./game { Sound }
-import ./lexicon { Member, is_set, is_within }
+import ./lexicon { is_set, is_within }
 import ./strategies { are_alike_but, is_knot, one_by_one_is_knot, singles_out_one }
 
 part proofs/families

@@ -1,7 +1,7 @@
 // Sums up the games that a tree leads to. Playing each of them would be slow, since a guess may
 // have thousands of branches, so these walk the tree once, and are proved to give the same answers.
-import ./answers { Answer, heard }
-import ./lexicon { Member, is_set }
+import ./answers { Answer, Member, heard }
+import ./lexicon { is_set }
 import ./tree { Tree, depth_is_true, goes_down, guesses_made, is_exact }
 
 // Each guess is made once for each of its candidates.

@@ -1,7 +1,7 @@
 // The first plan, which makes the most promising guess at every turn after its first.
 import parallel
-import ./answers { separates }
-import ./lexicon { Member, is_set, is_within }
+import ./answers { Member, separates }
+import ./lexicon { is_set, is_within }
 import ./plans { Choice, Choices }
 import ./rankings { Pick, most_promising, raised_bound }
 import ./replies { Table }

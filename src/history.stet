@@ -1,8 +1,7 @@
 // Reads the game so far and the word to try next, as the teacher gives them on the command line.
-import ./answers { Answer, reply }
+import ./answers { Answer, Member, reply }
 import ./game { Marks, manner_mark, place_mark, voicing_mark }
 import ./lesson { split_fields, visible }
-import ./lexicon { Member }
 import ./turns { Turn, fits }
 
 // `start` is the word to try next.

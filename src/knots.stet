@@ -1,6 +1,6 @@
 // Small sets of candidates, stored so that it's quick to find one that lies inside a larger set.
 import masks
-import ./lexicon { Member }
+import ./answers { Member }
 
 part proofs/trie
 

@@ -1,12 +1,9 @@
 // The answers' features, laid out so that comparing two vectors packs a reply into a small integer.
 import masks
-import ./answers { Answer, all_sound_different, confuses, heard, sounds_of }
+import ./answers { Answer, Member, all_sound_different, confuses, heard, sounds_of }
 import ./game { Feature, Sound, bits_per_sound, marks_at }
 
 part proofs/columns, proofs/packing
-
-// An answer's position in the list. A set of candidates lists its members in ascending order.
-pub type Member = u16
 
 pub const max_answers = 1 << 16
 

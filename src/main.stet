@@ -5,10 +5,10 @@
 import cli
 import io
 import system
-import ./answers { Answer, all_sound_different, group }
+import ./answers { Answer, Member, all_sound_different, group }
 import ./history { BadGuess, BadSecret, BadStart, History, Request }
 import ./lesson
-import ./lexicon { Member, max_answers }
+import ./lexicon { max_answers }
 import ./outline
 import ./progress
 import ./report

@@ -1,5 +1,5 @@
 // What the search proposes: the guesses that a tree is grown from.
-import ./lexicon { Member }
+import ./answers { Member }
 
 // The first guess is kept apart from the choices after it. One that the teacher named may tell
 // nothing, and then its branch needs another guess for the same candidates.

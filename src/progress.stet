@@ -1,6 +1,5 @@
 // Writes what the teacher reads about the game so far, ahead of the advice.
-import ./answers { Answer, name_of, reply }
-import ./lexicon { Member }
+import ./answers { Answer, Member, name_of, reply }
 import ./outline { reply_text }
 import ./turns { Turn, mistaken_turn }
 

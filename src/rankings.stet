@@ -2,9 +2,9 @@
 // leaves the fewest pairs of candidates in the same part, then a candidate, since it might be
 // right, and then the first in the lesson.
 import parallel
-import ./answers { confuses, leaves_whole, separates }
+import ./answers { Member, confuses, leaves_whole, separates }
 import ./crowds { Crowd, shared_length }
-import ./lexicon { Member, is_set }
+import ./lexicon { is_set }
 import ./ratings { Ratings }
 import ./replies { Bits, Sheet, Table, is_on_in }
 import ./splits { Split, branch_count }

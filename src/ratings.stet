@@ -2,8 +2,8 @@
 //
 // Comparing two candidates' rows gives a bit for each guess that tells them apart. Those bits are
 // added up in binary, with a row for each digit, so one instruction works on a whole tile.
-import ./answers { Answer, confuses, leaves_whole, separates }
-import ./lexicon { Lexicon, Member, is_set, max_answers }
+import ./answers { Answer, Member, confuses, leaves_whole, separates }
+import ./lexicon { Lexicon, is_set, max_answers }
 import ./replies {
   Bits, Sheet, add_lanes, bits_in, group_size, has_lane, is_on, is_on_in, is_sound_pick, keep_lanes,
   no_bits, only_lane, row_in, rows_differ, stride_of, tile_lanes,

@@ -5,11 +5,11 @@
 // Secrets that have the same value in a column share that row, which keeps the table small.
 import parallel
 import ./answers {
-  Answer, all_sound_different, confuses, heard, leaves_whole, separates, sounds_of,
+  Answer, Member, all_sound_different, confuses, heard, leaves_whole, separates, sounds_of,
 }
 import ./game { Sound, bits_per_sound, marks_at }
 import ./lexicon {
-  Block, Lexicon, Member, block_count, block_size, feature_at, first_column, is_set, own_column,
+  Block, Lexicon, block_count, block_size, feature_at, first_column, is_set, own_column,
   position_of, sounds_per_block, unmatched,
 }
 

@@ -1,6 +1,6 @@
 // Writes what the teacher reads, apart from the tree itself.
-import ./answers { Answer, name_of }
-import ./lexicon { Member, is_set }
+import ./answers { Answer, Member, name_of }
+import ./lexicon { is_set }
 import ./games { hardest_games, is_hardest, total_guesses }
 import ./search { LowerBounds }
 import ./strategies { is_ruled_out, needs }

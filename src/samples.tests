@@ -1,9 +1,8 @@
 // Answers for other modules' tests.
 import random
-import ./answers { Answer, group, reply }
+import ./answers { Answer, Member, group, reply }
 import ./game { Sound }
 import ./lesson { Word }
-import ./lexicon { Member }
 import ./plans { Choice, Choices, Plan }
 import ./search
 import ./tree { Tree }

@@ -12,11 +12,11 @@
 //
 // The teacher may name a *start*. Then only the plans that begin with it count, and any effort
 // that's left goes to finding out whether another first guess would do better.
-import ./answers { Answer, all_sound_different, leaves_whole, separates }
+import ./answers { Answer, Member, all_sound_different, leaves_whole, separates }
 import ./families { is_family }
 import ./greedy
 import ./knots { Knot, Knots }
-import ./lexicon { Member, is_set, is_within }
+import ./lexicon { is_set, is_within }
 import ./plans { Choice, Choices, Plan }
 import ./rankings { Ranking, most_promising, raised_bound, steps_to_narrow, steps_to_rank }
 import ./replies { Table }

@@ -3,8 +3,8 @@
 // Comparing the packed replies with one of them gives a bitset of the candidates in that part. A
 // search usually gives up at the largest part, so a part's members are only listed on request.
 import masks
-import ./answers { Answer, confuses }
-import ./lexicon { Lexicon, Member, are_replies, is_numbered_by_first, number_by_first }
+import ./answers { Answer, Member, confuses }
+import ./lexicon { Lexicon, are_replies, is_numbered_by_first, number_by_first }
 
 part proofs/parts
 

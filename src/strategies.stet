@@ -1,7 +1,7 @@
 // What no strategy can do, and why. These are the reasons that the search relies on when it says
 // that a tree can't be beaten. A *strategy* is any tree at all, however it was made.
-import ./answers { Answer, confuses, heard, leaves_whole, separates }
-import ./lexicon { Member, is_set, is_within }
+import ./answers { Answer, Member, confuses, heard, leaves_whole, separates }
+import ./lexicon { is_set, is_within }
 import ./splits { branch_count, starts_branch }
 import ./tree { Tree, goes_down, guesses_made, is_exact }
 

@@ -1,9 +1,8 @@
 // The decision tree that gets printed. A search only proposes its guesses. The branches come from
 // the rules of the game and not from the packed table, so the claims here hold for any plan.
 import parallel
-import ./answers { Answer, heard, reply }
+import ./answers { Answer, Member, heard, reply }
 import ./game { Reply, bits_per_sound }
-import ./lexicon { Member }
 import ./plans { Choices, Plan }
 import ./turns { Turn, are_left }
 

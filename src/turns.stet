@@ -1,7 +1,7 @@
 // The wrong guesses of a game in progress, and the secrets that they leave.
-import ./answers { Answer, heard, reply }
+import ./answers { Answer, Member, heard, reply }
 import ./game { Marks, Reply, manner_mark, place_mark, voicing_mark }
-import ./lexicon { Member, is_set, max_answers }
+import ./lexicon { is_set, max_answers }
 
 // A wrong guess, and what the students say that they were told.
 pub data Turn { guess: Member, reply: Reply }

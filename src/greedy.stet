@@ -78,8 +78,7 @@ fn opening_bound(table: Table, secrets: [Member], pick: Pick, branch_count: Size
   }
 
   proof inseparable_needs_three(answers, secrets)
-  bound = raised_bound(table, secrets, branch_count, 3)
-  bound
+  raised_bound(table, secrets, branch_count, 3)
 }
 
 // Returns the depth too.

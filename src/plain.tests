@@ -1,5 +1,6 @@
-// The search as it was before it was tuned, on plain lists and the game's own replies. The fast one
-// has to make the same choices and count the same steps, so that it prints the same tree.
+// A slow model of the search, starts and families included, on plain lists and the game's own
+// replies. The real one has to make the same choices and count the same steps, so that it prints
+// the same tree. This shares none of its code, so that one slip can't change both.
 import ./answers { Answer }
 import ./game { Sound }
 

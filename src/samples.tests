@@ -1,4 +1,4 @@
-// Answers for other modules' tests.
+// Answers, plans and trees for other modules' tests.
 import random
 import ./answers { Answer, Member, group, reply }
 import ./game { Sound }

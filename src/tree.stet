@@ -6,6 +6,8 @@ import ./game { Reply, bits_per_sound }
 import ./plans { Choices, Plan }
 import ./turns { Turn, are_left }
 
+part proofs/play
+
 // `depth` is the most guesses that any candidate takes, counting this one. The branches
 // have the highest reply first.
 pub data Tree { candidates: List<Member>, guess: Member, depth: Int, branches: List<Branch> }
@@ -52,9 +54,7 @@ fn grow(answers: [Answer], choices: Choices, candidates: [Member], guess: Member
     depth = max(depth, branch.tree.depth + 1)
   }
 
-  tree = Tree { candidates, guess, depth, branches }
-
-  tree
+  Tree { candidates, guess, depth, branches }
 }
 
 // Returns each reply that the secrets give, with those that give it.
@@ -113,19 +113,6 @@ fn chosen_guess(answers: [Answer], choices: Choices, candidates: [Member]) -> Me
   guess = choices.get(candidates)?.guess else panic("the plan covers every branch")
   if guess >= answers.size { panic("only the teacher's words are guessed") }
   guess
-}
-
-// Follows the tree as a student would, and returns the guesses that were made.
-pub fn Tree.play(self, answers: [Answer], secret: Member) -> List<Member> {
-  proved require is_exact(self, answers) and @candidates.has(secret)
-  claim result == guesses_made(self, answers, secret)
-  claim result.last() == secret and result.size <= @depth
-
-  if @guess == secret { return [@guess] }
-  told = reply(answers, @guess, secret)
-  prove @branches.any(branch => branch.reply == told)  // So a student is never left stuck.
-  at = @branches.find_where(branch => branch.reply == told) else panic("the tree is exact")
-  [@guess] + @branches[at].tree.play(answers, secret)
 }
 
 // The guesses of a student who follows any tree at all. They stop at a reply that has no branch.

@@ -1,6 +1,6 @@
 // Reading a lesson, and the report for a new game.
 import server/scenarios { CommandResult, run_command }
-import ../main { hard_rhymes, refusal, sounds, with_tool }
+import ../main { hard_rhymes, legend, refusal, sounds, with_tool }
 
 test "a file and standard input are read alike" with scenarios {
   with_tool(() => {
@@ -16,6 +16,15 @@ test "a lesson that can't be used gets a message and no strategy" with scenarios
     expect run_command("", input: each("", sounds))
       == refusal(1, "there are no words under a [words] heading")
     expect run_command("missing") == refusal(2, "\"missing\": no such file or folder")
+  })
+}
+
+test "the lesson's first mistake is reported ahead of those in the secret, a turn and the start"
+    with scenarios {
+  with_tool(() => {
+    input = "{sounds}pea p i\nthee ð i\npea p i\n"
+    expect run_command("--secret nite --guess dog --start dog", input: input)
+      == refusal(1, "line 12: \"ð\" isn't one of the sounds listed above")
   })
 }
 
@@ -58,6 +67,51 @@ test "a new game's report has the sound-alikes, the summary, the tree and the ha
 
       """
     expect run_command("", input: sounds + words) == CommandResult { stdout: expected }
+  })
+}
+
+test "a lesson of one word takes one guess" with scenarios {
+  with_tool(() => {
+    expected = """
+      Every word can be told apart from the others.
+
+      Every secret is found within 1 guess. The average over 1 secret is 1.00.
+      No strategy has a better worst case.
+
+      {legend}
+
+      Start with pea
+
+      The hardest secrets take 1 guess:
+        pea: pea
+
+      """
+    expect run_command("", input: "{sounds}pea p i") == CommandResult { stdout: expected }
+  })
+}
+
+test "a lesson may mix its line ends, repeat its headings and vary its features' case"
+    with scenarios {
+  with_tool(() => {
+    input = "[sounds]\rp voiceless bilabial stop\r\ni voiced front high\n[words]\npea p i # easy\r"
+      + "[sounds]\nb voiced BILABIAL Stop\nɪ Voiced front high\n[words]\nbee b i\npih p ɪ\n"
+    expected = """
+      No reply can tell these words apart, so each line counts as one secret:
+        pea / pih
+
+      Every secret is found within 2 guesses. The average over 2 secrets is 1.50.
+      No strategy has a better worst case.
+
+      {legend}
+
+      Start with pea / pih  (2 left)
+      └─ .PM VPM → bee
+
+      The hardest secrets take 2 guesses:
+        bee: pea / pih → bee
+
+      """
+    expect run_command("", input: input) == CommandResult { stdout: expected }
   })
 }
 

@@ -1,7 +1,7 @@
 // The command line itself: its help, repeated options, and keeping the secret out of errors.
 import shlex
 import server/scenarios { CommandResult, run_command }
-import ../main { refusal, rhymes, sounds, with_tool }
+import ../main { hard_rhymes, legend, refusal, rhymes, sounds, with_tool }
 
 type OptionName = secret | start | guess | effort
 data TypedOption { name: OptionName, pick: u8, is_joined: Bool }
@@ -57,6 +57,38 @@ test "a second secret or start is refused, before a mistake in the lesson or a t
   })
 }
 
+test "of several efforts, the last counts" with scenarios {
+  with_tool(() => {
+    (arguments, verdict) = each(
+      (
+        "--effort 5 --effort 0",
+        "The search stopped before ruling out a worst case as low as 3. Try a higher --effort.",
+      ),
+      ("--effort 0 --effort 5", "No strategy has a better worst case."),
+    )
+    expected = """
+      Every word can be told apart from the others.
+
+      Every secret is found within 4 guesses. The average over 6 secrets is 2.33.
+      {verdict}
+
+      {legend}
+
+      Start with pat  (6 left)
+      ├─ V.M VPM VPM → tat  (3 left)
+      │  └─ V.M VPM VPM → cat  (2 left)
+      │     └─ V.M VPM VPM → at
+      ├─ .PM VP. VPM → beat
+      └─ ... ... ... → eat
+
+      The hardest secrets take 4 guesses:
+        at: pat → tat → cat → at
+
+      """
+    expect run_command(arguments, input: sounds + hard_rhymes) == CommandResult { stdout: expected }
+  })
+}
+
 test "in any order or form, only --guess and --effort can be repeated" (options: List<TypedOption>)
     with scenarios {
   with_tool(() => {
@@ -96,5 +128,12 @@ test "an error about the secret is one of a few fixed lines, whatever was typed 
       "coach: --secret: it needs at least one --guess\n",
       "coach: --secret may only be given once (see --help)\n",
     ].has(run_command("{secret} {others}", input: sounds + rhymes).stderr)
+  })
+}
+
+test "an option that's run together with its word is unknown, and is shown whole" with scenarios {
+  with_tool(() => {
+    expect run_command("--secret:nite --guess pea", input: sounds + rhymes)
+      == refusal(2, "unknown option --secret:nite (see --help)")
   })
 }

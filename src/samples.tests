@@ -8,6 +8,9 @@ import ./search
 import ./tree { Tree }
 import ./turns { Turn }
 
+// No search in a test needs more.
+pub const ample_steps = 1 << 40
+
 pub fn answers_of(words: [List<u8>]) -> List<Answer> {
   group(List.filled_by(words.size, i => Word { spelling: "w{i}", sounds: words[i].map(sound) }))
 }

@@ -172,7 +172,7 @@ test "the quick way to read a word agrees with the slow one" (picks: List<u8>) {
   expect_plain_parse(file)
 }
 
-test "so it does for any two bytes in a spelling" {
+test "the quick and slow ways agree on any two bytes in a spelling" {
   set_time_limit(120s)
   for first in 0..256 {
     seconds = if first is 0xc2..=0xcf { List.filled_by(66, at => 0x7f + at) } else { [0x61, 0x80] }
@@ -182,7 +182,7 @@ test "so it does for any two bytes in a spelling" {
   }
 }
 
-test "so it does for more symbols than are remembered" {
+test "the quick and slow ways agree on more symbols than are remembered" {
   var file = "[sounds]\n", words = "[words]\n"
   for at in 0..700 {
     file.add("s{at} v{at} p m\n")
@@ -220,7 +220,7 @@ fn forget_words(edit parser: Parser) {
   parser.spellings.add("p")
 }
 
-test "so it does for every line of up to five pieces, good or bad" {
+test "the quick and slow ways agree on every line of up to five pieces, good or bad" {
   set_time_limit(120s)
   var quick = parser_after("[sounds]\n\u{e3} a b c\npb d e f\n{header}"), slow = copy quick
   parts: List<List<u8>> = [
@@ -250,7 +250,7 @@ test "so it does for every line of up to five pieces, good or bad" {
   expect quick_count > 1000
 }
 
-test "so it does for every character in a spelling, or between symbols" {
+test "the quick and slow ways agree on every character in a spelling, or between symbols" {
   set_time_limit(120s)
   var quick = parser_after(header), slow = copy quick, quick_count = 0
   for code in 0..0x11_0000 {

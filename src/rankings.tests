@@ -56,7 +56,7 @@ test "guesses are offered in the plain order" (seed: u64, shape: [u8; 4]) {
   expect_plain_ranking(answers, short, seed)
 }
 
-test "so they are for many candidates, across several tiles and jobs" {
+test "the order is the plain one for many candidates, across several tiles and jobs" {
   set_time_limit(120s)
   answers = random_answers(1, 640, 7, 30)
   expect answers.size > 512
@@ -72,14 +72,14 @@ test "a candidate that others start with is told apart from them" {
   expect_plain_ranking(answers, random_members(u64(each(0..10)), 5, each(2..=5)), 1)
 }
 
-test "so they are when every word is long, and the cheap stages say nothing" {
+test "the order is the plain one when every word is long, and the cheap stages say nothing" {
   set_time_limit(120s)
   var rng = random.new(1)
   answers = answers_of(List.filled_by(330, _ => List.filled_by(8, _ => u8(2 * rng.below(3)))))
   expect_plain_ranking(answers, random_members(1, answers.size, answers.size), 1)
 }
 
-test "so they are on both sides of each limit on a set's size and its words' length" {
+test "the order is the plain one on both sides of each limit on a set's size and its words' length" {
   set_time_limit(120s)
   answers = random_answers(2, 2000, 12, 60)
   (table, replies) = (Table.new(answers), plain.Replies.new(answers))
@@ -118,7 +118,7 @@ fn expect_plain_first(
   }
 }
 
-test "so they are for a crowded set on a wide table, as it's narrowed one member at a time" {
+test "the order is the plain one for a crowded set on a wide table, as it's narrowed one by one" {
   set_time_limit(120s)
   answers = crowded_answers(3, 2600, each(2, 5, 10), 20)
   (table, replies) = (Table.new(answers), plain.Replies.new(answers))

@@ -42,13 +42,13 @@ test "the table agrees with the rule on both sides of a tile's edge" {
   expect_plain_replies(answers, [0, 1, 2, 3, 4, 5, 510])
 }
 
-test "long words are told apart by one sound, wherever it is" {
+test "the table tells long words apart by one sound, wherever it is" {
   expect_all_plain_replies(
     answers_of(List.filled_by(41, odd => List.filled_by(40, at => u8(Int(at == odd)))))
   )
 }
 
-test "a longer secret that starts with the guess isn't right" {
+test "in the table, a longer secret that starts with the guess isn't right" {
   table = Table.new(answers_of([[1, 2], [1, 2, 3]]))
   var lanes = [[u64.max_value(); 8]]
   table.sheet(3).keep_telling_apart(table.lexicon, [0, 1], edit lanes)

@@ -56,7 +56,7 @@ test "the search finds the model's depth for crowded words, on both sides of eac
   expect improved >= 3 and refuted >= 10
 }
 
-test "the search finds the model's depth when only some words can be the secret, and others give clues" {
+test "the search finds the model's depth when some words can't be the secret, but give clues" {
   set_time_limit(120s)
   var improved = 0, refuted = 0, easier = 0
   for seed in 0..240 {

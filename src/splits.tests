@@ -24,7 +24,7 @@ test "a split is the other candidates, grouped by reply" (seed: u64, shape: [u8;
   expect_plain_split(answers, Lexicon.new(answers), Member(Int(pick) % answers.size), candidates)
 }
 
-test "so it is at the edge of a bitset's word, and on both sides of the switch to counting" {
+test "a split is right at the edge of a bitset's word, and on both sides of the switch to counting" {
   answers = random_answers(1, 1200, 7, 6)
   lexicon = Lexicon.new(answers)
   for count in [63, max_small_split, max_small_split + 1, 128, 512, 513, answers.size] {
@@ -34,13 +34,13 @@ test "so it is at the edge of a bitset's word, and on both sides of the switch t
   }
 }
 
-test "long words are told apart by one sound, wherever it is" {
+test "a split tells long words apart by one sound, wherever it is" {
   expect_plain_splits(
     answers_of(List.filled_by(41, odd => List.filled_by(40, at => u8(Int(at == odd)))))
   )
 }
 
-test "a longer secret that starts with the guess isn't right" {
+test "in a split, a longer secret that starts with the guess isn't right" {
   expect_plain_splits(answers_of(List.filled_by(23, size => List.filled(size + 1, u8(1)))))
 }
 

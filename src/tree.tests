@@ -32,7 +32,7 @@ test "branches are in the order of their replies, however long" (seed: u64, long
   expect replies == replies.sorted().reversed()
 }
 
-test "the first guess comes before the plan's choices, which may still have one for the same candidates" {
+test "the first guess comes before the plan's choices, even one for the same candidates" {
   answers = answers_of([[0], [2], [4]])
   expect Tree.new(answers, plan_of(2, [([1, 2], 1)]), [1, 2]).play(answers, 1) == [2, 1]
   expect Tree.new(answers, plan_of(0, [([1, 2], 1)]), [1, 2]).play(answers, 2) == [0, 1, 2]

@@ -2,9 +2,9 @@
 """Checks that a unit of --effort keeps $PROGRAM busy for seconds, and not for minutes."""
 import os
 import random
-import resource
-import subprocess
 from pathlib import Path
+
+from coach import seconds_taken
 
 ENGLISH = Path(__file__).resolve().parent.parent / "bench/sounds.txt"
 SOUNDS = ENGLISH.read_text(encoding="utf-8")
@@ -23,21 +23,14 @@ def lesson(word_count, shapes, consonant_count, vowel_count):
     return SOUNDS + "[words]\n" + "".join(f"w{at} {' '.join(w)}\n" for at, w in enumerate(words))
 
 
-def seconds_taken(text, effort):
-    before = resource.getrusage(resource.RUSAGE_CHILDREN).ru_utime
-    command = [os.environ["PROGRAM"], "--effort", str(effort)]
-    subprocess.check_output(command, input=text.encode(), timeout=120)
-    return resource.getrusage(resource.RUSAGE_CHILDREN).ru_utime - before
-
-
 # Builds and machines differ in speed, so the limit is a multiple of the time that the first tree
 # takes when each of 10,000 long guesses is counted in full. A unit takes up to 3 times that.
-MAX_SECONDS = 12 * seconds_taken(lesson(10000, ["CVCCVCVC"], 24, 16), 0)
+MAX_SECONDS = 12 * seconds_taken(lesson(10000, ["CVCCVCVC"], 24, 16), "--effort", "0")
 
 
 def check(*kind):
     text = lesson(*kind)
-    seconds = seconds_taken(text, 1) - seconds_taken(text, 0)
+    seconds = seconds_taken(text, "--effort", "1") - seconds_taken(text, "--effort", "0")
     assert seconds < MAX_SECONDS, f"one unit took {seconds:.0f} s on {kind}"
 
 

@@ -6,6 +6,8 @@ import re
 import subprocess
 from collections import defaultdict
 
+from coach import BEST_FOR_START, UNBEATABLE
+
 CONSONANTS = [
     (voicing, place, manner)
     for manner, voicings, places in [
@@ -68,9 +70,6 @@ def follow(node, candidates, sounds, earlier):
     assert parts.keys() == branches.keys(), line
     for heard, part in parts.items():
         yield from follow(branches[heard], part, sounds, earlier + [guess])
-
-
-UNBEATABLE = "No strategy has a better worst case."
 
 
 def make_lesson(word_count, shapes):
@@ -178,9 +177,6 @@ def check_games(word_count, shapes, game_count):
         won = output.split("\n\n")[0] + f"\n{len(turns) + 1}. {secret}  (right)\n"
         assert run(lesson, [*bare, f"--guess={secret.split()[0]}"]) == won
         check_turns(lesson, sounds, rng.choice(list(slips(turns)))[2])
-
-
-BEST_FOR_START = "No strategy that starts with your word has a better worst case."
 
 
 def stated_depth(output):

@@ -3,8 +3,8 @@
 import os
 import subprocess
 
-UNBEATABLE = "No strategy has a better worst case."
-BEST_FOR_START = "No strategy that starts with your word has a better worst case."
+from coach import BEST_FOR_START, UNBEATABLE
+
 CONSONANTS = [
     "h voiceless glottal fricative",
     "b voiced bilabial stop",

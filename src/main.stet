@@ -16,31 +16,34 @@ import ./search
 import ./tree { Tree, is_whole }
 import ./turns { Phase, Remaining, Turn, are_left, phase_after, remaining }
 
+const default_effort: u32 = 10  // The help for --effort, below, gives this too.
 const steps_per_effort = 1_000_000_000
 
-// Every option. `Word` holds one that may only be given once.
-data Options<Word> {
-  effort: u32 = 10,            // how hard to look for a shallower tree; 0 keeps the first
+// Every option. A `Number` or a `Word` is optional in `CommandLine`, and a list in `Uses`.
+data Options<Number, Word> {
+  // how hard to look for a shallower tree; 0 keeps the first (10 by default)
+  effort: Number,
   guesses: List<cli.AnyText>,  // a wrong guess and its reply, as in "pea V.M VPM"
   secret: Word,                // work out the replies, so that each guess is just a word
   start: Word,                 // make this word the tree's first guess
 }
 
-Options<Word: cli.Cli> is cli.Cli {
+Options<Number: cli.Cli, Word: cli.Cli> is cli.Cli {
   guesses as "--guess TURN", secret as "--secret WORD", start as "--start WORD"
 }
 
 // Builds a guessing strategy for a word game whose clues compare speech sounds.
 data CommandLine {
   file: cli.FileOrDash?,  // the sounds and words, or else standard input
-  options: Options<cli.AnyText?>,
+  options: Options<u32?, cli.AnyText?>,
 }
 
 CommandLine is cli.Cli { file as "FILE" }
 
-// The same line is read again with lists, to find repeats. Lists in `CommandLine` would make the
-// help say that they're allowed, and cli's `reject_repeats` would refuse a second --effort too.
-data Uses { file: Text?, options: Options<List<cli.AnyText>> }
+// The same line, with every use of each option, so that a repeat is seen and each --effort is
+// checked. Lists in `CommandLine` would make the help say that their options can be repeated, and
+// cli's `reject_repeats` would refuse a second --effort too.
+data Uses { file: Text?, options: Options<List<u32>, List<cli.AnyText>> }
 
 Uses is cli.Cli { file as "FILE" }
 
@@ -75,7 +78,8 @@ fn read_answers(path: Path?) -> List<Answer> {
   answers
 }
 
-fn read_request(answers: [Answer], options: Options<cli.AnyText?>) -> Request {
+fn read_request(answers: [Answer], line: CommandLine) -> Request {
+  options = line.options
   guesses = options.guesses.map(guess => guess.text())
   history.parse(answers, guesses, options.secret?.text(), options.start?.text()) catch e {
     fail Failure.bad_game(match e {
@@ -89,7 +93,7 @@ fn read_request(answers: [Answer], options: Options<cli.AnyText?>) -> Request {
 // Returns the exit code.
 fn run(line: CommandLine) -> u8 {
   answers = read_answers(line.file?.path())
-  Request { history: History { turns, right_guess }, start } = read_request(answers, line.options)
+  Request { history: History { turns, right_guess }, start } = read_request(answers, line)
   Remaining { secrets, counts } = remaining(answers, turns)
   print([progress.turn_lines(answers, turns, counts)])
   if right_guess is some(guess) {
@@ -108,7 +112,7 @@ fn run(line: CommandLine) -> u8 {
     print(["\n", progress.still_possible(answers, secrets), "\n"])
   }
 
-  advise(answers, turns, secrets, start, line.options.effort)
+  advise(answers, turns, secrets, start, line.options.effort else default_effort)
   0
 }
 

@@ -89,6 +89,17 @@ test "of several efforts, the last counts" with scenarios {
   })
 }
 
+test "a wrong effort is refused, even if a later one would replace it" with scenarios {
+  with_tool(() => {
+    (wrong, message) = each(
+      ("--effort=-1", "--effort must be from 0 to 4294967295"),
+      ("--effort much", "--effort has to be an integer"),
+    )
+    expect run_command("{wrong} --effort 0", input: sounds + rhymes)
+      == refusal(2, "{message} (see --help)")
+  })
+}
+
 test "in any order or form, only --guess and --effort can be repeated" (options: List<TypedOption>)
     with scenarios {
   with_tool(() => {

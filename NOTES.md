@@ -24,7 +24,8 @@ In a game in progress, rules 2 to 5 are about the secrets that are still possibl
 - Only the worst case is minimized. The average is just reported, and a branch with guesses to spare may not be as shallow as it could be.
 - With two secrets left, the tree guesses the earlier in the lesson, unless that guess is the one that `--start` names.
 - The word of `--start` is used however few secrets are left, and the coach may guess it again later. If it can't be the secret, its line has the count and the mark even for one secret: `(1 left, just for the clue)`. It's ignored if the game is won or no word fits.
-- With `--start`, the effort goes first to the tree after that word, and what's left to finding out whether another first guess does better.
+- With `--start`, the effort goes first to the tree after that word, and what's left to finding out whether another first guess does better. If the search for the tree stops early, the worst case that it names is the least that it couldn't rule out after that word.
+- The hardest secrets, and those that are still possible, are listed in the lesson's order.
 - A "heed, hid, head" lesson of up to 40 vowels, with one other word or a second word for each vowel, gets its tree within two seconds at the default effort, and is told that no strategy does better. So does a game in progress, and `--start`, except that a start which costs a guess keeps its own verdict.
 - The same lesson and effort give the same output on every machine.
 
